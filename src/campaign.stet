@@ -1,0 +1,32 @@
+// The campaign file, which says which bikes to update, at which stations, and until when.
+import json { Json }
+
+// An id is one part of a URL's path, and one word of the final list.
+pub type Id = Text where is_id(it), "must be one word with no slash, and not . or .."
+
+fn is_id(text: Str) -> Bool {
+  text != ""
+    and text != "."
+    and text != ".."
+    and not text.chars.any(char => char == '/' or char.is_space() or char.is_unsafe_to_print())
+}
+
+pub type Slots = Int where it >= 1
+pub type BikeCount = Int where it >= 0
+
+pub data Station {
+  id: Id,
+  slots: Slots,        // How many bikes it can feed at once.
+  minimum: BikeCount,  // How many available bikes an installation has to leave there.
+}
+
+pub Station is Json
+
+pub type BikeIds = List<Id> where Set.of(it).size == it.size, "has the same bike twice"
+
+pub type Stations = List<Station>
+  where Set.of(it.map(station => station.id)).size == it.size, "has the same station twice"
+
+pub data Campaign { ends_at: Moment, fleet: BikeIds, stations: Stations }
+
+pub Campaign is Json

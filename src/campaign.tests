@@ -1,0 +1,33 @@
+fn parse(fleet: Str, stations: Str) -> Campaign {
+  json.decode_strict<Campaign>(
+    "\{\"ends_at\": \"2027-03-01T10:00:00Z\", \"fleet\": [{fleet}], \"stations\": [{stations}]}"
+  )
+}
+
+fn refusal(fleet: Str, stations: Str) -> Text {
+  _ = parse(fleet, stations) catch e { return "{e}" }
+  "it was accepted"
+}
+
+const quay = `{"id": "quay", "slots": 2, "minimum": 1}`
+
+test "a campaign is read" {
+  campaign = parse(`"b1", "vélo-2"`, quay)
+  expect campaign.fleet == ["b1", "vélo-2"]
+  expect campaign.stations == [Station { id: "quay", slots: 2, minimum: 1 }]
+}
+
+test "no bike or station is listed twice" {
+  expect refusal(`"b1", "b2", "b1"`, quay).contains("has the same bike twice")
+  expect refusal(`"b1"`, "{quay}, {quay}").contains("has the same station twice")
+}
+
+test "an id can't change a URL or a line of the list" {
+  id = each(`""`, `"."`, `".."`, `"a/b"`, `"a b"`, `"a\nb"`, `"a\u001b"`)
+  expect refusal(id, quay).contains("must be one word")
+}
+
+test "a station needs a slot, and its minimum isn't negative" {
+  expect refusal("", `{"id": "quay", "slots": 0, "minimum": 1}`).contains("stations[0].slots")
+  expect refusal("", `{"id": "quay", "slots": 1, "minimum": -1}`).contains("stations[0].minimum")
+}

@@ -1,0 +1,28 @@
+// The lock software, and how it's cut into numbered chunks.
+import codec
+import sha256
+
+// This is part of the protocol. A lock's chunk count would mean something else if it changed.
+pub const chunk_bytes = 4096
+
+// What the rules need to know about the software. Its id is its SHA-256 hash, in hex.
+pub data Image { id: Text, chunk_count: Size }
+
+pub type Firmware { pub readonly image: Image, bytes: List<u8> }
+  // The chunks cover every byte, and none of them is empty.
+  claim (@image.chunk_count - 1) * chunk_bytes < @bytes.size <= @image.chunk_count * chunk_bytes
+
+// Returns none if there are no bytes.
+pub fn Firmware.of(take bytes: List<u8>) -> Firmware? {
+  if bytes.is_empty() { return none }
+  id = codec.hex(sha256.sha256(bytes))
+  Firmware { image: Image { id, chunk_count: bytes.size.ceil_div(chunk_bytes) }, bytes }
+}
+
+// Chunks are numbered from 0, so a lock's chunk count is the number of the one that it needs next.
+pub fn Firmware.chunk(self, number: Size) -> [u8] {
+  require number < @image.chunk_count
+
+  start = number * chunk_bytes
+  @bytes[start..min(start + chunk_bytes, @bytes.size)]
+}
