@@ -6,7 +6,7 @@ import sha256
 pub const chunk_bytes = 4096
 
 // What the rules need to know about the software. Its id is its SHA-256 hash, in hex.
-pub data Image { id: Text, chunk_count: Size }
+pub data Image { id: Text, chunk_count: Size } where chunk_count > 0
 
 pub type Firmware { pub readonly image: Image, bytes: List<u8> }
   // The chunks cover every byte, and none of them is empty.

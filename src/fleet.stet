@@ -1,0 +1,70 @@
+// Follows the bikes from station to station. All that's known of a bike is its newest report.
+import ./firmware { Image }
+import ./reports { Report, Stage }
+
+// A bike's location is the station where it last docked, though it may since have been ridden off.
+pub data Sighting { station: Text, serial: Int, stage: Stage }
+
+pub type Fleet {
+  pub readonly image: Image,
+  pub readonly members: Set<Text>,
+  pub readonly sightings: Map<Text, Sighting>,
+}
+
+pub fn Fleet.new(image: Image, members: [Text]) -> Fleet {
+  Fleet { image, members: Set.of(members), sightings: Map() }
+}
+
+// A station can change a bike's status without the lock knowing, as when it's reserved. So the
+// same serial is news from the same station, though never from another.
+fn Sighting.is_replaced_by(self, station: Str, serial: Int) -> Bool {
+  serial > @serial or (serial == @serial and station == @station)
+}
+
+// Takes in a report that came through this station, unless it's late or about a visiting bike.
+pub fn Fleet.hear(edit self, station: Str, report: Report) {
+  // A late message from a previous station changes nothing.
+  claim if (old @sightings).get(report.bike) is some(known)
+      and station != known.station
+      and report.serial <= known.serial {
+    @sightings.get(report.bike) == known
+  }
+
+  // A newer one is always believed, even if its count is lower.
+  claim if @members.has(report.bike)
+      and ((old @sightings).get(report.bike) is not some(known) or report.serial > known.serial) {
+    @sightings.get(report.bike) is some(seen)
+      and seen.station == station
+      and seen.stage == report.stage(@image)
+  }
+
+  claim every other: Text {
+    other == report.bike or @sightings.get(other) == (old @sightings).get(other)
+  }
+
+  if not @members.has(report.bike) { return }
+  if @sightings.get(report.bike) is some(known)
+      and not known.is_replaced_by(station, report.serial) {
+    return
+  }
+
+  @sightings[report.bike] = Sighting { station, serial: report.serial, stage: report.stage(@image) }
+}
+
+// Returns the bike's stage, if this station is the last that it's known to have docked at.
+pub fn Fleet.stage_at(self, station: Str, bike: Str) -> Stage? {
+  sighting = try @sightings.get(bike)
+  if sighting.station == station { sighting.stage } else { none }
+}
+
+// However two messages are delayed, they leave a bike in the same place and at the same stage.
+pub fn order_of_arrival_is_ignored(fleet: Fleet, a: (Text, Report), b: (Text, Report)) -> Bool {
+  claim if a.1.bike == b.1.bike and a.1.serial != b.1.serial { result }
+
+  var in_order = copy fleet, swapped = copy fleet
+  in_order.hear(a.0, a.1)
+  in_order.hear(b.0, b.1)
+  swapped.hear(b.0, b.1)
+  swapped.hear(a.0, a.1)
+  in_order.sightings.get(a.1.bike) == swapped.sightings.get(a.1.bike)
+}

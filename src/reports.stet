@@ -1,0 +1,58 @@
+// What a station says about a docked bike, and how far along that shows the bike to be.
+import json { Json }
+import ./firmware { Image }
+
+// Only an available bike can be rented. An unavailable one may be reserved, or low on charge.
+pub type Status = available | unavailable | installing | workshop
+
+pub data Report {
+  bike: Text,
+  // The lock raises this whenever it docks or anything below changes, so it puts the reports of
+  // different stations in order.
+  serial: Int,
+  status: Status,
+  running: Text,  // The id of the software that the lock runs.
+
+  // The id of the software that it's receiving, if any, and what has become of that.
+  image: Text? = none,
+  chunks: Int = 0,
+  install_failed: Bool = false,
+}
+
+pub Report is Json
+
+pub table Fault  | text: Str {
+  in_repair      | "held for repair"
+  install_failed | "the installation failed"
+  bad_count      | "its lock reports an impossible chunk count"
+}
+
+pub type Stage = copying(chunks: Size) | copied | installing | updated | workshop(Fault)
+
+pub fn Report.stage(self, image: Image) -> Stage {
+  claim (result is :updated) == (@running == image.id)
+
+  // The count is the lock's own. Chunks of other software don't count.
+  claim if result is :copying(count) {
+    count < image.chunk_count and count == if @image == image.id { @chunks } else { 0 }
+  }
+
+  claim if result is :copied {
+    @image == image.id and @chunks == image.chunk_count and not @install_failed
+  }
+
+  // A working bike that lacks some chunks isn't given up on.
+  claim if @running != image.id
+      and @status is :available | :unavailable
+      and (@image != image.id or (0 <= @chunks < image.chunk_count and not @install_failed)) {
+    result is :copying(_)
+  }
+
+  if @running == image.id { return :updated }
+  if @status is :workshop { return :workshop(:in_repair) }
+  if @status is :installing { return :installing }
+  if @image != image.id { return :copying(0) }
+  if @install_failed { return :workshop(:install_failed) }
+  if not 0 <= @chunks <= image.chunk_count { return :workshop(:bad_count) }
+  if @chunks == image.chunk_count { :copied } else { :copying(@chunks) }
+}
