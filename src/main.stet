@@ -5,6 +5,8 @@ import io
 import settings
 import ./campaign { Campaign }
 import ./firmware { Firmware }
+import ./fleet { Fleet }
+import ./summary
 
 // Updates the locks of a fleet of shared bikes, while riders keep using them.
 data Options {
@@ -19,8 +21,7 @@ fn run(options: Options) -> u8 {
   software = Firmware.of(io.read(options.firmware.path()))
     else fail error.other("{options.firmware} is empty")
 
-  chunks = software.image.chunk_count.with_noun("chunk", "chunks")
-  Console.print("{chunks} for {plan.fleet.size.with_noun("bike", "bikes")}")
+  io.write_stdout(summary.final_list(Fleet.new(software.image, plan.fleet)))
   0
 }
 

@@ -8,10 +8,11 @@ fn with_files(scene: fn()) {
   scenarios.run(main, autostart: false, files: [("campaign.json", plan), ("lock.bin", "v2")], scene)
 }
 
-test "the campaign and the software are read" {
+test "with no stations, every bike is unseen" {
   with_files(() => {
-    expect run_command("campaign.json lock.bin")
-      == CommandResult { stdout: "1 chunk for 2 bikes\n" }
+    expect run_command("campaign.json lock.bin") == CommandResult {
+      stdout: "updated (0)\npartial (0)\nunseen (2)\n  b1\n  b2\nworkshop (0)\n",
+    }
   })
 }
 

@@ -1,0 +1,33 @@
+import ./reports { Report }
+import ./samples { holding, new_image }
+
+test "each bike is listed under its outcome, in the fleet's order" {
+  var bikes = Fleet.new(new_image, ["h", "g", "f", "e", "d", "c", "b", "a"])
+  bikes.hear("quay", Report { ..holding("a", 0), running: "new" })
+  bikes.hear("quay", holding("b", 0))
+  bikes.hear("park", holding("c", 4))
+  bikes.hear("park", holding("d", 10))
+  bikes.hear("park", holding("e", 10, status: :installing))
+  bikes.hear("depot", holding("f", 2, status: :workshop))
+  bikes.hear("mill", Report { ..holding("g", 10), install_failed: true })
+  expect final_list(bikes) == """
+    updated (1)
+      a
+    partial (4)
+      e: installing, but not known to have finished, last at park
+      d: all chunks, but not installed, last at park
+      c: 4 of 10 chunks, last at park
+      b: 0 of 10 chunks, last at quay
+    unseen (1)
+      h
+    workshop (2)
+      g: the installation failed, last at mill
+      f: held for repair, last at depot
+
+    """
+}
+
+test "an empty fleet still has the four headings" {
+  expect final_list(Fleet.new(new_image, []))
+    == "updated (0)\npartial (0)\nunseen (0)\nworkshop (0)\n"
+}
