@@ -1,5 +1,6 @@
 // The campaign file, which says which bikes to update, at which stations, and until when.
 import json { Json }
+import time
 
 // An id is one part of a URL's path, and one word of the final list.
 pub type Id = Text where is_id(it), "must be one word with no slash, and not . or .."
@@ -27,6 +28,13 @@ pub type BikeIds = List<Id> where Set.of(it).size == it.size, "has the same bike
 pub type Stations = List<Station>
   where Set.of(it.map(station => station.id)).size == it.size, "has the same station twice"
 
-pub data Campaign { ends_at: Moment, fleet: BikeIds, stations: Stations }
+pub type Period = time.Seconds where it > 0s, "must be more than 0"
 
-pub Campaign is Json
+pub data Campaign {
+  ends_at: Moment,
+  poll_every: Period = 5s,  // How long to leave between two looks at a station.
+  fleet: BikeIds,
+  stations: Stations,
+}
+
+pub Campaign is Json { poll_every as "poll_seconds" }

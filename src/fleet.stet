@@ -57,6 +57,10 @@ pub fn Fleet.stage_at(self, station: Str, bike: Str) -> Stage? {
   if sighting.station == station { sighting.stage } else { none }
 }
 
+pub fn Fleet.is_all_updated(self) -> Bool {
+  @members.all(bike => @sightings.get(bike)?.stage == :updated)
+}
+
 // However two messages are delayed, they leave a bike in the same place and at the same stage.
 pub fn order_of_arrival_is_ignored(fleet: Fleet, a: (Text, Report), b: (Text, Report)) -> Bool {
   claim if a.1.bike == b.1.bike and a.1.serial != b.1.serial { result }

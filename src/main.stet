@@ -1,12 +1,17 @@
 // lock-update CAMPAIGN FIRMWARE
+//
+// STATIONS_URL says where the stations' gateway is, and STATIONS_TOKEN is its token.
 import cli
+import client
 import error
 import io
 import settings
 import ./campaign { Campaign }
 import ./firmware { Firmware }
 import ./fleet { Fleet }
+import ./gateway { Gateway }
 import ./summary
+import ./worker { Worker }
 
 // Updates the locks of a fleet of shared bikes, while riders keep using them.
 data Options {
@@ -21,8 +26,13 @@ fn run(options: Options) -> u8 {
   software = Firmware.of(io.read(options.firmware.path()))
     else fail error.other("{options.firmware} is empty")
 
-  io.write_stdout(summary.final_list(Fleet.new(software.image, plan.fleet)))
-  0
+  before = Fleet.new(software.image, plan.fleet)
+  worker = Worker { plan, stations: Gateway.from_env() }
+
+  // The worker logs a station's outage once, where the pool would log every call that failed.
+  bikes = with Http = client.new_pool(quiet: true) { worker.run(before) }
+  io.write_stdout(summary.final_list(bikes))
+  if bikes.is_all_updated() { 0 } else { 1 }
 }
 
 fn main() -> u8 {

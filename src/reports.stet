@@ -21,6 +21,16 @@ pub data Report {
 
 pub Report is Json
 
+// All the bikes that were docked at a station at one moment. The revision is one that the station
+// has never used before whenever a bike arrives, leaves or changes its status.
+pub data Listing { revision: Text, bikes: Docked }
+
+pub Listing is Json
+
+// A bike that was listed twice would count as two available ones.
+pub type Docked = List<Report>
+  where Set.of(it.map(report => report.bike)).size == it.size, "has the same bike twice"
+
 pub table Fault  | text: Str {
   in_repair      | "held for repair"
   install_failed | "the installation failed"
