@@ -1,0 +1,95 @@
+// Decides which chunk a station sends next. A slot is given out for one chunk at a time, so a bike
+// that arrives nearly done doesn't wait for a whole transfer.
+import ./fleet { Fleet }
+import ./reports { Listing }
+import ./rests { Rests }
+
+// Only `Feed.start_next` makes one, so every chunk that's sent has passed its claims.
+pub type Chunk { pub readonly station: Text, pub readonly bike: Text, pub readonly number: Size }
+
+pub type Feed {
+  station: Text,
+  slots: Int,
+  docked: List<Text>,  // The bikes in the station's latest listing.
+  busy: Set<Text>,     // The bikes that a chunk is on its way to.
+  rests: Rests,
+}
+  claim @busy.size <= @slots
+
+pub fn Feed.new(station: Str, slots: Int) -> Feed {
+  require slots >= 0
+
+  Feed { station, slots, docked: [], busy: Set(), rests: Rests.new() }
+}
+
+pub fn Feed.hear_listing(edit self, listing: Listing) {
+  @docked = listing.bikes.map(report => report.bike)
+  @rests.forget_departed(listing)
+}
+
+// Stops sending until the next listing.
+pub fn Feed.pause(edit self) { @docked.clear() }
+
+// Returns the chunk count of a docked bike, if it could be sent a chunk now.
+fn Feed.waiting_count(self, bikes: Fleet, bike: Str, now: MonotonicTime) -> Size? {
+  if @busy.has(bike) or @rests.is_resting(bike, now) { return none }
+  :copying(count) = try bikes.stage_at(@station, bike) else return none
+  count
+}
+
+// Takes a slot for the next chunk of the bike that's closest to done.
+pub fn Feed.start_next(edit self, bikes: Fleet, now: MonotonicTime) -> Chunk? {
+  // The chunk goes where the bike last docked, and is the one after those that it reported.
+  claim if result is some(chunk) {
+    chunk.station == @station
+      and @docked.has(chunk.bike)
+      and bikes.sightings.get(chunk.bike) is some(seen)
+      and seen.station == chunk.station
+      and seen.stage == :copying(chunk.number)
+  }
+
+  // It takes a slot that was free, and the other transfers keep theirs.
+  claim if result is some(chunk) { @busy.has(chunk.bike) and not (old @busy).has(chunk.bike) }
+  claim every bike: Text {
+    if (old @busy).has(bike) { @busy.has(bike) }
+  }
+
+  // No slot is left idle while a bike waits, and no waiting bike is closer to done.
+  claim every bike in @docked {
+    if (old @busy).size < @slots
+        and not (old @busy).has(bike)
+        and not @rests.is_resting(bike, now)
+        and bikes.sightings.get(bike) is some(seen)
+        and seen.station == @station
+        and seen.stage is :copying(count) {
+      result is some(chunk) and chunk.number >= count
+    }
+  }
+
+  if @busy.size >= @slots { return none }
+  var best: Chunk? = none
+  for bike in @docked {
+    number = @waiting_count(bikes, bike, now) else continue
+    if best is some(leader) and leader.number >= number { continue }
+    best = Chunk { station: @station, bike, number }
+  }
+
+  next = try best
+  @busy.add(next.bike)
+  next
+}
+
+// Frees the chunk's slot. Only a report from the bike shows that it arrived, so whatever the
+// station answered, a bike whose count hasn't gone up has had a setback.
+pub fn Feed.finish(edit self, chunk: Chunk, bikes: Fleet, now: MonotonicTime) {
+  claim every bike: Text {
+    @busy.has(bike) == (bike != chunk.bike and (old @busy).has(bike))
+  }
+
+  @busy.swap_remove(chunk.bike)
+  if bikes.stage_at(@station, chunk.bike) is some(:copying(count)) and count <= chunk.number {
+    @rests.note_setback(chunk.bike, now)
+  } else {
+    @rests.note_success(chunk.bike)
+  }
+}

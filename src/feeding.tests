@@ -1,0 +1,54 @@
+import ./reports { Report }
+import ./samples { holding, new_image }
+
+fn quay_with(slots: Int, docked: [Report]) -> (Feed, Fleet) {
+  var feed = Feed.new("quay", slots), bikes = Fleet.new(new_image, ["a", "b", "c", "d"])
+  for report in docked { bikes.hear("quay", report) }
+  feed.hear_listing(Listing { revision: "1", bikes: copy docked })
+  (feed, bikes)
+}
+
+fn chunk_for(bike: Str, number: Size) -> Chunk { Chunk { station: "quay", bike, number } }
+
+test "the slots go to the bikes that are closest to done, and the first listed wins a tie" {
+  now = Clock.monotonic()
+  var (feed, bikes) =
+    quay_with(2, [holding("a", 1), holding("b", 4), holding("c", 8), holding("d", 4)])
+  expect feed.start_next(bikes, now) == chunk_for("c", 8)
+  expect feed.start_next(bikes, now) == chunk_for("b", 4)
+  expect feed.start_next(bikes, now) is none
+
+  bikes.hear("quay", holding("c", 10, serial: 2))
+  feed.finish(chunk_for("c", 8), bikes, now)
+  expect feed.start_next(bikes, now) == chunk_for("d", 4)
+}
+
+test "nothing is sent to a bike that's done, in repair, a visitor or known to have moved on" {
+  docked = [holding("a", 10), holding("b", 1, status: :workshop), holding("c", 1), holding("x", 1)]
+  var (feed, bikes) = quay_with(4, docked)
+  bikes.hear("park", holding("c", 1, serial: 2))
+  expect feed.start_next(bikes, Clock.monotonic()) is none
+}
+
+test "nothing is sent once a bike has left, or the station is paused" {
+  var (feed, bikes) = quay_with(1, [holding("a", 1)])
+  if each(true, false) {
+    feed.pause()
+  } else {
+    feed.hear_listing(Listing { revision: "2", bikes: [] })
+  }
+
+  expect feed.start_next(bikes, Clock.monotonic()) is none
+}
+
+test "a bike that doesn't advance gives up its slot for a while, and resumes from its own count" {
+  now = Clock.monotonic()
+  count = each(8, 5)
+  var (feed, bikes) = quay_with(2, [holding("a", 8), holding("b", 0)])
+  expect feed.start_next(bikes, now) == chunk_for("a", 8)
+  bikes.hear("quay", holding("a", count, serial: 2))
+  feed.finish(chunk_for("a", 8), bikes, now)
+  expect feed.start_next(bikes, now) == chunk_for("b", 0)
+  expect feed.start_next(bikes, now + 1s) is none
+  expect feed.start_next(bikes, now + 2s) == chunk_for("a", count)
+}

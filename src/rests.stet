@@ -1,0 +1,30 @@
+// A bike rests after each setback, for longer each time, so that a faulty one can't keep a
+// station's other bikes waiting.
+import backoff
+import ./reports { Listing }
+
+const first_rest = 2s
+const longest_rest = 5m
+
+data Rest { setbacks: Int, until: MonotonicTime }
+
+pub type Rests { by_bike: Map<Text, Rest> }
+
+pub fn Rests.new() -> Rests { Rests { by_bike: Map() } }
+
+pub fn Rests.is_resting(self, bike: Str, now: MonotonicTime) -> Bool {
+  @by_bike.get(bike) is some(rest) and now < rest.until
+}
+
+pub fn Rests.note_setback(edit self, bike: Str, now: MonotonicTime) {
+  setbacks = (@by_bike.get(bike)?.setbacks else 0) + 1
+  until = now + backoff.delay_after(setbacks, first_rest, longest_rest)
+  @by_bike[bike] = Rest { setbacks, until }
+}
+
+pub fn Rests.note_success(edit self, bike: Str) { @by_bike.swap_remove(bike) }
+
+// The trouble may have been the dock's, so a bike that leaves starts afresh when it comes back.
+pub fn Rests.forget_departed(edit self, listing: Listing) {
+  @by_bike.retain((bike, _) => listing.bikes.any(report => report.bike == bike))
+}
