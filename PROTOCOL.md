@@ -20,3 +20,15 @@ named by its SHA-256 hash, in lower-case hex.
 | `image` | The software that the lock is receiving. If there's none, this and the next two can be left out. |
 | `chunks` | How many chunks of `image` the lock holds. |
 | `install_failed` | Whether installing `image` was tried and failed. |
+
+## Copy a chunk
+`PUT /stations/STATION/bikes/BIKE/images/IMAGE/chunks/N` has 4,096 bytes of the software as its
+body, or fewer in the last chunk. Chunks are numbered from 0.
+
+The lock stores the chunk only if N is the number of chunks that it holds of that image, so a
+repeated or late one does no harm. Chunk 0 of a new image replaces what it holds of any other.
+Whether or not it's stored, the answer is 200 with the bike's report, in the same form as in a
+listing. The answer is 404 if the bike isn't docked there, and 503 if the station has no free slot,
+which can happen after the worker has given up on a request.
+
+The bike stays available throughout. If a rider takes it, the chunk is just lost.

@@ -12,13 +12,21 @@ pub fn software_id() -> Text { codec.hex(sha256.sha256(software())) }
 pub data Bike {
   station: Text?,  // This is none during a ride.
   report: Report,
+  stored: List<u8> = [],
 }
+
+pub const chunk_time = 1s
+
+pub data Delivery { station: Text, bike: Text, number: Int, at: Moment }
 
 pub shared type City {
   pub bikes: Map<Text, Bike> = Map(),
+  pub deliveries: List<Delivery> = [],
   revisions: Map<Text, Int> = Map(),
   // How long each station's answers take to arrive.
   delays: Map<Text, Duration> = Map(),
+  // The bikes whose locks store nothing.
+  deaf: Set<Text> = Set(),
 }
 
 pub fn City.new() -> City { City {} }
@@ -35,6 +43,20 @@ pub fn City.add(
 }
 
 pub fn City.set_delay(edit self, station: Str, delay: Duration) { @delays[station] = delay }
+
+pub fn City.make_deaf(edit self, bike: Str) { @deaf.add(bike) }
+
+// Leaves the lock with this many chunks of the new software.
+pub fn City.set_chunks(edit self, id: Str, chunks: Int) {
+  edit bike = @bikes[id]
+  bike.stored = copy software().first_items(chunks * 4096)
+  bike.report = Report {
+    ..bike.report,
+    serial: bike.report.serial + 1,
+    image: software_id(),
+    chunks,
+  }
+}
 
 // Returns false if the bike isn't there for a rider to take.
 pub fn City.rent(edit self, id: Str) -> Bool {
@@ -59,6 +81,22 @@ fn City.listing(self, station: Str) -> Listing {
   Listing { revision: "r{@revisions.get(station) else 0}", bikes: docked.map(bike => bike.report) }
 }
 
+fn City.receive(edit self, delivery: Delivery, image: Str, bytes: [u8]) -> FakeResponse {
+  edit bike = @bikes[delivery.bike]
+  if bike.station != delivery.station { return FakeResponse { status: 404 } }
+  @deliveries.push(delivery)
+
+  held = if bike.report.image == image { bike.report.chunks } else { 0 }
+  if delivery.number == held and not @deaf.has(delivery.bike) {
+    bike.stored.truncate(held * 4096)
+    bike.stored.extend(bytes)
+    expect software().starts_with(bike.stored)
+    bike.report = Report { ..bike.report, serial: bike.report.serial + 1, image, chunks: held + 1 }
+  }
+
+  FakeResponse { body: json.encode(bike.report), delay_ms: chunk_time.ms() }
+}
+
 pub City is Peers {
   fn respond(edit self, request: PeerRequest) -> FakeResponse {
     if request.header("authorization") != "Bearer test-token" {
@@ -67,9 +105,15 @@ pub City is Peers {
 
     response = match request.route {
       ["GET", "stations", station] => FakeResponse { body: json.encode(@listing(station)) }
+      ["PUT", "stations", station, "bikes", bike, "images", image, "chunks", digits] => {
+        number = digits.to_int() else panic("a chunk's number is a number")
+        bytes = request.binary_body else copy request.body.bytes
+        @receive(Delivery { station, bike, number, at: request.at }, image, bytes)
+      }
       else => panic("the protocol has no such request")
     }
 
-    FakeResponse { ..response, delay_ms: (@delays.get(request.route[2]) else 0s).ms() }
+    delay = @delays.get(request.route[2]) else 0s
+    FakeResponse { ..response, delay_ms: response.delay_ms + delay.ms() }
   }
 }

@@ -1,6 +1,9 @@
 // The HTTP gateway through which all the stations are reached. PROTOCOL.md describes it.
+import error
 import web
-import ./reports { Listing }
+import ./feeding { Chunk }
+import ./firmware { Firmware }
+import ./reports { Listing, Report }
 
 pub const timeout = 10s
 
@@ -14,4 +17,18 @@ pub fn Gateway.from_env() -> Gateway {
 
 pub fn Gateway.list_bikes(self, station: Str) -> Listing {
   @api.get_json<Listing>("/stations/{station}")
+}
+
+// Returns the bike's report, or none if it has left. The request holds nothing, so a rider can take
+// the bike at any moment.
+pub fn Gateway.send_chunk(self, chunk: Chunk, software: Firmware) -> Report? {
+  body: web.Body = :bytes("application/octet-stream", software.chunk(chunk.number))
+  response = @api.request(
+    "/stations/{chunk.station}/bikes/{chunk.bike}/images/{software.image.id}/chunks/{chunk.number}",
+    web.Request { method: "PUT", body },
+  ) catch error.Error { cause: :missing, .. } {
+    return none
+  }
+
+  response.parse_json<Report>()
 }

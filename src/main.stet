@@ -27,7 +27,7 @@ fn run(options: Options) -> u8 {
     else fail error.other("{options.firmware} is empty")
 
   before = Fleet.new(software.image, plan.fleet)
-  worker = Worker { plan, stations: Gateway.from_env() }
+  worker = Worker { plan, software, stations: Gateway.from_env() }
 
   // The worker logs a station's outage once, where the pool would log every call that failed.
   bikes = with Http = client.new_pool(quiet: true) { worker.run(before) }

@@ -2,7 +2,7 @@
 import json
 import server/scenarios {
   Behavior, CommandResult, HostProcess, Peers, peer_address, run_command, set_peer,
-  set_peer_behavior, start_command, wait, write_file,
+  set_peer_behavior, start_command, wait, wait_for, write_file,
 }
 import ./campaign { Station }
 import ./city { City }
@@ -117,6 +117,113 @@ test "a listing that makes no sense is ignored" {
     write_campaign(["a"], 10s)
     run = run_command(arguments)
     expect run.stdout.contains("unseen (1)") and run.stderr.contains("can't list its bikes")
+  })
+}
+
+// ## Copying
+
+// Returns the chunks that reached a docked bike, each as its station, its bike and its number.
+fn deliveries() -> Text {
+  Peers.deliveries.map(sent => "{sent.station}:{sent.bike}{sent.number}").join(" ")
+}
+
+fn wait_for_deliveries(count: Int) { wait_for(1m, () => Peers.deliveries.size >= count) }
+
+test "a bike is rented in the middle of a chunk, and carries on at the next station" {
+  with_city(() => {
+    Peers.add("a", "quay")
+    write_campaign(["a"], 1m)
+    worker = start_command(arguments)
+    wait_for_deliveries(2)
+    ride("a", "park")
+
+    expect finish(worker).stderr == ""
+    expect deliveries() == "quay:a0 quay:a1 park:a2 park:a3 park:a4"
+    expect Peers.bikes["a"].stored == city.software()
+  })
+}
+
+test "a bike that lost chunks on a ride carries on from its own count" {
+  with_city(() => {
+    Peers.add("a", "quay")
+    write_campaign(["a"], 1m)
+    worker = start_command(arguments)
+    wait_for_deliveries(3)
+    Peers.set_chunks("a", 1)
+    ride("a", "park")
+
+    _ = finish(worker)
+    expect deliveries() == "quay:a0 quay:a1 quay:a2 park:a1 park:a2 park:a3 park:a4"
+  })
+}
+
+test "a late answer to a chunk neither holds up the next station nor moves the bike back" {
+  with_city(() => {
+    Peers.add("a", "quay")
+    Peers.set_delay("quay", 8s)
+    write_campaign(["a"], 1m)
+    worker = start_command(arguments)
+    wait_for_deliveries(1)
+    ride("a", "park")
+
+    expect finish(worker).stdout.contains("a: all chunks, but not installed, last at park")
+    expect deliveries() == "quay:a0 park:a1 park:a2 park:a3 park:a4"
+    expect Peers.deliveries[1].at - Peers.deliveries[0].at < 6s
+  })
+}
+
+test "a bike that arrives nearly done takes the slot at once" {
+  with_city(() => {
+    Peers.add("a", "quay")
+    Peers.add("b", "quay")
+    Peers.add("c", "quay")
+    Peers.set_chunks("b", 1)
+    Peers.set_chunks("c", 4)
+    expect Peers.rent("c")
+    write_campaign(["a", "b", "c"], 1m)
+    worker = start_command(arguments)
+    wait_for_deliveries(1)
+    Peers.dock("c", "quay")
+
+    _ = finish(worker)
+    expect deliveries()
+      == "quay:b1 quay:b2 quay:b3 quay:b4 quay:a0 quay:c4 quay:a1 quay:a2 quay:a3 quay:a4"
+  })
+}
+
+test "each station fills its slots, and no more" {
+  with_city(() => {
+    fleet: List<Text> = ["a", "b", "c", "d", "e", "f", "g", "h"]
+    for at, bike in fleet {
+      Peers.add(bike, if at < 5 { "quay" } else { "park" })
+    }
+
+    write_campaign(fleet, 1m, slots: 2)
+    _ = run_command(arguments)
+
+    sent = Peers.deliveries
+    for station in ["quay", "park"] {
+      at_once = sent.map(chunk => sent.count(other => {
+        other.station == station and other.at <= chunk.at < other.at + city.chunk_time
+      }))
+
+      expect at_once.max() == 2
+    }
+
+    expect sent.size == 8 * 5
+  })
+}
+
+test "a lock that stores nothing doesn't keep the others waiting" {
+  with_city(() => {
+    Peers.add("a", "quay")
+    Peers.add("b", "quay")
+    Peers.set_chunks("a", 4)
+    Peers.make_deaf("a")
+    write_campaign(["a", "b"], 1m)
+    expect run_command(arguments).stdout.contains("a: 4 of 5 chunks")
+    expect Peers.bikes["b"].stored == city.software()
+    expect 3 <= Peers.deliveries.count(sent => sent.bike == "a") <= 6
   })
 }
 
