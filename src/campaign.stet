@@ -1,6 +1,7 @@
 // The campaign file, which says which bikes to update, at which stations, and until when.
 import json { Json }
 import time
+import tzdata
 
 // An id is one part of a URL's path, and one word of the final list.
 pub type Id = Text where is_id(it), "must be one word with no slash, and not . or .."
@@ -14,11 +15,15 @@ fn is_id(text: Str) -> Bool {
 
 pub type Slots = Int where it >= 1
 pub type BikeCount = Int where it >= 0
+pub type Rate = u32
 
 pub data Station {
   id: Id,
   slots: Slots,        // How many bikes it can feed at once.
   minimum: BikeCount,  // How many available bikes an installation has to leave there.
+
+  // The rentals that it expects in each hour of the day, from local midnight on.
+  rentals_per_hour: [Rate; 24] = [0; 24],
 }
 
 pub Station is Json
@@ -30,9 +35,17 @@ pub type Stations = List<Station>
 
 pub type Period = time.Seconds where it > 0s, "must be more than 0"
 
+pub type ZoneName = Text
+  where tzdata.load(it) is not none, "must be a time zone, such as Europe/Paris"
+
+// The spec says that an installation is brief.
+pub type InstallSeconds = Int where 1 <= it <= 3600
+
 pub data Campaign {
   ends_at: Moment,
-  poll_every: Period = 5s,  // How long to leave between two looks at a station.
+  time_zone: ZoneName,
+  install_seconds: InstallSeconds,  // How long an installation keeps a bike out of service.
+  poll_every: Period = 5s,          // How long to leave between two looks at a station.
   fleet: BikeIds,
   stations: Stations,
 }

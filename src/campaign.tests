@@ -1,11 +1,12 @@
-fn parse(fleet: Str, stations: Str) -> Campaign {
-  json.decode_strict<Campaign>(
-    "\{\"ends_at\": \"2027-03-01T10:00:00Z\", \"fleet\": [{fleet}], \"stations\": [{stations}]}"
-  )
+fn parse(fleet: Str, stations: Str, time_zone: Str = "UTC") -> Campaign {
+  json.decode_strict<Campaign>("""
+    \{"ends_at": "2027-03-01T10:00:00Z", "time_zone": "{time_zone}", "install_seconds": 90,
+      "fleet": [{fleet}], "stations": [{stations}]}
+    """)
 }
 
-fn refusal(fleet: Str, stations: Str) -> Text {
-  _ = parse(fleet, stations) catch e { return "{e}" }
+fn refusal(fleet: Str, stations: Str, time_zone: Str = "UTC") -> Text {
+  _ = parse(fleet, stations, time_zone) catch e { return "{e}" }
   "it was accepted"
 }
 
@@ -30,4 +31,10 @@ test "an id can't change a URL or a line of the list" {
 test "a station needs a slot, and its minimum isn't negative" {
   expect refusal("", `{"id": "quay", "slots": 0, "minimum": 1}`).contains("stations[0].slots")
   expect refusal("", `{"id": "quay", "slots": 1, "minimum": -1}`).contains("stations[0].minimum")
+}
+
+test "demand needs a real time zone, and a number for each hour" {
+  expect refusal("", quay, time_zone: "Paris").contains("must be a time zone")
+  expect refusal("", `{"id": "quay", "slots": 1, "minimum": 1, "rentals_per_hour": [1, 2]}`)
+    .contains("stations[0].rentals_per_hour")
 }

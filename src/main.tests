@@ -27,6 +27,8 @@ fn write_campaign(fleet: [Text], lasting: Duration, slots: Int = 1, minimum: Int
   stations = ["quay", "park"].map(id => Station { id, slots, minimum })
   plan = Campaign {
     ends_at: Clock.now() + lasting,
+    time_zone: "UTC",
+    install_seconds: 60,
     fleet: fleet.map(bike => campaign.Id(bike)),
     stations,
   }
