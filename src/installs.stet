@@ -1,0 +1,66 @@
+// Decides whether a station can spare a bike for its installation.
+import ./campaign { Station }
+import ./fleet { Fleet }
+import ./reports { Listing, Report }
+import ./rests { Rests }
+
+// An order to install. Only `choose` makes one. The station carries it out only if it's still at
+// this revision, so the bikes that were counted are still there, however late the order arrives.
+pub type Order { pub readonly station: Text, pub readonly bike: Text, pub readonly revision: Text }
+
+fn is_ready(report: Report, station: Str, bikes: Fleet) -> Bool {
+  report.status is :available
+    and report.stage(bikes.image) is :copied
+    and bikes.stage_at(station, report.bike) == :copied
+}
+
+// Picks one bike. Its installation changes the revision, so a second needs a new listing.
+pub fn choose(
+  station: Station,
+  listing: Listing,
+  for_riders: Size,
+  bikes: Fleet,
+  resting: Rests,
+  now: MonotonicTime,
+) -> Order? {
+  spec available = listing.bikes.count(report => report.status is :available)
+
+  // The station is left with its minimum, even after the expected riders have come.
+  claim if result is some(order) {
+    available - 1 - for_riders >= station.minimum
+      and order.station == station.id
+      and order.revision == listing.revision
+  }
+
+  // Nobody's reserved bike is taken, and nor is one that lacks a chunk, has already been tried or
+  // doesn't need the software.
+  claim if result is some(order) {
+    any report in listing.bikes {
+      report.bike == order.bike
+        and report.status is :available
+        and report.image == bikes.image.id
+        and report.chunks == bikes.image.chunk_count
+        and not report.install_failed
+        and report.running != bikes.image.id
+    }
+  }
+
+  // A ready bike that can be spared isn't left waiting.
+  claim every report in listing.bikes {
+    if available - 1 - for_riders >= station.minimum
+        and is_ready(report, station.id, bikes)
+        and not resting.is_resting(report.bike, now) {
+      result is not none
+    }
+  }
+
+  if listing.bikes.count(report => report.status is :available) - for_riders <= station.minimum {
+    return none
+  }
+
+  chosen = try listing.bikes.first_where(report => {
+    is_ready(report, station.id, bikes) and not resting.is_resting(report.bike, now)
+  })
+
+  Order { station: station.id, bike: chosen.bike, revision: listing.revision }
+}

@@ -1,0 +1,47 @@
+import ./reports { Status }
+import ./samples { holding, new_image }
+
+// Returns the bike that's chosen at a station whose minimum is 2.
+fn chosen(docked: [Report], for_riders: Size = 0, resting: [Str] = [], moved: [Str] = []) -> Text? {
+  now = Clock.monotonic()
+  var bikes = Fleet.new(new_image, ["a", "b", "c", "d"]), waits = Rests.new()
+  for report in docked { bikes.hear("quay", report) }
+  for bike in moved { bikes.hear("park", holding(bike, 10, serial: 2)) }
+  for bike in resting { waits.note_setback(bike, now) }
+
+  station = Station { id: "quay", slots: 1, minimum: 2 }
+  listing = Listing { revision: "7", bikes: copy docked }
+  choose(station, listing, for_riders, bikes, waits, now)?.bike
+}
+
+test "an installation may leave exactly the minimum, and no fewer" {
+  expect chosen([holding("a", 0), holding("b", 10), holding("c", 10)]) == "b"
+  expect chosen([holding("b", 10), holding("c", 10)]) is none
+  expect chosen([]) is none
+}
+
+test "only bikes that can be rented count toward the minimum, and a visitor is one" {
+  status = each<Status>(:unavailable, :installing, :workshop)
+  expect chosen([holding("a", 10), holding("b", 0), holding("c", 0, status: status)]) is none
+  expect chosen([holding("visitor", 10), holding("a", 10), holding("b", 0)]) == "a"
+}
+
+test "bikes are kept for the riders who are expected" {
+  docked = [holding("a", 10), holding("b", 0), holding("c", 0), holding("d", 0)]
+  expect chosen(docked, for_riders: 1) == "a"
+  expect chosen(docked, for_riders: 2) is none
+}
+
+test "a bike that's reserved, lacks a chunk or has failed isn't chosen" {
+  first = each(holding("a", 10, status: :unavailable), holding("a", 9), Report {
+    ..holding("a", 10),
+    install_failed: true,
+  })
+
+  expect chosen([first, holding("b", 0), holding("c", 0), holding("d", 10)]) == "d"
+}
+
+test "a bike that's resting or known to have moved on is passed over" {
+  docked = [holding("a", 10), holding("b", 10), holding("c", 10), holding("d", 0)]
+  expect chosen(docked, resting: ["a"], moved: ["b"]) == "c"
+}
