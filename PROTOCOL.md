@@ -32,3 +32,15 @@ listing. The answer is 404 if the bike isn't docked there, and 503 if the statio
 which can happen after the worker has given up on a request.
 
 The bike stays available throughout. If a rider takes it, the chunk is just lost.
+
+## Install
+`POST /stations/STATION/bikes/BIKE/images/IMAGE/install` has the body `{"if_revision": "41"}`.
+
+**The station compares the revision and takes the bike out of service in one step.** If its revision
+is any other, it does nothing and answers 409. The worker counted the available bikes in that
+revision's listing, so this is what keeps the minimum when a rider gets there first, or when an
+order is delayed or repeated.
+
+Otherwise the answer is 200 with the bike's report, whose status is now `installing`. The lock checks
+the image against its hash, and installs it. Then the bike goes back into service, and reports either
+the new software in `running`, or `install_failed`.

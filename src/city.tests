@@ -13,20 +13,29 @@ pub data Bike {
   station: Text?,  // This is none during a ride.
   report: Report,
   stored: List<u8> = [],
+  install_ends: Moment? = none,
 }
 
 pub const chunk_time = 1s
+pub const install_time = 20s
 
 pub data Delivery { station: Text, bike: Text, number: Int, at: Moment }
+
+pub data Installation { station: Text, bike: Text, at: Moment }
 
 pub shared type City {
   pub bikes: Map<Text, Bike> = Map(),
   pub deliveries: List<Delivery> = [],
+  pub installations: List<Installation> = [],
+  pub stale_orders: Int = 0,
+  minimum: Int = 0,
   revisions: Map<Text, Int> = Map(),
   // How long each station's answers take to arrive.
   delays: Map<Text, Duration> = Map(),
   // The bikes whose locks store nothing.
   deaf: Set<Text> = Set(),
+  // The bikes whose installations fail.
+  brittle: Set<Text> = Set(),
 }
 
 pub fn City.new() -> City { City {} }
@@ -44,6 +53,8 @@ pub fn City.add(
 
 pub fn City.set_delay(edit self, station: Str, delay: Duration) { @delays[station] = delay }
 
+pub fn City.set_minimum(edit self, minimum: Int) { @minimum = minimum }
+pub fn City.make_brittle(edit self, bike: Str) { @brittle.add(bike) }
 pub fn City.make_deaf(edit self, bike: Str) { @deaf.add(bike) }
 
 // Leaves the lock with this many chunks of the new software.
@@ -97,18 +108,63 @@ fn City.receive(edit self, delivery: Delivery, image: Str, bytes: [u8]) -> FakeR
   FakeResponse { body: json.encode(bike.report), delay_ms: chunk_time.ms() }
 }
 
+// The station itself only compares revisions. The rules are the worker's to keep.
+fn City.install(edit self, order: Installation, image: Str, revision: Str) -> FakeResponse {
+  listing = @listing(order.station)
+  if revision != listing.revision {
+    @stale_orders += 1
+    return FakeResponse { status: 409 }
+  }
+
+  edit bike = @bikes[order.bike]
+  expect bike.station == order.station and bike.report.status is :available
+  expect bike.stored == software() and image == software_id()
+  expect listing.bikes.count(report => report.status is :available) - 1 >= @minimum
+  expect not @installations.any(earlier => earlier.bike == order.bike)
+
+  bike.report = Report { ..bike.report, serial: bike.report.serial + 1, status: :installing }
+  bike.install_ends = order.at + install_time
+  @revisions.increment(order.station)
+  @installations.push(order)
+  FakeResponse { body: json.encode(bike.report) }
+}
+
+fn City.finish_installations(edit self, now: Moment) {
+  for order in @installations {
+    edit bike = @bikes[order.bike]
+    if bike.install_ends is not some(end) or now < end { continue }
+    bike.install_ends = none
+    bike.report = Report { ..bike.report, serial: bike.report.serial + 1, status: :available }
+    if @brittle.has(order.bike) {
+      bike.report.install_failed = true
+    } else {
+      bike.report.running = software_id()
+    }
+
+    @revisions.increment(order.station)
+  }
+}
+
 pub City is Peers {
   fn respond(edit self, request: PeerRequest) -> FakeResponse {
     if request.header("authorization") != "Bearer test-token" {
       return FakeResponse { status: 401 }
     }
 
+    @finish_installations(request.at)
     response = match request.route {
       ["GET", "stations", station] => FakeResponse { body: json.encode(@listing(station)) }
       ["PUT", "stations", station, "bikes", bike, "images", image, "chunks", digits] => {
         number = digits.to_int() else panic("a chunk's number is a number")
         bytes = request.binary_body else copy request.body.bytes
         @receive(Delivery { station, bike, number, at: request.at }, image, bytes)
+      }
+      ["POST", "stations", station, "bikes", bike, "images", image, "install"] => {
+        @install(
+          Installation { station, bike, at: request.at },
+          image,
+          request.text_at("if_revision"),
+        )
       }
       else => panic("the protocol has no such request")
     }

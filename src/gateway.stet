@@ -1,11 +1,13 @@
 // The HTTP gateway through which all the stations are reached. PROTOCOL.md describes it.
 import error
+import json { Json }
 import web
 import ./feeding { Chunk }
 import ./firmware { Firmware }
+import ./installs { Order }
 import ./reports { Listing, Report }
 
-pub const timeout = 10s
+const timeout = 10s
 
 pub type Gateway { api: web.Client }
 
@@ -31,4 +33,18 @@ pub fn Gateway.send_chunk(self, chunk: Chunk, software: Firmware) -> Report? {
   }
 
   response.parse_json<Report>()
+}
+
+data InstallRequest is Json { if_revision: Text }
+
+// Returns the bike's report once it has begun, or none if the station has changed since it was
+// listed. This is the only request that takes a bike out of service.
+pub fn Gateway.install(self, order: Order, software: Firmware) -> Report? {
+  @api.post_json<Report>(
+    "/stations/{order.station}/bikes/{order.bike}/images/{software.image.id}/install",
+    json.encode(InstallRequest { if_revision: order.revision }),
+  ) catch e {
+    if e.code == "409" { return none }
+    fail e
+  }
 }

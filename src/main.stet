@@ -6,6 +6,7 @@ import client
 import error
 import io
 import settings
+import tzdata
 import ./campaign { Campaign }
 import ./firmware { Firmware }
 import ./fleet { Fleet }
@@ -27,7 +28,8 @@ fn run(options: Options) -> u8 {
     else fail error.other("{options.firmware} is empty")
 
   before = Fleet.new(software.image, plan.fleet)
-  worker = Worker { plan, software, stations: Gateway.from_env() }
+  local = tzdata.load(plan.time_zone) else panic("a ZoneName is one that loads")
+  worker = Worker { plan, local, software, stations: Gateway.from_env() }
 
   // The worker logs a station's outage once, where the pool would log every call that failed.
   bikes = with Http = client.new_pool(quiet: true) { worker.run(before) }

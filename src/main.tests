@@ -1,7 +1,8 @@
 // These tests run the real main against a fake city, on a simulated network and clock.
 import json
+import time
 import server/scenarios {
-  Behavior, CommandResult, HostProcess, Peers, peer_address, run_command, set_peer,
+  Behavior, CommandResult, HostProcess, Peers, move_clock, peer_address, run_command, set_peer,
   set_peer_behavior, start_command, wait, wait_for, write_file,
 }
 import ./campaign { Station }
@@ -22,9 +23,17 @@ fn with_city(scene: fn()) {
   )
 }
 
-// Writes a campaign for two stations, which are called quay and park.
-fn write_campaign(fleet: [Text], lasting: Duration, slots: Int = 1, minimum: Int = 0) {
-  stations = ["quay", "park"].map(id => Station { id, slots, minimum })
+// Writes a campaign for two stations, which are called quay and park. An installation is
+// allowed a minute, so there are none in a campaign that lasts no longer.
+fn write_campaign(
+  fleet: [Text],
+  lasting: Duration,
+  slots: Int = 1,
+  minimum: Int = 0,
+  rentals_per_hour: [u32; 24] = [0; 24],
+) {
+  Peers.set_minimum(minimum)
+  stations = ["quay", "park"].map(id => Station { id, slots, minimum, rentals_per_hour })
   plan = Campaign {
     ends_at: Clock.now() + lasting,
     time_zone: "UTC",
@@ -226,6 +235,97 @@ test "a lock that stores nothing doesn't keep the others waiting" {
     expect run_command(arguments).stdout.contains("a: 4 of 5 chunks")
     expect Peers.bikes["b"].stored == city.software()
     expect 3 <= Peers.deliveries.count(sent => sent.bike == "a") <= 6
+  })
+}
+
+// ## Installing
+
+fn add_copied(bikes: [Text], station: Str) {
+  for bike in bikes {
+    Peers.add(bike, station)
+    Peers.set_chunks(bike, 5)
+  }
+}
+
+test "a station installs as many at once as its minimum allows, until all are updated" {
+  with_city(() => {
+    fleet: List<Text> = ["a", "b", "c", "d", "e"]
+    for bike in fleet { Peers.add(bike, "quay") }
+    write_campaign(fleet, 10m, slots: 5, minimum: 3)
+    run = run_command(arguments)
+    expect run.exit_code == 0 and run.stdout.starts_with("updated (5)\n")
+
+    begun = Peers.installations.map(order => order.at)
+    expect begun[1] - begun[0] < 1s and begun[2] - begun[0] >= city.install_time
+  })
+}
+
+test "at a station with no bike to spare, the installation waits for one to come" {
+  with_city(() => {
+    add_copied(["a"], "quay")
+    Peers.add("visitor", "park")
+    write_campaign(["a"], 10m, minimum: 1)
+    worker = start_command(arguments)
+    wait(2m)
+    expect Peers.installations.is_empty()
+
+    ride("visitor", "quay")
+    expect finish(worker).exit_code == 0
+  })
+}
+
+test "a rider who takes the spare bike just before the order arrives stops the installation" {
+  with_city(() => {
+    add_copied(["a"], "quay")
+    Peers.add("visitor", "quay")
+    Peers.set_delay("quay", 3s)
+    write_campaign(["a"], 2m, minimum: 1)
+    worker = start_command(arguments)
+    wait(1s)
+    expect Peers.rent("visitor")
+
+    run = finish(worker)
+    expect run.stdout.contains("a: all chunks, but not installed") and run.stderr == ""
+    expect Peers.stale_orders == 1 and Peers.installations.is_empty()
+  })
+}
+
+test "an installation waits for the end of the rush hour" {
+  with_city(() => {
+    add_copied(["a"], "quay")
+    var rentals_per_hour: [u32; 24] = [0; 24]
+    rentals_per_hour[9] = 30
+    move_clock(57m)  // Each test begins at 09:00.
+    write_campaign(["a"], 10m, rentals_per_hour: rentals_per_hour)
+    expect run_command(arguments).exit_code == 0
+
+    begun = time.time_of_day(Peers.installations[0].at)
+    expect begun.hour == 10 and begun.minute == 0
+  })
+}
+
+test "a bike whose installation fails goes on the workshop list, and isn't tried again" {
+  with_city(() => {
+    add_copied(["a", "b"], "quay")
+    Peers.make_brittle("a")
+    write_campaign(["a", "b"], 5m)
+    expect run_command(arguments).stdout
+      == "updated (1)\n  b\npartial (0)\nunseen (0)\n"
+        + "workshop (1)\n  a: the installation failed, last at quay\n"
+  })
+}
+
+test "an order that's refused for one bike doesn't keep the others waiting" {
+  with_city(() => {
+    add_copied(["a", "b"], "quay")
+    set_peer_behavior("gateway", Behavior {
+      path: "/stations/quay/bikes/a",
+      response: :status(500),
+    })
+
+    write_campaign(["a", "b"], 3m)
+    run = run_command(arguments)
+    expect run.stdout.starts_with("updated (1)\n  b\n") and run.stderr.contains("no confirmation")
   })
 }
 

@@ -1,13 +1,17 @@
 // Runs the campaign. Each station has its own tasks, so a slow or silent one holds up no other.
 import tasks
+import zone
 import ./campaign { Campaign, Station }
+import ./demand
 import ./feeding { Chunk }
 import ./firmware { Firmware }
 import ./fleet { Fleet }
 import ./gateway { Gateway }
 import ./progress { Progress, Shared }
+import ./reports { Listing }
+import ./rests { Rests }
 
-pub data Worker { plan: Campaign, software: Firmware, stations: Gateway }
+pub data Worker { plan: Campaign, local: zone.Zone, software: Firmware, stations: Gateway }
 
 // Works until the campaign ends or every bike is updated, and returns what's known of the bikes.
 pub fn Worker.run(self, take bikes: Fleet) -> Fleet {
@@ -59,7 +63,7 @@ fn Worker.send(self, chunk: Chunk) {
 
 // Asks the station which bikes it has, again and again. An outage is logged once.
 fn Worker.watch(self, station: Station, listed: tasks.Notify) {
-  var is_down = false
+  var is_down = false, resting = Rests.new()
   loop {
     listing = @stations.list_bikes(station.id) catch e {
       if tasks.is_canceled() { return }
@@ -74,6 +78,30 @@ fn Worker.watch(self, station: Station, listed: tasks.Notify) {
     is_down = false
     Shared.hear_listing(station.id, listing)
     listed.wake_all()
+
+    // The station may be able to spare another bike, but only a new listing can show that.
+    if @try_install(station, listing, edit resting) { continue }
     if tasks.sleep(@plan.poll_every) is not :woke { return }
   }
+}
+
+// Returns true if an installation began.
+fn Worker.try_install(self, station: Station, listing: Listing, edit resting: Rests) -> Bool {
+  resting.forget_departed(listing)
+  for_riders = demand.bikes_for_riders(@plan, @local, station, Clock.now()) else return false
+  order = Shared.choose_install(station, listing, for_riders, resting, Clock.monotonic())
+    else return false
+  reply = @stations.install(order, @software) catch e {
+    if not tasks.is_canceled() {
+      Log.line("{station.id}: no confirmation that {order.bike} is installing: {e}")
+    }
+
+    none
+  }
+
+  // A bike is only chosen again if this came to nothing, and then the others go first.
+  resting.note_setback(order.bike, Clock.monotonic())
+  Shared.hear(station.id, reply else return false)
+  Log.line("{station.id}: {order.bike} is installing")
+  true
 }
