@@ -11,8 +11,12 @@ pub type Fleet {
   pub readonly sightings: Map<Text, Sighting>,
 }
 
-pub fn Fleet.new(image: Image, members: [Text]) -> Fleet {
-  Fleet { image, members: Set.of(members), sightings: Map() }
+pub fn Fleet.new(
+  image: Image,
+  members: [Text],
+  take sightings: Map<Text, Sighting> = Map(),
+) -> Fleet {
+  Fleet { image, members: Set.of(members), sightings }
 }
 
 // A station can change a bike's status without the lock knowing, as when it's reserved. So the

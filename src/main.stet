@@ -1,4 +1,4 @@
-// lock-update CAMPAIGN FIRMWARE
+// lock-update CAMPAIGN FIRMWARE STATE
 //
 // STATIONS_URL says where the stations' gateway is, and STATIONS_TOKEN is its token.
 import cli
@@ -6,11 +6,13 @@ import client
 import error
 import io
 import settings
+import sockets
 import tzdata
 import ./campaign { Campaign }
 import ./firmware { Firmware }
 import ./fleet { Fleet }
 import ./gateway { Gateway }
+import ./state { StateFolder }
 import ./summary
 import ./worker { Worker }
 
@@ -18,23 +20,48 @@ import ./worker { Worker }
 data Options {
   campaign: cli.File,  // the fleet, the stations and the campaign's end, as JSON
   firmware: cli.File,  // the new lock software
+  state: cli.File,     // a folder for what's known of the bikes, kept between runs
 }
 
-Options is cli.Cli { campaign as "CAMPAIGN", firmware as "FIRMWARE" }
+Options is cli.Cli {
+  campaign as "CAMPAIGN", firmware as "FIRMWARE", state as "STATE"
+}
 
+// Fails only before the campaign has started.
 fn run(options: Options) -> u8 {
   plan = settings.json_file<Campaign>(options.campaign.path())
+  local = tzdata.load(plan.time_zone) else panic("a ZoneName is one that loads")
   software = Firmware.of(io.read(options.firmware.path()))
     else fail error.other("{options.firmware} is empty")
+  stations = Gateway.from_env()
 
-  before = Fleet.new(software.image, plan.fleet)
-  local = tzdata.load(plan.time_zone) else panic("a ZoneName is one that loads")
-  worker = Worker { plan, local, software, stations: Gateway.from_env() }
+  folder = StateFolder.create(options.state.path())
+  _lock = folder.lock()
+  before = folder.load(software.image, plan.fleet)
+  worker = Worker { plan, local, software, stations, folder }
 
-  // The worker logs a station's outage once, where the pool would log every call that failed.
-  bikes = with Http = client.new_pool(quiet: true) { worker.run(before) }
-  io.write_stdout(summary.final_list(bikes))
-  if bikes.is_all_updated() { 0 } else { 1 }
+  (bikes, received) = sockets.until_signal([:int, :term, :hup], 10s, () => {
+    // The worker logs a station's outage once, where the pool would log every call that failed.
+    with Http = client.new_pool(quiet: true) { worker.run(before) }
+  })
+
+  exit_code = wrap_up(folder, bikes)
+  if received is some(signal) { Signals.exit_with_signal(signal) }
+  exit_code
+}
+
+// Saves the state and prints the list, and tries each even if the other fails.
+fn wrap_up(folder: StateFolder, bikes: Fleet) -> u8 {
+  var exit_code: u8 = if bikes.is_all_updated() { 0 } else { 1 }
+  folder.save(bikes) catch e {
+    exit_code = io.report(3, "lock-update: can't save the state: {e}")
+  }
+
+  io.write_stdout(summary.final_list(bikes)) catch e {
+    exit_code = io.report(3, "lock-update: the list was lost: {e}")
+  }
+
+  exit_code
 }
 
 fn main() -> u8 {

@@ -2,15 +2,16 @@
 import json
 import time
 import server/scenarios {
-  Behavior, CommandResult, HostProcess, Peers, move_clock, peer_address, run_command, set_peer,
-  set_peer_behavior, start_command, wait, wait_for, write_file,
+  Behavior, CommandResult, HostProcess, Peers, checkpoint, move_clock, peer_address, read_file,
+  set_disk_fault, run_command, set_peer, set_peer_behavior, start_command, wait, wait_for,
+  write_file,
 }
 import ./campaign { Station }
 import ./city { City }
 
 with scenarios, Peers = City.new()
 
-const arguments = "campaign.json lock.bin"
+const arguments = "campaign.json lock.bin state"
 
 fn with_city(scene: fn()) {
   variables: [Str] = ["STATIONS_URL={peer_address("gateway")}", "STATIONS_TOKEN=test-token"]
@@ -342,9 +343,98 @@ test "a bad input is refused" {
     write_campaign(["a"], 1m)
     write_file("empty.bin", "")
     write_file("typo.json", `{"ends_at": "2027-03-01T10:00:00Z", "flete": [], "stations": []}`)
-    expect_refusal("campaign.json empty.bin", "is empty")
-    expect_refusal("campaign.json missing.bin", "no such file")
-    expect_refusal("typo.json lock.bin", "flete")
+    expect_refusal("campaign.json empty.bin state", "is empty")
+    expect_refusal("campaign.json missing.bin state", "no such file")
+    expect_refusal("typo.json lock.bin state", "flete")
     expect_refusal("STATIONS_URL= {arguments}", "STATIONS_URL")
+  })
+}
+
+test "a second worker is refused while the first is running" {
+  with_city(() => {
+    write_campaign(["a"], 1m)
+    first = start_command(arguments)
+    wait(1s)
+    expect_refusal(arguments, "another worker is using")
+    expect finish(first).exit_code == 1
+  })
+}
+
+test "state that's damaged or is for other software is refused, and left alone" {
+  with_city(() => {
+    write_campaign(["a"], 1s)
+    expect run_command(arguments).exit_code == 1
+    write_file("other.bin", "v3")
+    expect_refusal("campaign.json other.bin state", "belongs to a campaign for other software")
+
+    write_file("state/bikes", "junk")
+    expect_refusal(arguments, "is damaged")
+    expect read_file("state/bikes") == "junk"
+  })
+}
+
+// ## Stopping
+
+test "a signal stops the campaign with its list, and the next run carries on" {
+  with_city(() => {
+    Peers.add("a", "quay")
+    write_campaign(["a"], 10m)
+    worker = start_command(arguments)
+    wait_for_deliveries(3)
+    worker.signal(:term)
+
+    run = finish(worker)
+    expect run.exit_code == 143 and run.stderr == ""
+    expect run.stdout.contains("a: 2 of 5 chunks, last at quay")
+
+    // The last run never heard that its third chunk arrived, but the lock says so.
+    expect run_command(arguments).exit_code == 0
+    expect deliveries() == "quay:a0 quay:a1 quay:a2 quay:a3 quay:a4"
+  })
+}
+
+test "a bike that was only seen before a crash is still listed" {
+  with_city(() => {
+    Peers.add("a", "quay", running: city.software_id())
+    write_campaign(["a", "b"], 2m)
+    worker = start_command(arguments)
+    wait(31s)
+    worker.signal(:kill)
+    expect finish(worker).exit_code == 137 and Peers.rent("a")
+
+    list = CommandResult {
+      exit_code: 1,
+      stdout: "updated (1)\n  a\npartial (0)\nunseen (1)\n  b\nworkshop (0)\n",
+    }
+
+    expect run_command(arguments) == list
+
+    // After the end, a run prints the list again without calling a station.
+    since = checkpoint()
+    expect run_command(arguments) == list and since.outgoing_calls("").is_empty()
+  })
+}
+
+test "a full disk stops neither the updates nor the list" {
+  with_city(() => {
+    Peers.add("a", "quay")
+    Peers.set_delay("quay", 2s)
+    write_campaign(["a"], 10m)
+    worker = start_command(arguments)
+    wait(1s)
+    set_disk_fault(:full)
+
+    run = finish(worker)
+    expect run.exit_code == 3 and run.stdout.starts_with("updated (1)")
+    expect run.stderr.count("can't save the state") == 2
+  })
+}
+
+test "a list that can't be printed is reported" {
+  with_city(() => {
+    write_campaign(["a"], 1s)
+    worker = start_command(arguments)
+    worker.close_output()
+    expect finish(worker).exit_code == 3 and worker.stderr().contains("the list was lost")
   })
 }

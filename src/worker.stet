@@ -10,16 +10,31 @@ import ./gateway { Gateway }
 import ./progress { Progress, Shared }
 import ./reports { Listing }
 import ./rests { Rests }
+import ./state { StateFolder }
 
-pub data Worker { plan: Campaign, local: zone.Zone, software: Firmware, stations: Gateway }
+const save_every = 30s
 
-// Works until the campaign ends or every bike is updated, and returns what's known of the bikes.
+pub data Worker {
+  plan: Campaign,
+  local: zone.Zone,
+  software: Firmware,
+  stations: Gateway,
+  folder: StateFolder,
+}
+
+// Works until the campaign ends, every bike is updated or the task is canceled. Returns what's
+// known of the bikes.
 pub fn Worker.run(self, take bikes: Fleet) -> Fleet {
   with Shared = Progress.new(bikes, @plan.stations) {
     if not @is_over() {
       tasks.cancel_when(
         () => @wait_for_end(),
-        () => tasks.each_index(@plan.stations.size, at => @serve(@plan.stations[at])),
+        () => {
+          _ = tasks.all(
+            () => @keep_saving(),
+            () => tasks.each_index(@plan.stations.size, at => @serve(@plan.stations[at])),
+          )
+        },
       )
     }
 
@@ -32,6 +47,15 @@ fn Worker.is_over(self) -> Bool { Clock.now() >= @plan.ends_at or Shared.is_all_
 fn Worker.wait_for_end(self) {
   while not @is_over() {
     if tasks.sleep(1s) is not :woke { return }
+  }
+}
+
+// The bikes can be updated without a disk, so a save that fails doesn't stop the work.
+fn Worker.keep_saving(self) {
+  while tasks.sleep(save_every) is :woke {
+    @folder.save(Shared.snapshot()) catch e {
+      if not tasks.is_canceled() { Log.line("can't save the state: {e}") }
+    }
   }
 }
 

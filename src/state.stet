@@ -1,0 +1,44 @@
+// Keeps what's known of the bikes between runs, so that the final list has those that were only
+// seen before a restart. Transfers don't depend on it, since each lock has its own count.
+import bytes { Bytes }
+import error
+import io
+import ./firmware { Image }
+import ./fleet { Fleet, Sighting }
+
+data Saved { image_id: Text, sightings: Map<Text, Sighting> }
+
+Saved is Bytes { is_saved = true }
+
+pub type StateFolder { folder: Path }
+
+pub fn StateFolder.create(folder: Path) -> StateFolder {
+  io.make_folders(folder)
+  StateFolder { folder }
+}
+
+// Two workers would each fill every station's slots.
+pub fn StateFolder.lock(self) -> io.Lock {
+  io.lock("{@folder}/lock", 0s) catch io.Error { reason: :busy, .. } {
+    fail error.other("another worker is using {@folder.display()}")
+  }
+}
+
+fn StateFolder.file(self) -> Path { "{@folder}/bikes" }
+
+pub fn StateFolder.load(self, image: Image, members: [Text]) -> Fleet {
+  contents = io.read(@file()) catch io.Error { reason: :missing, .. } {
+    return Fleet.new(image, members)
+  }
+
+  saved = bytes.try_decode<Saved>(contents) else fail error.other("{@file().display()} is damaged")
+  if saved.image_id != image.id {
+    fail error.other("{@folder.display()} belongs to a campaign for other software")
+  }
+
+  Fleet.new(image, members, saved.sightings)
+}
+
+pub fn StateFolder.save(self, bikes: Fleet) {
+  io.save(@file(), bytes.encode(Saved { image_id: bikes.image.id, sightings: bikes.sightings }))
+}
