@@ -16,6 +16,9 @@ import ./state { StateFolder }
 import ./summary
 import ./worker { Worker }
 
+// Every chunk and every order that's sent is one that the proved rules made.
+claim never uses network except [Gateway.list_bikes, Gateway.send_chunk, Gateway.install]
+
 // Updates the locks of a fleet of shared bikes, while riders keep using them.
 data Options {
   campaign: cli.File,  // the fleet, the stations and the campaign's end, as JSON

@@ -438,3 +438,87 @@ test "a list that can't be printed is reported" {
     expect finish(worker).exit_code == 3 and worker.stderr().contains("the list was lost")
   })
 }
+
+// ## Riders and faults
+// In every test, the city itself fails if an installation breaks the minimum, is repeated or lacks
+// a chunk, or if a lock stores a wrong byte.
+
+table Rider | bike: Str {
+  ann       | "a"
+  bob       | "b"
+  cam       | "c"
+  dee       | "d"
+}
+
+table Stop | id: Str {
+  quay     | "quay"
+  park     | "park"
+}
+
+type Seconds = Int where 0 <= it <= 9
+type Event = rent(Rider) | dock(Rider, Stop) | lag(Stop, Seconds) | pass(Seconds) | restart
+type Events = List<Event> where it.size <= 30
+
+test "whatever riders do, the rules hold and every bike is updated" (events: Events) {
+  set_time_limit(120s)
+  with_city(() => {
+    fleet = Rider.all.map(rider => copy rider.bike)
+    for at, bike in fleet {
+      Peers.add(bike, if at < 3 { "quay" } else { "park" })
+    }
+
+    write_campaign(fleet, 30m, slots: 2, minimum: 1)
+    var worker = start_command(arguments)
+    for event in events {
+      match event {
+        :rent(rider) => { _ = Peers.rent(rider.bike) }
+        :dock(rider, stop) => if Peers.bikes[rider.bike].station is none {
+          Peers.dock(rider.bike, stop.id)
+        }
+        :lag(stop, seconds) => Peers.set_delay(stop.id, 1s * seconds)
+        :pass(seconds) => wait(1s * seconds)
+        :restart => {
+          worker.signal(:kill)
+          _ = finish(worker)
+          worker = start_command(arguments)
+        }
+      }
+
+      wait(700ms)
+    }
+
+    // In the end all the bikes come to one station, which can then spare one.
+    for stop in Stop.all { Peers.set_delay(stop.id, 0s) }
+    for bike in fleet {
+      if Peers.bikes[bike].station == "quay" { continue }
+      wait_for(1m, () => Peers.bikes[bike].station is none or Peers.rent(bike))
+      Peers.dock(bike, "quay")
+    }
+
+    expect finish(worker).exit_code == 0
+    expect fleet.all(bike => Peers.bikes[bike].report.running == city.software_id())
+  })
+}
+
+test "whatever fails, the rules hold and the next run finishes the campaign" {
+  set_time_limit(120s)
+  with_city(() => {
+    add_copied(["a", "b"], "quay")
+    Peers.add("c", "park")
+    Peers.set_chunks("c", 3)
+    write_campaign(["a", "b", "c"], 1h, minimum: 1)
+
+    simulate(() => {
+      worker = start_command(arguments)
+      wait(500ms)
+      ride("c", "quay")
+      wait(8s)
+      worker.signal(:term)
+      _ = finish(worker)
+    })
+
+    write_campaign(["a", "b", "c"], 1h, minimum: 1)
+    expect run_command(arguments).stdout.starts_with("updated (3)\n")
+    expect Peers.installations.size == 3
+  })
+}
