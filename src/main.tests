@@ -118,6 +118,7 @@ test "an outage is logged once for each station, and the work goes on after it" 
     expect run.stdout.contains("workshop (1)")
     expect run.stderr.count("can't list its bikes") == 2
       and run.stderr.count("answering again") == 2
+    expect run.stderr.lines().has("quay: answering again")
   })
 }
 

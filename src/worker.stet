@@ -1,4 +1,5 @@
 // Runs the campaign. Each station has its own tasks, so a slow or silent one holds up no other.
+import system
 import tasks
 import zone
 import ./campaign { Campaign, Station }
@@ -76,7 +77,7 @@ fn Worker.serve(self, station: Station) {
 fn Worker.send(self, chunk: Chunk) {
   reply = @stations.send_chunk(chunk, @software) catch e {
     if not tasks.is_canceled() {
-      Log.line("{chunk.station}: can't send chunk {chunk.number} to {chunk.bike}: {e}")
+      log(chunk.station, "can't send chunk {chunk.number} to {chunk.bike}: {e}")
     }
 
     none
@@ -91,14 +92,14 @@ fn Worker.watch(self, station: Station, listed: tasks.Notify) {
   loop {
     listing = @stations.list_bikes(station.id) catch e {
       if tasks.is_canceled() { return }
-      if not is_down { Log.line("{station.id}: can't list its bikes: {e}") }
+      if not is_down { log(station.id, "can't list its bikes: {e}") }
       is_down = true
       Shared.pause(station.id)
       if tasks.sleep(@plan.poll_every) is :woke { continue }
       return
     }
 
-    if is_down { Log.line("{station.id}: answering again") }
+    if is_down { log(station.id, "answering again") }
     is_down = false
     Shared.hear_listing(station.id, listing)
     listed.wake_all()
@@ -117,7 +118,7 @@ fn Worker.try_install(self, station: Station, listing: Listing, edit resting: Re
     else return false
   reply = @stations.install(order, @software) catch e {
     if not tasks.is_canceled() {
-      Log.line("{station.id}: no confirmation that {order.bike} is installing: {e}")
+      log(station.id, "no confirmation that {order.bike} is installing: {e}")
     }
 
     none
@@ -126,6 +127,8 @@ fn Worker.try_install(self, station: Station, listing: Listing, edit resting: Re
   // A bike is only chosen again if this came to nothing, and then the others go first.
   resting.note_setback(order.bike, Clock.monotonic())
   Shared.hear(station.id, reply else return false)
-  Log.line("{station.id}: {order.bike} is installing")
+  log(station.id, "{order.bike} is installing")
   true
 }
+
+fn log(station: Str, event: LogLine) { Log.line("{system.unquoted_line(station)}: {event}") }
