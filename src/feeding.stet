@@ -49,6 +49,7 @@ pub fn Feed.start_next(edit self, bikes: Fleet, now: MonotonicTime) -> Chunk? {
   }
 
   // It takes a slot that was free, and the other transfers keep theirs.
+  claim @slots == old @slots
   claim if result is some(chunk) { @busy.has(chunk.bike) and not (old @busy).has(chunk.bike) }
   claim every bike: Text {
     if (old @busy).has(bike) { @busy.has(bike) }

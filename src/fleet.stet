@@ -42,6 +42,10 @@ pub fn Fleet.hear(edit self, station: Str, report: Report) {
       and seen.stage == report.stage(@image)
   }
 
+  // Nothing is made up, and no other bike is touched.
+  claim @sightings.get(report.bike) == (old @sightings).get(report.bike)
+    or @sightings.get(report.bike)
+      == Sighting { station, serial: report.serial, stage: report.stage(@image) }
   claim every other: Text {
     other == report.bike or @sightings.get(other) == (old @sightings).get(other)
   }

@@ -412,7 +412,7 @@ test "a bike that was only seen before a crash is still listed" {
 
     // After the end, a run prints the list again without calling a station.
     since = checkpoint()
-    expect run_command(arguments) == list and since.outgoing_calls("").is_empty()
+    expect run_command(arguments) == list and since.outgoing_calls("GET").is_empty()
   })
 }
 

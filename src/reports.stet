@@ -47,9 +47,12 @@ pub fn Report.stage(self, image: Image) -> Stage {
     count < image.chunk_count and count == if @image == image.id { @chunks } else { 0 }
   }
 
-  claim if result is :copied {
-    @image == image.id and @chunks == image.chunk_count and not @install_failed
-  }
+  claim (result is :copied)
+    == (@running != image.id
+      and @status is :available | :unavailable
+      and @image == image.id
+      and @chunks == image.chunk_count
+      and not @install_failed)
 
   // A working bike that lacks some chunks isn't given up on.
   claim if @running != image.id
