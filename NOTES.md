@@ -25,3 +25,26 @@
    that's closest to done.
 6. The final list has each bike of the fleet exactly once, and calls it updated only if its lock
    reported that it runs the new software.
+
+## Other rules
+- On top of the minimum, a station keeps the rentals that it expects during an installation, rounded
+  up, at the rate of the busiest hour that the installation could touch. So any rate above 0 keeps at
+  least one more bike.
+- No installation is ordered in the last `install_seconds` + `poll_seconds` + 10 seconds of the
+  campaign, since its result might not be seen.
+- A station's installations go in the order of its listing, and so do transfers that are level.
+- A bike whose chunk or order comes to nothing rests at that station for 2 seconds, doubling up to 5
+  minutes, while others take its turn. It starts afresh after a ride.
+- A station that can't be listed gets no chunks or orders until it can. It's tried until the end.
+- A workshop bike is one that's held for repair, whose installation failed, or whose lock reports an
+  impossible chunk count. It's sent nothing until it reports otherwise. One that already runs the new
+  software is listed as updated.
+- A partial bike is any other that was seen and isn't known to be updated, even with no chunks or in
+  the middle of its installation. The list gives each bike as it was last reported.
+- A bike that runs any other software is updated, even if that software is newer.
+- A bike from outside the fleet counts toward a station's minimum, and is otherwise ignored.
+- The state is saved every 30 seconds and at the end. After a crash, a bike that was only seen since
+  the last save is listed as it was before, until it's seen again.
+- A state folder serves one piece of software, and one worker at a time. The campaign file can be
+  changed between runs. A run after `ends_at` just prints the list again.
+- An id is one word with no slash, and isn't `.` or `..`.
