@@ -28,7 +28,7 @@ pub shared type City {
   pub deliveries: List<Delivery> = [],
   pub installations: List<Installation> = [],
   pub stale_orders: Int = 0,
-  minimum: Int = 0,
+  minimums: Map<Text, Int> = Map(),
   revisions: Map<Text, Int> = Map(),
   // How long each station's answers take to arrive.
   delays: Map<Text, Duration> = Map(),
@@ -53,7 +53,7 @@ pub fn City.add(
 
 pub fn City.set_delay(edit self, station: Str, delay: Duration) { @delays[station] = delay }
 
-pub fn City.set_minimum(edit self, minimum: Int) { @minimum = minimum }
+pub fn City.set_minimum(edit self, station: Str, minimum: Int) { @minimums[station] = minimum }
 pub fn City.make_brittle(edit self, bike: Str) { @brittle.add(bike) }
 pub fn City.make_deaf(edit self, bike: Str) { @deaf.add(bike) }
 
@@ -85,6 +85,12 @@ pub fn City.dock(edit self, id: Str, station: Str) {
   bike.station = station
   bike.report.serial += 1
   @revisions.increment(station)
+}
+
+// Returns the most bikes that the station was ever feeding at one moment.
+pub fn City.most_fed_at_once(self, station: Str) -> Int {
+  sent = @deliveries.filter(chunk => chunk.station == station)
+  sent.map(chunk => sent.count(other => other.at <= chunk.at < other.at + chunk_time)).max() else 0
 }
 
 fn City.listing(self, station: Str) -> Listing {
@@ -119,7 +125,7 @@ fn City.install(edit self, order: Installation, image: Str, revision: Str) -> Fa
   edit bike = @bikes[order.bike]
   expect bike.station == order.station and bike.report.status is :available
   expect bike.stored == software() and image == software_id()
-  expect listing.bikes.count(report => report.status is :available) - 1 >= @minimum
+  expect listing.bikes.count(report => report.status is :available) - 1 >= @minimums[order.station]
   expect not @installations.any(earlier => earlier.bike == order.bike)
 
   bike.report = Report { ..bike.report, serial: bike.report.serial + 1, status: :installing }

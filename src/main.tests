@@ -24,26 +24,29 @@ fn with_city(scene: fn()) {
   )
 }
 
-// Writes a campaign for two stations, which are called quay and park. An installation is
-// allowed a minute, so there are none in a campaign that lasts no longer.
-fn write_campaign(
+// An installation is allowed a minute, so there are none in a campaign that lasts no longer.
+fn write_campaign_for(
+  stations: campaign.Stations,
   fleet: [Text],
   lasting: Duration,
-  slots: Int = 1,
-  minimum: Int = 0,
-  rentals_per_hour: [u32; 24] = [0; 24],
+  time_zone: campaign.ZoneName = "UTC",
 ) {
-  Peers.set_minimum(minimum)
-  stations = ["quay", "park"].map(id => Station { id, slots, minimum, rentals_per_hour })
+  for station in stations { Peers.set_minimum(station.id, station.minimum) }
   plan = Campaign {
     ends_at: Clock.now() + lasting,
-    time_zone: "UTC",
+    time_zone,
     install_seconds: 60,
     fleet: fleet.map(bike => campaign.Id(bike)),
     stations,
   }
 
   write_file("campaign.json", json.encode(plan))
+}
+
+// Writes a campaign for two stations that are alike, and are called quay and park.
+fn write_campaign(fleet: [Text], lasting: Duration, slots: Int = 1, minimum: Int = 0) {
+  stations = ["quay", "park"].map(id => Station { id, slots, minimum })
+  write_campaign_for(stations, fleet, lasting)
 }
 
 fn finish(worker: HostProcess) -> CommandResult {
@@ -204,26 +207,21 @@ test "a bike that arrives nearly done takes the slot at once" {
   })
 }
 
-test "each station fills its slots, and no more" {
+test "each station fills its own slots, and no more" {
+  (at_quay, at_park) = each((2, 2), (1, 3), (4, 1))
   with_city(() => {
     fleet: List<Text> = ["a", "b", "c", "d", "e", "f", "g", "h"]
     for at, bike in fleet {
       Peers.add(bike, if at < 5 { "quay" } else { "park" })
     }
 
-    write_campaign(fleet, 1m, slots: 2)
+    quay = Station { id: "quay", slots: at_quay, minimum: 0 }
+    park = Station { id: "park", slots: at_park, minimum: 0 }
+    write_campaign_for([quay, park], fleet, 1m)
     _ = run_command(arguments)
 
-    sent = Peers.deliveries
-    for station in ["quay", "park"] {
-      at_once = sent.map(chunk => sent.count(other => {
-        other.station == station and other.at <= chunk.at < other.at + city.chunk_time
-      }))
-
-      expect at_once.max() == 2
-    }
-
-    expect sent.size == 8 * 5
+    expect Peers.most_fed_at_once("quay") == at_quay and Peers.most_fed_at_once("park") == at_park
+    expect Peers.deliveries.size == 8 * 5
   })
 }
 
@@ -262,6 +260,32 @@ test "a station installs as many at once as its minimum allows, until all are up
   })
 }
 
+// Returns how many installations have begun at the quay, and how many at the park.
+fn begun_at_each() -> List<Int> {
+  ["quay", "park"].map(id => Peers.installations.count(order => order.station == id))
+}
+
+test "each station keeps its own minimum, and its own riders' bikes" {
+  (at_quay, at_park) = each((0, 2), (2, 0), (3, 1))
+  is_for_riders = each(false, true)
+  with_city(() => {
+    add_copied(["a", "b", "c"], "quay")
+    add_copied(["d", "e", "f"], "park")
+
+    // An installation is allowed a minute, in which 60 rentals an hour take one bike.
+    stations = [("quay", at_quay), ("park", at_park)].map(((id, kept)) => if is_for_riders {
+      Station { id, slots: 1, minimum: 0, rentals_per_hour: [u32(60 * kept); 24] }
+    } else {
+      Station { id, slots: 1, minimum: kept }
+    })
+
+    write_campaign_for(stations, ["a", "b", "c", "d", "e", "f"], 10m)
+    _worker = start_command(arguments)
+    wait(city.install_time - 1s)
+    expect begun_at_each() == [3 - at_quay, 3 - at_park]
+  })
+}
+
 test "at a station with no bike to spare, the installation waits for one to come" {
   with_city(() => {
     add_copied(["a"], "quay")
@@ -292,13 +316,15 @@ test "a rider who takes the spare bike just before the order arrives stops the i
   })
 }
 
-test "an installation waits for the end of the rush hour" {
+test "an installation waits for the end of the rush hour, by the city's own clock" {
+  // Each of these rush hours is from 09:00 to 10:00 in UTC.
+  (time_zone, rush_hour) = each(("UTC", 9), ("Asia/Tokyo", 18), ("America/New_York", 4))
   with_city(() => {
     add_copied(["a"], "quay")
-    var rentals_per_hour: [u32; 24] = [0; 24]
-    rentals_per_hour[9] = 30
-    move_clock(57m)  // Each test begins at 09:00.
-    write_campaign(["a"], 10m, rentals_per_hour: rentals_per_hour)
+    var quay = Station { id: "quay", slots: 1, minimum: 0 }
+    quay.rentals_per_hour[rush_hour] = 30
+    move_clock(57m)  // Each test begins at 09:00 in UTC.
+    write_campaign_for([quay], ["a"], 10m, time_zone)
     expect run_command(arguments).exit_code == 0
 
     begun = time.time_of_day(Peers.installations[0].at)
