@@ -1,4 +1,4 @@
-// A fake city, whose stations behave as PROTOCOL.md says.
+// A fake city, whose stations behave as PROTOCOL.md says unless a test makes them stray.
 import codec
 import json
 import sha256
@@ -36,6 +36,10 @@ pub shared type City {
   deaf: Set<Text> = Set(),
   // The bikes whose installations fail.
   brittle: Set<Text> = Set(),
+  // The stations that can't be listed, though they'd still take chunks and orders.
+  unlistable: Set<Text> = Set(),
+  // The old reports that each station goes on listing, whatever has become of their bikes.
+  stuck: Map<Text, List<Report>> = Map(),
 }
 
 pub fn City.new() -> City { City {} }
@@ -56,6 +60,16 @@ pub fn City.set_delay(edit self, station: Str, delay: Duration) { @delays[statio
 pub fn City.set_minimum(edit self, station: Str, minimum: Int) { @minimums[station] = minimum }
 pub fn City.make_brittle(edit self, bike: Str) { @brittle.add(bike) }
 pub fn City.make_deaf(edit self, bike: Str) { @deaf.add(bike) }
+
+pub fn City.set_listable(edit self, station: Str, is_listable: Bool) {
+  if is_listable { @unlistable.swap_remove(station) } else { @unlistable.add(station) }
+}
+
+// From now on, the bike's station lists it as it is at this moment.
+pub fn City.stick_in_listing(edit self, id: Str) {
+  bike = @bikes[id]
+  @stuck.get_or_insert(bike.station else panic("it's docked"), []).push(bike.report)
+}
 
 // Leaves the lock with this many chunks of the new software.
 pub fn City.set_chunks(edit self, id: Str, chunks: Int) {
@@ -96,6 +110,14 @@ pub fn City.most_fed_at_once(self, station: Str) -> Int {
 fn City.listing(self, station: Str) -> Listing {
   docked = @bikes.values().filter(bike => bike.station == station)
   Listing { revision: "r{@revisions.get(station) else 0}", bikes: docked.map(bike => bike.report) }
+}
+
+fn City.list(self, station: Str) -> FakeResponse {
+  if @unlistable.has(station) { return FakeResponse { status: 500 } }
+  real = @listing(station)
+  stuck = @stuck.get(station) else []
+  fresh = real.bikes.filter(report => not stuck.any(kept => kept.bike == report.bike))
+  FakeResponse { body: json.encode(Listing { ..real, bikes: fresh + stuck }) }
 }
 
 fn City.receive(edit self, delivery: Delivery, image: Str, bytes: [u8]) -> FakeResponse {
@@ -159,7 +181,7 @@ pub City is Peers {
 
     @finish_installations(request.at)
     response = match request.route {
-      ["GET", "stations", station] => FakeResponse { body: json.encode(@listing(station)) }
+      ["GET", "stations", station] => @list(station)
       ["PUT", "stations", station, "bikes", bike, "images", image, "chunks", digits] => {
         number = digits.to_int() else panic("a chunk's number is a number")
         bytes = request.binary_body else copy request.body.bytes

@@ -98,6 +98,23 @@ test "a late listing from the previous station doesn't move a bike back" {
   })
 }
 
+test "a late listing doesn't move a bike back after a restart" {
+  with_city(() => {
+    Peers.add("a", "quay")
+    Peers.stick_in_listing("a")
+    ride("a", "park")
+    write_campaign(["a"], 1m)
+    worker = start_command(arguments)
+    wait(31s)
+    worker.signal(each(:term, :kill))
+    _ = finish(worker)
+
+    // Now only the saved state says that the bike has been to the park.
+    expect Peers.rent("a")
+    expect run_command(arguments).stdout.contains("a: all chunks, but not installed, last at park")
+  })
+}
+
 test "a silent station holds up no other" {
   with_city(() => {
     Peers.add("a", "quay", running: city.software_id())
@@ -235,6 +252,27 @@ test "a lock that stores nothing doesn't keep the others waiting" {
     expect run_command(arguments).stdout.contains("a: 4 of 5 chunks")
     expect Peers.bikes["b"].stored == city.software()
     expect 3 <= Peers.deliveries.count(sent => sent.bike == "a") <= 6
+  })
+}
+
+test "a station that can't be listed gets no chunks until it can, and the others go on" {
+  with_city(() => {
+    for bike in ["a", "b", "c"] { Peers.add(bike, "quay") }
+    for bike in ["d", "e", "f"] { Peers.add(bike, "park") }
+    write_campaign(["a", "b", "c", "d", "e", "f"], 1m)
+    worker = start_command(arguments)
+    wait(1s)
+    Peers.set_listable("quay", false)
+
+    // The worker finds out at its next look.
+    wait(5s)
+    before = Peers.deliveries.count(sent => sent.station == "quay")
+    wait(20s)
+    expect 0 < before < 15 and Peers.deliveries.size == before + 15
+
+    Peers.set_listable("quay", true)
+    _ = finish(worker)
+    expect Peers.deliveries.size == 30
   })
 }
 
