@@ -43,6 +43,7 @@ pub fn Feed.start_next(edit self, bikes: Fleet, now: MonotonicTime) -> Chunk? {
   claim if result is some(chunk) {
     chunk.station == @station
       and @docked.has(chunk.bike)
+      and bikes.members.has(chunk.bike)
       and bikes.sightings.get(chunk.bike) is some(seen)
       and seen.station == chunk.station
       and seen.stage == :copying(chunk.number)
@@ -58,6 +59,7 @@ pub fn Feed.start_next(edit self, bikes: Fleet, now: MonotonicTime) -> Chunk? {
   // No slot is left idle while a bike waits, and no waiting bike is closer to done.
   claim every bike in @docked {
     if (old @busy).size < @slots
+        and bikes.members.has(bike)
         and not (old @busy).has(bike)
         and not @rests.is_resting(bike, now)
         and bikes.sightings.get(bike) is some(seen)

@@ -59,8 +59,11 @@ pub fn Fleet.hear(edit self, station: Str, report: Report) {
   @sightings[report.bike] = Sighting { station, serial: report.serial, stage: report.stage(@image) }
 }
 
-// Returns the bike's stage, if this station is the last that it's known to have docked at.
+// Returns the stage of one of the fleet's bikes, if this station is the last that it's known to
+// have docked at. A sighting isn't enough, since it may have been saved when the fleet was
+// different.
 pub fn Fleet.stage_at(self, station: Str, bike: Str) -> Stage? {
+  if not @members.has(bike) { return none }
   sighting = try @sightings.get(bike)
   if sighting.station == station { sighting.stage } else { none }
 }

@@ -45,6 +45,9 @@ pub fn choose(
     }
   }
 
+  // A bike from outside the fleet is never taken.
+  claim if result is some(order) { bikes.members.has(order.bike) }
+
   // A ready bike that can be spared isn't left waiting.
   claim every report in listing.bikes {
     if available - 1 - for_riders >= station.minimum

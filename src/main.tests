@@ -480,6 +480,23 @@ test "a bike that was only seen before a crash is still listed" {
   })
 }
 
+test "a bike that's taken out of the campaign between runs is left alone" {
+  chunks = each(2, 5)
+  with_city(() => {
+    Peers.add("a", "quay")
+    Peers.set_chunks("a", chunks)
+    Peers.make_deaf("a")
+    write_campaign(["a", "b"], 1s)
+    expect run_command(arguments).stdout.contains("partial (1)")
+
+    since = checkpoint()
+    write_campaign(["b"], 2m)
+    expect run_command(arguments).stdout
+      == "updated (0)\npartial (0)\nunseen (1)\n  b\nworkshop (0)\n"
+    expect since.outgoing_calls("PUT").is_empty() and Peers.installations.is_empty()
+  })
+}
+
 test "a full disk stops neither the updates nor the list" {
   with_city(() => {
     Peers.add("a", "quay")
