@@ -42,7 +42,10 @@
 - A partial bike is any other that was seen and isn't known to be updated, even with no chunks or in
   the middle of its installation. The list gives each bike as it was last reported.
 - A bike that runs any other software is updated, even if that software is newer.
-- A bike from outside the fleet counts toward a station's minimum, and is otherwise ignored.
+- A listed bike counts toward a station's minimum only if its newest report is from that station and
+  says that it's available.
+- A bike from outside the fleet counts toward a station's minimum in the same way, and is otherwise
+  ignored. That includes one that was taken out of the campaign file between runs.
 - The state is saved every 30 seconds and at the end. After a crash, a bike that was only seen since
   the last save is listed as it was before, until it's seen again.
 - A state folder serves one piece of software, and one worker at a time. The campaign file can be

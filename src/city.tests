@@ -117,7 +117,7 @@ fn City.list(self, station: Str) -> FakeResponse {
   real = @listing(station)
   stuck = @stuck.get(station) else []
   fresh = real.bikes.filter(report => not stuck.any(kept => kept.bike == report.bike))
-  FakeResponse { body: json.encode(Listing { ..real, bikes: fresh + stuck }) }
+  FakeResponse { body: json.encode(Listing { ..real, bikes: stuck + fresh }) }
 }
 
 fn City.receive(edit self, delivery: Delivery, image: Str, bytes: [u8]) -> FakeResponse {

@@ -3,11 +3,13 @@ import ./firmware { Image }
 import ./reports { Report, Stage }
 
 // A bike's location is the station where it last docked, though it may since have been ridden off.
-pub data Sighting { station: Text, serial: Int, stage: Stage }
+pub data Sighting { station: Text, serial: Int, stage: Stage, is_available: Bool = false }
 
 pub type Fleet {
   pub readonly image: Image,
   pub readonly members: Set<Text>,
+
+  // Visiting bikes are followed too, since they count toward a station's minimum.
   pub readonly sightings: Map<Text, Sighting>,
 }
 
@@ -25,7 +27,14 @@ fn Sighting.is_replaced_by(self, station: Str, serial: Int) -> Bool {
   serial > @serial or (serial == @serial and station == @station)
 }
 
-// Takes in a report that came through this station, unless it's late or about a visiting bike.
+pub spec fn Sighting.is_from(self, station: Str, report: Report, image: Image) -> Bool {
+  @station == station
+    and @serial == report.serial
+    and @stage == report.stage(image)
+    and @is_available == (report.status is :available)
+}
+
+// Takes in a report that came through this station, unless it's late.
 pub fn Fleet.hear(edit self, station: Str, report: Report) {
   // A late message from a previous station changes nothing.
   claim if (old @sightings).get(report.bike) is some(known)
@@ -35,28 +44,34 @@ pub fn Fleet.hear(edit self, station: Str, report: Report) {
   }
 
   // A newer one is always believed, even if its count is lower.
-  claim if @members.has(report.bike)
-      and ((old @sightings).get(report.bike) is not some(known) or report.serial > known.serial) {
-    @sightings.get(report.bike) is some(seen)
-      and seen.station == station
-      and seen.stage == report.stage(@image)
+  claim if (old @sightings).get(report.bike) is not some(known) or report.serial > known.serial {
+    @sightings.get(report.bike) is some(seen) and seen.is_from(station, report, @image)
   }
 
   // Nothing is made up, and no other bike is touched.
   claim @sightings.get(report.bike) == (old @sightings).get(report.bike)
-    or @sightings.get(report.bike)
-      == Sighting { station, serial: report.serial, stage: report.stage(@image) }
+    or (@sightings.get(report.bike) is some(seen) and seen.is_from(station, report, @image))
   claim every other: Text {
     other == report.bike or @sightings.get(other) == (old @sightings).get(other)
   }
 
-  if not @members.has(report.bike) { return }
   if @sightings.get(report.bike) is some(known)
       and not known.is_replaced_by(station, report.serial) {
     return
   }
 
-  @sightings[report.bike] = Sighting { station, serial: report.serial, stage: report.stage(@image) }
+  @sightings[report.bike] = Sighting {
+    station,
+    serial: report.serial,
+    stage: report.stage(@image),
+    is_available: report.status is :available,
+  }
+}
+
+// Returns true if the bike's newest report came from this station, and said that it could be
+// rented.
+pub fn Fleet.is_available_at(self, station: Str, bike: Str) -> Bool {
+  @sightings.get(bike) is some(seen) and seen.station == station and seen.is_available
 }
 
 // Returns the stage of one of the fleet's bikes, if this station is the last that it's known to

@@ -26,10 +26,11 @@ test "a station can hold a bike for repair without the lock's serial changing" {
   expect fleet.stage_at("quay", "b") == :workshop(:in_repair)
 }
 
-test "a bike from another fleet is ignored" {
+test "a bike from another fleet can be rented, and is otherwise ignored" {
   var fleet = Fleet.new(new_image, ["b"])
   fleet.hear("quay", holding("visitor", 0))
-  expect fleet.sightings.is_empty()
+  expect fleet.is_available_at("quay", "visitor")
+  expect fleet.stage_at("quay", "visitor") is none and fleet.members.keys() == ["b"]
 }
 
 type Serial = Int where 0 <= it <= 9

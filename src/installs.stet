@@ -8,10 +8,25 @@ import ./rests { Rests }
 // this revision, so the bikes that were counted are still there, however late the order arrives.
 pub type Order { pub readonly station: Text, pub readonly bike: Text, pub readonly revision: Text }
 
+// A listing can be behind what's known, so a bike's newest report has to agree with it.
+fn can_be_rented(report: Report, station: Str, bikes: Fleet) -> Bool {
+  report.status is :available and bikes.is_available_at(station, report.bike)
+}
+
 fn is_ready(report: Report, station: Str, bikes: Fleet) -> Bool {
-  report.status is :available
+  can_be_rented(report, station, bikes)
     and report.stage(bikes.image) is :copied
     and bikes.stage_at(station, report.bike) == :copied
+}
+
+// The bikes that are listed as available, less any that's known to be elsewhere or out of service.
+pub spec fn available_in(listing: Listing, station: Str, bikes: Fleet) -> Int {
+  listing.bikes.count(report => {
+    report.status is :available
+      and bikes.sightings.get(report.bike) is some(seen)
+      and seen.station == station
+      and seen.is_available
+  })
 }
 
 // Picks one bike. Its installation changes the revision, so a second needs a new listing.
@@ -23,7 +38,7 @@ pub fn choose(
   resting: Rests,
   now: MonotonicTime,
 ) -> Order? {
-  spec available = listing.bikes.count(report => report.status is :available)
+  spec available = available_in(listing, station.id, bikes)
 
   // The station is left with its minimum, even after the expected riders have come.
   claim if result is some(order) {
@@ -57,10 +72,8 @@ pub fn choose(
     }
   }
 
-  if listing.bikes.count(report => report.status is :available) - for_riders <= station.minimum {
-    return none
-  }
-
+  for_rent = listing.bikes.count(report => can_be_rented(report, station.id, bikes))
+  if for_rent - for_riders <= station.minimum { return none }
   chosen = try listing.bikes.first_where(report => {
     is_ready(report, station.id, bikes) and not resting.is_resting(report.bike, now)
   })

@@ -26,6 +26,12 @@ test "only bikes that can be rented count toward the minimum, and a visitor is o
   expect chosen([holding("visitor", 10), holding("a", 10), holding("b", 0)]) == "a"
 }
 
+test "a bike that's known to have moved on doesn't count toward the minimum" {
+  bike: Str = each("b", "visitor")
+  docked = [holding("a", 10), holding(bike, 0), holding("c", 0)]
+  expect chosen(docked) == "a" and chosen(docked, moved: [bike]) is none
+}
+
 test "bikes are kept for the riders who are expected" {
   docked = [holding("a", 10), holding("b", 0), holding("c", 0), holding("d", 0)]
   expect chosen(docked, for_riders: 1) == "a"

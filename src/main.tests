@@ -338,6 +338,31 @@ test "at a station with no bike to spare, the installation waits for one to come
   })
 }
 
+test "a bike that's still listed after it has docked elsewhere doesn't count toward the minimum" {
+  fleet: List<Text> = each(["a", "b"], ["a"])
+  with_city(() => {
+    add_copied(["a"], "quay")
+    Peers.add("b", "quay", running: city.software_id())
+    Peers.stick_in_listing("b")
+    ride("b", "park")
+    Peers.set_delay("quay", 1s)  // The park is heard first.
+    write_campaign(fleet, 3m, minimum: 1)
+
+    expect run_command(arguments).stdout.contains("a: all chunks, but not installed")
+    expect Peers.installations.is_empty()
+  })
+}
+
+test "a bike that's still listed as available while it installs doesn't count toward the minimum" {
+  with_city(() => {
+    add_copied(["a", "b"], "quay")
+    Peers.stick_in_listing("a")
+    write_campaign(["a", "b"], 3m, minimum: 1)
+    _ = run_command(arguments)
+    expect Peers.installations.map(order => order.bike) == ["a"]
+  })
+}
+
 test "a rider who takes the spare bike just before the order arrives stops the installation" {
   with_city(() => {
     add_copied(["a"], "quay")
