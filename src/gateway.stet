@@ -21,9 +21,16 @@ pub fn Gateway.list_bikes(self, station: Str) -> Listing {
   @api.get_json<Listing>("/stations/{station}")
 }
 
+// Only a listing shows which bikes a station has, so an answer about another bike isn't believed.
+fn check_bike(report: Report, asked_about: Str) {
+  if report.bike != asked_about { fail error.other("the answer is about {report.bike}") }
+}
+
 // Returns the bike's report, or none if it has left. The request holds nothing, so a rider can take
 // the bike at any moment.
 pub fn Gateway.send_chunk(self, chunk: Chunk, software: Firmware) -> Report? {
+  claim if succeeds and result is some(report) { report.bike == chunk.bike }
+
   body: web.Body = :bytes("application/octet-stream", software.chunk(chunk.number))
   response = @api.request(
     "/stations/{chunk.station}/bikes/{chunk.bike}/images/{software.image.id}/chunks/{chunk.number}",
@@ -32,7 +39,9 @@ pub fn Gateway.send_chunk(self, chunk: Chunk, software: Firmware) -> Report? {
     return none
   }
 
-  response.parse_json<Report>()
+  report = response.parse_json<Report>()
+  check_bike(report, chunk.bike)
+  report
 }
 
 data InstallRequest is Json { if_revision: Text }
@@ -40,11 +49,16 @@ data InstallRequest is Json { if_revision: Text }
 // Returns the bike's report once it has begun, or none if the station has changed since it was
 // listed. This is the only request that takes a bike out of service.
 pub fn Gateway.install(self, order: Order, software: Firmware) -> Report? {
-  @api.post_json<Report>(
+  claim if succeeds and result is some(report) { report.bike == order.bike }
+
+  report = @api.post_json<Report>(
     "/stations/{order.station}/bikes/{order.bike}/images/{software.image.id}/install",
     json.encode(InstallRequest { if_revision: order.revision }),
   ) catch e {
     if e.code == "409" { return none }
     fail e
   }
+
+  check_bike(report, order.bike)
+  report
 }

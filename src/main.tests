@@ -8,6 +8,7 @@ import server/scenarios {
 }
 import ./campaign { Station }
 import ./city { City }
+import ./reports { Report }
 
 with scenarios, Peers = City.new()
 
@@ -252,6 +253,29 @@ test "a lock that stores nothing doesn't keep the others waiting" {
     expect run_command(arguments).stdout.contains("a: 4 of 5 chunks")
     expect Peers.bikes["b"].stored == city.software()
     expect 3 <= Peers.deliveries.count(sent => sent.bike == "a") <= 6
+  })
+}
+
+// Has the gateway give this answer to every chunk and order for bike a at the quay.
+fn answer_for_a(report: Report) {
+  set_peer_behavior("gateway", Behavior {
+    path: "/stations/quay/bikes/a",
+    body: json.encode(report),
+  })
+}
+
+test "an answer that names another bike is ignored" {
+  chunks = each(0, 5)  // With all five, it's an order that gets the answer.
+  with_city(() => {
+    Peers.add("a", "quay")
+    Peers.set_chunks("a", chunks)
+    Peers.add("b", "park", status: :workshop)
+    answer_for_a(Report { ..Peers.bikes["a"].report, bike: "b", serial: 9, chunks: 5 })
+    write_campaign(["a", "b"], 2m)
+
+    run = run_command(arguments)
+    expect run.stdout.ends_with("workshop (1)\n  b: held for repair, last at park\n")
+    expect run.stderr.contains("the answer is about b")
   })
 }
 
