@@ -36,6 +36,7 @@
 - A bike whose chunk or order comes to nothing rests at that station for 2 seconds, doubling up to 5
   minutes, while others take its turn. It starts afresh after a ride.
 - An answer to a chunk or an order that names another bike is logged, and otherwise ignored.
+- An order is logged as installing only if its answer reports the bike as `installing`.
 - A station that can't be listed gets no chunks or orders until it can. It's tried until the end.
 - A workshop bike is one that's held for repair, whose installation failed, or whose lock reports an
   impossible chunk count. It's sent nothing until it reports otherwise. One that already runs the new

@@ -36,6 +36,8 @@ pub shared type City {
   deaf: Set<Text> = Set(),
   // The bikes whose installations fail.
   brittle: Set<Text> = Set(),
+  // The bikes whose orders are answered with 200, and not carried out.
+  stubborn: Set<Text> = Set(),
   // The stations that can't be listed, though they'd still take chunks and orders.
   unlistable: Set<Text> = Set(),
   // The old reports that each station goes on listing, whatever has become of their bikes.
@@ -59,6 +61,7 @@ pub fn City.set_delay(edit self, station: Str, delay: Duration) { @delays[statio
 
 pub fn City.set_minimum(edit self, station: Str, minimum: Int) { @minimums[station] = minimum }
 pub fn City.make_brittle(edit self, bike: Str) { @brittle.add(bike) }
+pub fn City.make_stubborn(edit self, bike: Str) { @stubborn.add(bike) }
 pub fn City.make_deaf(edit self, bike: Str) { @deaf.add(bike) }
 
 pub fn City.set_listable(edit self, station: Str, is_listable: Bool) {
@@ -149,6 +152,7 @@ fn City.install(edit self, order: Installation, image: Str, revision: Str) -> Fa
   expect bike.stored == software() and image == software_id()
   expect listing.bikes.count(report => report.status is :available) - 1 >= @minimums[order.station]
   expect not @installations.any(earlier => earlier.bike == order.bike)
+  if @stubborn.has(order.bike) { return FakeResponse { body: json.encode(bike.report) } }
 
   bike.report = Report { ..bike.report, serial: bike.report.serial + 1, status: :installing }
   bike.install_ends = order.at + install_time

@@ -256,21 +256,14 @@ test "a lock that stores nothing doesn't keep the others waiting" {
   })
 }
 
-// Has the gateway give this answer to every chunk and order for bike a at the quay.
-fn answer_for_a(report: Report) {
-  set_peer_behavior("gateway", Behavior {
-    path: "/stations/quay/bikes/a",
-    body: json.encode(report),
-  })
-}
-
 test "an answer that names another bike is ignored" {
   chunks = each(0, 5)  // With all five, it's an order that gets the answer.
   with_city(() => {
     Peers.add("a", "quay")
     Peers.set_chunks("a", chunks)
     Peers.add("b", "park", status: :workshop)
-    answer_for_a(Report { ..Peers.bikes["a"].report, bike: "b", serial: 9, chunks: 5 })
+    body = json.encode(Report { ..Peers.bikes["a"].report, bike: "b", serial: 9, chunks: 5 })
+    set_peer_behavior("gateway", Behavior { path: "/stations/quay/bikes/a", body })
     write_campaign(["a", "b"], 2m)
 
     run = run_command(arguments)
@@ -441,6 +434,21 @@ test "an order that's refused for one bike doesn't keep the others waiting" {
     write_campaign(["a", "b"], 3m)
     run = run_command(arguments)
     expect run.stdout.starts_with("updated (1)\n  b\n") and run.stderr.contains("no confirmation")
+  })
+}
+
+test "an order counts as begun only if its answer says that the bike is installing" {
+  with_city(() => {
+    add_copied(["a", "b"], "quay")
+    Peers.make_stubborn("a")
+    write_campaign(["a", "b"], 3m)
+
+    run = run_command(arguments)
+    expect run.stdout.starts_with("updated (1)\n  b\npartial (1)\n  a: all chunks, but not")
+    expect Set.of(run.stderr.lines().map(line => copy line)).keys() == [
+      "quay: no confirmation that a is installing: it's reported as available",
+      `quay: "b" is installing`,
+    ]
   })
 }
 

@@ -8,6 +8,7 @@ import ./feeding { Chunk }
 import ./firmware { Firmware }
 import ./fleet { Fleet }
 import ./gateway { Gateway }
+import ./installs { Order }
 import ./progress { Progress, Shared }
 import ./reports { Listing }
 import ./rests { Rests }
@@ -117,18 +118,25 @@ fn Worker.try_install(self, station: Station, listing: Listing, edit resting: Re
   order = Shared.choose_install(station, listing, for_riders, resting, Clock.monotonic())
     else return false
   reply = @stations.install(order, @software) catch e {
-    if not tasks.is_canceled() {
-      log(station.id, "no confirmation that {order.bike} is installing: {e}")
-    }
-
+    if not tasks.is_canceled() { log_unconfirmed(order, "{e}") }
     none
   }
 
   // A bike is only chosen again if this came to nothing, and then the others go first.
   resting.note_setback(order.bike, Clock.monotonic())
-  Shared.hear(station.id, reply else return false)
+  report = reply else return false
+  Shared.hear(station.id, report)
+  if report.status is not :installing {
+    log_unconfirmed(order, "it's reported as {report.status.name}")
+    return false
+  }
+
   log(station.id, "{order.bike} is installing")
   true
+}
+
+fn log_unconfirmed(order: Order, reason: LogLine) {
+  log(order.station, "no confirmation that {order.bike} is installing: {reason}")
 }
 
 fn log(station: Str, event: LogLine) { Log.line("{system.unquoted_line(station)}: {event}") }
