@@ -37,6 +37,9 @@
   minutes, while others take its turn. It starts afresh after a ride.
 - An answer to a chunk or an order that names another bike is logged, and otherwise ignored.
 - An order is logged as installing only if its answer reports the bike as `installing`.
+- A chunk that the station doesn't answer keeps its slot until a listing shows that it has arrived or
+  that its bike has left. That wait is at most a minute after a timeout or a 504, and 10 seconds after
+  a lost connection, a 502 or an answer that can't be read.
 - A station that can't be listed gets no chunks or orders until it can. It's tried until the end.
 - A workshop bike is one that's held for repair, whose installation failed, or whose lock reports an
   impossible chunk count. It's sent nothing until it reports otherwise. One that already runs the new

@@ -28,8 +28,10 @@ body, or fewer in the last chunk. Chunks are numbered from 0.
 The lock stores the chunk only if N is the number of chunks that it holds of that image, so a
 repeated or late one does no harm. Chunk 0 of a new image replaces what it holds of any other.
 Whether or not it's stored, the answer is 200 with the bike's report, in the same form as in a
-listing. The answer is 404 if the bike isn't docked there, and 503 if the station has no free slot,
-which can happen after the worker has given up on a request.
+listing. The answer is 404 if the bike isn't docked there, and 503 if the station has no free slot.
+The worker keeps an unanswered chunk's slot for up to a minute after it gives up on the request. But
+it can't know of a chunk that takes longer still, or of one that was sent before it restarted, so
+**the station has to refuse a chunk that it has no slot for.**
 
 The bike stays available throughout. If a rider takes it, the chunk is just lost.
 

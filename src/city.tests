@@ -19,7 +19,9 @@ pub data Bike {
 pub const chunk_time = 1s
 pub const install_time = 20s
 
-pub data Delivery { station: Text, bike: Text, number: Int, at: Moment }
+pub data Delivery { station: Text, bike: Text, number: Int, at: Moment, ends: Moment }
+
+data Transfer { delivery: Delivery, image: Text, bytes: List<u8> }
 
 pub data Installation { station: Text, bike: Text, at: Moment }
 
@@ -32,6 +34,10 @@ pub shared type City {
   revisions: Map<Text, Int> = Map(),
   // How long each station's answers take to arrive.
   delays: Map<Text, Duration> = Map(),
+  // How long each slow station takes over a chunk. It never answers 503.
+  slow_chunks: Map<Text, Duration> = Map(),
+  // The chunks that slow stations are still feeding.
+  transfers: List<Transfer> = [],
   // The bikes whose locks store nothing.
   deaf: Set<Text> = Set(),
   // The bikes whose installations fail.
@@ -58,6 +64,10 @@ pub fn City.add(
 }
 
 pub fn City.set_delay(edit self, station: Str, delay: Duration) { @delays[station] = delay }
+
+pub fn City.make_slow(edit self, station: Str, each_chunk: Duration) {
+  @slow_chunks[station] = each_chunk
+}
 
 pub fn City.set_minimum(edit self, station: Str, minimum: Int) { @minimums[station] = minimum }
 pub fn City.make_brittle(edit self, bike: Str) { @brittle.add(bike) }
@@ -107,7 +117,7 @@ pub fn City.dock(edit self, id: Str, station: Str) {
 // Returns the most bikes that the station was ever feeding at one moment.
 pub fn City.most_fed_at_once(self, station: Str) -> Int {
   sent = @deliveries.filter(chunk => chunk.station == station)
-  sent.map(chunk => sent.count(other => other.at <= chunk.at < other.at + chunk_time)).max() else 0
+  sent.map(chunk => sent.count(other => other.at <= chunk.at < other.ends)).max() else 0
 }
 
 fn City.listing(self, station: Str) -> Listing {
@@ -124,10 +134,23 @@ fn City.list(self, station: Str) -> FakeResponse {
 }
 
 fn City.receive(edit self, delivery: Delivery, image: Str, bytes: [u8]) -> FakeResponse {
-  edit bike = @bikes[delivery.bike]
-  if bike.station != delivery.station { return FakeResponse { status: 404 } }
+  if @bikes[delivery.bike].station != delivery.station { return FakeResponse { status: 404 } }
   @deliveries.push(delivery)
+  transfer = Transfer { delivery, image, bytes }
+  if @slow_chunks.has(delivery.station) { @transfers.push(transfer) } else { @store(transfer) }
+  delay = delivery.ends - delivery.at
+  FakeResponse { body: json.encode(@bikes[delivery.bike].report), delay_ms: delay.ms() }
+}
 
+fn City.finish_transfers(edit self, now: Moment) {
+  for transfer in @transfers.filter(transfer => transfer.delivery.ends <= now) { @store(transfer) }
+  @transfers.retain(transfer => transfer.delivery.ends > now)
+}
+
+fn City.store(edit self, take transfer: Transfer) {
+  Transfer { delivery, image, bytes } = take transfer
+  edit bike = @bikes[delivery.bike]
+  if bike.station != delivery.station { return }
   held = if bike.report.image == image { bike.report.chunks } else { 0 }
   if delivery.number == held and not @deaf.has(delivery.bike) {
     bike.stored.truncate(held * 4096)
@@ -135,8 +158,6 @@ fn City.receive(edit self, delivery: Delivery, image: Str, bytes: [u8]) -> FakeR
     expect software().starts_with(bike.stored)
     bike.report = Report { ..bike.report, serial: bike.report.serial + 1, image, chunks: held + 1 }
   }
-
-  FakeResponse { body: json.encode(bike.report), delay_ms: chunk_time.ms() }
 }
 
 // The station itself only compares revisions. The rules are the worker's to keep.
@@ -183,13 +204,15 @@ pub City is Peers {
       return FakeResponse { status: 401 }
     }
 
+    @finish_transfers(request.at)
     @finish_installations(request.at)
     response = match request.route {
       ["GET", "stations", station] => @list(station)
       ["PUT", "stations", station, "bikes", bike, "images", image, "chunks", digits] => {
         number = digits.to_int() else panic("a chunk's number is a number")
         bytes = request.binary_body else copy request.body.bytes
-        @receive(Delivery { station, bike, number, at: request.at }, image, bytes)
+        ends = request.at + (@slow_chunks.get(station) else chunk_time)
+        @receive(Delivery { station, bike, number, at: request.at, ends }, image, bytes)
       }
       ["POST", "stations", station, "bikes", bike, "images", image, "install"] => {
         @install(

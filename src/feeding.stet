@@ -13,6 +13,7 @@ pub type Feed {
   docked: List<Text>,  // The bikes in the station's latest listing.
   busy: Set<Text>,     // The bikes that a chunk is on its way to.
   rests: Rests,
+  is_paused: Bool = false,
 }
   claim @busy.size <= @slots
 
@@ -25,10 +26,11 @@ pub fn Feed.new(station: Str, slots: Int) -> Feed {
 pub fn Feed.hear_listing(edit self, listing: Listing) {
   @docked = listing.bikes.map(report => report.bike)
   @rests.forget_departed(listing)
+  @is_paused = false
 }
 
 // Stops sending until the next listing.
-pub fn Feed.pause(edit self) { @docked.clear() }
+pub fn Feed.pause(edit self) { @is_paused = true }
 
 // Returns the chunk count of a docked bike, if it could be sent a chunk now.
 fn Feed.waiting_count(self, bikes: Fleet, bike: Str, now: MonotonicTime) -> Size? {
@@ -42,6 +44,7 @@ pub fn Feed.start_next(edit self, bikes: Fleet, now: MonotonicTime) -> Chunk? {
   // The chunk goes where the bike last docked, and is the one after those that it reported.
   claim if result is some(chunk) {
     chunk.station == @station
+      and not @is_paused
       and @docked.has(chunk.bike)
       and bikes.members.has(chunk.bike)
       and bikes.sightings.get(chunk.bike) is some(seen)
@@ -59,6 +62,7 @@ pub fn Feed.start_next(edit self, bikes: Fleet, now: MonotonicTime) -> Chunk? {
   // No slot is left idle while a bike waits, and no waiting bike is closer to done.
   claim every bike in @docked {
     if (old @busy).size < @slots
+        and not @is_paused
         and bikes.members.has(bike)
         and not (old @busy).has(bike)
         and not @rests.is_resting(bike, now)
@@ -69,7 +73,7 @@ pub fn Feed.start_next(edit self, bikes: Fleet, now: MonotonicTime) -> Chunk? {
     }
   }
 
-  if @busy.size >= @slots { return none }
+  if @is_paused or @busy.size >= @slots { return none }
   var best: Chunk? = none
   for bike in @docked {
     number = @waiting_count(bikes, bike, now) else continue
@@ -80,6 +84,18 @@ pub fn Feed.start_next(edit self, bikes: Fleet, now: MonotonicTime) -> Chunk? {
   next = try best
   @busy.add(next.bike)
   next
+}
+
+// Returns true if what's been reported shows that a chunk is no longer being fed, because its bike
+// has left or has got past it.
+pub fn Feed.is_settled(self, chunk: Chunk, bikes: Fleet) -> Bool {
+  if not @docked.has(chunk.bike) { return true }
+  stage = bikes.stage_at(@station, chunk.bike) else return true
+  match stage {
+    :copying(count) => count > chunk.number
+    :copied | :installing | :updated => true
+    :workshop(_) => false
+  }
 }
 
 // Frees the chunk's slot. Only a report from the bike shows that it arrived, so whatever the

@@ -41,6 +41,22 @@ test "nothing is sent once a bike has left, or the station is paused" {
   expect feed.start_next(bikes, Clock.monotonic()) is none
 }
 
+test "a chunk is settled only once its bike has got past it or has left" {
+  (station, report, is_settled) = each(
+    ("quay", holding("a", 4, serial: 2), false),
+    ("quay", holding("a", 3, serial: 2), false),
+    ("quay", holding("a", 4, status: :workshop), false),
+    ("quay", holding("a", 5, serial: 2), true),
+    ("quay", holding("a", 10, serial: 2), true),
+    ("park", holding("a", 4, serial: 2), true),
+  )
+
+  var (feed, bikes) = quay_with(1, [holding("a", 4)])
+  bikes.hear(station, report)
+  feed.pause()
+  expect feed.is_settled(chunk_for("a", 4), bikes) == is_settled
+}
+
 test "a bike that doesn't advance gives up its slot for a while, and resumes from its own count" {
   now = Clock.monotonic()
   count = each(8, 5)

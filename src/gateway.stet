@@ -9,6 +9,9 @@ import ./reports { Listing, Report }
 
 const timeout = 10s
 
+// How long a station may go on with a chunk that it didn't answer in time.
+const slow_station_time = 1m
+
 pub type Gateway { api: web.Client }
 
 // No call is retried here. The worker first looks at what has changed, and then decides again.
@@ -42,6 +45,14 @@ pub fn Gateway.send_chunk(self, chunk: Chunk, software: Firmware) -> Report? {
   report = response.parse_json<Report>()
   check_bike(report, chunk.bike)
   report
+}
+
+// Returns how much longer a station might go on feeding a chunk whose request has failed like this.
+// An answer from the station itself, unlike a gateway's 502 or 504, shows that it has stopped.
+pub fn feeding_time_after(failure: error.Error) -> Duration {
+  if failure.had_no_effect() { return 0s }
+  if failure.cause is :timed_out or failure.code == "504" { return slow_station_time }
+  if failure.code == "" or failure.code == "502" { timeout } else { 0s }
 }
 
 data InstallRequest is Json { if_revision: Text }

@@ -2,9 +2,9 @@
 import json
 import time
 import server/scenarios {
-  Behavior, CommandResult, HostProcess, Peers, checkpoint, move_clock, peer_address, read_file,
-  set_disk_fault, run_command, set_peer, set_peer_behavior, start_command, wait, wait_for,
-  write_file,
+  Behavior, CommandResult, HostProcess, PeerResponse, Peers, checkpoint, move_clock, peer_address,
+  read_file, set_disk_fault, run_command, set_peer, set_peer_behavior, start_command, wait,
+  wait_for, write_file,
 }
 import ./campaign { Station }
 import ./city { City }
@@ -240,6 +240,78 @@ test "each station fills its own slots, and no more" {
 
     expect Peers.most_fed_at_once("quay") == at_quay and Peers.most_fed_at_once("park") == at_park
     expect Peers.deliveries.size == 8 * 5
+  })
+}
+
+test "a station that's too slow to answer a chunk in time gets no more than it has slots for" {
+  slots = each(1, 2)
+  each_chunk = each(13s, 65s)
+  with_city(() => {
+    for bike in ["a", "b", "c"] {
+      Peers.add(bike, "quay")
+      Peers.set_chunks(bike, 3)
+    }
+
+    Peers.make_slow("quay", each_chunk)
+    write_campaign(["a", "b", "c"], 20m, slots)
+    started = Clock.now()
+    expect run_command(arguments).exit_code == 0
+    expect Peers.most_fed_at_once("quay") == slots and Peers.deliveries.size == 6
+
+    // A slot is given out again as soon as a listing shows that its chunk has arrived.
+    expect Peers.deliveries[5].at - started < (each_chunk + 6s) * 5
+  })
+}
+
+test "an unanswered chunk keeps its slot while the station can't be listed" {
+  with_city(() => {
+    for bike in ["a", "b"] { Peers.add(bike, "quay") }
+    Peers.make_slow("quay", 40s)
+    write_campaign(["a", "b"], 1m)
+    worker = start_command(arguments)
+    wait(1s)
+    Peers.set_listable("quay", false)
+    wait(20s)
+    Peers.set_listable("quay", true)
+
+    _ = finish(worker)
+    expect deliveries() == "quay:a0 quay:a1" and Peers.most_fed_at_once("quay") == 1
+  })
+}
+
+test "an unanswered chunk gives up its slot once its bike has left" {
+  with_city(() => {
+    for bike in ["a", "b"] { Peers.add(bike, "quay") }
+    Peers.make_slow("quay", 1m)
+    write_campaign(["a", "b"], 20s)
+    worker = start_command(arguments)
+    wait(12s)
+    expect Peers.rent("a")
+
+    _ = finish(worker)
+    expect deliveries() == "quay:a0 quay:b0"
+  })
+}
+
+test "a chunk that never arrives keeps its slot only as long as the station might be feeding it" {
+  (response, kept_for) = each<(PeerResponse, Duration)>(
+    (:stall, 70s),
+    (:status(504), 1m),
+    (:drop, 10s),
+    (:status(502), 10s),
+    (:status(500), 0s),
+    (:status(503), 0s),
+    (:status(429), 0s),
+    (:status(404), 0s),
+  )
+
+  with_city(() => {
+    for bike in ["a", "b"] { Peers.add(bike, "quay") }
+    set_peer_behavior("gateway", Behavior { path: "/stations/quay/bikes/a", response })
+    write_campaign(["a", "b"], 2m)
+    started = Clock.now()
+    _ = run_command(arguments)
+    expect kept_for <= Peers.deliveries[0].at - started < kept_for + 1s
   })
 }
 

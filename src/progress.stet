@@ -13,6 +13,7 @@ pub shared port Shared = Progress {
   hear_listing,
   pause,
   start_chunk,
+  is_settled,
   finish_chunk,
   choose_install,
   is_all_updated,
@@ -36,6 +37,10 @@ fn Progress.pause(edit self, station: Str) { @feeds[station].pause() }
 
 fn Progress.start_chunk(edit self, station: Str, now: MonotonicTime) -> Chunk? {
   @feeds[station].start_next(@bikes, now)
+}
+
+fn Progress.is_settled(self, chunk: Chunk) -> Bool {
+  @feeds[chunk.station].is_settled(chunk, @bikes)
 }
 
 fn Progress.finish_chunk(edit self, chunk: Chunk, reply: Report?, now: MonotonicTime) {

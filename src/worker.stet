@@ -69,18 +69,20 @@ fn Worker.serve(self, station: Station) {
     () => tasks.each_index(min(station.slots, @plan.fleet.size), _ => {
       while listed.wait_for_item(() => Shared.start_chunk(station.id, Clock.monotonic()))
           is :ok(chunk) {
-        @send(chunk)
+        @send(chunk, listed)
       }
     }),
   )
 }
 
-fn Worker.send(self, chunk: Chunk) {
+fn Worker.send(self, chunk: Chunk, listed: tasks.Notify) {
   reply = @stations.send_chunk(chunk, @software) catch e {
     if not tasks.is_canceled() {
       log(chunk.station, "can't send chunk {chunk.number} to {chunk.bike}: {e}")
     }
 
+    // Giving up on the request doesn't stop the station, so the chunk keeps its slot for a while.
+    _ = listed.wait_until(gateway.feeding_time_after(e), () => Shared.is_settled(chunk))
     none
   }
 
