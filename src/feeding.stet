@@ -8,12 +8,12 @@ import ./rests { Rests }
 pub type Chunk { pub readonly station: Text, pub readonly bike: Text, pub readonly number: Size }
 
 pub type Feed {
-  station: Text,
-  slots: Int,
+  pub readonly station: Text,
+  pub readonly slots: Int,
   docked: List<Text>,  // The bikes in the station's latest listing.
   busy: Set<Text>,     // The bikes that a chunk is on its way to.
   rests: Rests,
-  is_paused: Bool = false,
+  pub readonly is_paused: Bool = false,
 }
   claim @busy.size <= @slots
 

@@ -18,6 +18,8 @@ import ./worker { Worker }
 
 // Every chunk and every order that's sent is one that the proved rules made.
 claim never uses network except [Gateway.list_bikes, Gateway.send_chunk, Gateway.install]
+claim never uses Gateway.install except [Worker.try_install]
+claim never uses Gateway.send_chunk except [Worker.send]
 
 // Updates the locks of a fleet of shared bikes, while riders keep using them.
 data Options {
@@ -32,6 +34,9 @@ Options is cli.Cli {
 
 // Fails only before the campaign has started.
 fn run(options: Options) -> u8 {
+  // The worker goes by the campaign's own clock.
+  claim before Worker.run(worker, _) { tzdata.load(worker.plan.time_zone) == worker.local }
+
   plan = settings.json_file<Campaign>(options.campaign.path())
   local = tzdata.load(plan.time_zone) else panic("a ZoneName is one that loads")
   software = Firmware.of(io.read(options.firmware.path()))

@@ -1,5 +1,5 @@
 // The state that the worker's tasks share. No other task runs during one of these methods.
-import ./campaign { Station }
+import ./campaign { Station, Stations }
 import ./feeding { Chunk, Feed }
 import ./fleet { Fleet }
 import ./installs { Order }
@@ -7,6 +7,11 @@ import ./reports { Listing, Report }
 import ./rests { Rests }
 
 pub type Progress { bikes: Fleet, feeds: Map<Text, Feed> }
+  // Each station's feed is its own, and no method changes how many slots it has.
+  claim every id, feed in @feeds { feed.station == id }
+  claim every method {
+    every id, feed in old @feeds { @feeds.get(id)?.slots == feed.slots }
+  }
 
 pub shared port Shared = Progress {
   hear,
@@ -20,7 +25,15 @@ pub shared port Shared = Progress {
   snapshot,
 }
 
-pub fn Progress.new(take bikes: Fleet, stations: [Station]) -> Progress {
+pub fn Progress.new(take bikes: Fleet, stations: Stations) -> Progress {
+  // Each station gets the slots that the campaign gives it, and nothing that's known is lost.
+  claim every id, feed in result.feeds {
+    any station in stations { station.id == id and station.slots == feed.slots }
+  }
+
+  claim every station in stations { result.feeds.has(station.id) }
+  claim identical(result.bikes, old bikes)
+
   var feeds = Map<Text, Feed>()
   for station in stations { feeds[station.id] = Feed.new(station.id, station.slots) }
   Progress { bikes, feeds }
@@ -33,9 +46,22 @@ fn Progress.hear_listing(edit self, station: Str, listing: Listing) {
   @feeds[station].hear_listing(listing)
 }
 
-fn Progress.pause(edit self, station: Str) { @feeds[station].pause() }
+fn Progress.pause(edit self, station: Str) {
+  claim @feeds[station].is_paused
+
+  @feeds[station].pause()
+}
 
 fn Progress.start_chunk(edit self, station: Str, now: MonotonicTime) -> Chunk? {
+  // A chunk goes to the station that asked, if its bike last docked there and reported that count.
+  claim if result is some(chunk) {
+    chunk.station == station
+      and not @feeds[station].is_paused
+      and @bikes.sightings.get(chunk.bike) is some(seen)
+      and seen.station == station
+      and seen.stage == :copying(chunk.number)
+  }
+
   @feeds[station].start_next(@bikes, now)
 }
 
@@ -56,6 +82,12 @@ fn Progress.choose_install(
   resting: Rests,
   now: MonotonicTime,
 ) -> Order? {
+  claim if result is some(order) {
+    order.station == station.id
+      and order.revision == listing.revision
+      and installs.available_in(listing, station.id, @bikes) - 1 - for_riders >= station.minimum
+  }
+
   installs.choose(station, listing, for_riders, @bikes, resting, now)
 }
 

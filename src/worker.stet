@@ -27,6 +27,15 @@ pub data Worker {
 // Works until the campaign ends, every bike is updated or the task is canceled. Returns what's
 // known of the bikes.
 pub fn Worker.run(self, take bikes: Fleet) -> Fleet {
+  // It starts from what was known before, and each station is served as the campaign describes it.
+  claim before Progress.new(known, stations) {
+    identical(known, old bikes) and stations == @plan.stations
+  }
+
+  claim before Worker.watch(worker, station, _) {
+    identical(worker, self) and @plan.stations.has(station)
+  }
+
   with Shared = Progress.new(bikes, @plan.stations) {
     if not @is_over() {
       tasks.cancel_when(
@@ -76,6 +85,15 @@ fn Worker.serve(self, station: Station) {
 }
 
 fn Worker.send(self, chunk: Chunk, listed: tasks.Notify) {
+  // It sends this chunk of the campaign's software once, and always gives its slot back.
+  claim before Gateway.send_chunk(_, sent, software) { sent == chunk and software == @software }
+  claim Gateway.send_chunk.calls.size <= 1
+  claim before Shared.finish_chunk(finished, _, _) {
+    finished == chunk and Gateway.send_chunk called
+  }
+
+  claim Shared.finish_chunk called
+
   reply = @stations.send_chunk(chunk, @software) catch e {
     if not tasks.is_canceled() {
       log(chunk.station, "can't send chunk {chunk.number} to {chunk.bike}: {e}")
@@ -91,6 +109,24 @@ fn Worker.send(self, chunk: Chunk, listed: tasks.Notify) {
 
 // Asks the station which bikes it has, again and again. An outage is logged once.
 fn Worker.watch(self, station: Station, listed: tasks.Notify) {
+  // A listing is taken as this station's, and is heard before an order is chosen from it.
+  claim before Gateway.list_bikes(_, id) { id == station.id }
+  claim before Shared.hear_listing(id, heard) {
+    id == station.id and last Gateway.list_bikes returned listing and listing == heard
+  }
+
+  claim before Worker.try_install(worker, chosen_at, chosen_from, _) {
+    identical(worker, self)
+      and chosen_at == station
+      and last Shared.hear_listing(_, heard) returned _
+      and heard == chosen_from
+  }
+
+  // Whenever a listing fails, the station is paused before the next look.
+  claim before Gateway.list_bikes(_, _) {
+    after Gateway.list_bikes(_, _) failed _ { Shared.pause(station.id) called }
+  }
+
   var is_down = false, resting = Rests.new()
   loop {
     listing = @stations.list_bikes(station.id) catch e {
@@ -115,6 +151,25 @@ fn Worker.watch(self, station: Station, listed: tasks.Notify) {
 
 // Returns true if an installation began.
 fn Worker.try_install(self, station: Station, listing: Listing, edit resting: Rests) -> Bool {
+  // An order is chosen from this listing, by this station's own minimum and its own riders' demand.
+  claim before Shared.choose_install(chosen_at, chosen_from, for_riders, _, _) {
+    chosen_at == station
+      and chosen_from == listing
+      and any Clock.now() returned now {
+        demand.bikes_for_riders(@plan, @local, station, now) == for_riders
+      }
+  }
+
+  // Only that order is sent, and it counts as begun only if the answer says so.
+  claim before Gateway.install(_, order, _) {
+    last Shared.choose_install returned some(chosen) and chosen == order
+  }
+
+  claim Gateway.install.calls.size <= 1
+  claim if result {
+    any Gateway.install(_, _, _) returned reply { reply?.status == :installing }
+  }
+
   resting.forget_departed(listing)
   for_riders = demand.bikes_for_riders(@plan, @local, station, Clock.now()) else return false
   order = Shared.choose_install(station, listing, for_riders, resting, Clock.monotonic())
