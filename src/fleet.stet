@@ -12,6 +12,17 @@ pub type Fleet {
   // Visiting bikes are followed too, since they count toward a station's minimum.
   pub readonly sightings: Map<Text, Sighting>,
 }
+  claim every method { only_moves_on(old @sightings, @sightings) }
+
+// No bike is forgotten or goes back to an older report, and only a newer one puts it somewhere
+// else.
+pub spec fn only_moves_on(before: Map<Text, Sighting>, after: Map<Text, Sighting>) -> Bool {
+  every bike, known in before {
+    after.get(bike) is some(seen)
+      and (seen.serial > known.serial
+        or (seen.serial == known.serial and seen.station == known.station))
+  }
+}
 
 pub fn Fleet.new(
   image: Image,
@@ -43,8 +54,10 @@ pub fn Fleet.hear(edit self, station: Str, report: Report) {
     @sightings.get(report.bike) == known
   }
 
-  // A newer one is always believed, even if its count is lower.
-  claim if (old @sightings).get(report.bike) is not some(known) or report.serial > known.serial {
+  // A newer one is always believed, even if its count is lower. So is its own station's next word.
+  claim if (old @sightings).get(report.bike) is not some(known)
+      or report.serial > known.serial
+      or (report.serial == known.serial and station == known.station) {
     @sightings.get(report.bike) is some(seen) and seen.is_from(station, report, @image)
   }
 

@@ -37,6 +37,11 @@ fn run(options: Options) -> u8 {
   // The worker goes by the campaign's own clock.
   claim before Worker.run(worker, _) { tzdata.load(worker.plan.time_zone) == worker.local }
 
+  // It starts from the state that was saved.
+  claim before Worker.run(_, known) {
+    last StateFolder.load returned loaded and identical(loaded, known)
+  }
+
   plan = settings.json_file<Campaign>(options.campaign.path())
   local = tzdata.load(plan.time_zone) else panic("a ZoneName is one that loads")
   software = Firmware.of(io.read(options.firmware.path()))

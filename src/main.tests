@@ -1,4 +1,5 @@
 // These tests run the real main against a fake city, on a simulated network and clock.
+import codec
 import json
 import time
 import server/scenarios {
@@ -564,6 +565,20 @@ test "state that's damaged or is for other software is refused, and left alone" 
     write_file("state/bikes", "junk")
     expect_refusal(arguments, "is damaged")
     expect read_file("state/bikes") == "junk"
+  })
+}
+
+test "state that was saved before sightings said whether a bike was available is still read" {
+  saved = codec.from_hex(
+    "823103bdba58403337363537356163303230626538346633383934623431353538663066"
+      + "666230343961633764303131346261356138326339623937343664323161646134653462"
+      + "4161837712b416c482c164cdc088ad07447061726b"
+  )
+
+  with_city(() => {
+    write_campaign(["a"], 1s)
+    write_file("state/bikes", saved else panic("that's hex"))
+    expect run_command(arguments).stdout.ends_with("  a: held for repair, last at park\n")
   })
 }
 

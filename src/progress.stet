@@ -13,6 +13,9 @@ pub type Progress { bikes: Fleet, feeds: Map<Text, Feed> }
     every id, feed in old @feeds { @feeds.get(id)?.slots == feed.slots }
   }
 
+  // Whatever the tasks hear, in whatever order, a late message never moves a bike.
+  claim every method { fleet.only_moves_on(old @bikes.sightings, @bikes.sightings) }
+
 pub shared port Shared = Progress {
   hear,
   hear_listing,
@@ -42,6 +45,11 @@ pub fn Progress.new(take bikes: Fleet, stations: Stations) -> Progress {
 fn Progress.hear(edit self, station: Str, report: Report) { @bikes.hear(station, report) }
 
 fn Progress.hear_listing(edit self, station: Str, listing: Listing) {
+  // Every report is heard, so nothing that's known of a listed bike is older than the listing.
+  claim every report in listing.bikes {
+    @bikes.sightings.get(report.bike) is some(seen) and seen.serial >= report.serial
+  }
+
   for report in listing.bikes { @bikes.hear(station, report) }
   @feeds[station].hear_listing(listing)
 }

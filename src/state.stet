@@ -27,6 +27,15 @@ pub fn StateFolder.lock(self) -> io.Lock {
 fn StateFolder.file(self) -> Path { "{@folder}/bikes" }
 
 pub fn StateFolder.load(self, image: Image, members: [Text]) -> Fleet {
+  claim if succeeds { result.image == image and result.members == Set.of(members) }
+
+  // Every saved sighting comes back as it was, with its serial, and only for the same software.
+  claim if succeeds {
+    every io.read(_, _) returned contents {
+      bytes.try_decode<Saved>(contents) == Saved { image_id: image.id, sightings: result.sightings }
+    }
+  }
+
   contents = io.read(@file()) catch io.Error { reason: :missing, .. } {
     return Fleet.new(image, members)
   }
@@ -40,5 +49,13 @@ pub fn StateFolder.load(self, image: Image, members: [Text]) -> Fleet {
 }
 
 pub fn StateFolder.save(self, bikes: Fleet) {
+  // What's written reads back as all that's known.
+  claim before io.save(_, contents, _) {
+    bytes.try_decode<Saved>(contents)
+      == Saved { image_id: bikes.image.id, sightings: bikes.sightings }
+  }
+
+  claim if succeeds { io.save returned _ }
+
   io.save(@file(), bytes.encode(Saved { image_id: bikes.image.id, sightings: bikes.sightings }))
 }
