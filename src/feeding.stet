@@ -24,13 +24,21 @@ pub fn Feed.new(station: Str, slots: Int) -> Feed {
 }
 
 pub fn Feed.hear_listing(edit self, listing: Listing) {
+  // Every listed bike can compete for a slot, and a listing frees none.
+  claim not @is_paused and every report in listing.bikes { @docked.has(report.bike) }
+  claim @busy == old @busy
+
   @docked = listing.bikes.map(report => report.bike)
   @rests.forget_departed(listing)
   @is_paused = false
 }
 
 // Stops sending until the next listing.
-pub fn Feed.pause(edit self) { @is_paused = true }
+pub fn Feed.pause(edit self) {
+  claim @is_paused and @busy == old @busy
+
+  @is_paused = true
+}
 
 // Returns the chunk count of a docked bike, if it could be sent a chunk now.
 fn Feed.waiting_count(self, bikes: Fleet, bike: Str, now: MonotonicTime) -> Size? {

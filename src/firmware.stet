@@ -23,6 +23,11 @@ pub fn Firmware.of(take bytes: List<u8>) -> Firmware? {
 pub fn Firmware.chunk(self, number: Size) -> [u8] {
   require number < @image.chunk_count
 
+  // No chunk is empty, all but the last are full, and each byte is from its place in the software.
+  claim 0 < result.size <= chunk_bytes
+  claim result.size == chunk_bytes or number * chunk_bytes + result.size == @bytes.size
+  claim every at in 0..result.size { result[at] == @bytes[number * chunk_bytes + at] }
+
   start = number * chunk_bytes
   @bytes[start..min(start + chunk_bytes, @bytes.size)]
 }

@@ -97,6 +97,10 @@ pub fn Fleet.stage_at(self, station: Str, bike: Str) -> Stage? {
 }
 
 pub fn Fleet.is_all_updated(self) -> Bool {
+  claim result == every bike in @members {
+    @sightings.get(bike) is some(seen) and seen.stage is :updated
+  }
+
   @members.all(bike => @sightings.get(bike)?.stage == :updated)
 }
 

@@ -60,13 +60,25 @@ pub fn choose(
     }
   }
 
-  // A bike from outside the fleet is never taken.
-  claim if result is some(order) { bikes.members.has(order.bike) }
+  // Nor is one from outside the fleet, or one whose newest report tells another story.
+  claim if result is some(order) {
+    bikes.members.has(order.bike)
+      and bikes.sightings.get(order.bike) is some(seen)
+      and seen.station == station.id
+      and seen.stage is :copied
+      and seen.is_available
+  }
 
   // A ready bike that can be spared isn't left waiting.
   claim every report in listing.bikes {
     if available - 1 - for_riders >= station.minimum
-        and is_ready(report, station.id, bikes)
+        and bikes.members.has(report.bike)
+        and report.status is :available
+        and report.stage(bikes.image) is :copied
+        and bikes.sightings.get(report.bike) is some(seen)
+        and seen.station == station.id
+        and seen.stage is :copied
+        and seen.is_available
         and not resting.is_resting(report.bike, now) {
       result is not none
     }

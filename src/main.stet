@@ -65,6 +65,11 @@ fn run(options: Options) -> u8 {
 
 // Saves the state and prints the list, and tries each even if the other fails.
 fn wrap_up(folder: StateFolder, bikes: Fleet) -> u8 {
+  // The list and the saved state are of these bikes, and success means that every one is updated.
+  claim before StateFolder.save(_, saved) { identical(saved, bikes) }
+  claim before summary.final_list(listed) { identical(listed, bikes) }
+  claim if result == 0 { bikes.is_all_updated() and StateFolder.save returned _ }
+
   var exit_code: u8 = if bikes.is_all_updated() { 0 } else { 1 }
   folder.save(bikes) catch e {
     exit_code = io.report(3, "lock-update: can't save the state: {e}")

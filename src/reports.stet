@@ -61,6 +61,17 @@ pub fn Report.stage(self, image: Image) -> Stage {
     result is :copying(_)
   }
 
+  // A bike is for the workshop exactly when it lacks the software and has one of the three faults.
+  claim (result is :workshop(_))
+    == (@running != image.id
+      and (@status is :workshop
+        or (@status is not :installing
+          and @image == image.id
+          and (@install_failed or @chunks < 0 or @chunks > image.chunk_count))))
+
+  // Nothing is copied to a bike that's in the middle of an installation.
+  claim (result is :installing) == (@running != image.id and @status is :installing)
+
   if @running == image.id { return :updated }
   if @status is :workshop { return :workshop(:in_repair) }
   if @status is :installing { return :installing }

@@ -13,10 +13,22 @@ pub type Rests { by_bike: Map<Text, Rest> }
 pub fn Rests.new() -> Rests { Rests { by_bike: Map() } }
 
 pub fn Rests.is_resting(self, bike: Str, now: MonotonicTime) -> Bool {
+  // Only a bike that has had a setback rests.
+  claim if result { @by_bike.has(bike) }
+
   @by_bike.get(bike) is some(rest) and now < rest.until
 }
 
 pub fn Rests.note_setback(edit self, bike: Str, now: MonotonicTime) {
+  // A rest is over within five minutes, and holds up no other bike.
+  claim every later: MonotonicTime {
+    if later >= now + 5m { not @is_resting(bike, later) }
+  }
+
+  claim every other: Text {
+    other == bike or @by_bike.get(other) == (old @by_bike).get(other)
+  }
+
   setbacks = (@by_bike.get(bike)?.setbacks else 0) + 1
   until = now + backoff.delay_after(setbacks, first_rest, longest_rest)
   @by_bike[bike] = Rest { setbacks, until }

@@ -6,6 +6,7 @@ pub type Outcome = updated | partial | unseen | workshop
 pub fn outcome_of(bikes: Fleet, bike: Str) -> Outcome {
   claim (result is :updated) == (bikes.sightings.get(bike)?.stage == :updated)
   claim (result is :unseen) == not bikes.sightings.has(bike)
+  claim (result is :workshop) == (bikes.sightings.get(bike)?.stage is some(:workshop(_)))
 
   sighting = bikes.sightings.get(bike) else return :unseen
   match sighting.stage {
