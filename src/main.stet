@@ -34,8 +34,14 @@ Options is cli.Cli {
 
 // Fails only before the campaign has started.
 fn run(options: Options) -> u8 {
-  // The worker goes by the campaign's own clock.
-  claim before Worker.run(worker, _) { tzdata.load(worker.plan.time_zone) == worker.local }
+  // The worker goes by the campaign's own clock, and has its whole fleet and its software.
+  claim before Worker.run(worker, known) {
+    tzdata.load(worker.plan.time_zone) == worker.local
+      and (every bike: Text {
+        known.members.has(bike) == worker.plan.fleet.any(id => id == bike)
+      })
+      and known.image == worker.software.image
+  }
 
   // It starts from the state that was saved.
   claim before Worker.run(_, known) {

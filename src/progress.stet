@@ -42,13 +42,20 @@ pub fn Progress.new(take bikes: Fleet, stations: Stations) -> Progress {
   Progress { bikes, feeds }
 }
 
-fn Progress.hear(edit self, station: Str, report: Report) { @bikes.hear(station, report) }
+fn Progress.hear(edit self, station: Str, report: Report) {
+  claim before Fleet.hear(_, id, heard) { id == station and heard == report }
+  claim Fleet.hear called
+
+  @bikes.hear(station, report)
+}
 
 fn Progress.hear_listing(edit self, station: Str, listing: Listing) {
   // Every report is heard, so nothing that's known of a listed bike is older than the listing.
   claim every report in listing.bikes {
     @bikes.sightings.get(report.bike) is some(seen) and seen.serial >= report.serial
   }
+
+  claim before Fleet.hear(_, id, heard) { id == station and listing.bikes.has(heard) }
 
   for report in listing.bikes { @bikes.hear(station, report) }
   @feeds[station].hear_listing(listing)
@@ -78,6 +85,9 @@ fn Progress.is_settled(self, chunk: Chunk) -> Bool {
 }
 
 fn Progress.finish_chunk(edit self, chunk: Chunk, reply: Report?, now: MonotonicTime) {
+  claim before Fleet.hear(_, id, heard) { id == chunk.station and reply == heard }
+  claim if reply is not none { Fleet.hear called }
+
   if reply is some(report) { @bikes.hear(chunk.station, report) }
   @feeds[chunk.station].finish(chunk, @bikes, now)
 }

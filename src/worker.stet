@@ -94,6 +94,12 @@ fn Worker.send(self, chunk: Chunk, listed: tasks.Notify) {
 
   claim Shared.finish_chunk called
 
+  // What's passed on as the bike's report is the answer, and nothing else.
+  claim before Shared.finish_chunk(_, heard, _) {
+    (heard is none and Gateway.send_chunk failed _)
+      or (last Gateway.send_chunk returned answer and answer == heard)
+  }
+
   reply = @stations.send_chunk(chunk, @software) catch e {
     if not tasks.is_canceled() {
       log(chunk.station, "can't send chunk {chunk.number} to {chunk.bike}: {e}")
@@ -168,6 +174,11 @@ fn Worker.try_install(self, station: Station, listing: Listing, edit resting: Re
   claim Gateway.install.calls.size <= 1
   claim if result {
     any Gateway.install(_, _, _) returned reply { reply?.status == :installing }
+  }
+
+  // The answer is taken as coming from this station.
+  claim before Shared.hear(id, heard) {
+    id == station.id and last Gateway.install returned answer and answer == heard
   }
 
   resting.forget_departed(listing)
