@@ -38,3 +38,13 @@ test "demand needs a real time zone, and a number for each hour" {
   expect refusal("", `{"id": "quay", "slots": 1, "minimum": 1, "rentals_per_hour": [1, 2]}`)
     .contains("stations[0].rentals_per_hour")
 }
+
+test "an installation takes from a second to an hour, and a station isn't polled without a pause" {
+  (install_seconds, poll_seconds, is_accepted) =
+    each((1, 1, true), (3600, 1, true), (0, 1, false), (3601, 1, false), (1, 0, false))
+  text = """
+    \{"ends_at": "2027-03-01T10:00:00Z", "time_zone": "UTC", "fleet": [], "stations": [],
+      "install_seconds": {install_seconds}, "poll_seconds": {poll_seconds}}
+    """
+  expect (json.try_decode<Campaign>(text) is not none) == is_accepted
+}

@@ -68,3 +68,21 @@ test "a bike that doesn't advance gives up its slot for a while, and resumes fro
   expect feed.start_next(bikes, now + 1s) is none
   expect feed.start_next(bikes, now + 2s) == chunk_for("a", count)
 }
+
+test "a chunk that arrives, or a ride, makes a bike's next rest a first one again" {
+  now = Clock.monotonic()
+  var (feed, bikes) = quay_with(1, [holding("a", 1)])
+  for _ in 0..5 { feed.finish(chunk_for("a", 1), bikes, now) }
+  expect feed.start_next(bikes, now + 2s) is none
+
+  bikes.hear("quay", holding("a", 2, serial: 2))
+  if each(true, false) {
+    feed.finish(chunk_for("a", 1), bikes, now)
+  } else {
+    feed.hear_listing(Listing { revision: "2", bikes: [] })
+    feed.hear_listing(Listing { revision: "3", bikes: [holding("a", 2, serial: 2)] })
+  }
+
+  feed.finish(chunk_for("a", 2), bikes, now)
+  expect feed.start_next(bikes, now + 2s) == chunk_for("a", 2)
+}

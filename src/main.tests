@@ -2,6 +2,7 @@
 import codec
 import json
 import time
+import unix
 import server/scenarios {
   Behavior, CommandResult, HostProcess, PeerResponse, Peers, checkpoint, move_clock, peer_address,
   read_file, set_disk_fault, run_command, set_peer, set_peer_behavior, start_command, wait,
@@ -32,12 +33,14 @@ fn write_campaign_for(
   fleet: [Text],
   lasting: Duration,
   time_zone: campaign.ZoneName = "UTC",
+  poll_every: campaign.Period = 5s,
 ) {
   for station in stations { Peers.set_minimum(station.id, station.minimum) }
   plan = Campaign {
     ends_at: Clock.now() + lasting,
     time_zone,
     install_seconds: 60,
+    poll_every,
     fleet: fleet.map(bike => campaign.Id(bike)),
     stations,
   }
@@ -141,6 +144,16 @@ test "an outage is logged once for each station, and the work goes on after it" 
     expect run.stderr.count("can't list its bikes") == 2
       and run.stderr.count("answering again") == 2
     expect run.stderr.lines().has("quay: answering again")
+  })
+}
+
+test "a station is looked at as often as the campaign says, even in an outage" {
+  with_city(() => {
+    Peers.set_listable("quay", each(true, false))
+    write_campaign_for([Station { id: "quay", slots: 1, minimum: 0 }], ["a"], 50s, poll_every: 20s)
+    since = checkpoint()
+    _ = run_command(arguments)
+    expect since.outgoing_calls("GET").size == 3
   })
 }
 
@@ -510,6 +523,23 @@ test "an order that's refused for one bike doesn't keep the others waiting" {
   })
 }
 
+test "a bike whose orders came to nothing starts afresh after a ride" {
+  with_city(() => {
+    add_copied(["a"], "quay")
+    Peers.make_stubborn("a")
+    write_campaign(["a"], 1h)
+    _worker = start_command(arguments)
+    wait(10m)
+    expect Peers.rent("a")
+    wait(6s)
+
+    since = checkpoint()
+    Peers.dock("a", "quay")
+    wait(11s)
+    expect since.outgoing_calls("POST").size == 2
+  })
+}
+
 test "an order counts as begun only if its answer says that the bike is installing" {
   with_city(() => {
     add_copied(["a", "b"], "quay")
@@ -585,15 +615,16 @@ test "state that was saved before sightings said whether a bike was available is
 // ## Stopping
 
 test "a signal stops the campaign with its list, and the next run carries on" {
+  (signal, exit_code) = each<(unix.SignalKind, Int)>((:term, 143), (:int, 130), (:hup, 129))
   with_city(() => {
     Peers.add("a", "quay")
     write_campaign(["a"], 10m)
     worker = start_command(arguments)
     wait_for_deliveries(3)
-    worker.signal(:term)
+    worker.signal(signal)
 
     run = finish(worker)
-    expect run.exit_code == 143 and run.stderr == ""
+    expect run.exit_code == exit_code and run.stderr == ""
     expect run.stdout.contains("a: 2 of 5 chunks, last at quay")
 
     // The last run never heard that its third chunk arrived, but the lock says so.
@@ -621,6 +652,22 @@ test "a bike that was only seen before a crash is still listed" {
     // After the end, a run prints the list again without calling a station.
     since = checkpoint()
     expect run_command(arguments) == list and since.outgoing_calls("GET").is_empty()
+  })
+}
+
+test "the state goes on being saved, even after a save has failed" {
+  with_city(() => {
+    write_campaign(["a", "b"], 2m)
+    worker = start_command(arguments)
+    wait(31s)
+    set_disk_fault(:full)
+    wait(30s)
+    set_disk_fault(:ok)
+    Peers.add("a", "quay", running: city.software_id())
+    wait(30s)
+    worker.signal(:kill)
+    expect finish(worker).stderr.count("can't save the state") == 1 and Peers.rent("a")
+    expect run_command(arguments).stdout.starts_with("updated (1)\n  a\n")
   })
 }
 
@@ -723,6 +770,11 @@ test "whatever riders do, the rules hold and every bike is updated" (events: Eve
 
     expect finish(worker).exit_code == 0
     expect fleet.all(bike => Peers.bikes[bike].report.running == city.software_id())
+
+    // A new run can't know of the chunks that the last one left under way.
+    if not events.has(:restart) {
+      expect Stop.all.all(stop => Peers.most_fed_at_once(stop.id) <= 2)
+    }
   })
 }
 

@@ -31,3 +31,10 @@ test "an empty fleet still has the four headings" {
   expect final_list(Fleet.new(new_image, []))
     == "updated (0)\npartial (0)\nunseen (0)\nworkshop (0)\n"
 }
+
+test "a large fleet is listed in full" {
+  members = List.filled_by(3000, at => "b{at}")
+  expect final_list(Fleet.new(new_image, members))
+    == "updated (0)\npartial (0)\nunseen (3000)\n{members.map(bike => "  {bike}\n").join("")}"
+      + "workshop (0)\n"
+}
