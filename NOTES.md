@@ -7,6 +7,9 @@
   between the worker's look at a station and its order to install, so no worker can keep the
   minimum alone. Each order names the station's revision, and the station refuses it if that has
   changed.
+- **Can a station refuse a chunk that it has no slot for?** It has to. The worker waits a while for a
+  chunk that gets no answer, but it can't wait for ever, and a new run can't know what the last one
+  left under way.
 - **What tells a late message from a new one?** Each lock numbers its own reports, since stations'
   clocks can differ. A lock whose numbering starts again, as a replaced one's might, is ignored
   until it passes its old number or the campaign gets a new state folder.

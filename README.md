@@ -43,26 +43,59 @@ state or the list couldn't be written. Ctrl-C or SIGTERM stops it with the list 
 command carries on.
 
 ## What's proved
-These are about the worker's decisions, given what the stations reported.
-- An order to install leaves the station's minimum, plus the bikes kept for riders, in the listing
-  whose revision it names. It's for an available bike that reported every chunk. The minimum holds
-  in the street only if the station refuses an order for an old revision, as the protocol requires.
-- A chunk is chosen for the station where its bike last docked, and its number is the count that the
-  bike reported.
-- A report from another station changes nothing unless its serial is higher, and one with a higher
-  serial is always believed. Two reports with different serials have the same effect in either order.
-- A station's chunks under way never outnumber its slots. A free slot goes to the waiting bike with
-  the most chunks, leaving out any that's resting after a setback.
-- Each bike of the fleet is under exactly one heading, and a report makes it updated only if its lock
-  runs the new software.
-- The network is used only to list bikes, to send such a chunk and to send such an order.
+These are about the worker's decisions, given what the stations reported. Each says where it stops.
+
+**The minimum.** An order to install leaves that station's own minimum, plus the bikes kept for its
+riders, in the listing whose revision it names. A listed bike isn't counted if its newest report is
+from another station, or says that it can't be rented. The order is for an available bike of the fleet
+that reported every chunk, and such a bike is chosen whenever one can be spared and isn't resting.
+The minimum holds in the street only if the station keeps to the protocol. The worker can't tell if
+a station accepts an order for an old revision, begins one after it has answered, or lists a bike
+that has left and hasn't been heard of since.
+
+**Demand.** The bikes kept for riders cover that station's rate, in the campaign's time zone, for the
+hour in which the order is chosen and the one in which the installation may end. No order is chosen
+too late to see its result. An hour in between, and that no more bikes are kept than that needs, are
+only tested.
+
+**Resuming.** A chunk is chosen for a bike of the fleet, at the station where it last docked, and its
+number is the count in the bike's newest report. The software is cut with each byte in its place.
+
+**Late messages.** A report from another station changes nothing unless its serial is higher, and
+one with a higher serial is always believed. Two reports with different serials have the same effect
+in either order. A listing or an answer is taken as coming from the station that was asked, and an
+answer is used only if it's about the bike that was asked about. What's saved reads back with the
+same serials, and a run starts from it. What was heard since the last save is lost in a crash.
+
+**Slots.** The chunks that the worker counts as under way at a station never outnumber that
+station's own slots. A free slot goes to the waiting bike with the most chunks, leaving out any
+that's resting after a setback. A station whose listing fails is paused before the next look, and no
+chunk is chosen for a paused one. This is about the worker's count, and not about what the station is
+still doing. An unanswered chunk stays in that count for up to a minute after its request is given
+up on, which is only tested. Beyond that, or just after a restart, only the station's 503 keeps it
+within its slots.
+
+**The list.** Each bike of the fleet is under exactly one heading. A report makes it updated only if
+its lock runs the new software, and puts it on the workshop list exactly when it doesn't and has one
+of the three faults. Once the campaign has run, the exit code is 0 only if every bike is updated and
+the state was saved. Turning the headings into text is only tested.
+
+The compiler also checks that the network is used only to list bikes, to send such a chunk and to
+send such an order.
+
+## What's checked as it runs
+The campaign file, the saved state and each listing are checked as they're read, and refused if they
+don't fit, as a listing with the same bike twice doesn't. A chunk's number is checked against the
+software's size before it's sent.
 
 ## What's only tested
-Everything that joins those decisions to the world: the tasks, the requests and the chunks' bytes,
-the hour's demand and the campaign's end, the rests, the saved state, signals and the list's text.
+The requests' addresses and bodies, that the tasks run side by side and keep going, the polling, the
+campaign's end, how long each rest is, the disk, signals and the log.
+
 The tests run the whole program against a simulated city, with generated rides, late and lost
-messages, crashes and disk faults. `test/city.sh` runs the built program against the demo's city, and
-`slow/large_city.sh` does so with 10,000 bikes at 500 stations.
+messages, crashes and disk faults. Some of its stations stray from the protocol: they list stale
+reports, answer about the wrong bike, ignore orders or are too slow. `test/city.sh` runs the built
+program against the demo's city, and `slow/large_city.sh` does so with 10,000 bikes at 500 stations.
 
 Copying can't block a rental because no request holds a bike for it. That's up to the stations to
 honor, and is tested only against the fakes.
