@@ -27,9 +27,13 @@ test "a chunk of large software is sent with its own number and bytes" {
   expect http.sent[0].body == bytes[number * 4096..][..size]
 }
 
-test "a chunk that was never sent keeps no slot, and one whose answer can't be read does" {
-  (reply, kept_for) =
-    each<(web.SendResult, Duration)>((:not_sent(:timed_out), 0s), (web.reply(200, "<html>"), 10s))
+test "a chunk keeps its slot if its answer can't be read, but not if it's unsent or misanswered" {
+  about_b = `{"bike": "b", "serial": 1, "status": "available", "running": "old"}`
+  (reply, kept_for) = each<(web.SendResult, Duration)>(
+    (:not_sent(:timed_out), 0s),
+    (web.reply(200, about_b), 0s),
+    (web.reply(200, "<html>"), 10s),
+  )
 
   software = Firmware.of("v2".bytes) else panic("it isn't empty")
   stations = Gateway { api: web.Client { site: web.site("https://stations.example") } }
