@@ -77,8 +77,9 @@ within its slots.
 
 **The list.** Each bike of the fleet is under exactly one heading. A report makes it updated only if
 its lock runs the new software, and puts it on the workshop list exactly when it doesn't and has one
-of the three faults. Once the campaign has run, the exit code is 0 only if every bike is updated and
-the state was saved. Turning the headings into text is only tested.
+of the three faults. The last step reports success only if every bike is updated and the state was
+saved. Handing it what the worker last knew, turning the headings into text and passing on the exit
+code are only tested.
 
 The compiler also checks that the network is used only to list bikes, to send such a chunk and to
 send such an order.
