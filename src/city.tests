@@ -34,6 +34,8 @@ pub shared type City {
   revisions: Map<Text, Int> = Map(),
   // How long each station's answers take to arrive.
   delays: Map<Text, Duration> = Map(),
+  // How much longer than that its listings take.
+  listing_delays: Map<Text, Duration> = Map(),
   // How long each slow station takes over a chunk. It never answers 503.
   slow_chunks: Map<Text, Duration> = Map(),
   // The chunks that slow stations are still feeding.
@@ -64,6 +66,10 @@ pub fn City.add(
 }
 
 pub fn City.set_delay(edit self, station: Str, delay: Duration) { @delays[station] = delay }
+
+pub fn City.set_listing_delay(edit self, station: Str, delay: Duration) {
+  @listing_delays[station] = delay
+}
 
 pub fn City.make_slow(edit self, station: Str, each_chunk: Duration) {
   @slow_chunks[station] = each_chunk
@@ -96,13 +102,21 @@ pub fn City.set_chunks(edit self, id: Str, chunks: Int) {
   }
 }
 
+// The station does this without the lock knowing, so the serial stays the same.
+pub fn City.set_status(edit self, id: Str, status: Status) {
+  @bikes[id].report.status = status
+  if @bikes[id].station is some(station) { @revisions.increment(station) }
+}
+
+// Undocks the bike whatever its status, as a mechanic can.
+pub fn City.take_away(edit self, id: Str) {
+  if @bikes[id].station.take() is some(station) { @revisions.increment(station) }
+}
+
 // Returns false if the bike isn't there for a rider to take.
 pub fn City.rent(edit self, id: Str) -> Bool {
-  edit bike = @bikes[id]
-  station = copy (bike.station else return false)
-  if bike.report.status is not :available { return false }
-  bike.station = none
-  @revisions.increment(station)
+  if @bikes[id].station is none or @bikes[id].report.status is not :available { return false }
+  @take_away(id)
   true
 }
 
@@ -130,7 +144,8 @@ fn City.list(self, station: Str) -> FakeResponse {
   real = @listing(station)
   stuck = @stuck.get(station) else []
   fresh = real.bikes.filter(report => not stuck.any(kept => kept.bike == report.bike))
-  FakeResponse { body: json.encode(Listing { ..real, bikes: stuck + fresh }) }
+  delay = @listing_delays.get(station) else 0s
+  FakeResponse { body: json.encode(Listing { ..real, bikes: stuck + fresh }), delay_ms: delay.ms() }
 }
 
 fn City.receive(edit self, delivery: Delivery, image: Str, bytes: [u8]) -> FakeResponse {

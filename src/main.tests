@@ -379,6 +379,52 @@ test "a station that can't be listed gets no chunks until it can, and the others
   })
 }
 
+// ## Bikes that are held for repair
+
+test "a late answer to a chunk doesn't take a bike off the workshop list" {
+  with_city(() => {
+    Peers.add("a", "quay")
+    Peers.set_delay("quay", 7s)
+    write_campaign(["a"], 1m)
+    worker = start_command(arguments)
+    wait_for_deliveries(1)
+
+    // The next listing overtakes the answer, and a mechanic fetches the bike before the one after.
+    Peers.set_delay("quay", 0s)
+    Peers.set_status("a", :workshop)
+    wait(6s)
+    Peers.take_away("a")
+    expect finish(worker).stdout.ends_with("workshop (1)\n  a: held for repair, last at quay\n")
+  })
+}
+
+test "a late listing doesn't take a bike off the workshop list, or get it another chunk" {
+  with_city(() => {
+    for bike in ["a", "b"] { Peers.add(bike, "quay") }
+    Peers.make_deaf("b")
+    write_campaign_for(
+      [Station { id: "quay", slots: 1, minimum: 0 }],
+      ["a", "b"],
+      1m,
+      poll_every: 3s,
+    )
+    worker = start_command(arguments)
+    wait(1s)
+
+    // The second listing is made after 3 s and arrives after 9 s. In between, b is held for repair,
+    // and the answer to its first chunk says so.
+    Peers.set_listing_delay("quay", 6s)
+    wait(3s)
+    Peers.set_status("b", :workshop)
+    wait(3s)
+    Peers.take_away("b")
+
+    since = checkpoint()
+    expect finish(worker).stdout.ends_with("workshop (1)\n  b: held for repair, last at quay\n")
+    expect since.outgoing_calls("PUT").is_empty()
+  })
+}
+
 // ## Installing
 
 fn add_copied(bikes: [Text], station: Str) {
