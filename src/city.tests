@@ -30,6 +30,8 @@ pub shared type City {
   pub deliveries: List<Delivery> = [],
   pub installations: List<Installation> = [],
   pub stale_orders: Int = 0,
+  // Each bike's status in the last listing or chunk's answer that was made of it.
+  pub last_told: Map<Text, Status> = Map(),
   minimums: Map<Text, Int> = Map(),
   revisions: Map<Text, Int> = Map(),
   // How long each station's answers take to arrive.
@@ -139,11 +141,12 @@ fn City.listing(self, station: Str) -> Listing {
   Listing { revision: "r{@revisions.get(station) else 0}", bikes: docked.map(bike => bike.report) }
 }
 
-fn City.list(self, station: Str) -> FakeResponse {
+fn City.list(edit self, station: Str) -> FakeResponse {
   if @unlistable.has(station) { return FakeResponse { status: 500 } }
   real = @listing(station)
   stuck = @stuck.get(station) else []
   fresh = real.bikes.filter(report => not stuck.any(kept => kept.bike == report.bike))
+  for report in stuck + fresh { @last_told[report.bike] = report.status }
   delay = @listing_delays.get(station) else 0s
   FakeResponse { body: json.encode(Listing { ..real, bikes: stuck + fresh }), delay_ms: delay.ms() }
 }
@@ -153,6 +156,7 @@ fn City.receive(edit self, delivery: Delivery, image: Str, bytes: [u8]) -> FakeR
   @deliveries.push(delivery)
   transfer = Transfer { delivery, image, bytes }
   if @slow_chunks.has(delivery.station) { @transfers.push(transfer) } else { @store(transfer) }
+  @last_told[delivery.bike] = @bikes[delivery.bike].report.status
   delay = delivery.ends - delivery.at
   FakeResponse { body: json.encode(@bikes[delivery.bike].report), delay_ms: delay.ms() }
 }

@@ -1,6 +1,7 @@
 // These tests run the real main against a fake city, on a simulated network and clock.
 import codec
 import json
+import random
 import time
 import unix
 import server/scenarios {
@@ -422,6 +423,55 @@ test "a late listing doesn't take a bike off the workshop list, or get it anothe
     since = checkpoint()
     expect finish(worker).stdout.ends_with("workshop (1)\n  b: held for repair, last at quay\n")
     expect since.outgoing_calls("PUT").is_empty()
+  })
+}
+
+// Takes a bike a random step through a repair: it's held, and then released or fetched.
+fn maybe_repair(bike: Str, edit dice: random.Rng) {
+  roll = dice.below(6)
+  if Peers.bikes[bike].station is none {
+    if roll == 0 and dice.below(3) == 0 { Peers.dock(bike, "quay") }
+  } else if Peers.bikes[bike].report.status is :available {
+    if roll < 2 { Peers.set_status(bike, :workshop) }
+  } else if roll == 0 {
+    Peers.set_status(bike, :available)
+  } else if roll < 4 {
+    Peers.take_away(bike)
+  }
+}
+
+test "however messages cross, a held bike is on the workshop list until it's released" (seed: u64) {
+  set_time_limit(120s)
+  with_city(() => {
+    var dice = random.new(seed)
+    fleet = List.filled_by(20, at => "b{at}")
+    for bike in fleet {
+      Peers.add(bike, "quay")
+      if dice.below(2) == 0 { Peers.make_deaf(bike) }
+    }
+
+    quay = Station { id: "quay", slots: 20, minimum: 0 }
+    write_campaign_for([quay], fleet, 20s, poll_every: 1s)
+    worker = start_command(arguments)
+    for _ in 0..8 {
+      // Together these are shorter than the worker's timeout, so every report reaches it.
+      Peers.set_delay("quay", 2s * dice.below(3))
+      Peers.set_listing_delay("quay", 2s * dice.below(3))
+      wait(900ms)
+      for bike in fleet { maybe_repair(bike, edit dice) }
+    }
+
+    Peers.set_delay("quay", 0s)
+    Peers.set_listing_delay("quay", 0s)
+    list = finish(worker).stdout
+    for bike in fleet {
+      is_listed = list.contains("  {bike}: held for repair")
+      if Peers.last_told.get(bike) == :workshop {
+        expect is_listed
+      } else if Peers.bikes[bike].station is not none {
+        expect not is_listed
+      }
+    }
   })
 }
 
