@@ -63,7 +63,9 @@ number is the count in the bike's newest report. The software is cut with each b
 
 **Late messages.** A report from another station changes nothing unless its serial is higher, and
 one with a higher serial is always believed. Two reports with different serials have the same effect
-in either order. A listing or an answer is taken as coming from the station that was asked, and an
+in either order. With the same serial, a report that was asked for before a hold for repair was heard
+doesn't end that hold, and any other from the same station is believed. Noting when each was asked
+for is only tested. A listing or an answer is taken as coming from the station that was asked, and an
 answer is used only if it's about the bike that was asked about. What's saved reads back with the
 same serials, and a run starts from it. What was heard since the last save is lost in a crash.
 

@@ -1,6 +1,6 @@
 // Follows the bikes from station to station. All that's known of a bike is its newest report.
 import ./firmware { Image }
-import ./reports { Report, Stage }
+import ./reports { Report, Stage, Timing }
 
 // A bike's location is the station where it last docked, though it may since have been ridden off.
 pub data Sighting { station: Text, serial: Int, stage: Stage, is_available: Bool = false }
@@ -11,10 +11,14 @@ pub type Fleet {
 
   // Visiting bikes are followed too, since they count toward a station's minimum.
   pub readonly sightings: Map<Text, Sighting>,
+
+  // When each bike that's held for repair was last heard to be. No request outlives its run, so
+  // this isn't saved.
+  hold_heard_at: Map<Text, MonotonicTime> = Map(),
 }
   claim every method { only_moves_on(old @sightings, @sightings) }
 
-// No bike is forgotten or goes back to an older report, and only a newer one puts it somewhere
+// No bike is forgotten or goes back to a lower serial, and only a higher one puts it somewhere
 // else.
 pub spec fn only_moves_on(before: Map<Text, Sighting>, after: Map<Text, Sighting>) -> Bool {
   every bike, known in before {
@@ -33,9 +37,15 @@ pub fn Fleet.new(
 }
 
 // A station can change a bike's status without the lock knowing, as when it's reserved. So the
-// same serial is news from the same station, though never from another.
-fn Sighting.is_replaced_by(self, station: Str, serial: Int) -> Bool {
-  serial > @serial or (serial == @serial and station == @station)
+// same serial is news from the same station, though never from another. But a report that was under
+// way when a hold for repair was heard may be the older of the two. Then the hold stays, since the
+// bike may be fetched before another listing can tell of it again.
+fn Fleet.is_late(self, station: Str, report: Report, asked_at: MonotonicTime) -> Bool {
+  known = @sightings.get(report.bike) else return false
+  if report.serial != known.serial { return report.serial < known.serial }
+  if station != known.station { return true }
+  held_at = @hold_heard_at.get(report.bike) else return false
+  report.status is not :workshop and asked_at <= held_at
 }
 
 pub spec fn Sighting.is_from(self, station: Str, report: Report, image: Image) -> Bool {
@@ -46,31 +56,48 @@ pub spec fn Sighting.is_from(self, station: Str, report: Report, image: Image) -
 }
 
 // Takes in a report that came through this station, unless it's late.
-pub fn Fleet.hear(edit self, station: Str, report: Report) {
+pub fn Fleet.hear(edit self, station: Str, report: Report, timing: Timing) {
   // A late message from a previous station changes nothing.
   claim if (old @sightings).get(report.bike) is some(known)
       and station != known.station
       and report.serial <= known.serial {
-    @sightings.get(report.bike) == known
+    identical(self, old self)
   }
 
-  // A newer one is always believed, even if its count is lower. So is its own station's next word.
+  // A newer one is always believed, even if its count is lower. So is its own station's next word,
+  // unless that would end a hold for repair that wasn't yet known when it was asked for.
+  spec held_at = (old @hold_heard_at).get(report.bike)
+  spec crosses_hold =
+    report.status is not :workshop and held_at is some(at) and timing.asked_at <= at
   claim if (old @sightings).get(report.bike) is not some(known)
       or report.serial > known.serial
-      or (report.serial == known.serial and station == known.station) {
-    @sightings.get(report.bike) is some(seen) and seen.is_from(station, report, @image)
+      or (report.serial == known.serial and station == known.station and not crosses_hold) {
+    @sightings.get(report.bike) is some(seen)
+      and seen.is_from(station, report, @image)
+      and @hold_heard_at.get(report.bike)
+        == if report.status is :workshop { timing.heard_at } else { none }
+  }
+
+  // Such a report may be older than the hold, so like one with a lower serial, it changes nothing.
+  claim if (old @sightings).get(report.bike) is some(known)
+      and (report.serial < known.serial or (report.serial == known.serial and crosses_hold)) {
+    identical(self, old self)
   }
 
   // Nothing is made up, and no other bike is touched.
   claim @sightings.get(report.bike) == (old @sightings).get(report.bike)
     or (@sightings.get(report.bike) is some(seen) and seen.is_from(station, report, @image))
   claim every other: Text {
-    other == report.bike or @sightings.get(other) == (old @sightings).get(other)
+    other == report.bike
+      or (@sightings.get(other) == (old @sightings).get(other)
+        and @hold_heard_at.get(other) == (old @hold_heard_at).get(other))
   }
 
-  if @sightings.get(report.bike) is some(known)
-      and not known.is_replaced_by(station, report.serial) {
-    return
+  if @is_late(station, report, timing.asked_at) { return }
+  if report.status is :workshop {
+    @hold_heard_at[report.bike] = timing.heard_at
+  } else {
+    @hold_heard_at.swap_remove(report.bike)
   }
 
   @sightings[report.bike] = Sighting {
@@ -105,13 +132,17 @@ pub fn Fleet.is_all_updated(self) -> Bool {
 }
 
 // However two messages are delayed, they leave a bike in the same place and at the same stage.
-pub fn order_of_arrival_is_ignored(fleet: Fleet, a: (Text, Report), b: (Text, Report)) -> Bool {
+pub fn order_of_arrival_is_ignored(
+  fleet: Fleet,
+  a: (Text, Report, Timing),
+  b: (Text, Report, Timing),
+) -> Bool {
   claim if a.1.bike == b.1.bike and a.1.serial != b.1.serial { result }
 
   var in_order = copy fleet, swapped = copy fleet
-  in_order.hear(a.0, a.1)
-  in_order.hear(b.0, b.1)
-  swapped.hear(b.0, b.1)
-  swapped.hear(a.0, a.1)
+  in_order.hear(a.0, a.1, a.2)
+  in_order.hear(b.0, b.1, b.2)
+  swapped.hear(b.0, b.1, b.2)
+  swapped.hear(a.0, a.1, a.2)
   in_order.sightings.get(a.1.bike) == swapped.sightings.get(a.1.bike)
 }

@@ -1,12 +1,12 @@
 import ./reports { Status }
-import ./samples { holding, new_image }
+import ./samples { at_once, holding, new_image }
 
 // Returns the bike that's chosen at a station whose minimum is 2.
 fn chosen(docked: [Report], for_riders: Size = 0, resting: [Str] = [], moved: [Str] = []) -> Text? {
   now = Clock.monotonic()
   var bikes = Fleet.new(new_image, ["a", "b", "c", "d"]), waits = Rests.new()
-  for report in docked { bikes.hear("quay", report) }
-  for bike in moved { bikes.hear("park", holding(bike, 10, serial: 2)) }
+  for report in docked { bikes.hear("quay", report, at_once()) }
+  for bike in moved { bikes.hear("park", holding(bike, 10, serial: 2), at_once()) }
   for bike in resting { waits.note_setback(bike, now) }
 
   station = Station { id: "quay", slots: 1, minimum: 2 }

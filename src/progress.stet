@@ -3,7 +3,7 @@ import ./campaign { Station, Stations }
 import ./feeding { Chunk, Feed }
 import ./fleet { Fleet }
 import ./installs { Order }
-import ./reports { Listing, Report }
+import ./reports { Listing, Report, Timing }
 import ./rests { Rests }
 
 pub type Progress { bikes: Fleet, feeds: Map<Text, Feed> }
@@ -42,22 +42,27 @@ pub fn Progress.new(take bikes: Fleet, stations: Stations) -> Progress {
   Progress { bikes, feeds }
 }
 
-fn Progress.hear(edit self, station: Str, report: Report) {
-  claim before Fleet.hear(_, id, heard) { id == station and heard == report }
+fn Progress.hear(edit self, station: Str, report: Report, timing: Timing) {
+  claim before Fleet.hear(_, id, heard, timed) {
+    id == station and heard == report and timed == timing
+  }
+
   claim Fleet.hear called
 
-  @bikes.hear(station, report)
+  @bikes.hear(station, report, timing)
 }
 
-fn Progress.hear_listing(edit self, station: Str, listing: Listing) {
+fn Progress.hear_listing(edit self, station: Str, listing: Listing, timing: Timing) {
   // Every report is heard, so nothing that's known of a listed bike is older than the listing.
   claim every report in listing.bikes {
     @bikes.sightings.get(report.bike) is some(seen) and seen.serial >= report.serial
   }
 
-  claim before Fleet.hear(_, id, heard) { id == station and listing.bikes.has(heard) }
+  claim before Fleet.hear(_, id, heard, timed) {
+    id == station and listing.bikes.has(heard) and timed == timing
+  }
 
-  for report in listing.bikes { @bikes.hear(station, report) }
+  for report in listing.bikes { @bikes.hear(station, report, timing) }
   @feeds[station].hear_listing(listing)
 }
 
@@ -84,12 +89,15 @@ fn Progress.is_settled(self, chunk: Chunk) -> Bool {
   @feeds[chunk.station].is_settled(chunk, @bikes)
 }
 
-fn Progress.finish_chunk(edit self, chunk: Chunk, reply: Report?, now: MonotonicTime) {
-  claim before Fleet.hear(_, id, heard) { id == chunk.station and reply == heard }
+fn Progress.finish_chunk(edit self, chunk: Chunk, reply: Report?, timing: Timing) {
+  claim before Fleet.hear(_, id, heard, timed) {
+    id == chunk.station and reply == heard and timed == timing
+  }
+
   claim if reply is not none { Fleet.hear called }
 
-  if reply is some(report) { @bikes.hear(chunk.station, report) }
-  @feeds[chunk.station].finish(chunk, @bikes, now)
+  if reply is some(report) { @bikes.hear(chunk.station, report, timing) }
+  @feeds[chunk.station].finish(chunk, @bikes, timing.heard_at)
 }
 
 fn Progress.choose_install(

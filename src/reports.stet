@@ -21,6 +21,9 @@ pub data Report {
 
 pub Report is Json
 
+// A report was made at some moment between these two.
+pub data Timing { asked_at: MonotonicTime, heard_at: MonotonicTime }
+
 // All the bikes that were docked at a station at one moment. The revision is one that the station
 // has never used before whenever a bike arrives, leaves or changes its status.
 pub data Listing { revision: Text, bikes: Docked }

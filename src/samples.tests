@@ -1,10 +1,15 @@
 // Values that several modules' tests share.
 import ./firmware { Image }
-import ./reports { Report, Status }
+import ./reports { Report, Status, Timing }
 
 pub const new_image = Image { id: "new", chunk_count: 10 }
 
 // A report of a bike that runs the old software, and has some chunks of the new.
 pub fn holding(bike: Str, chunks: Int, serial: Int = 1, status: Status = :available) -> Report {
   Report { bike, serial, status, running: "old", image: "new", chunks }
+}
+
+// The timing of a report that arrives as soon as it's asked for.
+pub fn at_once() -> Timing {
+  Timing { asked_at: Clock.monotonic(), heard_at: Clock.monotonic() }
 }

@@ -10,7 +10,7 @@ import ./fleet { Fleet }
 import ./gateway { Gateway }
 import ./installs { Order }
 import ./progress { Progress, Shared }
-import ./reports { Listing }
+import ./reports { Listing, Timing }
 import ./rests { Rests }
 import ./state { StateFolder }
 
@@ -100,6 +100,7 @@ fn Worker.send(self, chunk: Chunk, listed: tasks.Notify) {
       or (last Gateway.send_chunk returned answer and answer == heard)
   }
 
+  asked_at = Clock.monotonic()
   reply = @stations.send_chunk(chunk, @software) catch e {
     if not tasks.is_canceled() {
       log(chunk.station, "can't send chunk {chunk.number} to {chunk.bike}: {e}")
@@ -110,21 +111,21 @@ fn Worker.send(self, chunk: Chunk, listed: tasks.Notify) {
     none
   }
 
-  Shared.finish_chunk(chunk, reply, Clock.monotonic())
+  Shared.finish_chunk(chunk, reply, since(asked_at))
 }
 
 // Asks the station which bikes it has, again and again. An outage is logged once.
 fn Worker.watch(self, station: Station, listed: tasks.Notify) {
   // A listing is taken as this station's, and is heard before an order is chosen from it.
   claim before Gateway.list_bikes(_, id) { id == station.id }
-  claim before Shared.hear_listing(id, heard) {
+  claim before Shared.hear_listing(id, heard, _) {
     id == station.id and last Gateway.list_bikes returned listing and listing == heard
   }
 
   claim before Worker.try_install(worker, chosen_at, chosen_from, _) {
     identical(worker, self)
       and chosen_at == station
-      and last Shared.hear_listing(_, heard) returned _
+      and last Shared.hear_listing(_, heard, _) returned _
       and heard == chosen_from
   }
 
@@ -135,6 +136,7 @@ fn Worker.watch(self, station: Station, listed: tasks.Notify) {
 
   var is_down = false, resting = Rests.new()
   loop {
+    asked_at = Clock.monotonic()
     listing = @stations.list_bikes(station.id) catch e {
       if tasks.is_canceled() { return }
       if not is_down { log(station.id, "can't list its bikes: {e}") }
@@ -146,7 +148,7 @@ fn Worker.watch(self, station: Station, listed: tasks.Notify) {
 
     if is_down { log(station.id, "answering again") }
     is_down = false
-    Shared.hear_listing(station.id, listing)
+    Shared.hear_listing(station.id, listing, since(asked_at))
     listed.wake_all()
 
     // The station may be able to spare another bike, but only a new listing can show that.
@@ -177,7 +179,7 @@ fn Worker.try_install(self, station: Station, listing: Listing, edit resting: Re
   }
 
   // The answer is taken as coming from this station.
-  claim before Shared.hear(id, heard) {
+  claim before Shared.hear(id, heard, _) {
     id == station.id and last Gateway.install returned answer and answer == heard
   }
 
@@ -185,6 +187,7 @@ fn Worker.try_install(self, station: Station, listing: Listing, edit resting: Re
   for_riders = demand.bikes_for_riders(@plan, @local, station, Clock.now()) else return false
   order = Shared.choose_install(station, listing, for_riders, resting, Clock.monotonic())
     else return false
+  asked_at = Clock.monotonic()
   reply = @stations.install(order, @software) catch e {
     if not tasks.is_canceled() { log_unconfirmed(order, "{e}") }
     none
@@ -193,7 +196,7 @@ fn Worker.try_install(self, station: Station, listing: Listing, edit resting: Re
   // A bike is only chosen again if this came to nothing, and then the others go first.
   resting.note_setback(order.bike, Clock.monotonic())
   report = reply else return false
-  Shared.hear(station.id, report)
+  Shared.hear(station.id, report, since(asked_at))
   if report.status is not :installing {
     log_unconfirmed(order, "it's reported as {report.status.name}")
     return false
@@ -202,6 +205,8 @@ fn Worker.try_install(self, station: Station, listing: Listing, edit resting: Re
   log(station.id, "{order.bike} is installing")
   true
 }
+
+fn since(asked_at: MonotonicTime) -> Timing { Timing { asked_at, heard_at: Clock.monotonic() } }
 
 fn log_unconfirmed(order: Order, reason: LogLine) {
   log(order.station, "no confirmation that {order.bike} is installing: {reason}")
