@@ -694,6 +694,14 @@ test "state that's damaged or is for other software is refused, and left alone" 
   })
 }
 
+test "state that can't be read is refused, and isn't taken for a fresh start" {
+  with_city(() => {
+    write_campaign(["a"], 1s)
+    write_file("state/bikes/inside", "")
+    expect_refusal(arguments, "state/bikes")
+  })
+}
+
 test "state that was saved before sightings said whether a bike was available is still read" {
   saved = codec.from_hex(
     "823103bdba58403337363537356163303230626538346633383934623431353538663066"

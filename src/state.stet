@@ -36,6 +36,11 @@ pub fn StateFolder.load(self, image: Image, members: [Text]) -> Fleet {
     }
   }
 
+  // A run starts with nothing only if there's no file, and never over one that it couldn't read.
+  claim if succeeds {
+    io.read returned _ or io.read failed io.Error { reason: :missing, .. }
+  }
+
   contents = io.read(@file()) catch io.Error { reason: :missing, .. } {
     return Fleet.new(image, members)
   }
