@@ -62,6 +62,10 @@ fn Progress.hear_listing(edit self, station: Str, listing: Listing, timing: Timi
     id == station and listing.bikes.has(heard) and timed == timing
   }
 
+  // The station's feed hears it too, even if it's empty.
+  claim before Feed.hear_listing(feed, heard) { feed.station == station and heard == listing }
+  claim Feed.hear_listing called
+
   for report in listing.bikes { @bikes.hear(station, report, timing) }
   @feeds[station].hear_listing(listing)
 }
@@ -82,6 +86,13 @@ fn Progress.start_chunk(edit self, station: Str, now: MonotonicTime) -> Chunk? {
       and seen.stage == :copying(chunk.number)
   }
 
+  // The choice is the feed's own, so no chunk that it would send is held back.
+  claim before Feed.start_next(feed, bikes, at) {
+    identical(feed, (old @feeds)[station]) and identical(bikes, old @bikes) and at == now
+  }
+
+  claim last Feed.start_next returned chosen and chosen == result
+
   @feeds[station].start_next(@bikes, now)
 }
 
@@ -95,6 +106,13 @@ fn Progress.finish_chunk(edit self, chunk: Chunk, reply: Report?, timing: Timing
   }
 
   claim if reply is not none { Fleet.hear called }
+
+  // The chunk's own slot is always given back.
+  claim before Feed.finish(feed, finished, _, _) {
+    feed.station == chunk.station and finished == chunk
+  }
+
+  claim Feed.finish called
 
   if reply is some(report) { @bikes.hear(chunk.station, report, timing) }
   @feeds[chunk.station].finish(chunk, @bikes, timing.heard_at)
@@ -113,6 +131,9 @@ fn Progress.choose_install(
       and order.revision == listing.revision
       and installs.available_in(listing, station.id, @bikes) - 1 - for_riders >= station.minimum
   }
+
+  // No order that the rule allows is held back.
+  claim result == installs.choose(station, listing, for_riders, @bikes, resting, now)
 
   installs.choose(station, listing, for_riders, @bikes, resting, now)
 }
