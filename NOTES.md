@@ -11,8 +11,19 @@
   chunk that gets no answer, but it can't wait for ever, and a new run can't know what the last one
   left under way.
 - **What tells a late message from a new one?** Each lock numbers its own reports, since stations'
-  clocks can differ. A lock whose numbering starts again, as a replaced one's might, is ignored
-  until it passes its old number or the campaign gets a new state folder.
+  clocks can differ.
+- **Can a lock be replaced or reset during a campaign?** It's assumed not. One whose numbering starts
+  again looks like a late message, so it's silently ignored until it passes its old number or the
+  campaign gets a new state folder. Meanwhile its bike can stay on the workshop list, be sent the
+  wrong chunk, or be listed as updated with exit code 0 though it runs the old software. The
+  alternative is for each report to say which lock made it, and when that was fitted.
+- **Should one report that can't be read stop its whole station?** It does, even if it's a visitor's,
+  and that's logged once. The alternative is to leave out just that bike.
+- **Should a refusal that goes on and on be logged?** A 404 to a chunk and a 409 to an order are taken
+  as a rider's doing, and aren't logged. So a gateway that always gives them shows only in the final
+  list. Each also lengthens the bike's rest, which can delay a sound bike at a busy station.
+- **Does the saved state need a checksum?** It has none. A file that's cut short is refused, but a
+  changed bit can go unnoticed and make the list wrong. Adding one would change the file's layout.
 - **What's a workshop bike?** It could be one that's in the workshop, or one that has to go there.
   Both are listed, each with its reason.
 - **Where does local demand come from?** The operator gives each station's expected rentals for each
@@ -37,7 +48,8 @@
   campaign, since its result might not be seen.
 - A station's installations go in the order of its listing, and so do transfers that are level.
 - A bike whose chunk or order comes to nothing rests at that station for 2 seconds, doubling up to 5
-  minutes, while others take its turn. It starts afresh after a ride.
+  minutes, while others take its turn. An idle station only notices that a rest is over at its next
+  listing. The bike starts afresh once a listing has shown that it left.
 - An answer to a chunk or an order that names another bike is logged, and otherwise ignored.
 - An order is logged as installing only if its answer reports the bike as `installing`.
 - A chunk that the station doesn't answer keeps its slot until a listing shows that it has arrived or

@@ -14,7 +14,7 @@ named by its SHA-256 hash, in lower-case hex.
 | Field | Meaning |
 |-|-|
 | `revision` | Changes whenever a bike arrives, leaves or changes its status. It's never reused, even after a restart. |
-| `serial` | Kept by the lock. It goes up each time the bike docks, stores or loses chunks, or begins or ends an installation. |
+| `serial` | Kept by the lock. It goes up each time the bike docks, stores or loses chunks, or begins or ends an installation. **It never goes down, even if the lock is replaced or reset,** since a lower one is taken for a late message. |
 | `status` | `available` (it can be rented now), `unavailable`, `installing` or `workshop`. |
 | `running` | The software that the lock runs. |
 | `image` | The software that the lock is receiving. If there's none, this and the next two can be left out. |

@@ -63,11 +63,13 @@ number is the count in the bike's newest report. The software is cut with each b
 
 **Late messages.** A report from another station changes nothing unless its serial is higher, and
 one with a higher serial is always believed. Two reports with different serials have the same effect
-in either order. With the same serial, a report that was asked for before a hold for repair was heard
-doesn't end that hold, and any other from the same station is believed. Noting when each was asked
-for is only tested. A listing or an answer is taken as coming from the station that was asked, and an
-answer is used only if it's about the bike that was asked about. What's saved reads back with the
-same serials, and a run starts from it. What was heard since the last save is lost in a crash.
+in either order. With the same serial, a report that was asked for before a hold for repair was
+heard doesn't end that hold, and any other from the same station is believed. Noting when each was
+asked for is only tested. A listing or an answer is taken as coming from the station that was asked,
+and an answer is used only if it's about the bike that was asked about. What's saved reads back with
+the same serials, and a run starts from it. What was heard since the last save is lost in a crash.
+All of this depends on a bike's serial never going down, so a lock that's replaced or reset is
+ignored, and its bike is listed as it was before.
 
 **Slots.** The chunks that the worker counts as under way at a station never outnumber that
 station's own slots. A free slot goes to the waiting bike with the most chunks, leaving out any
@@ -88,12 +90,13 @@ send such an order.
 
 ## What's checked as it runs
 The campaign file, the saved state and each listing are checked as they're read, and refused if they
-don't fit, as a listing with the same bike twice doesn't. A chunk's number is checked against the
-software's size before it's sent.
+don't fit, as a listing with the same bike twice doesn't. The state has no checksum, so damage that
+still fits isn't noticed. A chunk's number is checked against the software's size before it's sent.
 
 ## What's only tested
-The requests' addresses and bodies, that the tasks run side by side and keep going, the polling, the
-campaign's end, how long each rest is, the disk, signals and the log.
+The requests' addresses and bodies, that the tasks run side by side and keep asking for the next
+chunk and order, the polling, the campaign's end, how long each rest is, the disk, signals and the
+log.
 
 The tests run the whole program against a simulated city, with generated rides, late and lost
 messages, crashes and disk faults. Some of its stations stray from the protocol: they list stale
