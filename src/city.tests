@@ -25,7 +25,24 @@ data Transfer { delivery: Delivery, image: Text, bytes: List<u8> }
 
 pub data Installation { station: Text, bike: Text, at: Moment }
 
+// The ways to spoil a report, each of which gives one field some JSON that it can't have.
+pub table Flaw | field: Str       | value: Str {
+  charging     | "status"         | `"charging"`
+  no_serial    | "serial"         | "null"
+  huge_serial  | "serial"         | "99999999999999999999"
+  odd_running  | "running"        | "[]"
+  odd_image    | "image"          | "7"
+  odd_chunks   | "chunks"         | "1.5"
+  odd_failure  | "install_failed" | `"no"`
+  no_id        | "bike"           | "null"
+  odd_id       | "bike"           | "7"
+}
+
 pub shared type City {
+  // What the locks are being updated to, and how long that takes once it's copied.
+  software: List<u8> = software(),
+  image: Text = software_id(),
+  install_time: Duration = install_time,
   pub bikes: Map<Text, Bike> = Map(),
   pub deliveries: List<Delivery> = [],
   pub installations: List<Installation> = [],
@@ -52,9 +69,19 @@ pub shared type City {
   unlistable: Set<Text> = Set(),
   // The old reports that each station goes on listing, whatever has become of their bikes.
   stuck: Map<Text, List<Report>> = Map(),
+  // The bikes whose reports in a listing can't be read.
+  garbled: Map<Text, Flaw> = Map(),
+  // The bikes that report null for the image and its progress, until they have a chunk.
+  with_nulls: Set<Text> = Set(),
 }
 
 pub fn City.new() -> City { City {} }
+
+pub fn City.set_software(edit self, bytes: [u8], installs_in: Duration) {
+  @software = bytes
+  @image = codec.hex(sha256.sha256(bytes))
+  @install_time = installs_in
+}
 
 pub fn City.add(
   edit self,
@@ -81,6 +108,12 @@ pub fn City.set_minimum(edit self, station: Str, minimum: Int) { @minimums[stati
 pub fn City.make_brittle(edit self, bike: Str) { @brittle.add(bike) }
 pub fn City.make_stubborn(edit self, bike: Str) { @stubborn.add(bike) }
 pub fn City.make_deaf(edit self, bike: Str) { @deaf.add(bike) }
+pub fn City.report_nulls(edit self, bike: Str) { @with_nulls.add(bike) }
+
+pub fn City.set_flaw(edit self, id: Str, flaw: Flaw?) {
+  if flaw is some(kind) { @garbled[id] = kind } else { @garbled.swap_remove(id) }
+  if @bikes[id].station is some(station) { @revisions.increment(station) }
+}
 
 pub fn City.set_listable(edit self, station: Str, is_listable: Bool) {
   if is_listable { @unlistable.swap_remove(station) } else { @unlistable.add(station) }
@@ -95,13 +128,8 @@ pub fn City.stick_in_listing(edit self, id: Str) {
 // Leaves the lock with this many chunks of the new software.
 pub fn City.set_chunks(edit self, id: Str, chunks: Int) {
   edit bike = @bikes[id]
-  bike.stored = copy software().first_items(chunks * 4096)
-  bike.report = Report {
-    ..bike.report,
-    serial: bike.report.serial + 1,
-    image: software_id(),
-    chunks,
-  }
+  bike.stored = copy @software.first_items(chunks * 4096)
+  bike.report = Report { ..bike.report, serial: bike.report.serial + 1, image: @image, chunks }
 }
 
 // The station does this without the lock knowing, so the serial stays the same.
@@ -136,9 +164,33 @@ pub fn City.most_fed_at_once(self, station: Str) -> Int {
   sent.map(chunk => sent.count(other => other.at <= chunk.at < other.ends)).max() else 0
 }
 
+pub fn listing_json(revision: Str, listed: [Text]) -> Text {
+  "\{\"revision\": {json.quote(revision)}, \"bikes\": [{listed.join(", ")}]}"
+}
+
 fn City.listing(self, station: Str) -> Listing {
   docked = @bikes.values().filter(bike => bike.station == station)
   Listing { revision: "r{@revisions.get(station) else 0}", bikes: docked.map(bike => bike.report) }
+}
+
+fn with_field(object: Str, field: Str, value: Str) -> Text {
+  {
+    var tree = json.parse(object).tree()
+    expect tree.put(field, json.parse(value).tree())
+    tree.json()
+  } catch _ {
+    panic("both are JSON")
+  }
+}
+
+fn City.as_listed(self, report: Report) -> Text {
+  var text = json.encode(report)
+  if @with_nulls.has(report.bike) and report.image is none {
+    for field in ["image", "chunks", "install_failed"] { text = with_field(text, field, "null") }
+  }
+
+  flaw = @garbled.get(report.bike) else return text
+  with_field(text, flaw.field, flaw.value)
 }
 
 fn City.list(edit self, station: Str) -> FakeResponse {
@@ -148,7 +200,8 @@ fn City.list(edit self, station: Str) -> FakeResponse {
   fresh = real.bikes.filter(report => not stuck.any(kept => kept.bike == report.bike))
   for report in stuck + fresh { @last_told[report.bike] = report.status }
   delay = @listing_delays.get(station) else 0s
-  FakeResponse { body: json.encode(Listing { ..real, bikes: stuck + fresh }), delay_ms: delay.ms() }
+  listed = (stuck + fresh).map(report => @as_listed(report))
+  FakeResponse { body: listing_json(real.revision, listed), delay_ms: delay.ms() }
 }
 
 fn City.receive(edit self, delivery: Delivery, image: Str, bytes: [u8]) -> FakeResponse {
@@ -174,7 +227,7 @@ fn City.store(edit self, take transfer: Transfer) {
   if delivery.number == held and not @deaf.has(delivery.bike) {
     bike.stored.truncate(held * 4096)
     bike.stored.extend(bytes)
-    expect software().starts_with(bike.stored)
+    expect @software.starts_with(bike.stored)
     bike.report = Report { ..bike.report, serial: bike.report.serial + 1, image, chunks: held + 1 }
   }
 }
@@ -189,13 +242,14 @@ fn City.install(edit self, order: Installation, image: Str, revision: Str) -> Fa
 
   edit bike = @bikes[order.bike]
   expect bike.station == order.station and bike.report.status is :available
-  expect bike.stored == software() and image == software_id()
-  expect listing.bikes.count(report => report.status is :available) - 1 >= @minimums[order.station]
+  expect bike.stored == @software and image == @image
+  readable = listing.bikes.filter(report => not @garbled.has(report.bike))
+  expect readable.count(report => report.status is :available) - 1 >= @minimums[order.station]
   expect not @installations.any(earlier => earlier.bike == order.bike)
   if @stubborn.has(order.bike) { return FakeResponse { body: json.encode(bike.report) } }
 
   bike.report = Report { ..bike.report, serial: bike.report.serial + 1, status: :installing }
-  bike.install_ends = order.at + install_time
+  bike.install_ends = order.at + @install_time
   @revisions.increment(order.station)
   @installations.push(order)
   FakeResponse { body: json.encode(bike.report) }
@@ -210,7 +264,7 @@ fn City.finish_installations(edit self, now: Moment) {
     if @brittle.has(order.bike) {
       bike.report.install_failed = true
     } else {
-      bike.report.running = software_id()
+      bike.report.running = @image
     }
 
     @revisions.increment(order.station)

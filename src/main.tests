@@ -28,19 +28,20 @@ fn with_city(scene: fn()) {
   )
 }
 
-// An installation is allowed a minute, so there are none in a campaign that lasts no longer.
+// By default an installation is allowed a minute, so a campaign that lasts no longer has none.
 fn write_campaign_for(
   stations: campaign.Stations,
   fleet: [Text],
   lasting: Duration,
   time_zone: campaign.ZoneName = "UTC",
   poll_every: campaign.Period = 5s,
+  install_seconds: campaign.InstallSeconds = 60,
 ) {
   for station in stations { Peers.set_minimum(station.id, station.minimum) }
   plan = Campaign {
     ends_at: Clock.now() + lasting,
     time_zone,
-    install_seconds: 60,
+    install_seconds,
     poll_every,
     fleet: fleet.map(bike => campaign.Id(bike)),
     stations,
@@ -53,6 +54,23 @@ fn write_campaign_for(
 fn write_campaign(fleet: [Text], lasting: Duration, slots: Int = 1, minimum: Int = 0) {
   stations = ["quay", "park"].map(id => Station { id, slots, minimum })
   write_campaign_for(stations, fleet, lasting)
+}
+
+// In this city the software has four chunks, and takes a second to install.
+fn with_quick_city(scene: fn()) {
+  with_city(() => {
+    bytes = copy city.software()[..4 * 4096]
+    write_file("lock.bin", bytes)
+    Peers.set_software(bytes, installs_in: 1s)
+    scene()
+  })
+}
+
+// Writes a campaign for the quick city. Each station has one slot, and the minimum is the quay's.
+fn write_quick_campaign(fleet: [Text], minimum: Int = 0) {
+  quay = Station { id: "quay", slots: 1, minimum }
+  park = Station { id: "park", slots: 1, minimum: 0 }
+  write_campaign_for([quay, park], fleet, 1m, poll_every: 1s, install_seconds: 1)
 }
 
 fn finish(worker: HostProcess) -> CommandResult {
@@ -648,6 +666,73 @@ test "an order counts as begun only if its answer says that the bike is installi
       "quay: no confirmation that a is installing: it's reported as available",
       `quay: "b" is installing`,
     ]
+  })
+}
+
+// ## Reports that can't be read
+
+test "a visitor's unreadable report is logged once, and the bike beside it is updated" {
+  with_quick_city(() => {
+    for bike in ["b1", "v1"] { Peers.add(bike, "quay") }
+    Peers.set_flaw("v1", :charging)
+    write_quick_campaign(["b1"])
+
+    run = run_command(arguments)
+    expect run.exit_code == 0 and run.stdout.starts_with("updated (1)\n  b1\n")
+    expect run.stderr.lines() == [
+      `quay: can't read the report of "v1": `
+        + `"status": must be available, unavailable, installing or workshop`,
+      `quay: "b1" is installing`,
+    ]
+  })
+}
+
+test "a bike whose report becomes unreadable stays as it was, and isn't counted or ordered" {
+  with_quick_city(() => {
+    Peers.add("b2", "quay")
+    Peers.set_chunks("b2", 4)
+    write_quick_campaign(["b1", "b2"], minimum: 1)
+    since = checkpoint()
+    worker = start_command(arguments)
+    wait(3s)
+    Peers.set_flaw("b2", :charging)
+    Peers.add("b1", "quay")
+
+    run = finish(worker)
+    expect deliveries() == "quay:b10 quay:b11 quay:b12 quay:b13"
+    expect since.outgoing_calls("POST").is_empty()
+    for bike in ["b1", "b2"] {
+      expect run.stdout.contains("  {bike}: all chunks, but not installed, last at quay\n")
+    }
+
+    expect run.stderr.lines().size == 1
+    expect run.stderr.starts_with(`quay: can't read the report of "b2": `)
+  })
+}
+
+test "a null image, chunk count or failure is the same as none" {
+  with_quick_city(() => {
+    Peers.add("b1", "quay")
+    Peers.report_nulls("b1")
+    write_quick_campaign(["b1"])
+
+    run = run_command(arguments)
+    expect run.exit_code == 0 and run.stderr.lines() == [`quay: "b1" is installing`]
+    expect deliveries() == "quay:b10 quay:b11 quay:b12 quay:b13"
+  })
+}
+
+test "a listing that names a bike twice is refused, even if one of its reports can't be read" {
+  report: Text = `{"bike": "b1", "serial": 1, "status": "available", "running": "old"}`
+  body = city.listing_json("1", [report, report.replace("available", "charging")])
+  with_quick_city(() => {
+    set_peer_behavior("gateway", Behavior { path: "/stations/quay", body })
+    write_quick_campaign(["b1"])
+
+    run = run_command(arguments)
+    expect run.stdout.contains("unseen (1)\n  b1\n") and run.stderr.lines().size == 1
+    expect run.stderr.starts_with("quay: can't list its bikes: ")
+    expect run.stderr.contains("has the same bike twice")
   })
 }
 
