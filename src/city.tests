@@ -25,6 +25,12 @@ data Transfer { delivery: Delivery, image: Text, bytes: List<u8> }
 
 pub data Installation { station: Text, bike: Text, at: Moment }
 
+// A listing that was made. An unreadable report is given by its id, if that can be read.
+pub data Look { revision: Text, readable: List<Report>, unreadable: List<Text?> }
+
+pub type Call = listing(Look) | chunk(bike: Text, status: Int) | order(bike: Text, status: Int)
+pub data Exchange { station: Text, at: Moment, call: Call }
+
 // The ways to spoil a report, each of which gives one field some JSON that it can't have.
 pub table Flaw | field: Str       | value: Str {
   charging     | "status"         | `"charging"`
@@ -46,6 +52,7 @@ pub shared type City {
   pub bikes: Map<Text, Bike> = Map(),
   pub deliveries: List<Delivery> = [],
   pub installations: List<Installation> = [],
+  pub history: List<Exchange> = [],
   pub stale_orders: Int = 0,
   // Each bike's status in the last listing or chunk's answer that was made of it.
   pub last_told: Map<Text, Status> = Map(),
@@ -193,15 +200,26 @@ fn City.as_listed(self, report: Report) -> Text {
   with_field(text, flaw.field, flaw.value)
 }
 
-fn City.list(edit self, station: Str) -> FakeResponse {
+fn City.list(edit self, station: Str, at: Moment) -> FakeResponse {
   if @unlistable.has(station) { return FakeResponse { status: 500 } }
   real = @listing(station)
   stuck = @stuck.get(station) else []
   fresh = real.bikes.filter(report => not stuck.any(kept => kept.bike == report.bike))
-  for report in stuck + fresh { @last_told[report.bike] = report.status }
+  listed = stuck + fresh
+  var look = Look { revision: real.revision, readable: [], unreadable: [] }
+  for report in listed {
+    if @garbled.get(report.bike) is some(flaw) {
+      look.unreadable.push(if flaw.field == "bike" { none } else { report.bike })
+    } else {
+      look.readable.push(report)
+      @last_told[report.bike] = report.status
+    }
+  }
+
+  @history.push(Exchange { station, at, call: :listing(look) })
   delay = @listing_delays.get(station) else 0s
-  listed = (stuck + fresh).map(report => @as_listed(report))
-  FakeResponse { body: listing_json(real.revision, listed), delay_ms: delay.ms() }
+  body = listing_json(real.revision, listed.map(report => @as_listed(report)))
+  FakeResponse { body, delay_ms: delay.ms() }
 }
 
 fn City.receive(edit self, delivery: Delivery, image: Str, bytes: [u8]) -> FakeResponse {
@@ -280,19 +298,20 @@ pub City is Peers {
     @finish_transfers(request.at)
     @finish_installations(request.at)
     response = match request.route {
-      ["GET", "stations", station] => @list(station)
+      ["GET", "stations", station] => @list(station, request.at)
       ["PUT", "stations", station, "bikes", bike, "images", image, "chunks", digits] => {
         number = digits.to_int() else panic("a chunk's number is a number")
         bytes = request.binary_body else copy request.body.bytes
         ends = request.at + (@slow_chunks.get(station) else chunk_time)
-        @receive(Delivery { station, bike, number, at: request.at, ends }, image, bytes)
+        answer = @receive(Delivery { station, bike, number, at: request.at, ends }, image, bytes)
+        @history.push(Exchange { station, at: request.at, call: :chunk(bike, answer.status) })
+        answer
       }
       ["POST", "stations", station, "bikes", bike, "images", image, "install"] => {
-        @install(
-          Installation { station, bike, at: request.at },
-          image,
-          request.text_at("if_revision"),
-        )
+        order = Installation { station, bike, at: request.at }
+        answer = @install(order, image, request.text_at("if_revision"))
+        @history.push(Exchange { station, at: request.at, call: :order(bike, answer.status) })
+        answer
       }
       else => panic("the protocol has no such request")
     }

@@ -10,7 +10,7 @@ import server/scenarios {
   wait_for, write_file,
 }
 import ./campaign { Station }
-import ./city { City }
+import ./city { City, Flaw }
 import ./reports { Report }
 
 with scenarios, Peers = City.new()
@@ -733,6 +733,50 @@ test "a listing that names a bike twice is refused, even if one of its reports c
     expect run.stdout.contains("unseen (1)\n  b1\n") and run.stderr.lines().size == 1
     expect run.stderr.starts_with("quay: can't list its bikes: ")
     expect run.stderr.contains("has the same bike twice")
+  })
+}
+
+test "whichever reports are unreadable, only their own bikes wait" (seed: u64) {
+  set_time_limit(120s)
+  with_quick_city(() => {
+    var dice = random.new(seed)
+    for bike in ["never", "b1", "v1", "b2", "sound"] { Peers.add(bike, "quay") }
+    Peers.add("spare", "quay")
+    Peers.set_flaw("never", dice.choice(Flaw.all))
+    write_quick_campaign(["never", "b1", "b2", "sound"], minimum: 1)
+    worker = start_command(arguments)
+    for _ in 0..20 {
+      flaw = if dice.below(2) == 0 { dice.choice(Flaw.all) } else { none }
+      Peers.set_flaw(["b1", "b2", "v1"][dice.below(3)], flaw)
+      wait(700ms)
+    }
+
+    for bike in ["b1", "b2"] { Peers.set_flaw(bike, none) }
+    run = finish(worker)
+    expect run.stdout
+      == "updated (3)\n  b1\n  b2\n  sound\npartial (0)\nunseen (1)\n  never\nworkshop (0)\n"
+
+    var lines = List<Text>(), troubled = Set<Text?>(), readable_at = Map<Text, Moment>()
+    for exchange in Peers.history.filter(exchange => exchange.station == "quay") {
+      match exchange.call {
+        :listing(look) => {
+          for id in Set.of(look.unreadable).difference(troubled) {
+            subject: Text = if id is some(bike) { "the report of \"{bike}\"" } else { "a report" }
+            lines.push("quay: can't read {subject}: ")
+          }
+
+          troubled = Set.of(look.unreadable)
+          for report in look.readable { readable_at[report.bike] = exchange.at }
+        }
+
+        // A request can cross the next listing, which is made a second later.
+        :chunk(bike, _) | :order(bike, _) => { expect exchange.at - readable_at[bike] < 1100ms }
+      }
+    }
+
+    logged = run.stderr.lines().filter(line => line.contains("can't"))
+    expect logged.size == lines.size
+    for at, line in logged { expect line.starts_with(lines[at]) }
   })
 }
 
