@@ -17,8 +17,6 @@
   campaign gets a new state folder. Meanwhile its bike can stay on the workshop list, be sent the
   wrong chunk, or be listed as updated with exit code 0 though it runs the old software. The
   alternative is for each report to say which lock made it, and when that was fitted.
-- **Should one report that can't be read stop its whole station?** It does, even if it's a visitor's,
-  and that's logged once. The alternative is to leave out just that bike.
 - **Should a refusal that goes on and on be logged?** A 404 to a chunk and a 409 to an order are taken
   as a rider's doing, and aren't logged. So a gateway that always gives them shows only in the final
   list. Each also lengthens the bike's rest, which can delay a sound bike at a busy station.
@@ -32,13 +30,15 @@
 ## Rules that must always hold
 1. Copying never stops anyone from renting a bike. Only the installation takes a bike out of
    service, and only once the bike has every chunk.
-2. An installation never begins if it would leave its station below its minimum of available bikes.
+2. An installation never begins if it would leave its station below its minimum of available bikes,
+   counting only those whose reports in that listing could be read.
 3. A transfer carries on from the chunk count that the bike itself reported, at whatever station.
 4. A late message from a previous station never changes where a bike is.
 5. A station never feeds more bikes at once than it has slots, and a free slot goes to the bike
    that's closest to done.
 6. The final list has each bike of the fleet exactly once, and calls it updated only if its lock
    reported that it runs the new software.
+7. An unreadable report or a lower serial never changes what's known of any bike.
 
 ## Other rules
 - On top of the minimum, a station keeps the rentals that it expects during an installation, rounded
@@ -56,6 +56,9 @@
   that its bike has left. That wait is at most a minute after a timeout or a 504, and 10 seconds after
   a lost connection, a 502 or an answer that can't be read.
 - A station that can't be listed gets no chunks or orders until it can. It's tried until the end.
+- A report that can't be read is left out, and the rest of its listing is used. Its bike is sent
+  nothing at that station until it's listed readably again. If its id can be read, the bike isn't
+  taken to have left, so it keeps its rests, and its unanswered chunk keeps its slot.
 - A workshop bike is one that's held for repair, whose installation failed, or whose lock reports an
   impossible chunk count. It's sent nothing until it reports otherwise. One that already runs the new
   software is listed as updated.

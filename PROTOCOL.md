@@ -17,9 +17,12 @@ named by its SHA-256 hash, in lower-case hex.
 | `serial` | Kept by the lock. It goes up each time the bike docks, stores or loses chunks, or begins or ends an installation. **It never goes down, even if the lock is replaced or reset,** since a lower one is taken for a late message. |
 | `status` | `available` (it can be rented now), `unavailable`, `installing` or `workshop`. |
 | `running` | The software that the lock runs. |
-| `image` | The software that the lock is receiving. If there's none, this and the next two can be left out. |
+| `image` | The software that the lock is receiving. If there's none, this and the next two can be left out. In any report, a null for one of them means the same. |
 | `chunks` | How many chunks of `image` the lock holds. |
 | `install_failed` | Whether installing `image` was tried and failed. |
+
+The worker leaves out a report that it can't read, and uses the rest. It refuses the whole listing if
+it can't read the revision or the list, or if a bike is named twice, even in an unreadable report.
 
 ## Copy a chunk
 `PUT /stations/STATION/bikes/BIKE/images/IMAGE/chunks/N` has 4,096 bytes of the software as its

@@ -42,6 +42,11 @@ The exit code is 0 if every bike is updated, 1 if some aren't, 2 if it couldn't 
 state or the list couldn't be written. Ctrl-C or SIGTERM stops it with the list so far, and the same
 command carries on.
 
+## When a bike is stuck
+`quay: can't read the report of "v1": REASON` means that this report was left out of the station's
+listing. It's logged once, and again only after a listing of that station without that trouble, even
+if the reason changes. Reports with no readable id share one line, `quay: can't read a report: REASON`.
+
 ## What's proved
 These are about the worker's decisions, given what the stations reported. Each says where it stops.
 

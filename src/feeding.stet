@@ -10,8 +10,9 @@ pub type Chunk { pub readonly station: Text, pub readonly bike: Text, pub readon
 pub type Feed {
   pub readonly station: Text,
   pub readonly slots: Int,
-  docked: List<Text>,  // The bikes in the station's latest listing.
-  busy: Set<Text>,     // The bikes that a chunk is on its way to.
+  docked: List<Text>,  // The bikes with a readable report in the station's latest listing.
+  unreadable: Set<Text?> = Set(),  // The other bikes that it named. They're sent nothing.
+  busy: Set<Text>,  // The bikes that a chunk is on its way to.
   rests: Rests,
   pub readonly is_paused: Bool = false,
 }
@@ -28,7 +29,12 @@ pub fn Feed.hear_listing(edit self, listing: Listing) {
   claim not @is_paused and every report in listing.bikes { @docked.has(report.bike) }
   claim @busy == old @busy
 
+  // A bike whose report can't be read can't compete, but isn't taken to have left.
+  claim every bike in @docked { listing.bikes.any(report => report.bike == bike) }
+  claim every bike: Text? { @unreadable.has(bike) == listing.unreadable.has(bike) }
+
   @docked = listing.bikes.map(report => report.bike)
+  @unreadable = Set.of(listing.unreadable.keys())
   @rests.forget_departed(listing)
   @is_paused = false
 }
@@ -97,7 +103,7 @@ pub fn Feed.start_next(edit self, bikes: Fleet, now: MonotonicTime) -> Chunk? {
 // Returns true if what's been reported shows that a chunk is no longer being fed, because its bike
 // has left or has got past it.
 pub fn Feed.is_settled(self, chunk: Chunk, bikes: Fleet) -> Bool {
-  if not @docked.has(chunk.bike) { return true }
+  if not @docked.has(chunk.bike) and not @unreadable.has(chunk.bike) { return true }
   stage = bikes.stage_at(@station, chunk.bike) else return true
   match stage {
     :copying(count) => count > chunk.number

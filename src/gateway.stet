@@ -5,7 +5,7 @@ import web
 import ./feeding { Chunk }
 import ./firmware { Firmware }
 import ./installs { Order }
-import ./reports { Listing, Report }
+import ./reports { Listing, Report, SentListing }
 
 const timeout = 10s
 
@@ -21,7 +21,7 @@ pub fn Gateway.from_env() -> Gateway {
 }
 
 pub fn Gateway.list_bikes(self, station: Str) -> Listing {
-  @api.get_json<Listing>("/stations/{station}")
+  @api.get_json<SentListing>("/stations/{station}").decode()
 }
 
 // Only a listing shows which bikes a station has, so an answer about another bike isn't believed.

@@ -736,6 +736,21 @@ test "a listing that names a bike twice is refused, even if one of its reports c
   })
 }
 
+test "an unanswered chunk keeps its slot while its bike is listed, if only by its id" {
+  (flaw, sent) = each<(Flaw, Text)>((:charging, "quay:a0"), (:no_id, "quay:a0 quay:b0"))
+  with_city(() => {
+    for bike in ["a", "b"] { Peers.add(bike, "quay") }
+    Peers.make_slow("quay", 1m)
+    write_campaign(["a", "b"], 50s)
+    worker = start_command(arguments)
+    wait(12s)
+    Peers.set_flaw("a", flaw)
+
+    _ = finish(worker)
+    expect deliveries() == sent
+  })
+}
+
 test "whichever reports are unreadable, only their own bikes wait" (seed: u64) {
   set_time_limit(120s)
   with_quick_city(() => {

@@ -58,6 +58,14 @@ fn Progress.hear_listing(edit self, station: Str, listing: Listing, timing: Timi
     @bikes.sightings.get(report.bike) is some(seen) and seen.serial >= report.serial
   }
 
+  // What's known of a bike is changed only by a readable report of it, whose serial is no lower.
+  claim every bike: Text {
+    @bikes.sightings.get(bike) == (old @bikes.sightings).get(bike) or any report in listing.bikes {
+      report.bike == bike
+        and ((old @bikes.sightings).get(bike) is not some(known) or report.serial >= known.serial)
+    }
+  }
+
   claim before Fleet.hear(_, id, heard, timed) {
     id == station and listing.bikes.has(heard) and timed == timing
   }

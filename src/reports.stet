@@ -19,20 +19,90 @@ pub data Report {
   install_failed: Bool = false,
 }
 
-pub Report is Json
+// A report as it's sent, in which a null means the same as leaving its field out.
+pub data SentReport is Json {
+  bike: Text,
+  serial: Int,
+  status: Status,
+  running: Text,
+  image: Text?,
+  chunks: Int?,
+  install_failed: Bool?,
+}
+
+pub Report is StandIn {
+  fn stand_in(self) -> SentReport {
+    Report { bike, serial, status, running, image, chunks, install_failed } = self
+    SentReport { bike, serial, status, running, image, chunks, install_failed }
+  }
+
+  fn from_stand_in(take sent: SentReport) -> Report? {
+    SentReport { bike, serial, status, running, image, chunks, install_failed } = take sent
+    Report {
+      bike,
+      serial,
+      status,
+      running,
+      image,
+      chunks: chunks else 0,
+      install_failed: install_failed else false,
+    }
+  }
+}
 
 // A report was made at some moment between these two.
 pub data Timing { asked_at: MonotonicTime, heard_at: MonotonicTime }
 
 // All the bikes that were docked at a station at one moment. The revision is one that the station
 // has never used before whenever a bike arrives, leaves or changes its status.
-pub data Listing { revision: Text, bikes: Docked }
+pub data Listing {
+  revision: Text,
+  bikes: Docked,  // The reports that could be read.
 
-pub Listing is Json
+  // Why each of the others couldn't, by its bike. Those with no readable id share the key none.
+  unreadable: Map<Text?, Text> = Map(),
+}
 
 // A bike that was listed twice would count as two available ones.
 pub type Docked = List<Report>
   where Set.of(it.map(report => report.bike)).size == it.size, "has the same bike twice"
+
+// Returns true if the bike is shown to be docked, even by a report that can't be read.
+pub fn Listing.names(self, bike: Str) -> Bool {
+  @bikes.any(report => report.bike == bike) or @unreadable.has(bike)
+}
+
+// A listing as it's sent. Each report is read by itself, so that a bad one spoils no other.
+pub data SentListing is Json { revision: Text, bikes: RawReports }
+
+pub type RawReports = List<json.RawJson> where has_distinct_ids(it), "has the same bike twice"
+
+data Named is Json { bike: Text }
+
+fn id_in(raw: json.RawJson) -> Text? {
+  raw.decode<Named>().bike catch _ { none }
+}
+
+fn has_distinct_ids(listed: [json.RawJson]) -> Bool {
+  ids = listed.filter_map(raw => id_in(raw))
+  Set.of(ids).size == ids.size
+}
+
+pub fn SentListing.decode(self) -> Listing {
+  claim result.revision == @revision
+
+  var bikes = List<Report>(), unreadable = Map<Text?, Text>()
+  for raw in @bikes {
+    report = raw.decode<Report>() catch e {
+      _ = unreadable.get_or_insert(id_in(raw), "{e}")
+      continue
+    }
+
+    bikes.push(report)
+  }
+
+  Listing { revision: @revision, bikes, unreadable }
+}
 
 pub table Fault  | text: Str {
   in_repair      | "held for repair"

@@ -25,3 +25,33 @@ test "a bike in repair that has the new software is updated" {
   expect Report { ..holding("b", 0, status: :workshop), running: "new" }.stage(new_image)
     == :updated
 }
+
+test "a null means the same as leaving the field out, in any report" {
+  start: Text = `{"bike": "a", "serial": 1, "status": "available", "running": "old"`
+  field = each("image", "chunks", "install_failed")
+  expect json.decode<Report>("{start}, \"{field}\": null}")
+    == Report { bike: "a", serial: 1, status: :available, running: "old" }
+}
+
+fn listing_of(bikes: Str) -> Listing {
+  json.decode<SentListing>("\{\"revision\": \"1\", \"bikes\": {bikes}}").decode()
+}
+
+test "reports with no readable id are left out, and aren't taken for the same bike" {
+  bad = each("null", "7", `"a"`, `["a"]`, `{}`, `{"bike": 7}`, `{"bike": "a", "bike": "b"}`)
+  listing = listing_of("[{bad}, {json.encode(holding("a", 3))}, {bad}]")
+  expect listing.bikes == [holding("a", 3)] and listing.unreadable.keys() == [none]
+}
+
+test "a listing is refused if its revision or its list can't be read, or it repeats a bike" {
+  body = each(
+    `{"bikes": []}`,
+    `{"revision": 1, "bikes": []}`,
+    `{"revision": "1"}`,
+    `{"revision": "1", "bikes": null}`,
+    `{"revision": "1", "bikes": {}}`,
+    `{"revision": "1", "bikes": [{"bike": "a"}, {"bike": "\u0061"}]}`,
+  )
+
+  expect json.decode<SentListing>(body) fails json.Error { .. }
+}

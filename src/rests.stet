@@ -38,5 +38,5 @@ pub fn Rests.note_success(edit self, bike: Str) { @by_bike.swap_remove(bike) }
 
 // The trouble may have been the dock's, so a bike that leaves starts afresh when it comes back.
 pub fn Rests.forget_departed(edit self, listing: Listing) {
-  @by_bike.retain((bike, _) => listing.bikes.any(report => report.bike == bike))
+  @by_bike.retain((bike, _) => listing.names(bike))
 }

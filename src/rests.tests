@@ -18,3 +18,12 @@ test "a success or a ride ends a bike's rest, and no other's" {
   rests.forget_departed(Listing { revision: "1", bikes: [holding("a", 0), holding("c", 0)] })
   expect ["a", "b", "c"].map(bike => rests.is_resting(bike, now)) == [false, false, true]
 }
+
+test "a bike whose report can't be read keeps its rest" {
+  now = Clock.monotonic()
+  var rests = Rests.new(), listing = Listing { revision: "1", bikes: [] }
+  rests.note_setback("a", now)
+  listing.unreadable["a"] = "it's garbled"
+  rests.forget_departed(listing)
+  expect rests.is_resting("a", now)
+}

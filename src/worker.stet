@@ -134,7 +134,7 @@ fn Worker.watch(self, station: Station, listed: tasks.Notify) {
     after Gateway.list_bikes(_, _) failed _ { Shared.pause(station.id) called }
   }
 
-  var is_down = false, resting = Rests.new()
+  var is_down = false, resting = Rests.new(), unreadable = Set<Text?>()
   loop {
     asked_at = Clock.monotonic()
     listing = @stations.list_bikes(station.id) catch e {
@@ -150,6 +150,7 @@ fn Worker.watch(self, station: Station, listed: tasks.Notify) {
     is_down = false
     Shared.hear_listing(station.id, listing, since(asked_at))
     listed.wake_all()
+    log_unreadable(station.id, listing, edit unreadable)
 
     // The station may be able to spare another bike, but only a new listing can show that.
     if @try_install(station, listing, edit resting) { continue }
@@ -207,6 +208,22 @@ fn Worker.try_install(self, station: Station, listing: Listing, edit resting: Re
 }
 
 fn since(asked_at: MonotonicTime) -> Timing { Timing { asked_at, heard_at: Clock.monotonic() } }
+
+// Logs the reports that can't be read, except for those that the last listing already had.
+fn log_unreadable(station: Str, listing: Listing, edit logged: Set<Text?>) {
+  for id, reason in listing.unreadable {
+    if logged.has(id) { continue }
+    subject: LogLine = if id is some(bike) {
+      "the report of {quoted_line(bike)}"
+    } else {
+      "a report"
+    }
+
+    log(station, "can't read {subject}: {system.unquoted_line(reason)}")
+  }
+
+  logged = Set.of(listing.unreadable.keys())
+}
 
 fn log_unconfirmed(order: Order, reason: LogLine) {
   log(order.station, "no confirmation that {order.bike} is installing: {reason}")
