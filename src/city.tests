@@ -31,6 +31,10 @@ pub data Look { revision: Text, readable: List<Report>, unreadable: List<Text?> 
 pub type Call = listing(Look) | chunk(bike: Text, status: Int) | order(bike: Text, status: Int)
 pub data Exchange { station: Text, at: Moment, call: Call }
 
+// What can become of an order: a visitor docks just before it, or it gets a 409 or a 500 for no
+// reason.
+pub type Mishap = overtaken | refused | failed
+
 // The ways to spoil a report, each of which gives one field some JSON that it can't have.
 pub table Flaw | field: Str       | value: Str {
   charging     | "status"         | `"charging"`
@@ -80,6 +84,8 @@ pub shared type City {
   garbled: Map<Text, Flaw> = Map(),
   // The bikes that report null for the image and its progress, until they have a chunk.
   with_nulls: Set<Text> = Set(),
+  // What will become of each bike's next orders.
+  mishaps: Map<Text, List<Mishap>> = Map(),
 }
 
 pub fn City.new() -> City { City {} }
@@ -116,6 +122,7 @@ pub fn City.make_brittle(edit self, bike: Str) { @brittle.add(bike) }
 pub fn City.make_stubborn(edit self, bike: Str) { @stubborn.add(bike) }
 pub fn City.make_deaf(edit self, bike: Str) { @deaf.add(bike) }
 pub fn City.report_nulls(edit self, bike: Str) { @with_nulls.add(bike) }
+pub fn City.plan_orders(edit self, bike: Str, mishaps: [Mishap]) { @mishaps[bike] = mishaps }
 
 pub fn City.set_flaw(edit self, id: Str, flaw: Flaw?) {
   if flaw is some(kind) { @garbled[id] = kind } else { @garbled.swap_remove(id) }
@@ -252,6 +259,14 @@ fn City.store(edit self, take transfer: Transfer) {
 
 // The station itself only compares revisions. The rules are the worker's to keep.
 fn City.install(edit self, order: Installation, image: Str, revision: Str) -> FakeResponse {
+  if edit @mishaps.get(order.bike) is some(planned) and not planned.is_empty() {
+    match planned.remove(0) {
+      :overtaken => @add("v{@bikes.size}", order.station)
+      :refused => return FakeResponse { status: 409 }
+      :failed => return FakeResponse { status: 500 }
+    }
+  }
+
   listing = @listing(order.station)
   if revision != listing.revision {
     @stale_orders += 1

@@ -10,7 +10,7 @@ import server/scenarios {
   wait_for, write_file,
 }
 import ./campaign { Station }
-import ./city { City, Flaw }
+import ./city { City, Flaw, Mishap }
 import ./reports { Report }
 
 with scenarios, Peers = City.new()
@@ -792,6 +792,33 @@ test "whichever reports are unreadable, only their own bikes wait" (seed: u64) {
     logged = run.stderr.lines().filter(line => line.contains("can't"))
     expect logged.size == lines.size
     for at, line in logged { expect line.starts_with(lines[at]) }
+  })
+}
+
+// ## Refusals
+
+// Returns what the quay was asked, with an L for a listing, and for a request its answer's status.
+fn calls_to_quay() -> Text {
+  calls = Peers.history.filter(exchange => exchange.station == "quay")
+  calls
+    .map(exchange => match exchange.call {
+      :listing(_) => "L"
+      :chunk(_, status) | :order(_, status) => "{status}"
+    })
+    .join(" ")
+}
+
+test "a bike whose orders riders overtake is ordered again from each next listing" {
+  with_quick_city(() => {
+    Peers.add("b1", "quay")
+    Peers.set_chunks("b1", 4)
+    Peers.plan_orders("b1", List.filled(6, Mishap.overtaken))
+    write_quick_campaign(["b1"])
+
+    started = Clock.now()
+    run = run_command(arguments)
+    expect calls_to_quay().starts_with("L 409 ".repeat(6) + "L 200")
+    expect run.exit_code == 0 and 6s <= Clock.now() - started <= 15s
   })
 }
 
