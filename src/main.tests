@@ -822,6 +822,30 @@ test "a bike whose orders riders overtake is ordered again from each next listin
   })
 }
 
+type Mishaps = List<Mishap> where it.size <= 6
+
+test "whatever becomes of its orders, a bike rests only for those that no rider overtook" (
+  mishaps: Mishaps,
+) {
+  set_time_limit(120s)
+  with_quick_city(() => {
+    Peers.add("b1", "quay")
+    Peers.set_chunks("b1", 4)
+    Peers.plan_orders("b1", mishaps)
+    quay = Station { id: "quay", slots: 1, minimum: 0 }
+    write_campaign_for([quay], ["b1"], 10m, poll_every: 1s)
+    expect run_command(arguments).exit_code == 0
+
+    orders = Peers.history.filter(exchange => exchange.call is :order(_, _))
+    expect orders.size == mishaps.size + 1
+    var next_rest = 2s
+    for at, mishap in mishaps {
+      pause = if mishap is :overtaken { 1s } else { replace(edit next_rest, next_rest * 2) }
+      expect pause <= orders[at + 1].at - orders[at].at < pause + 500ms
+    }
+  })
+}
+
 // ## Starting
 
 fn expect_refusal(command: Str, message: Str) {
