@@ -19,7 +19,7 @@
   alternative is for each report to say which lock made it, and when that was fitted.
 - **Should a refusal that goes on and on be logged?** A 404 to a chunk and a 409 to an order are taken
   as a rider's doing, and aren't logged. So a gateway that always gives them shows only in the final
-  list. Each also lengthens the bike's rest, which can delay a sound bike at a busy station.
+  list.
 - **Does the saved state need a checksum?** It has none. A file that's cut short is refused, but a
   changed bit can go unnoticed and make the list wrong. Adding one would change the file's layout.
 - **What's a workshop bike?** It could be one that's in the workshop, or one that has to go there.
@@ -50,6 +50,9 @@
 - A bike whose chunk or order comes to nothing rests at that station for 2 seconds, doubling up to 5
   minutes, while others take its turn. An idle station only notices that a rest is over at its next
   listing. The bike starts afresh once a listing has shown that it left.
+- After a 409, if the station's next successful listing has a different revision from the one that the
+  order named, the bike doesn't rest for it, and its later rests are no longer for it. It can be chosen
+  from that listing, which comes after the usual pause. Otherwise it rests from the time of the 409.
 - An answer to a chunk or an order that names another bike is logged, and otherwise ignored.
 - An order is logged as installing only if its answer reports the bike as `installing`.
 - A chunk that the station doesn't answer keeps its slot until a listing shows that it has arrived or

@@ -822,6 +822,26 @@ test "a bike whose orders riders overtake is ordered again from each next listin
   })
 }
 
+test "a refusal is judged by the next listing that succeeds" {
+  (mishap, calls) = each<(Mishap, Text)>((:overtaken, "L 200"), (:refused, "L L 200"))
+  with_quick_city(() => {
+    Peers.add("b1", "quay")
+    Peers.set_chunks("b1", 4)
+    Peers.plan_orders("b1", [:refused, mishap])
+    write_quick_campaign(["b1"])
+    worker = start_command(arguments)
+
+    // The second order is sent after 2 s, and a rest for it would end after 6 s.
+    wait(2500ms)
+    Peers.set_listable("quay", false)
+    wait(2s)
+    Peers.set_listable("quay", true)
+
+    expect finish(worker).exit_code == 0
+    expect calls_to_quay().starts_with("L 409 L L 409 {calls}")
+  })
+}
+
 type Mishaps = List<Mishap> where it.size <= 6
 
 test "whatever becomes of its orders, a bike rests only for those that no rider overtook" (

@@ -12,6 +12,8 @@ pub type Rests { by_bike: Map<Text, Rest> }
 
 pub fn Rests.new() -> Rests { Rests { by_bike: Map() } }
 
+pub fn Rests.setbacks(self, bike: Str) -> Int { @by_bike.get(bike)?.setbacks else 0 }
+
 pub fn Rests.is_resting(self, bike: Str, now: MonotonicTime) -> Bool {
   // Only a bike that has had a setback rests.
   claim if result { @by_bike.has(bike) }
@@ -29,7 +31,7 @@ pub fn Rests.note_setback(edit self, bike: Str, now: MonotonicTime) {
     other == bike or @by_bike.get(other) == (old @by_bike).get(other)
   }
 
-  setbacks = (@by_bike.get(bike)?.setbacks else 0) + 1
+  setbacks = @setbacks(bike) + 1
   until = now + backoff.delay_after(setbacks, first_rest, longest_rest)
   @by_bike[bike] = Rest { setbacks, until }
 }

@@ -2,6 +2,7 @@
 import system
 import tasks
 import zone
+import ./attempts { Attempts }
 import ./campaign { Campaign, Station }
 import ./demand
 import ./feeding { Chunk }
@@ -11,7 +12,6 @@ import ./gateway { Gateway }
 import ./installs { Order }
 import ./progress { Progress, Shared }
 import ./reports { Listing, Timing }
-import ./rests { Rests }
 import ./state { StateFolder }
 
 const save_every = 30s
@@ -134,7 +134,7 @@ fn Worker.watch(self, station: Station, listed: tasks.Notify) {
     after Gateway.list_bikes(_, _) failed _ { Shared.pause(station.id) called }
   }
 
-  var is_down = false, resting = Rests.new(), unreadable = Set<Text?>()
+  var is_down = false, tried = Attempts.new(), unreadable = Set<Text?>()
   loop {
     asked_at = Clock.monotonic()
     listing = @stations.list_bikes(station.id) catch e {
@@ -153,13 +153,13 @@ fn Worker.watch(self, station: Station, listed: tasks.Notify) {
     log_unreadable(station.id, listing, edit unreadable)
 
     // The station may be able to spare another bike, but only a new listing can show that.
-    if @try_install(station, listing, edit resting) { continue }
+    if @try_install(station, listing, edit tried) { continue }
     if tasks.sleep(@plan.poll_every) is not :woke { return }
   }
 }
 
 // Returns true if an installation began.
-fn Worker.try_install(self, station: Station, listing: Listing, edit resting: Rests) -> Bool {
+fn Worker.try_install(self, station: Station, listing: Listing, edit tried: Attempts) -> Bool {
   // An order is chosen from this listing, by this station's own minimum and its own riders' demand.
   claim before Shared.choose_install(chosen_at, chosen_from, for_riders, _, _) {
     chosen_at == station
@@ -184,19 +184,23 @@ fn Worker.try_install(self, station: Station, listing: Listing, edit resting: Re
     id == station.id and last Gateway.install returned answer and answer == heard
   }
 
-  resting.forget_departed(listing)
+  tried.hear_listing(listing)
   for_riders = demand.bikes_for_riders(@plan, @local, station, Clock.now()) else return false
-  order = Shared.choose_install(station, listing, for_riders, resting, Clock.monotonic())
+  order = Shared.choose_install(station, listing, for_riders, tried.rests, Clock.monotonic())
     else return false
   asked_at = Clock.monotonic()
   reply = @stations.install(order, @software) catch e {
     if not tasks.is_canceled() { log_unconfirmed(order, "{e}") }
-    none
+    tried.note_other_result(order, Clock.monotonic())
+    return false
   }
 
-  // A bike is only chosen again if this came to nothing, and then the others go first.
-  resting.note_setback(order.bike, Clock.monotonic())
-  report = reply else return false
+  report = reply else {
+    tried.note_refusal(order, Clock.monotonic())
+    return false
+  }
+
+  tried.note_other_result(order, Clock.monotonic())
   Shared.hear(station.id, report, since(asked_at))
   if report.status is not :installing {
     log_unconfirmed(order, "it's reported as {report.status.name}")
