@@ -866,6 +866,20 @@ test "whatever becomes of its orders, a bike rests only for those that no rider 
   })
 }
 
+test "a bike that's always refused doesn't keep another waiting, even if looks are far apart" {
+  with_city(() => {
+    add_copied(["a", "b"], "quay")
+    Peers.plan_orders("a", List.filled(100, Mishap.refused))
+    write_campaign_for(
+      [Station { id: "quay", slots: 1, minimum: 0 }],
+      ["a", "b"],
+      25m,
+      poll_every: 5m,
+    )
+    expect finish(start_command(arguments)).stdout.starts_with("updated (1)\n  b\n")
+  })
+}
+
 // ## Starting
 
 fn expect_refusal(command: Str, message: Str) {
