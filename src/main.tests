@@ -880,6 +880,28 @@ test "a bike that's always refused doesn't keep another waiting, even if looks a
   })
 }
 
+type RefusedCount = Int where 1 <= it <= 5
+type PollSeconds = Int where 1 <= it <= 400
+
+test "at any pace, a sound bike waits for at most three orders for each refused one" (
+  count: RefusedCount,
+  poll_seconds: PollSeconds,
+) {
+  set_time_limit(120s)
+  with_city(() => {
+    refused = List.filled_by(count, at => "b{at}")
+    fleet: List<Text> = refused + ["sound"]
+    add_copied(fleet, "quay")
+    for bike in refused { Peers.plan_orders(bike, List.filled(100, Mishap.refused)) }
+    quay = Station { id: "quay", slots: 1, minimum: 0 }
+    write_campaign_for([quay], fleet, 24h, poll_every: 1s * poll_seconds)
+
+    _worker = start_command(arguments)
+    wait(1s * poll_seconds * 3 * count + 500ms)
+    expect Peers.installations.map(order => order.bike) == ["sound"]
+  })
+}
+
 // ## Starting
 
 fn expect_refusal(command: Str, message: Str) {
