@@ -39,6 +39,7 @@
 6. The final list has each bike of the fleet exactly once, and calls it updated only if its lock
    reported that it runs the new software.
 7. An unreadable report or a lower serial never changes what's known of any bike.
+8. A bike that a station keeps refusing, with no change of revision, doesn't keep the others waiting.
 
 ## Other rules
 - On top of the minimum, a station keeps the rentals that it expects during an installation, rounded
@@ -46,7 +47,8 @@
   least one more bike.
 - No installation is ordered in the last `install_seconds` + `poll_seconds` + 10 seconds of the
   campaign, since its result might not be seen.
-- A station's installations go in the order of its listing, and so do transfers that are level.
+- A station's installations go in the order of its listing, and so do transfers that are level. But
+  once a bike has rested for three orders, it goes behind those that have rested for fewer.
 - A bike whose chunk or order comes to nothing rests at that station for 2 seconds, doubling up to 5
   minutes, while others take its turn. An idle station only notices that a rest is over at its next
   listing. The bike starts afresh once a listing has shown that it left.

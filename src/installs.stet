@@ -4,6 +4,10 @@ import ./fleet { Fleet }
 import ./reports { Listing, Report }
 import ./rests { Rests }
 
+// A rest can be over before the next listing, and then it lets no other bike go first. So a bike
+// that has had more setbacks than this also goes behind those that have had fewer.
+const forgiven_setbacks = 2
+
 // An order to install. Only `choose` makes one. The station carries it out only if it's still at
 // this revision, so the bikes that were counted are still there, however late the order arrives.
 pub type Order { pub readonly station: Text, pub readonly bike: Text, pub readonly revision: Text }
@@ -69,7 +73,7 @@ pub fn choose(
       and seen.is_available
   }
 
-  // A ready bike that can be spared isn't left waiting.
+  // A ready bike that can be spared isn't left waiting, nor put behind one that keeps failing.
   claim every report in listing.bikes {
     if available - 1 - for_riders >= station.minimum
         and bikes.members.has(report.bike)
@@ -80,15 +84,18 @@ pub fn choose(
         and seen.stage is :copied
         and seen.is_available
         and not resting.is_resting(report.bike, now) {
-      result is not none
+      result is some(order)
+        and (resting.setbacks(order.bike) < 3
+          or resting.setbacks(order.bike) <= resting.setbacks(report.bike))
     }
   }
 
   for_rent = listing.bikes.count(report => can_be_rented(report, station.id, bikes))
   if for_rent - for_riders <= station.minimum { return none }
-  chosen = try listing.bikes.first_where(report => {
+  ready = listing.bikes.filter(report => {
     is_ready(report, station.id, bikes) and not resting.is_resting(report.bike, now)
   })
 
+  chosen = try ready.min_by(report => max(resting.setbacks(report.bike), forgiven_setbacks))
   Order { station: station.id, bike: chosen.bike, revision: listing.revision }
 }

@@ -51,3 +51,16 @@ test "a bike that's resting or known to have moved on is passed over" {
   docked = [holding("a", 10), holding("b", 10), holding("c", 10), holding("d", 0)]
   expect chosen(docked, resting: ["a"], moved: ["b"]) == "c"
 }
+
+test "a bike keeps its place until its third setback, and then goes behind those with fewer" {
+  (of_a, of_b, first) = each((2, 0, "a"), (3, 2, "b"), (3, 3, "a"), (9, 8, "b"))
+  now = Clock.monotonic()
+  listing = Listing { revision: "7", bikes: [holding("a", 10), holding("b", 10)] }
+  var bikes = Fleet.new(new_image, ["a", "b"]), waits = Rests.new()
+  for report in listing.bikes { bikes.hear("quay", report, at_once()) }
+  for _ in 0..of_a { waits.note_setback("a", now) }
+  for _ in 0..of_b { waits.note_setback("b", now) }
+
+  station = Station { id: "quay", slots: 1, minimum: 0 }
+  expect choose(station, listing, 0, bikes, waits, now + 5m)?.bike == first
+}
