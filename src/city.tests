@@ -86,6 +86,8 @@ pub shared type City {
   with_nulls: Set<Text> = Set(),
   // What will become of each bike's next orders.
   mishaps: Map<Text, List<Mishap>> = Map(),
+  // The statuses that each bike's next chunks will get. One that gets 200 is fed as usual.
+  chunk_statuses: Map<Text, List<Int>> = Map(),
 }
 
 pub fn City.new() -> City { City {} }
@@ -123,6 +125,7 @@ pub fn City.make_stubborn(edit self, bike: Str) { @stubborn.add(bike) }
 pub fn City.make_deaf(edit self, bike: Str) { @deaf.add(bike) }
 pub fn City.report_nulls(edit self, bike: Str) { @with_nulls.add(bike) }
 pub fn City.plan_orders(edit self, bike: Str, mishaps: [Mishap]) { @mishaps[bike] = mishaps }
+pub fn City.plan_chunks(edit self, bike: Str, statuses: [Int]) { @chunk_statuses[bike] = statuses }
 
 pub fn City.set_flaw(edit self, id: Str, flaw: Flaw?) {
   if flaw is some(kind) { @garbled[id] = kind } else { @garbled.swap_remove(id) }
@@ -231,6 +234,11 @@ fn City.list(edit self, station: Str, at: Moment) -> FakeResponse {
 
 fn City.receive(edit self, delivery: Delivery, image: Str, bytes: [u8]) -> FakeResponse {
   if @bikes[delivery.bike].station != delivery.station { return FakeResponse { status: 404 } }
+  if edit @chunk_statuses.get(delivery.bike) is some(planned) and not planned.is_empty() {
+    status = planned.remove(0)
+    if status != 200 { return FakeResponse { status } }
+  }
+
   @deliveries.push(delivery)
   transfer = Transfer { delivery, image, bytes }
   if @slow_chunks.has(delivery.station) { @transfers.push(transfer) } else { @store(transfer) }

@@ -819,6 +819,8 @@ test "a bike whose orders riders overtake is ordered again from each next listin
     run = run_command(arguments)
     expect calls_to_quay().starts_with("L 409 ".repeat(6) + "L 200")
     expect run.exit_code == 0 and 6s <= Clock.now() - started <= 15s
+    expect run.stderr.lines()
+      == [`quay: keeps refusing orders for "b1"`, `quay: "b1" is installing`]
   })
 }
 
@@ -899,6 +901,27 @@ test "at any pace, a sound bike waits for at most three orders for each refused 
     _worker = start_command(arguments)
     wait(1s * poll_seconds * 3 * count + 500ms)
     expect Peers.installations.map(order => order.bike) == ["sound"]
+  })
+}
+
+test "endless refusals are logged once, and hold up no other bike" {
+  with_quick_city(() => {
+    for bike in ["b1", "b2", "b3"] { Peers.add(bike, "quay") }
+    Peers.set_chunks("b1", 4)
+    Peers.plan_orders("b1", List.filled(100, Mishap.refused))
+    Peers.plan_chunks("b2", List.filled(100, 404))
+    write_quick_campaign(["b1", "b2", "b3"])
+
+    since = checkpoint()
+    run = run_command(arguments)
+    expect run.stdout.starts_with("updated (1)\n  b3\n")
+    expect since.outgoing_calls("POST /stations/quay/bikes/b1").size <= 6
+    expect since.outgoing_calls("PUT /stations/quay/bikes/b2").size <= 6
+    expect run.stderr.lines().sorted() == [
+      `quay: "b3" is installing`,
+      `quay: keeps refusing chunks for "b2"`,
+      `quay: keeps refusing orders for "b1"`,
+    ]
   })
 }
 
