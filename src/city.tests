@@ -28,6 +28,10 @@ pub data Installation { station: Text, bike: Text, at: Moment }
 // A listing that was made. An unreadable report is given by its id, if that can be read.
 pub data Look { revision: Text, readable: List<Report>, unreadable: List<Text?> }
 
+pub fn Look.has(self, bike: Str) -> Bool {
+  @unreadable.any(id => id == bike) or @readable.any(report => report.bike == bike)
+}
+
 pub type Call = listing(Look) | chunk(bike: Text, status: Int) | order(bike: Text, status: Int)
 pub data Exchange { station: Text, at: Moment, call: Call }
 

@@ -78,6 +78,10 @@ fn finish(worker: HostProcess) -> CommandResult {
   CommandResult { exit_code, stdout: worker.stdout(), stderr: worker.stderr() }
 }
 
+fn lines_with(log: Str, words: Str) -> List<Text> {
+  log.lines().filter(line => line.contains(words)).map(line => copy line)
+}
+
 fn ride(bike: Str, to: Str) {
   expect Peers.rent(bike)
   Peers.dock(bike, to)
@@ -789,7 +793,7 @@ test "whichever reports are unreadable, only their own bikes wait" (seed: u64) {
       }
     }
 
-    logged = run.stderr.lines().filter(line => line.contains("can't"))
+    logged = lines_with(run.stderr, "can't")
     expect logged.size == lines.size
     for at, line in logged { expect line.starts_with(lines[at]) }
   })
@@ -922,6 +926,55 @@ test "endless refusals are logged once, and hold up no other bike" {
       `quay: keeps refusing chunks for "b2"`,
       `quay: keeps refusing orders for "b1"`,
     ]
+  })
+}
+
+// Returns the lines that a station's refusals call for, going by the city's own history.
+fn refusal_lines(station: Str, bike: Str, kind: Str) -> List<Text> {
+  var story = ""  // An x for each refusal, and a space for whatever ends a run of them.
+  for exchange in Peers.history.filter(exchange => exchange.station == station) {
+    story.add(match exchange.call {
+      :chunk(id, status) if id == bike and kind == "chunks" => if status == 404 { "x" } else { " " }
+      :order(id, status) if id == bike and kind == "orders" => if status == 409 { "x" } else { " " }
+      :listing(look) if not look.has(bike) => " "
+      else => ""
+    })
+  }
+
+  long_runs = story.words().filter(run => run.size >= 3)
+  long_runs.map(_ => "{station}: keeps refusing {kind} for \"{bike}\"")
+}
+
+test "whatever is refused, each run of three or more has one line in the log" (seed: u64) {
+  set_time_limit(120s)
+  with_quick_city(() => {
+    var dice = random.new(seed)
+    fleet = List.filled_by(6, at => "b{at}")
+    for bike in fleet {
+      Peers.add(bike, "quay")
+      Peers.set_chunks(bike, 2 * dice.below(3))
+      Peers.plan_chunks(bike, List.filled_by(9, _ => [404, 404, 404, 404, 503, 200][dice.below(6)]))
+      Peers.plan_orders(bike, List.filled_by(12, _ => Mishap.all[dice.below(4) % 3]))
+    }
+
+    write_quick_campaign(fleet)
+    worker = start_command(arguments)
+    wait(500ms)
+    for _ in 0..40 {
+      bike = fleet[dice.below(fleet.size)]
+      Peers.set_flaw(bike, if dice.below(8) == 0 { dice.choice(Flaw.all) } else { none })
+      if dice.below(4) == 0 and Peers.rent(bike) { Peers.dock(bike, Stop.all[dice.below(2)].id) }
+      wait(1s)
+    }
+
+    var lines = List<Text>()
+    for stop in Stop.all {
+      for bike in fleet {
+        for kind in ["chunks", "orders"] { lines += refusal_lines(stop.id, bike, kind) }
+      }
+    }
+
+    expect lines_with(worker.stderr(), "refusing").sorted() == lines.sorted()
   })
 }
 
