@@ -17,9 +17,6 @@
   campaign gets a new state folder. Meanwhile its bike can stay on the workshop list, be sent the
   wrong chunk, or be listed as updated with exit code 0 though it runs the old software. The
   alternative is for each report to say which lock made it, and when that was fitted.
-- **Should a refusal that goes on and on be logged?** A 404 to a chunk and a 409 to an order are taken
-  as a rider's doing, and aren't logged. So a gateway that always gives them shows only in the final
-  list.
 - **Does the saved state need a checksum?** It has none. A file that's cut short is refused, but a
   changed bit can go unnoticed and make the list wrong. Adding one would change the file's layout.
 - **What's a workshop bike?** It could be one that's in the workshop, or one that has to go there.

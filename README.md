@@ -47,6 +47,11 @@ command carries on.
 listing. It's logged once, and again only after a listing of that station without that trouble, even
 if the reason changes. Reports with no readable id share one line, `quay: can't read a report: REASON`.
 
+`quay: keeps refusing chunks for "b2"` and `quay: keeps refusing orders for "b1"` are logged at the
+third 404 or 409 in a row for that bike at that station, whatever the revisions. The worker goes on
+trying. Each run of refusals is logged once. It ends when such a request to that station has any
+other result, or that station's listing shows that the bike left.
+
 ## What's proved
 These are about the worker's decisions, given what the stations reported. Each says where it stops.
 

@@ -3,6 +3,7 @@
 import ./fleet { Fleet }
 import ./reports { Listing }
 import ./rests { Rests }
+import ./streaks { Streaks }
 
 // Only `Feed.start_next` makes one, so every chunk that's sent has passed its claims.
 pub type Chunk { pub readonly station: Text, pub readonly bike: Text, pub readonly number: Size }
@@ -14,6 +15,7 @@ pub type Feed {
   unreadable: Set<Text?> = Set(),  // The other bikes that it named. They're sent nothing.
   busy: Set<Text>,  // The bikes that a chunk is on its way to.
   rests: Rests,
+  refusals: Streaks,
   pub readonly is_paused: Bool = false,
 }
   claim @busy.size <= @slots
@@ -21,7 +23,7 @@ pub type Feed {
 pub fn Feed.new(station: Str, slots: Int) -> Feed {
   require slots >= 0
 
-  Feed { station, slots, docked: [], busy: Set(), rests: Rests.new() }
+  Feed { station, slots, docked: [], busy: Set(), rests: Rests.new(), refusals: Streaks.new() }
 }
 
 pub fn Feed.hear_listing(edit self, listing: Listing) {
@@ -36,6 +38,7 @@ pub fn Feed.hear_listing(edit self, listing: Listing) {
   @docked = listing.bikes.map(report => report.bike)
   @unreadable = Set.of(listing.unreadable.keys())
   @rests.forget_departed(listing)
+  @refusals.end_unless(bike => listing.names(bike))
   @is_paused = false
 }
 
@@ -125,4 +128,11 @@ pub fn Feed.finish(edit self, chunk: Chunk, bikes: Fleet, now: MonotonicTime) {
   } else {
     @rests.note_success(chunk.bike)
   }
+}
+
+// Returns true if it's time to log that the station keeps refusing this bike.
+pub fn Feed.count_refusals(edit self, chunk: Chunk, is_refused: Bool) -> Bool {
+  if is_refused { return @refusals.extend(chunk.bike) }
+  @refusals.end(chunk.bike)
+  false
 }

@@ -38,8 +38,9 @@ pub fn Gateway.send_chunk(self, chunk: Chunk, software: Firmware) -> Report? {
   response = @api.request(
     "/stations/{chunk.station}/bikes/{chunk.bike}/images/{software.image.id}/chunks/{chunk.number}",
     web.Request { method: "PUT", body },
-  ) catch error.Error { cause: :missing, .. } {
-    return none
+  ) catch e {
+    if e.code == "404" { return none }
+    fail e
   }
 
   report = response.parse_json<Report>()

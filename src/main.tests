@@ -929,6 +929,20 @@ test "endless refusals are logged once, and hold up no other bike" {
   })
 }
 
+test "any other result of a chunk ends its run of refusals" {
+  other = each(200, 409, 410, 500, 503)
+  (each_run, lines) = each((2, 0), (3, 2))
+  with_quick_city(() => {
+    Peers.add("b1", "quay")
+    refusals = List.filled(each_run, 404)
+    Peers.plan_chunks("b1", refusals + [other] + refusals)
+    write_campaign(["b1"], 10m)
+
+    run = run_command(arguments)
+    expect run.exit_code == 0 and run.stderr.count(`quay: keeps refusing chunks for "b1"`) == lines
+  })
+}
+
 // Returns the lines that a station's refusals call for, going by the city's own history.
 fn refusal_lines(station: Str, bike: Str, kind: Str) -> List<Text> {
   var story = ""  // An x for each refusal, and a space for whatever ends a run of them.

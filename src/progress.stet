@@ -23,6 +23,7 @@ pub shared port Shared = Progress {
   start_chunk,
   is_settled,
   finish_chunk,
+  count_refusals,
   choose_install,
   is_all_updated,
   snapshot,
@@ -124,6 +125,10 @@ fn Progress.finish_chunk(edit self, chunk: Chunk, reply: Report?, timing: Timing
 
   if reply is some(report) { @bikes.hear(chunk.station, report, timing) }
   @feeds[chunk.station].finish(chunk, @bikes, timing.heard_at)
+}
+
+fn Progress.count_refusals(edit self, chunk: Chunk, is_refused: Bool) -> Bool {
+  @feeds[chunk.station].count_refusals(chunk, is_refused)
 }
 
 fn Progress.choose_install(

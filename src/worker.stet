@@ -101,7 +101,9 @@ fn Worker.send(self, chunk: Chunk, listed: tasks.Notify) {
   }
 
   asked_at = Clock.monotonic()
+  var has_failed = false
   reply = @stations.send_chunk(chunk, @software) catch e {
+    has_failed = true
     if not tasks.is_canceled() {
       log(chunk.station, "can't send chunk {chunk.number} to {chunk.bike}: {e}")
     }
@@ -112,6 +114,9 @@ fn Worker.send(self, chunk: Chunk, listed: tasks.Notify) {
   }
 
   Shared.finish_chunk(chunk, reply, since(asked_at))
+  if Shared.count_refusals(chunk, is_refused: reply is none and not has_failed) {
+    log(chunk.station, "keeps refusing chunks for {quoted_line(chunk.bike)}")
+  }
 }
 
 // Asks the station which bikes it has, again and again. An outage is logged once.
@@ -196,7 +201,10 @@ fn Worker.try_install(self, station: Station, listing: Listing, edit tried: Atte
   }
 
   report = reply else {
-    tried.note_refusal(order, Clock.monotonic())
+    if tried.note_refusal(order, Clock.monotonic()) {
+      log(station.id, "keeps refusing orders for {quoted_line(order.bike)}")
+    }
+
     return false
   }
 
