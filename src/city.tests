@@ -78,6 +78,8 @@ pub shared type City {
   deaf: Set<Text> = Set(),
   // The bikes whose installations fail.
   brittle: Set<Text> = Set(),
+  // The bikes whose serials start again with the new software.
+  forgetful: Set<Text> = Set(),
   // The bikes whose orders are answered with 200, and not carried out.
   stubborn: Set<Text> = Set(),
   // The stations that can't be listed, though they'd still take chunks and orders.
@@ -113,6 +115,7 @@ pub fn City.add(
   @revisions.increment(station)
 }
 
+pub fn City.set_report(edit self, report: Report) { @bikes[report.bike].report = report }
 pub fn City.set_delay(edit self, station: Str, delay: Duration) { @delays[station] = delay }
 
 pub fn City.set_listing_delay(edit self, station: Str, delay: Duration) {
@@ -125,6 +128,7 @@ pub fn City.make_slow(edit self, station: Str, each_chunk: Duration) {
 
 pub fn City.set_minimum(edit self, station: Str, minimum: Int) { @minimums[station] = minimum }
 pub fn City.make_brittle(edit self, bike: Str) { @brittle.add(bike) }
+pub fn City.restart_serial_on_install(edit self, bike: Str) { @forgetful.add(bike) }
 pub fn City.make_stubborn(edit self, bike: Str) { @stubborn.add(bike) }
 pub fn City.make_deaf(edit self, bike: Str) { @deaf.add(bike) }
 pub fn City.report_nulls(edit self, bike: Str) { @with_nulls.add(bike) }
@@ -157,6 +161,13 @@ pub fn City.set_chunks(edit self, id: Str, chunks: Int) {
 pub fn City.set_status(edit self, id: Str, status: Status) {
   @bikes[id].report.status = status
   if @bikes[id].station is some(station) { @revisions.increment(station) }
+}
+
+// The lock forgets what it was receiving, and numbers its reports afresh from its next docking.
+pub fn City.reset_lock(edit self, id: Str) {
+  edit bike = @bikes[id]
+  bike.stored = []
+  bike.report = Report { bike: id, serial: 0, status: :available, running: bike.report.running }
 }
 
 // Undocks the bike whatever its status, as a mechanic can.
@@ -310,6 +321,7 @@ fn City.finish_installations(edit self, now: Moment) {
       bike.report.install_failed = true
     } else {
       bike.report.running = @image
+      if @forgetful.has(order.bike) { bike.report.serial = 1 }
     }
 
     @revisions.increment(order.station)

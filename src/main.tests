@@ -992,6 +992,48 @@ test "whatever is refused, each run of three or more has one line in the log" (s
   })
 }
 
+// ## Locks that are reset
+
+test "a reset lock is ignored, and that's logged once it has been listed three times" {
+  (stays, log) = each((true, "park: ignoring \"b1\", whose serial 1 is below 50\n"), (false, ""))
+  with_quick_city(() => {
+    Peers.add("b1", "quay")
+    Peers.set_chunks("b1", 4)
+    Peers.set_report(Report { ..Peers.bikes["b1"].report, serial: 50, install_failed: true })
+    write_quick_campaign(["b1"])
+    since = checkpoint()
+    worker = start_command(arguments)
+    wait(3500ms)
+    Peers.take_away("b1")
+    Peers.reset_lock("b1")
+    Peers.dock("b1", "park")
+    wait(2s)  // The park lists it twice.
+    if not stays { Peers.take_away("b1") }
+
+    run = finish(worker)
+    expect run.stdout.ends_with("workshop (1)\n  b1: the installation failed, last at quay\n")
+    expect since.outgoing_calls("PUT").is_empty() and since.outgoing_calls("POST").is_empty()
+    expect run.stderr == log
+  })
+}
+
+test "a lock that restarts with the new software needs a new state folder, which forgets the rest" {
+  with_city(() => {
+    add_copied(["a"], "quay")
+    Peers.add("b", "park", status: :workshop)
+    Peers.restart_serial_on_install("a")
+    write_campaign(["a", "b"], 2m)
+    first = run_command(arguments)
+    expect first.stdout.contains("a: installing, but not known to have finished")
+    expect lines_with(first.stderr, "ignoring") == [`quay: ignoring "a", whose serial 1 is below 3`]
+
+    Peers.take_away("b")
+    write_campaign(["a", "b"], 10s)
+    expect run_command("campaign.json lock.bin fresh").stdout
+      == "updated (1)\n  a\npartial (0)\nunseen (1)\n  b\nworkshop (0)\n"
+  })
+}
+
 // ## Starting
 
 fn expect_refusal(command: Str, message: Str) {
