@@ -1034,6 +1034,59 @@ test "a lock that restarts with the new software needs a new state folder, which
   })
 }
 
+test "whatever the serials, a lower one changes nothing, and each run of three is logged" (
+  seed: u64,
+) {
+  set_time_limit(120s)
+  with_quick_city(() => {
+    var dice = random.new(seed)
+
+    // These are sent nothing, so only the listings tell of them.
+    bikes: List<Text> = ["b1", "b2", "v1"]
+    for bike in bikes { Peers.add(bike, "quay", status: :workshop) }
+    write_quick_campaign(["b1", "b2"])
+    worker = start_command(arguments)
+    wait(500ms)
+    for _ in 0..50 {
+      bike = bikes[dice.below(3)]
+      stop = Stop.all[dice.below(2)]
+      if dice.below(4) == 0 {
+        Peers.take_away(bike)
+        Peers.dock(bike, stop.id)
+      }
+
+      Peers.set_report(Report { ..Peers.bikes[bike].report, serial: dice.below(4) })
+      Peers.set_flaw(bike, if dice.below(6) == 0 { dice.choice(Flaw.all) } else { none })
+      Peers.set_listable(stop.id, dice.below(4) > 0)
+      wait(1s)
+    }
+
+    run = finish(worker)
+    var lines = List<Text>()
+    for bike in ["b1", "b2"] {
+      var highest = 1, last_at = "quay", runs = Map<Text, Int>()
+      for exchange in Peers.history {
+        :listing(look) = exchange.call else panic("a held bike was sent something")
+        station = exchange.station
+        serial = look.readable.first_where(report => report.bike == bike)?.serial else highest
+        if serial < highest { runs.increment(station) } else { runs[station] = 0 }
+        if serial > highest {
+          highest = serial
+          last_at = station
+        }
+
+        if runs[station] == 3 {
+          lines.push("{station}: ignoring \"{bike}\", whose serial {serial} is below {highest}")
+        }
+      }
+
+      expect run.stdout.contains("{bike}: held for repair, last at {last_at}")
+    }
+
+    expect lines_with(run.stderr, "ignoring").sorted() == lines.sorted()
+  })
+}
+
 // ## Starting
 
 fn expect_refusal(command: Str, message: Str) {
