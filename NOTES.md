@@ -12,11 +12,6 @@
   left under way.
 - **What tells a late message from a new one?** Each lock numbers its own reports, since stations'
   clocks can differ.
-- **Can a lock be replaced or reset during a campaign?** It's assumed not. One whose numbering starts
-  again looks like a late message, so it's silently ignored until it passes its old number or the
-  campaign gets a new state folder. Meanwhile its bike can stay on the workshop list, be sent the
-  wrong chunk, or be listed as updated with exit code 0 though it runs the old software. The
-  alternative is for each report to say which lock made it, and when that was fitted.
 - **Does the saved state need a checksum?** It has none. A file that's cut short is refused, but a
   changed bit can go unnoticed and make the list wrong. Adding one would change the file's layout.
 - **What's a workshop bike?** It could be one that's in the workshop, or one that has to go there.
@@ -61,6 +56,8 @@
 - A report that can't be read is left out, and the rest of its listing is used. Its bike is sent
   nothing at that station until it's listed readably again. If its id can be read, the bike isn't
   taken to have left, so it keeps its rests, and its unanswered chunk keeps its slot.
+- A listing that fails or is refused neither adds to nor ends a run of unreadable reports, refusals or
+  low serials. An unreadable report ends its bike's run of low serials.
 - A workshop bike is one that's held for repair, whose installation failed, or whose lock reports an
   impossible chunk count. It's sent nothing until it reports otherwise. One that already runs the new
   software is listed as updated.

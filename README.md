@@ -52,6 +52,23 @@ third 404 or 409 in a row for that bike at that station, whatever the revisions.
 trying. Each run of refusals is logged once. It ends when such a request to that station has any
 other result, or that station's listing shows that the bike left.
 
+`park: ignoring "b1", whose serial 1 is below 50` is logged when three successful listings in a row
+show a bike of the fleet with a serial below the one known, once for each such run. Either the
+station's listings are behind, which needs nothing done if the bike carries on, or the lock was reset.
+
+**The worker can't follow a lock that's reset or replaced.** Its reports look like late messages, so
+they're ignored until its serial passes the old one, and the bike is listed as it was before. It can
+stay on the workshop list, be sent the wrong chunk again and again, or be listed as updated, with
+exit code 0, though it now runs the old software. The same goes for a lock whose serial restarts with
+the new software: its bike is updated, but ends as `installing, but not known to have finished`.
+
+To have such locks believed, stop the worker and run it again with a new, empty state folder, and a
+later `ends_at` if that's near or past. If the serials restart with the new software, do so after the
+installations. No chunks are lost, since each lock keeps its own count. But the worker forgets all
+that it knew of every bike. One that isn't seen again is listed as unseen, even if it's updated or in
+the workshop, so keep the list that the stopped run printed. And a station that still lists a
+departed bike is believed until that bike's newer report is heard.
+
 ## What's proved
 These are about the worker's decisions, given what the stations reported. Each says where it stops.
 

@@ -123,6 +123,21 @@ pub fn Fleet.stage_at(self, station: Str, bike: Str) -> Stage? {
   if sighting.station == station { sighting.stage } else { none }
 }
 
+pub data LowSerial { listed: Int, known: Int }
+
+// Returns the fleet's bikes whose serials in these reports are below the ones that are known.
+pub fn Fleet.low_serials(self, listed: [Report]) -> Map<Text, LowSerial> {
+  var found = Map<Text, LowSerial>()
+  for report in listed {
+    known = @sightings.get(report.bike) else continue
+    if report.serial < known.serial and @members.has(report.bike) {
+      found[report.bike] = LowSerial { listed: report.serial, known: known.serial }
+    }
+  }
+
+  found
+}
+
 pub fn Fleet.is_all_updated(self) -> Bool {
   claim result == every bike in @members {
     @sightings.get(bike) is some(seen) and seen.stage is :updated

@@ -1,7 +1,7 @@
 // The state that the worker's tasks share. No other task runs during one of these methods.
 import ./campaign { Station, Stations }
 import ./feeding { Chunk, Feed }
-import ./fleet { Fleet }
+import ./fleet { Fleet, LowSerial }
 import ./installs { Order }
 import ./reports { Listing, Report, Timing }
 import ./rests { Rests }
@@ -25,6 +25,7 @@ pub shared port Shared = Progress {
   finish_chunk,
   count_refusals,
   choose_install,
+  low_serials,
   is_all_updated,
   snapshot,
 }
@@ -149,6 +150,10 @@ fn Progress.choose_install(
   claim result == installs.choose(station, listing, for_riders, @bikes, resting, now)
 
   installs.choose(station, listing, for_riders, @bikes, resting, now)
+}
+
+fn Progress.low_serials(self, listing: Listing) -> Map<Text, LowSerial> {
+  @bikes.low_serials(listing.bikes)
 }
 
 fn Progress.is_all_updated(self) -> Bool { @bikes.is_all_updated() }

@@ -13,6 +13,7 @@ import ./installs { Order }
 import ./progress { Progress, Shared }
 import ./reports { Listing, Timing }
 import ./state { StateFolder }
+import ./streaks { Streaks }
 
 const save_every = 30s
 
@@ -139,7 +140,7 @@ fn Worker.watch(self, station: Station, listed: tasks.Notify) {
     after Gateway.list_bikes(_, _) failed _ { Shared.pause(station.id) called }
   }
 
-  var is_down = false, tried = Attempts.new(), unreadable = Set<Text?>()
+  var is_down = false, tried = Attempts.new(), unreadable = Set<Text?>(), ignored = Streaks.new()
   loop {
     asked_at = Clock.monotonic()
     listing = @stations.list_bikes(station.id) catch e {
@@ -156,6 +157,7 @@ fn Worker.watch(self, station: Station, listed: tasks.Notify) {
     Shared.hear_listing(station.id, listing, since(asked_at))
     listed.wake_all()
     log_unreadable(station.id, listing, edit unreadable)
+    log_ignored(station.id, listing, edit ignored)
 
     // The station may be able to spare another bike, but only a new listing can show that.
     if @try_install(station, listing, edit tried) { continue }
@@ -235,6 +237,19 @@ fn log_unreadable(station: Str, listing: Listing, edit logged: Set<Text?>) {
   }
 
   logged = Set.of(listing.unreadable.keys())
+}
+
+// A lock that was reset looks like a late message, so all that can be done is to tell the operator.
+fn log_ignored(station: Str, listing: Listing, edit ignored: Streaks) {
+  low = Shared.low_serials(listing)
+  ignored.end_unless(bike => low.has(bike))
+  for bike, serial in low {
+    if not ignored.extend(bike) { continue }
+    log(
+      station,
+      "ignoring {quoted_line(bike)}, whose serial {serial.listed} is below {serial.known}",
+    )
+  }
 }
 
 fn log_unconfirmed(order: Order, reason: LogLine) {
