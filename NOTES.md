@@ -1,23 +1,10 @@
 # Notes
 
 ## Open questions about the spec
-- **How do stations talk?** The spec gives no protocol, so this program defines a small HTTP one,
-  through one gateway. A real system has to be adapted to it.
-- **Can a station refuse an installation that's out of date?** It has to. A rider can take a bike
-  between the worker's look at a station and its order to install, so no worker can keep the
-  minimum alone. Each order names the station's revision, and the station refuses it if that has
-  changed.
-- **Can a station refuse a chunk that it has no slot for?** It has to. The worker waits a while for a
-  chunk that gets no answer, but it can't wait for ever, and a new run can't know what the last one
-  left under way.
-- **What tells a late message from a new one?** Each lock numbers its own reports, since stations'
-  clocks can differ.
-- **Does the saved state need a checksum?** It has none. A file that's cut short is refused, but a
-  changed bit can go unnoticed and make the list wrong. Adding one would change the file's layout.
-- **What's a workshop bike?** It could be one that's in the workshop, or one that has to go there.
-  Both are listed, each with its reason.
-- **Where does local demand come from?** The operator gives each station's expected rentals for each
-  hour of the day. Weekdays and weekends aren't told apart.
+- **Should a bike that's always refused give way at a busy station too?** A 409 isn't held against a
+  bike if the revision has changed. So for as long as it changes between every two listings, a bike
+  whose orders the gateway always refuses gets them all, and those listed after it wait. That's
+  logged. The alternative is to put it behind them after three refusals, whatever the revisions.
 
 ## Rules that must always hold
 1. Copying never stops anyone from renting a bike. Only the installation takes a bike out of
@@ -34,6 +21,8 @@
 8. A bike that a station keeps refusing, with no change of revision, doesn't keep the others waiting.
 
 ## Other rules
+- The stations are the last guard of their revisions and their slots, as PROTOCOL.md says.
+- A station's expected rentals are the same on weekdays and at weekends.
 - On top of the minimum, a station keeps the rentals that it expects during an installation, rounded
   up, at the rate of the busiest hour that the installation could touch. So any rate above 0 keeps at
   least one more bike.
@@ -45,8 +34,8 @@
   minutes, while others take its turn. An idle station only notices that a rest is over at its next
   listing. The bike starts afresh once a listing has shown that it left.
 - After a 409, if the station's next successful listing has a different revision from the one that the
-  order named, the bike doesn't rest for it, and its later rests are no longer for it. It can be chosen
-  from that listing, which comes after the usual pause. Otherwise it rests from the time of the 409.
+  order named, the bike doesn't rest for it, and it doesn't lengthen later rests. The bike can be
+  chosen from that listing, which comes after the usual pause. Otherwise it rests from the 409 on.
 - An answer to a chunk or an order that names another bike is logged, and otherwise ignored.
 - An order is logged as installing only if its answer reports the bike as `installing`.
 - A chunk that the station doesn't answer keeps its slot until a listing shows that it has arrived or

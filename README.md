@@ -73,9 +73,10 @@ departed bike is believed until that bike's newer report is heard.
 These are about the worker's decisions, given what the stations reported. Each says where it stops.
 
 **The minimum.** An order to install leaves that station's own minimum, plus the bikes kept for its
-riders, in the listing whose revision it names. A listed bike isn't counted if its newest report is
-from another station, or says that it can't be rented. The order is for an available bike of the fleet
-that reported every chunk, and such a bike is chosen whenever one can be spared and isn't resting.
+riders, in the listing whose revision it names. Only the reports that could be read are counted, and
+not if the bike's newest report is from another station, or says that it can't be rented. The order is
+for an available bike of the fleet that reported every chunk, and such a bike is chosen whenever one
+can be spared and isn't resting.
 The minimum holds in the street only if the station keeps to the protocol. The worker can't tell if
 a station accepts an order for an old revision, begins one after it has answered, or lists a bike
 that has left and hasn't been heard of since.
@@ -84,6 +85,15 @@ that has left and hasn't been heard of since.
 hour in which the order is chosen and the one in which the installation may end. No order is chosen
 too late to see its result. An hour in between, and that no more bikes are kept than that needs, are
 only tested.
+
+**Refused orders.** A 409 counts as a setback for a bike that's still listed exactly when the next
+listing has the revision that the order named. A bike with three or more setbacks is never chosen over
+a ready one that has fewer and isn't resting. Passing each answer and listing on to that count, and
+the count on to the choice, is only tested.
+
+**Unreadable reports.** A listing changes what's known of a bike only through a readable report of it
+whose serial is no lower. Only a bike with a readable report in the station's latest listing is chosen
+for a chunk or an order. Telling the readable reports from the others is only tested.
 
 **Resuming.** A chunk is chosen for a bike of the fleet, at the station where it last docked, and its
 number is the count in the bike's newest report. The software is cut with each byte in its place.
@@ -117,8 +127,9 @@ send such an order.
 
 ## What's checked as it runs
 The campaign file, the saved state and each listing are checked as they're read, and refused if they
-don't fit, as a listing with the same bike twice doesn't. The state has no checksum, so damage that
-still fits isn't noticed. A chunk's number is checked against the software's size before it's sent.
+don't fit, as a listing with the same bike twice doesn't. A report that doesn't fit is just left out
+of its listing. The state has no checksum, so damage that still fits isn't noticed. A chunk's number
+is checked against the software's size before it's sent.
 
 ## What's only tested
 The requests' addresses and bodies, that the tasks run side by side and keep asking for the next
@@ -126,9 +137,10 @@ chunk and order, the polling, the campaign's end, how long each rest is, the dis
 log.
 
 The tests run the whole program against a simulated city, with generated rides, late and lost
-messages, crashes and disk faults. Some of its stations stray from the protocol: they list stale
-reports, answer about the wrong bike, ignore orders or are too slow. `test/city.sh` runs the built
-program against the demo's city, and `slow/large_city.sh` does so with 10,000 bikes at 500 stations.
+messages, crashes and disk faults. Some of its stations stray from the protocol: they list stale or
+unreadable reports or reset locks, answer about the wrong bike, refuse or ignore requests, or are too
+slow. `test/city.sh` runs the built program against the demo's city, and `slow/large_city.sh` does so
+with 10,000 bikes at 500 stations.
 
 Copying can't block a rental because no request holds a bike for it. That's up to the stations to
 honor, and is tested only against the fakes.
