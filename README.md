@@ -92,8 +92,8 @@ a ready one that has fewer and isn't resting. Passing each answer and listing on
 the count on to the choice, is only tested.
 
 **Unreadable reports.** A listing changes what's known of a bike only through a readable report of it
-whose serial is no lower. Only a bike with a readable report in the station's latest listing is chosen
-for a chunk or an order. Telling the readable reports from the others is only tested.
+whose serial is no lower. It puts only the bikes with readable reports forward for a chunk or an
+order. Telling the readable reports from the others is only tested.
 
 **Resuming.** A chunk is chosen for a bike of the fleet, at the station where it last docked, and its
 number is the count in the bike's newest report. The software is cut with each byte in its place.
