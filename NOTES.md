@@ -1,10 +1,9 @@
 # Notes
 
 ## Open questions about the spec
-- **Should a bike that's always refused give way at a busy station too?** A 409 isn't held against a
-  bike if the revision has changed. So for as long as it changes between every two listings, a bike
-  whose orders the gateway always refuses gets them all, and those listed after it wait. That's
-  logged. The alternative is to put it behind them after three refusals, whatever the revisions.
+- **Should a bike that a van moves count as proven?** A report doesn't say how a bike got to its
+  station. So a tried bike that's carried to another one, and is available there, is proven though its
+  lock may never have opened. Telling the two apart would need a new field in the reports.
 
 ## Rules that must always hold
 1. Copying never stops anyone from renting a bike. Only the installation takes a bike out of
@@ -19,6 +18,10 @@
    reported that it runs the new software.
 7. An unreadable report or a lower serial never changes what's known of any bike.
 8. A bike that a station keeps refusing, with no change of revision, doesn't keep the others waiting.
+9. With a `rollout`, until `rides` bikes are proven, the worker never has more than `trial` of the
+   fleet's bikes begin installing, whatever answers are late or lost, and however often it crashes.
+10. With a `rollout`, no order takes the pending bikes above `at_once`, and none is chosen once
+    `halt_after` bikes have failed.
 
 ## Other rules
 - The stations are the last guard of their revisions and their slots, as PROTOCOL.md says.
@@ -30,6 +33,10 @@
   campaign, since its result might not be seen.
 - A station's installations go in the order of its listing, and so do transfers that are level. But
   once a bike has rested for three orders, it goes behind those that have rested for fewer.
+- A bike whose last three orders at a station were refused, whatever the revisions, goes behind the
+  ready ones that have had fewer orders come to nothing there since they docked, for any reason. Where
+  this and the last rule disagree, this one wins. A bike that's resting, or that the rollout holds
+  back, isn't ready.
 - A bike whose chunk or order comes to nothing rests at that station for 2 seconds, doubling up to 5
   minutes, while others take its turn. An idle station only notices that a rest is over at its next
   listing. The bike starts afresh once a listing has shown that it left.
@@ -60,8 +67,21 @@
   says that it's available.
 - A bike from outside the fleet counts toward a station's minimum in the same way, and is otherwise
   ignored. That includes one that was taken out of the campaign file between runs.
-- The state is saved every 30 seconds and at the end. After a crash, a bike that was only seen since
-  the last save is listed as it was before, until it's seen again.
+- A bike that's taken out of the fleet stops counting for the rollout. What becomes of its orders is
+  still followed, and it counts again if it's put back.
+- A bike that's listed as `the installation failed` has failed even if this worker never ordered it,
+  or the state was saved before there were rollouts. Such a state has no tried bikes.
+- For the rollout, a bike is installing if its status says so, whatever software it reports.
+- A 409 frees its bike's place in the trial even if the bike has been reported elsewhere meanwhile.
+  A refused order can still be a bike's last order, but a dropped one can't.
+- Every order that's chosen in `trial` has its own save, even if its bike is already tried. It's
+  dropped, with no line in the log, if by the end of that save the campaign is too near its end or more
+  bikes have to be kept for riders. It's still sent if the rollout has halted meanwhile.
+- The phase is judged after a whole listing. A halt is logged once its save has been tried.
+- A halted run in which every bike is updated exits with 0. A `rollout` of null is refused.
+- The state is saved every 30 seconds and at the end, as well as when a rollout calls for it. Only the
+  saves for orders share one line in the log when they fail. After a crash, a bike that was only seen
+  since the last save is listed as it was before, until it's seen again.
 - A state folder serves one piece of software, and one worker at a time. The campaign file can be
   changed between runs. A run after `ends_at` just prints the list again.
 - An id is one word with no slash, and isn't `.` or `..`.
