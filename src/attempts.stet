@@ -8,7 +8,10 @@ data Refusal { order: Order, at: MonotonicTime }
 
 pub type Attempts {
   pub readonly rests: Rests,
-  refusals: Streaks,
+  pub readonly refusals: Streaks,
+
+  // How many orders each bike has had since it docked. If it's ready again, they came to nothing.
+  order_counts: Map<Text, Int> = Map(),
 
   // Only the next listing can show whether a refusal was a rider's doing.
   unexplained: Refusal? = none,
@@ -16,11 +19,16 @@ pub type Attempts {
 
 pub fn Attempts.new() -> Attempts { Attempts { rests: Rests.new(), refusals: Streaks.new() } }
 
+pub fn Attempts.orders(self, bike: Str) -> Int { @order_counts.get(bike) else 0 }
+
 // Returns true if it's time to log that the station keeps refusing this bike.
 pub fn Attempts.note_refusal(edit self, order: Order, now: MonotonicTime) -> Bool {
   claim identical(@rests, old @rests) and @unexplained == Refusal { order, at: now }
+  claim @orders(order.bike) == (old self).orders(order.bike) + 1
+  claim @refusals.length(order.bike) == (old @refusals).length(order.bike) + 1
 
   @unexplained = Refusal { order, at: now }
+  @order_counts.get_or_insert(order.bike, 0) += 1
   @refusals.extend(order.bike)
 }
 
@@ -28,6 +36,7 @@ pub fn Attempts.note_refusal(edit self, order: Order, now: MonotonicTime) -> Boo
 // then the others go first.
 pub fn Attempts.note_other_result(edit self, order: Order, now: MonotonicTime) {
   @rests.note_setback(order.bike, now)
+  @order_counts.get_or_insert(order.bike, 0) += 1
   @refusals.end(order.bike)
 }
 
@@ -45,5 +54,6 @@ pub fn Attempts.hear_listing(edit self, listing: Listing) {
   }
 
   @rests.forget_departed(listing)
+  @order_counts.retain((bike, _) => listing.names(bike))
   @refusals.end_unless(bike => listing.names(bike))
 }

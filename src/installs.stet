@@ -1,12 +1,16 @@
 // Decides whether a station can spare a bike for its installation.
+import ./attempts { Attempts }
 import ./campaign { Station }
 import ./fleet { Fleet }
 import ./reports { Listing, Report }
-import ./rests { Rests }
 
 // A rest can be over before the next listing, and then it lets no other bike go first. So a bike
 // that has had more setbacks than this also goes behind those that have had fewer.
 const forgiven_setbacks = 2
+
+// At a busy station a refusal is no setback, since a rider may have caused it. So a bike that has
+// had more than this in a row goes behind those that have had fewer orders.
+const forgiven_refusals = 2
 
 // An order to install. Only `choose` makes one. The station carries it out only if it's still at
 // this revision, so the bikes that were counted are still there, however late the order arrives.
@@ -33,13 +37,31 @@ pub spec fn available_in(listing: Listing, station: Str, bikes: Fleet) -> Int {
   })
 }
 
+// The bike could be ordered now, if the station can spare it.
+spec fn is_waiting(
+  report: Report,
+  station: Str,
+  bikes: Fleet,
+  earlier: Attempts,
+  now: MonotonicTime,
+) -> Bool {
+  bikes.members.has(report.bike)
+    and report.status is :available
+    and report.stage(bikes.image) is :copied
+    and bikes.sightings.get(report.bike) is some(seen)
+    and seen.station == station
+    and seen.stage is :copied
+    and seen.is_available
+    and not earlier.rests.is_resting(report.bike, now)
+}
+
 // Picks one bike. Its installation changes the revision, so a second needs a new listing.
 pub fn choose(
   station: Station,
   listing: Listing,
   for_riders: Size,
   bikes: Fleet,
-  resting: Rests,
+  earlier: Attempts,
   now: MonotonicTime,
 ) -> Order? {
   spec available = available_in(listing, station.id, bikes)
@@ -51,7 +73,7 @@ pub fn choose(
       and order.revision == listing.revision
   }
 
-  // Nobody's reserved bike is taken, and nor is one that lacks a chunk, has already been tried or
+  // Nobody's reserved bike is taken, and nor is one that lacks a chunk, has failed to install or
   // doesn't need the software.
   claim if result is some(order) {
     any report in listing.bikes {
@@ -73,29 +95,43 @@ pub fn choose(
       and seen.is_available
   }
 
-  // A ready bike that can be spared isn't left waiting, nor put behind one that keeps failing.
+  // A ready bike that can be spared isn't left waiting. Nor is it put behind one that keeps
+  // failing, unless it has to give way for its own refusals.
   claim every report in listing.bikes {
     if available - 1 - for_riders >= station.minimum
-        and bikes.members.has(report.bike)
-        and report.status is :available
-        and report.stage(bikes.image) is :copied
-        and bikes.sightings.get(report.bike) is some(seen)
-        and seen.station == station.id
-        and seen.stage is :copied
-        and seen.is_available
-        and not resting.is_resting(report.bike, now) {
+        and is_waiting(report, station.id, bikes, earlier, now) {
       result is some(order)
-        and (resting.setbacks(order.bike) < 3
-          or resting.setbacks(order.bike) <= resting.setbacks(report.bike))
+        and (earlier.rests.setbacks(order.bike) < 3
+          or earlier.rests.setbacks(order.bike) <= earlier.rests.setbacks(report.bike)
+          or (earlier.refusals.length(report.bike) >= 3 and any other in listing.bikes {
+            is_waiting(other, station.id, bikes, earlier, now)
+              and earlier.orders(other.bike) < earlier.orders(report.bike)
+          }))
+    }
+  }
+
+  // After three refusals in a row, a bike isn't chosen over a ready one that has had fewer orders.
+  claim if result is some(order) and earlier.refusals.length(order.bike) >= 3 {
+    every report in listing.bikes {
+      if is_waiting(report, station.id, bikes, earlier, now) {
+        earlier.orders(order.bike) <= earlier.orders(report.bike)
+      }
     }
   }
 
   for_rent = listing.bikes.count(report => can_be_rented(report, station.id, bikes))
   if for_rent - for_riders <= station.minimum { return none }
   ready = listing.bikes.filter(report => {
-    is_ready(report, station.id, bikes) and not resting.is_resting(report.bike, now)
+    is_ready(report, station.id, bikes) and not earlier.rests.is_resting(report.bike, now)
   })
 
-  chosen = try ready.min_by(report => max(resting.setbacks(report.bike), forgiven_setbacks))
+  freshest = try ready.min_by(report => earlier.orders(report.bike))
+  in_front = ready.filter(report => {
+    earlier.refusals.length(report.bike) <= forgiven_refusals
+      or earlier.orders(report.bike) == earlier.orders(freshest.bike)
+  })
+
+  chosen =
+    try in_front.min_by(report => max(earlier.rests.setbacks(report.bike), forgiven_setbacks))
   Order { station: station.id, bike: chosen.bike, revision: listing.revision }
 }

@@ -1,17 +1,19 @@
 import ./reports { Status }
 import ./samples { at_once, holding, new_image }
 
+fn order_for(bike: Str) -> Order { Order { station: "quay", bike, revision: "6" } }
+
 // Returns the bike that's chosen at a station whose minimum is 2.
 fn chosen(docked: [Report], for_riders: Size = 0, resting: [Str] = [], moved: [Str] = []) -> Text? {
   now = Clock.monotonic()
-  var bikes = Fleet.new(new_image, ["a", "b", "c", "d"]), waits = Rests.new()
+  var bikes = Fleet.new(new_image, ["a", "b", "c", "d"]), earlier = Attempts.new()
   for report in docked { bikes.hear("quay", report, at_once()) }
   for bike in moved { bikes.hear("park", holding(bike, 10, serial: 2), at_once()) }
-  for bike in resting { waits.note_setback(bike, now) }
+  for bike in resting { earlier.note_other_result(order_for(bike), now) }
 
   station = Station { id: "quay", slots: 1, minimum: 2 }
   listing = Listing { revision: "7", bikes: copy docked }
-  choose(station, listing, for_riders, bikes, waits, now)?.bike
+  choose(station, listing, for_riders, bikes, earlier, now)?.bike
 }
 
 test "an installation may leave exactly the minimum, and no fewer" {
@@ -56,11 +58,44 @@ test "a bike keeps its place until its third setback, and then goes behind those
   (of_a, of_b, first) = each((2, 0, "a"), (3, 2, "b"), (3, 3, "a"), (9, 8, "b"))
   now = Clock.monotonic()
   listing = Listing { revision: "7", bikes: [holding("a", 10), holding("b", 10)] }
-  var bikes = Fleet.new(new_image, ["a", "b"]), waits = Rests.new()
+  var bikes = Fleet.new(new_image, ["a", "b"]), earlier = Attempts.new()
   for report in listing.bikes { bikes.hear("quay", report, at_once()) }
-  for _ in 0..of_a { waits.note_setback("a", now) }
-  for _ in 0..of_b { waits.note_setback("b", now) }
+  for _ in 0..of_a { earlier.note_other_result(order_for("a"), now) }
+  for _ in 0..of_b { earlier.note_other_result(order_for("b"), now) }
 
   station = Station { id: "quay", slots: 1, minimum: 0 }
-  expect choose(station, listing, 0, bikes, waits, now + 5m)?.bike == first
+  expect choose(station, listing, 0, bikes, earlier, now + 5m)?.bike == first
+}
+
+test "after three refusals in a row, a bike goes behind those that have had fewer orders" {
+  // An x is an order that a rider overtook, and a dash is one that came to nothing in another way.
+  (of_a, of_b, first) = each(
+    ("xx", "", "a"),
+    ("xxx", "", "b"),
+    ("xx-xx", "", "a"),
+    ("xxx", "x-", "b"),
+    ("xxx", "x-x", "a"),
+    ("-xxx", "xxx", "b"),
+    ("xxxx", "---", "b"),
+    ("---", "xxx", "b"),
+  )
+
+  now = Clock.monotonic()
+  listing = Listing { revision: "7", bikes: [holding("a", 10), holding("b", 10)] }
+  var bikes = Fleet.new(new_image, ["a", "b"]), earlier = Attempts.new()
+  for report in listing.bikes { bikes.hear("quay", report, at_once()) }
+  for (bike, results) in [("a", of_a), ("b", of_b)] {
+    for mark in results.chars {
+      if mark == 'x' {
+        _ = earlier.note_refusal(order_for(bike), now)
+      } else {
+        earlier.note_other_result(order_for(bike), now)
+      }
+
+      earlier.hear_listing(listing)
+    }
+  }
+
+  station = Station { id: "quay", slots: 1, minimum: 0 }
+  expect choose(station, listing, 0, bikes, earlier, now + 5m)?.bike == first
 }

@@ -828,6 +828,23 @@ test "a bike whose orders riders overtake is ordered again from each next listin
   })
 }
 
+test "a bike that's always refused gives way after three orders, though the revision changes" {
+  with_quick_city(() => {
+    for bike in ["b1", "b2"] {
+      Peers.add(bike, "quay")
+      Peers.set_chunks(bike, 4)
+    }
+
+    Peers.plan_orders("b1", List.filled(100, Mishap.overtaken))
+    write_quick_campaign(["b1", "b2"])
+
+    run = run_command(arguments)
+    expect calls_to_quay().starts_with("L 409 L 409 L 409 L 200 L 409 L 409")
+    expect run.exit_code == 1 and run.stdout.starts_with("updated (1)\n  b2\n")
+    expect not run.stdout.contains("rollout:") and not run.stderr.contains("rollout:")
+  })
+}
+
 test "a refusal is judged by the next listing that succeeds" {
   (mishap, calls) = each<(Mishap, Text)>((:overtaken, "L 200"), (:refused, "L L 200"))
   with_quick_city(() => {
@@ -892,13 +909,15 @@ type PollSeconds = Int where 1 <= it <= 400
 test "at any pace, a sound bike waits for at most three orders for each refused one" (
   count: RefusedCount,
   poll_seconds: PollSeconds,
+  is_busy: Bool,
 ) {
   set_time_limit(120s)
   with_city(() => {
     refused = List.filled_by(count, at => "b{at}")
     fleet: List<Text> = refused + ["sound"]
     add_copied(fleet, "quay")
-    for bike in refused { Peers.plan_orders(bike, List.filled(100, Mishap.refused)) }
+    mishap: Mishap = if is_busy { :overtaken } else { :refused }
+    for bike in refused { Peers.plan_orders(bike, List.filled(100, mishap)) }
     quay = Station { id: "quay", slots: 1, minimum: 0 }
     write_campaign_for([quay], fleet, 24h, poll_every: 1s * poll_seconds)
 

@@ -1,10 +1,10 @@
 // The state that the worker's tasks share. No other task runs during one of these methods.
+import ./attempts { Attempts }
 import ./campaign { Station, Stations }
 import ./feeding { Chunk, Feed }
 import ./fleet { Fleet, LowSerial }
 import ./installs { Order }
 import ./reports { Listing, Report, Timing }
-import ./rests { Rests }
 
 pub type Progress { bikes: Fleet, feeds: Map<Text, Feed> }
   // Each station's feed is its own, and no method changes how many slots it has.
@@ -137,7 +137,7 @@ fn Progress.choose_install(
   station: Station,
   listing: Listing,
   for_riders: Size,
-  resting: Rests,
+  earlier: Attempts,
   now: MonotonicTime,
 ) -> Order? {
   claim if result is some(order) {
@@ -147,9 +147,9 @@ fn Progress.choose_install(
   }
 
   // No order that the rule allows is held back.
-  claim result == installs.choose(station, listing, for_riders, @bikes, resting, now)
+  claim result == installs.choose(station, listing, for_riders, @bikes, earlier, now)
 
-  installs.choose(station, listing, for_riders, @bikes, resting, now)
+  installs.choose(station, listing, for_riders, @bikes, earlier, now)
 }
 
 fn Progress.low_serials(self, listing: Listing) -> Map<Text, LowSerial> {

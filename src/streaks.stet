@@ -4,9 +4,11 @@ pub type Streaks { lengths: Map<Text, Int> }
 
 pub fn Streaks.new() -> Streaks { Streaks { lengths: Map() } }
 
+pub fn Streaks.length(self, bike: Str) -> Int { @lengths.get(bike) else 0 }
+
 // Returns true if this is the time to log it, which comes once in each streak.
 pub fn Streaks.extend(edit self, bike: Str) -> Bool {
-  @lengths.increment(bike)
+  @lengths.get_or_insert(bike, 0) += 1
   @lengths[bike] == 3
 }
 

@@ -140,7 +140,7 @@ fn Worker.watch(self, station: Station, listed: tasks.Notify) {
     after Gateway.list_bikes(_, _) failed _ { Shared.pause(station.id) called }
   }
 
-  var is_down = false, tried = Attempts.new(), unreadable = Set<Text?>(), ignored = Streaks.new()
+  var is_down = false, earlier = Attempts.new(), unreadable = Set<Text?>(), ignored = Streaks.new()
   loop {
     asked_at = Clock.monotonic()
     listing = @stations.list_bikes(station.id) catch e {
@@ -160,13 +160,13 @@ fn Worker.watch(self, station: Station, listed: tasks.Notify) {
     log_ignored(station.id, listing, edit ignored)
 
     // The station may be able to spare another bike, but only a new listing can show that.
-    if @try_install(station, listing, edit tried) { continue }
+    if @try_install(station, listing, edit earlier) { continue }
     if tasks.sleep(@plan.poll_every) is not :woke { return }
   }
 }
 
 // Returns true if an installation began.
-fn Worker.try_install(self, station: Station, listing: Listing, edit tried: Attempts) -> Bool {
+fn Worker.try_install(self, station: Station, listing: Listing, edit earlier: Attempts) -> Bool {
   // An order is chosen from this listing, by this station's own minimum and its own riders' demand.
   claim before Shared.choose_install(chosen_at, chosen_from, for_riders, _, _) {
     chosen_at == station
@@ -191,26 +191,26 @@ fn Worker.try_install(self, station: Station, listing: Listing, edit tried: Atte
     id == station.id and last Gateway.install returned answer and answer == heard
   }
 
-  tried.hear_listing(listing)
+  earlier.hear_listing(listing)
   for_riders = demand.bikes_for_riders(@plan, @local, station, Clock.now()) else return false
-  order = Shared.choose_install(station, listing, for_riders, tried.rests, Clock.monotonic())
+  order = Shared.choose_install(station, listing, for_riders, earlier, Clock.monotonic())
     else return false
   asked_at = Clock.monotonic()
   reply = @stations.install(order, @software) catch e {
     if not tasks.is_canceled() { log_unconfirmed(order, "{e}") }
-    tried.note_other_result(order, Clock.monotonic())
+    earlier.note_other_result(order, Clock.monotonic())
     return false
   }
 
   report = reply else {
-    if tried.note_refusal(order, Clock.monotonic()) {
+    if earlier.note_refusal(order, Clock.monotonic()) {
       log(station.id, "keeps refusing orders for {quoted_line(order.bike)}")
     }
 
     return false
   }
 
-  tried.note_other_result(order, Clock.monotonic())
+  earlier.note_other_result(order, Clock.monotonic())
   Shared.hear(station.id, report, since(asked_at))
   if report.status is not :installing {
     log_unconfirmed(order, "it's reported as {report.status.name}")
