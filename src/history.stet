@@ -1,0 +1,119 @@
+// Follows one bike's orders to install, and what the new software has done for it.
+import ./firmware { Image }
+import ./reports { Report }
+
+pub type Fate =
+  | outstanding  // It may be under way, or may yet begin.
+  | over         // It can do nothing more, but it may have been carried out.
+  | void         // It never began, and never will.
+
+// The serial is the bike's when the order was chosen.
+pub data PastOrder { station: Text, revision: Text, serial: Int, fate: Fate }
+
+// The revision is that of the listing that the report is in, and is none if it came as an answer.
+fn PastOrder.fate_after(self, station: Str, revision: Str?, report: Report) -> Fate {
+  can_still_begin = station == @station and (revision is none or revision == @revision)
+  if @fate is not :outstanding or can_still_begin or report.status is :installing { return @fate }
+  if report.serial == @serial { :void } else { :over }
+}
+
+pub data History {
+  // These are oldest first. One that's over is kept, since its 409 may still be on the way.
+  orders: List<PastOrder> = [],
+  is_installing: Bool = false,  // It was seen installing while pending, and hasn't come out.
+  is_proven: Bool = false,
+  has_failed: Bool = false,
+}
+
+pub fn History.is_tried(self) -> Bool { @orders.any(order => order.fate is not :void) }
+pub fn History.is_pending(self) -> Bool { @orders.any(order => order.fate is :outstanding) }
+
+pub fn History.note_order(edit self, station: Str, revision: Str, serial: Int) {
+  claim @is_tried() and @is_pending()
+
+  @orders.push(PastOrder { station, revision, serial, fate: :outstanding })
+}
+
+// A station has one order on its way at a time, so a 409 from it is for its latest.
+pub fn History.note_refusal(edit self, station: Str) {
+  // An order to any other station still counts.
+  claim every order in old @orders {
+    if order.station != station and order.fate is not :void { @orders.has(order) }
+  }
+
+  @orders[@latest_at(station)].fate = :void
+  @forget_void_orders()
+}
+
+fn History.latest_at(self, station: Str) -> Int {
+  @orders.find_last_where(order => order.station == station)
+    else panic("an order is kept for as long as it's on its way")
+}
+
+// The latest of them stays, since it may be the bike's last order.
+fn History.forget_void_orders(edit self) {
+  claim every order in old @orders { order.fate is :void or @orders.has(order) }
+  claim every order in @orders { (old @orders).has(order) }
+  claim @orders.last() == (old @orders).last()
+
+  latest = @orders.find_last_where(order => order.fate is :void) else return
+  @orders = @orders[..latest].filter(order => order.fate is not :void) + @orders[latest..]
+}
+
+spec fn ends(order: PastOrder, station: Str, revision: Str?, report: Report) -> Bool {
+  report.status is not :installing
+    and (station != order.station or (revision is some(listed) and listed != order.revision))
+}
+
+// Takes in a report that's believed.
+pub fn History.hear(edit self, station: Str, revision: Str?, report: Report, image: Image) {
+  // An order is outstanding until its bike is shown not to be installing, at another station or in
+  // a listing with another revision.
+  claim @is_pending() == any order in old @orders {
+    order.fate is :outstanding and not ends(order, station, revision, report)
+  }
+
+  // Even then its bike stays tried, unless its serial shows that nothing began.
+  claim @is_tried() == any order in old @orders {
+    order.fate is :over
+      or (order.fate is :outstanding
+        and not (ends(order, station, revision, report) and report.serial == order.serial))
+  }
+
+  // Only a tried bike is proven, and only once it can be rented at another station.
+  claim @is_proven
+    == (old @is_proven
+      or (@is_tried()
+        and report.status is :available
+        and report.running == image.id
+        and (old @orders).last()?.station != station))
+
+  // It fails if it's listed so, or comes out of an installation without the new software.
+  claim @is_installing
+    == (report.status is :installing and (old @is_installing or (old self).is_pending()))
+  claim @has_failed
+    == (old @has_failed
+      or report.stage(image) is :workshop(:install_failed)
+      or (old @is_installing and report.status is not :installing and report.running != image.id))
+
+  is_updated = report.running == image.id
+  if report.stage(image) == :workshop(:install_failed) { @has_failed = true }
+  if report.status is :installing {
+    if @is_pending() { @is_installing = true }
+  } else {
+    if @is_installing and not is_updated { @has_failed = true }
+    @is_installing = false
+  }
+
+  if @is_pending() {
+    for edit order in @orders { order.fate = order.fate_after(station, revision, report) }
+    @forget_void_orders()
+  }
+
+  if is_updated
+      and report.status is :available
+      and @is_tried()
+      and @orders.last()?.station != station {
+    @is_proven = true
+  }
+}

@@ -1,0 +1,108 @@
+import ./reports { Status }
+import ./samples { holding, new_image }
+
+fn ordered() -> History {
+  var history = History {}
+  history.note_order("quay", "r1", serial: 5)
+  history
+}
+
+fn with_old(serial: Int, status: Status = :available) -> Report { holding("b", 10, serial, status) }
+
+fn with_new(serial: Int, status: Status = :available) -> Report {
+  Report { ..with_old(serial, status), running: "new" }
+}
+
+fn History.words(self) -> Text {
+  marks = [
+    ("tried", @is_tried()),
+    ("pending", @is_pending()),
+    ("proven", @is_proven),
+    ("failed", @has_failed),
+  ]
+
+  marks.filter(mark => mark.1).map(mark => mark.0).join(" ")
+}
+
+test "what one report shows of an order that had no answer" {
+  (station, revision, report, words) = each<(Str, Str?, Report, Str)>(
+    ("quay", "r1", with_old(5), "tried pending"),
+    ("quay", none, with_new(7), "tried pending"),
+    ("quay", "r2", with_old(6, :installing), "tried pending"),
+    ("park", "r2", with_new(7, :installing), "tried pending"),
+    ("quay", "r2", with_old(5, :unavailable), ""),
+    ("quay", "r2", with_new(7), "tried"),
+    ("park", "r1", with_old(6), "tried"),
+    ("park", "r1", with_old(6, :workshop), "tried"),
+    ("park", "r1", with_new(8, :workshop), "tried"),
+    ("park", "r1", with_new(8, :unavailable), "tried"),
+    ("park", none, with_new(8), "tried proven"),
+    ("quay", "r2", Report { ..with_old(7), install_failed: true }, "tried failed"),
+  )
+
+  var history = ordered()
+  history.hear(station, revision, report, new_image)
+  expect history.words() == words
+}
+
+test "a 409 undoes its own order, and no other" {
+  var history = ordered()
+  history.note_refusal("quay")
+  expect history.words() == ""
+
+  for _ in 0..2 { history.note_order("quay", "r1", serial: 5) }
+  history.note_refusal("quay")
+  expect history.words() == "tried pending"
+}
+
+test "a 409 counts even if the bike was reported and ordered elsewhere first" {
+  var history = ordered()
+  history.hear("park", "r1", with_old(6), new_image)
+  history.note_order("park", "r1", serial: 6)
+  history.note_refusal("quay")
+  expect history.words() == "tried pending"
+
+  history.note_refusal("park")
+  expect history.words() == ""
+}
+
+test "a bike stays tried, and endless refusals take no more room" {
+  var history = ordered()
+  history.hear("park", "r1", with_old(6), new_image)
+  for _ in 0..100 {
+    history.note_order("park", "r1", serial: 6)
+    history.note_refusal("park")
+  }
+
+  // Its last order was at the park, so this shows no ride.
+  history.hear("park", "r2", with_new(8), new_image)
+  expect history.words() == "tried" and history.orders.size == 2
+}
+
+test "a bike that comes out of its installation without the software has failed for good" {
+  var history = ordered()
+  history.hear("quay", none, with_old(6, :installing), new_image)
+  history.hear("quay", "r3", each(with_old(6, :workshop), with_old(7)), new_image)
+  expect history.words() == "tried failed"
+
+  history.hear("quay", "r4", with_new(9), new_image)
+  expect history.words() == "tried failed"
+}
+
+test "a proven bike stays so, and hasn't failed if it later runs other software" {
+  var history = ordered()
+  history.hear("quay", none, with_old(6, :installing), new_image)
+  history.hear("park", "r1", with_new(8), new_image)
+  history.hear("quay", "r9", with_old(9, :workshop), new_image)
+  expect history.words() == "tried proven"
+}
+
+test "an installation that wasn't ordered counts only if its lock says that it failed" {
+  var history = History {}
+  history.hear("quay", "r1", with_old(6, :installing), new_image)
+  history.hear("park", "r1", each(with_old(8), with_new(8)), new_image)
+  expect history.words() == ""
+
+  history.hear("park", "r2", Report { ..with_old(9), install_failed: true }, new_image)
+  expect history.words() == "failed"
+}
