@@ -1,5 +1,9 @@
-// Follows the bikes from station to station. All that's known of a bike is its newest report.
+// Follows the bikes from station to station. All that's known of a bike is its newest report, and
+// its history.
 import ./firmware { Image }
+import ./history { History }
+import ./installs { Order }
+import ./ledger { Ledger }
 import ./reports { Report, Stage, Timing }
 
 // A bike's location is the station where it last docked, though it may since have been ridden off.
@@ -11,12 +15,14 @@ pub type Fleet {
 
   // Visiting bikes are followed too, since they count toward a station's minimum.
   pub readonly sightings: Map<Text, Sighting>,
+  pub readonly ledger: Ledger,
 
   // When each bike that's held for repair was last heard to be. No request outlives its run, so
   // this isn't saved.
   hold_heard_at: Map<Text, MonotonicTime> = Map(),
 }
   claim every method { only_moves_on(old @sightings, @sightings) }
+  claim identical(@ledger.members, @members)
 
 // No bike is forgotten or goes back to a lower serial, and only a higher one puts it somewhere
 // else.
@@ -32,8 +38,17 @@ pub fn Fleet.new(
   image: Image,
   members: [Text],
   take sightings: Map<Text, Sighting> = Map(),
+  take histories: Map<Text, History> = Map(),
 ) -> Fleet {
-  Fleet { image, members: Set.of(members), sightings }
+  // A failure may have been saved before there were histories, or before its bike joined the fleet.
+  for bike in members {
+    if sightings.get(bike)?.stage == :workshop(:install_failed) {
+      histories.get_or_insert(bike, History {}).has_failed = true
+    }
+  }
+
+  ids = Set.of(members)
+  Fleet { image, members: ids, sightings, ledger: Ledger.new(ids, histories) }
 }
 
 // A station can change a bike's status without the lock knowing, as when it's reserved. So the
@@ -55,8 +70,9 @@ pub spec fn Sighting.is_from(self, station: Str, report: Report, image: Image) -
     and @is_available == (report.status is :available)
 }
 
-// Takes in a report that came through this station, unless it's late.
-pub fn Fleet.hear(edit self, station: Str, report: Report, timing: Timing) {
+// Takes in a report that came through this station, unless it's late. If it's from a listing, pass
+// that listing's revision.
+pub fn Fleet.hear(edit self, station: Str, report: Report, timing: Timing, revision: Str? = none) {
   // A late message from a previous station changes nothing.
   claim if (old @sightings).get(report.bike) is some(known)
       and station != known.station
@@ -106,6 +122,19 @@ pub fn Fleet.hear(edit self, station: Str, report: Report, timing: Timing) {
     stage: report.stage(@image),
     is_available: report.status is :available,
   }
+
+  if @members.has(report.bike) or @ledger.histories.has(report.bike) {
+    @ledger.change(report.bike, past => past.hear(station, revision, report, @image))
+  }
+}
+
+pub fn Fleet.note_order(edit self, order: Order) {
+  serial = @sightings[order.bike].serial
+  @ledger.change(order.bike, past => past.note_order(order.station, order.revision, serial))
+}
+
+pub fn Fleet.note_refusal(edit self, order: Order) {
+  @ledger.change(order.bike, past => past.note_refusal(order.station))
 }
 
 // Returns true if the bike's newest report came from this station, and said that it could be

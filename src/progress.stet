@@ -25,6 +25,7 @@ pub shared port Shared = Progress {
   finish_chunk,
   count_refusals,
   choose_install,
+  note_refusal,
   low_serials,
   is_all_updated,
   snapshot,
@@ -45,8 +46,8 @@ pub fn Progress.new(take bikes: Fleet, stations: Stations) -> Progress {
 }
 
 fn Progress.hear(edit self, station: Str, report: Report, timing: Timing) {
-  claim before Fleet.hear(_, id, heard, timed) {
-    id == station and heard == report and timed == timing
+  claim before Fleet.hear(_, id, heard, timed, revision) {
+    id == station and heard == report and timed == timing and revision is none
   }
 
   claim Fleet.hear called
@@ -68,15 +69,15 @@ fn Progress.hear_listing(edit self, station: Str, listing: Listing, timing: Timi
     }
   }
 
-  claim before Fleet.hear(_, id, heard, timed) {
-    id == station and listing.bikes.has(heard) and timed == timing
+  claim before Fleet.hear(_, id, heard, timed, revision) {
+    id == station and listing.bikes.has(heard) and timed == timing and revision == listing.revision
   }
 
   // The station's feed hears it too, even if it's empty.
   claim before Feed.hear_listing(feed, heard) { feed.station == station and heard == listing }
   claim Feed.hear_listing called
 
-  for report in listing.bikes { @bikes.hear(station, report, timing) }
+  for report in listing.bikes { @bikes.hear(station, report, timing, listing.revision) }
   @feeds[station].hear_listing(listing)
 }
 
@@ -111,8 +112,8 @@ fn Progress.is_settled(self, chunk: Chunk) -> Bool {
 }
 
 fn Progress.finish_chunk(edit self, chunk: Chunk, reply: Report?, timing: Timing) {
-  claim before Fleet.hear(_, id, heard, timed) {
-    id == chunk.station and reply == heard and timed == timing
+  claim before Fleet.hear(_, id, heard, timed, revision) {
+    id == chunk.station and reply == heard and timed == timing and revision is none
   }
 
   claim if reply is not none { Fleet.hear called }
@@ -132,8 +133,9 @@ fn Progress.count_refusals(edit self, chunk: Chunk, is_refused: Bool) -> Bool {
   @feeds[chunk.station].count_refusals(chunk, is_refused)
 }
 
+// The order is counted in the same step, so that no other station can take its place.
 fn Progress.choose_install(
-  self,
+  edit self,
   station: Station,
   listing: Listing,
   for_riders: Size,
@@ -143,14 +145,18 @@ fn Progress.choose_install(
   claim if result is some(order) {
     order.station == station.id
       and order.revision == listing.revision
-      and installs.available_in(listing, station.id, @bikes) - 1 - for_riders >= station.minimum
+      and installs.available_in(listing, station.id, old @bikes) - 1 - for_riders >= station.minimum
   }
 
   // No order that the rule allows is held back.
-  claim result == installs.choose(station, listing, for_riders, @bikes, earlier, now)
+  claim result == installs.choose(station, listing, for_riders, old @bikes, earlier, now)
 
-  installs.choose(station, listing, for_riders, @bikes, earlier, now)
+  order = try installs.choose(station, listing, for_riders, @bikes, earlier, now)
+  @bikes.note_order(order)
+  order
 }
+
+fn Progress.note_refusal(edit self, order: Order) { @bikes.note_refusal(order) }
 
 fn Progress.low_serials(self, listing: Listing) -> Map<Text, LowSerial> {
   @bikes.low_serials(listing.bikes)

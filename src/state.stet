@@ -1,12 +1,14 @@
 // Keeps what's known of the bikes between runs, so that the final list has those that were only
-// seen before a restart. Transfers don't depend on it, since each lock has its own count.
+// seen before a restart, and a rollout keeps its counts. Transfers don't depend on it, since each
+// lock has its own count.
 import bytes { Bytes }
 import error
 import io
 import ./firmware { Image }
 import ./fleet { Fleet, Sighting }
+import ./history { History }
 
-data Saved { image_id: Text, sightings: Map<Text, Sighting> }
+data Saved { image_id: Text, sightings: Map<Text, Sighting>, histories: Map<Text, History> = Map() }
 
 Saved is Bytes { is_saved = true }
 
@@ -32,7 +34,20 @@ pub fn StateFolder.load(self, image: Image, members: [Text]) -> Fleet {
   // Every saved sighting comes back as it was, with its serial, and only for the same software.
   claim if succeeds {
     every io.read(_, _) returned contents {
-      bytes.try_decode<Saved>(contents) == Saved { image_id: image.id, sightings: result.sightings }
+      bytes.try_decode<Saved>(contents) is some(stored)
+        and stored.image_id == image.id
+        and stored.sightings == result.sightings
+    }
+  }
+
+  // So does every history, except that a bike that's listed as failed is counted as such.
+  claim if succeeds {
+    every io.read(_, _) returned contents {
+      bytes.try_decode<Saved>(contents) is some(stored) and every bike, past in stored.histories {
+        result.ledger.histories.get(bike) == past
+          or (result.ledger.histories.get(bike) == History { ..past, has_failed: true }
+            and result.sightings.get(bike)?.stage == :workshop(:install_failed))
+      }
     }
   }
 
@@ -50,17 +65,26 @@ pub fn StateFolder.load(self, image: Image, members: [Text]) -> Fleet {
     fail error.other("{@folder.display()} belongs to a campaign for other software")
   }
 
-  Fleet.new(image, members, saved.sightings)
+  Fleet.new(image, members, saved.sightings, saved.histories)
 }
 
 pub fn StateFolder.save(self, bikes: Fleet) {
   // What's written reads back as all that's known.
   claim before io.save(_, contents, _) {
-    bytes.try_decode<Saved>(contents)
-      == Saved { image_id: bikes.image.id, sightings: bikes.sightings }
+    bytes.try_decode<Saved>(contents) == Saved {
+      image_id: bikes.image.id,
+      sightings: bikes.sightings,
+      histories: bikes.ledger.histories,
+    }
   }
 
   claim if succeeds { io.save returned _ }
 
-  io.save(@file(), bytes.encode(Saved { image_id: bikes.image.id, sightings: bikes.sightings }))
+  saved = Saved {
+    image_id: bikes.image.id,
+    sightings: bikes.sightings,
+    histories: bikes.ledger.histories,
+  }
+
+  io.save(@file(), bytes.encode(saved))
 }

@@ -186,6 +186,11 @@ fn Worker.try_install(self, station: Station, listing: Listing, edit earlier: At
     any Gateway.install(_, _, _) returned reply { reply?.status == :installing }
   }
 
+  // An order that was sent is written off only if it was refused.
+  claim before Shared.note_refusal(refused) {
+    last Gateway.install(_, sent, _) returned none and sent == refused
+  }
+
   // The answer is taken as coming from this station.
   claim before Shared.hear(id, heard, _) {
     id == station.id and last Gateway.install returned answer and answer == heard
@@ -203,6 +208,7 @@ fn Worker.try_install(self, station: Station, listing: Listing, edit earlier: At
   }
 
   report = reply else {
+    Shared.note_refusal(order)
     if earlier.note_refusal(order, Clock.monotonic()) {
       log(station.id, "keeps refusing orders for {quoted_line(order.bike)}")
     }
