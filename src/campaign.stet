@@ -41,6 +41,17 @@ pub type ZoneName = Text
 // The spec says that an installation is brief.
 pub type InstallSeconds = Int where 1 <= it <= 3600
 
+pub type Limit = Int where it >= 1
+
+pub data Rollout {
+  trial: Limit,       // How many bikes may be tried until enough are proven.
+  rides: Limit,       // How many proven bikes are enough.
+  at_once: Limit,     // How many may be pending, across all stations.
+  halt_after: Limit,  // How many failed bikes stop all orders.
+} where rides <= trial, "rides must be at most trial"
+
+pub Rollout is Json
+
 pub data Campaign {
   ends_at: Moment,
   time_zone: ZoneName,
@@ -48,6 +59,10 @@ pub data Campaign {
   poll_every: Period = 5s,          // How long to leave between two looks at a station.
   fleet: BikeIds,
   stations: Stations,
+  rollout: Rollout? = none,
 }
 
-pub Campaign is Json { poll_every as "poll_seconds" }
+pub Campaign is Json {
+  poll_every as "poll_seconds"
+  null_is_none = false
+}

@@ -48,3 +48,35 @@ test "an installation takes from a second to an hour, and a station isn't polled
     """
   expect (json.try_decode<Campaign>(text) is not none) == is_accepted
 }
+
+test "a rollout has four whole numbers of at least 1, and no more rides than bikes in its trial" {
+  sound = `{"trial": 10, "rides": 5, "at_once": 20, "halt_after": 3}`
+  (part, replacement, is_accepted) = each<(Str, Str, Bool)>(
+    ("5", "10", true),
+    ("20", "1", true),
+    ("5", "11", false),
+    ("5", "0", false),
+    ("20", "0", false),
+    ("3", "-1", false),
+    ("3", "2.5", false),
+    ("3", `"3"`, false),
+    ("3", "null", false),
+    ("3", `3, "pause": 1`, false),
+    (`"trial": 10, `, "", false),
+    (`"rides": 5, `, "", false),
+    (`"at_once": 20, `, "", false),
+    (`, "halt_after": 3`, "", false),
+    (sound, "null", false),
+    (sound, "[10, 5, 20, 3]", false),
+  )
+
+  text = """
+    \{"ends_at": "2027-03-01T10:00:00Z", "time_zone": "UTC", "fleet": [], "stations": [],
+      "install_seconds": 1, "rollout": {sound.replace(part, replacement)}}
+    """
+  if is_accepted {
+    expect json.decode_strict<Campaign>(text).rollout?.halt_after == 3
+  } else {
+    expect json.decode_strict<Campaign>(text) fails json.Error { .. }
+  }
+}

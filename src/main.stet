@@ -8,10 +8,11 @@ import io
 import settings
 import sockets
 import tzdata
-import ./campaign { Campaign }
+import ./campaign { Campaign, Rollout }
 import ./firmware { Firmware }
 import ./fleet { Fleet }
 import ./gateway { Gateway }
+import ./rollout
 import ./state { StateFolder }
 import ./summary
 import ./worker { Worker }
@@ -64,24 +65,31 @@ fn run(options: Options) -> u8 {
     with Http = client.new_pool(quiet: true) { worker.run(before) }
   })
 
-  exit_code = wrap_up(folder, bikes)
+  exit_code = wrap_up(folder, bikes, plan.rollout)
   if received is some(signal) { Signals.exit_with_signal(signal) }
   exit_code
 }
 
 // Saves the state and prints the list, and tries each even if the other fails.
-fn wrap_up(folder: StateFolder, bikes: Fleet) -> u8 {
+fn wrap_up(folder: StateFolder, bikes: Fleet, limits: Rollout?) -> u8 {
   // The list and the saved state are of these bikes, and success means that every one is updated.
   claim before StateFolder.save(_, saved) { identical(saved, bikes) }
-  claim before summary.final_list(listed) { identical(listed, bikes) }
+  claim before summary.final_list(listed, _) { identical(listed, bikes) }
   claim if result == 0 { bikes.is_all_updated() and StateFolder.save returned _ }
 
-  var exit_code: u8 = if bikes.is_all_updated() { 0 } else { 1 }
+  // A halted rollout gets 4 in place of 1.
+  claim if result is 1 | 4 {
+    (result == 4) == (limits is some(given) and bikes.ledger.tally.failed >= given.halt_after)
+  }
+
+  standing = rollout.standing(limits, bikes.ledger.tally)
+  is_halted = standing?.phase == :halted
+  var exit_code: u8 = if bikes.is_all_updated() { 0 } else if is_halted { 4 } else { 1 }
   folder.save(bikes) catch e {
     exit_code = io.report(3, "lock-update: can't save the state: {e}")
   }
 
-  io.write_stdout(summary.final_list(bikes)) catch e {
+  io.write_stdout(summary.final_list(bikes, standing)) catch e {
     exit_code = io.report(3, "lock-update: the list was lost: {e}")
   }
 

@@ -9,7 +9,7 @@ import server/scenarios {
   read_file, set_disk_fault, run_command, set_peer, set_peer_behavior, start_command, wait,
   wait_for, write_file,
 }
-import ./campaign { Station }
+import ./campaign { Rollout, Station }
 import ./city { City, Flaw, Mishap }
 import ./reports { Report }
 
@@ -36,6 +36,7 @@ fn write_campaign_for(
   time_zone: campaign.ZoneName = "UTC",
   poll_every: campaign.Period = 5s,
   install_seconds: campaign.InstallSeconds = 60,
+  limits: Rollout? = none,
 ) {
   for station in stations { Peers.set_minimum(station.id, station.minimum) }
   plan = Campaign {
@@ -45,6 +46,7 @@ fn write_campaign_for(
     poll_every,
     fleet: fleet.map(bike => campaign.Id(bike)),
     stations,
+    rollout: limits,
   }
 
   write_file("campaign.json", json.encode(plan))
@@ -67,10 +69,10 @@ fn with_quick_city(scene: fn()) {
 }
 
 // Writes a campaign for the quick city. Each station has one slot, and the minimum is the quay's.
-fn write_quick_campaign(fleet: [Text], minimum: Int = 0) {
+fn write_quick_campaign(fleet: [Text], minimum: Int = 0, limits: Rollout? = none) {
   quay = Station { id: "quay", slots: 1, minimum }
   park = Station { id: "park", slots: 1, minimum: 0 }
-  write_campaign_for([quay, park], fleet, 1m, poll_every: 1s, install_seconds: 1)
+  write_campaign_for([quay, park], fleet, 1m, poll_every: 1s, install_seconds: 1, limits: limits)
 }
 
 fn finish(worker: HostProcess) -> CommandResult {
@@ -830,11 +832,7 @@ test "a bike whose orders riders overtake is ordered again from each next listin
 
 test "a bike that's always refused gives way after three orders, though the revision changes" {
   with_quick_city(() => {
-    for bike in ["b1", "b2"] {
-      Peers.add(bike, "quay")
-      Peers.set_chunks(bike, 4)
-    }
-
+    add_ready(["b1", "b2"], "quay")
     Peers.plan_orders("b1", List.filled(100, Mishap.overtaken))
     write_quick_campaign(["b1", "b2"])
 
@@ -1103,6 +1101,83 @@ test "whatever the serials, a lower one changes nothing, and each run of three i
     }
 
     expect lines_with(run.stderr, "ignoring").sorted() == lines.sorted()
+  })
+}
+
+// ## Rollouts
+
+fn write_rollout(
+  fleet: [Text],
+  trial: Int = 1,
+  rides: Int = 1,
+  at_once: Int = 1,
+  halt_after: Int = 1,
+) {
+  write_quick_campaign(fleet, limits: Rollout { trial, rides, at_once, halt_after })
+}
+
+fn add_ready(bikes: [Text], station: Str) {
+  for bike in bikes {
+    Peers.add(bike, station)
+    Peers.set_chunks(bike, 4)
+  }
+}
+
+fn expect_ending(run: CommandResult, exit_code: Int, standing: Str) {
+  expect run.stdout.lines().last() == "rollout: {standing}"
+  expect run.exit_code == exit_code
+}
+
+test "a run with no rollout says nothing of one, but what it counted is there for the next" {
+  (halt_after, exit_code, phase) = each((1, 4, "halted"), (2, 1, "open"))
+  with_quick_city(() => {
+    add_ready(["b1", "b2"], "quay")
+    Peers.make_brittle("b2")
+    write_quick_campaign(["b1", "b2"])
+    worker = start_command(arguments)
+    wait(10s)
+    ride("b1", "park")
+    first = finish(worker)
+    expect first.exit_code == 1 and not "{first.stdout}{first.stderr}".contains("rollout")
+
+    for bike in ["b1", "b2"] { Peers.take_away(bike) }
+    write_rollout(["b1", "b2"], halt_after: halt_after)
+    second = run_command(arguments)
+    standing = "{phase}, 2 tried, 0 pending, 1 proven, 1 failed"
+    expect_ending(second, exit_code, standing)
+    expect second.stderr == "rollout: {standing}\n"
+  })
+}
+
+test "each change of phase is logged once" {
+  with_quick_city(() => {
+    add_ready(["b1"], "quay")
+    Peers.make_brittle("b2")
+    write_rollout(["b1", "b2"])
+    worker = start_command(arguments)
+    wait(10s)
+    ride("b1", "park")
+    wait(10s)
+    add_ready(["b2"], "quay")
+
+    expect finish(worker).stderr.lines() == [
+      "rollout: trial, 0 tried, 0 pending, 0 proven, 0 failed",
+      `quay: "b1" is installing`,
+      "rollout: open, 1 tried, 0 pending, 1 proven, 0 failed",
+      `quay: "b2" is installing`,
+      "rollout: halted, 2 tried, 0 pending, 1 proven, 1 failed",
+    ]
+  })
+}
+
+test "a rollout that asks for more rides than its trial has bikes is refused" {
+  with_quick_city(() => {
+    add_ready(["b1"], "quay")
+    write_rollout(["b1"], trial: 2)
+    plan = read_file("campaign.json") else panic("it was just written")
+    write_file("campaign.json", plan.replace(`"rides":1`, `"rides":3`))
+    expect_refusal(arguments, "rides must be at most trial")
+    expect Peers.history.is_empty()
   })
 }
 

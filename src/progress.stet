@@ -1,12 +1,18 @@
 // The state that the worker's tasks share. No other task runs during one of these methods.
 import ./attempts { Attempts }
-import ./campaign { Station, Stations }
+import ./campaign { Rollout, Station, Stations }
 import ./feeding { Chunk, Feed }
 import ./fleet { Fleet, LowSerial }
 import ./installs { Order }
 import ./reports { Listing, Report, Timing }
+import ./rollout { Phase, Standing }
 
-pub type Progress { bikes: Fleet, feeds: Map<Text, Feed> }
+pub type Progress {
+  bikes: Fleet,
+  feeds: Map<Text, Feed>,
+  limits: Rollout?,
+  announced: Phase?,  // The phase that the log last gave.
+}
   // Each station's feed is its own, and no method changes how many slots it has.
   claim every id, feed in @feeds { feed.station == id }
   claim every method {
@@ -26,23 +32,26 @@ pub shared port Shared = Progress {
   count_refusals,
   choose_install,
   note_refusal,
+  standing,
+  take_phase_change,
   low_serials,
   is_all_updated,
   snapshot,
 }
 
-pub fn Progress.new(take bikes: Fleet, stations: Stations) -> Progress {
+pub fn Progress.new(take bikes: Fleet, stations: Stations, limits: Rollout?) -> Progress {
   // Each station gets the slots that the campaign gives it, and nothing that's known is lost.
   claim every id, feed in result.feeds {
     any station in stations { station.id == id and station.slots == feed.slots }
   }
 
   claim every station in stations { result.feeds.has(station.id) }
-  claim identical(result.bikes, old bikes)
+  claim identical(result.bikes, old bikes) and result.limits == limits
 
   var feeds = Map<Text, Feed>()
   for station in stations { feeds[station.id] = Feed.new(station.id, station.slots) }
-  Progress { bikes, feeds }
+  announced = rollout.standing(limits, bikes.ledger.tally)?.phase
+  Progress { bikes, feeds, limits, announced }
 }
 
 fn Progress.hear(edit self, station: Str, report: Report, timing: Timing) {
@@ -157,6 +166,16 @@ fn Progress.choose_install(
 }
 
 fn Progress.note_refusal(edit self, order: Order) { @bikes.note_refusal(order) }
+
+fn Progress.standing(self) -> Standing? { rollout.standing(@limits, @bikes.ledger.tally) }
+
+// Returns the rollout's standing to the first task that asks after its phase has changed.
+fn Progress.take_phase_change(edit self) -> Standing? {
+  current = try @standing()
+  if @announced == current.phase { return none }
+  @announced = current.phase
+  current
+}
 
 fn Progress.low_serials(self, listing: Listing) -> Map<Text, LowSerial> {
   @bikes.low_serials(listing.bikes)

@@ -1,5 +1,6 @@
 // The list of updated, partial, unseen and workshop bikes.
 import ./fleet { Fleet }
+import ./rollout { Standing }
 
 pub type Outcome = updated | partial | unseen | workshop
 
@@ -39,7 +40,7 @@ fn describe(bikes: Fleet, bike: Str) -> Text {
   "{bike}: {progress}, last at {sighting.station}"
 }
 
-pub fn final_list(bikes: Fleet) -> Text {
+pub fn final_list(bikes: Fleet, standing: Standing? = none) -> Text {
   var text = ""
   for outcome in Outcome.all {
     listed = bikes_with(bikes, outcome)
@@ -47,5 +48,6 @@ pub fn final_list(bikes: Fleet) -> Text {
     for bike in listed { text.add("  {describe(bikes, bike)}\n") }
   }
 
+  if standing is some(line) { text.add("{line}\n") }
   text
 }

@@ -29,15 +29,16 @@ pub data Worker {
 // known of the bikes.
 pub fn Worker.run(self, take bikes: Fleet) -> Fleet {
   // It starts from what was known before, and each station is served as the campaign describes it.
-  claim before Progress.new(known, stations) {
-    identical(known, old bikes) and stations == @plan.stations
+  claim before Progress.new(known, stations, limits) {
+    identical(known, old bikes) and stations == @plan.stations and limits == @plan.rollout
   }
 
   claim before Worker.watch(worker, station, _) {
     identical(worker, self) and @plan.stations.has(station)
   }
 
-  with Shared = Progress.new(bikes, @plan.stations) {
+  with Shared = Progress.new(bikes, @plan.stations, @plan.rollout) {
+    if Shared.standing() is some(standing) { Log.line("{standing}") }
     if not @is_over() {
       tasks.cancel_when(
         () => @wait_for_end(),
@@ -69,6 +70,12 @@ fn Worker.keep_saving(self) {
       if not tasks.is_canceled() { Log.line("can't save the state: {e}") }
     }
   }
+}
+
+// Call this after hearing any report.
+fn notice_phase() {
+  standing = Shared.take_phase_change() else return
+  Log.line("{standing}")
 }
 
 // One task watches the station, and one for each slot sends chunks.
@@ -118,6 +125,8 @@ fn Worker.send(self, chunk: Chunk, listed: tasks.Notify) {
   if Shared.count_refusals(chunk, is_refused: reply is none and not has_failed) {
     log(chunk.station, "keeps refusing chunks for {quoted_line(chunk.bike)}")
   }
+
+  notice_phase()
 }
 
 // Asks the station which bikes it has, again and again. An outage is logged once.
@@ -158,6 +167,7 @@ fn Worker.watch(self, station: Station, listed: tasks.Notify) {
     listed.wake_all()
     log_unreadable(station.id, listing, edit unreadable)
     log_ignored(station.id, listing, edit ignored)
+    notice_phase()
 
     // The station may be able to spare another bike, but only a new listing can show that.
     if @try_install(station, listing, edit earlier) { continue }
@@ -218,6 +228,7 @@ fn Worker.try_install(self, station: Station, listing: Listing, edit earlier: At
 
   earlier.note_other_result(order, Clock.monotonic())
   Shared.hear(station.id, report, since(asked_at))
+  notice_phase()
   if report.status is not :installing {
     log_unconfirmed(order, "it's reported as {report.status.name}")
     return false
