@@ -55,7 +55,7 @@ pub table Flaw | field: Str       | value: Str {
 pub shared type City {
   // What the locks are being updated to, and how long that takes once it's copied.
   software: List<u8> = software(),
-  image: Text = software_id(),
+  pub image: Text = software_id(),
   install_time: Duration = install_time,
   pub bikes: Map<Text, Bike> = Map(),
   pub deliveries: List<Delivery> = [],
@@ -78,6 +78,8 @@ pub shared type City {
   deaf: Set<Text> = Set(),
   // The bikes whose installations fail.
   brittle: Set<Text> = Set(),
+  // The bikes whose installations never end.
+  hanging: Set<Text> = Set(),
   // The bikes whose serials start again with the new software.
   forgetful: Set<Text> = Set(),
   // The bikes whose orders are answered with 200, and not carried out.
@@ -128,6 +130,7 @@ pub fn City.make_slow(edit self, station: Str, each_chunk: Duration) {
 
 pub fn City.set_minimum(edit self, station: Str, minimum: Int) { @minimums[station] = minimum }
 pub fn City.make_brittle(edit self, bike: Str) { @brittle.add(bike) }
+pub fn City.make_hang(edit self, bike: Str) { @hanging.add(bike) }
 pub fn City.restart_serial_on_install(edit self, bike: Str) { @forgetful.add(bike) }
 pub fn City.make_stubborn(edit self, bike: Str) { @stubborn.add(bike) }
 pub fn City.make_deaf(edit self, bike: Str) { @deaf.add(bike) }
@@ -148,6 +151,11 @@ pub fn City.set_listable(edit self, station: Str, is_listable: Bool) {
 pub fn City.stick_in_listing(edit self, id: Str) {
   bike = @bikes[id]
   @stuck.get_or_insert(bike.station else panic("it's docked"), []).push(bike.report)
+}
+
+// From now on, this station lists the bike too, as it is at this moment.
+pub fn City.list_also_at(edit self, id: Str, station: Str) {
+  @stuck.get_or_insert(station, []).push(@bikes[id].report)
 }
 
 // Leaves the lock with this many chunks of the new software.
@@ -305,7 +313,7 @@ fn City.install(edit self, order: Installation, image: Str, revision: Str) -> Fa
   if @stubborn.has(order.bike) { return FakeResponse { body: json.encode(bike.report) } }
 
   bike.report = Report { ..bike.report, serial: bike.report.serial + 1, status: :installing }
-  bike.install_ends = order.at + @install_time
+  if not @hanging.has(order.bike) { bike.install_ends = order.at + @install_time }
   @revisions.increment(order.station)
   @installations.push(order)
   FakeResponse { body: json.encode(bike.report) }

@@ -1,8 +1,9 @@
 // Decides whether a station can spare a bike for its installation.
 import ./attempts { Attempts }
-import ./campaign { Station }
+import ./campaign { Rollout, Station }
 import ./fleet { Fleet }
 import ./reports { Listing, Report }
+import ./rollout
 
 // A rest can be over before the next listing, and then it lets no other bike go first. So a bike
 // that has had more setbacks than this also goes behind those that have had fewer.
@@ -42,6 +43,7 @@ spec fn is_waiting(
   report: Report,
   station: Str,
   bikes: Fleet,
+  limits: Rollout?,
   earlier: Attempts,
   now: MonotonicTime,
 ) -> Bool {
@@ -53,6 +55,7 @@ spec fn is_waiting(
     and seen.stage is :copied
     and seen.is_available
     and not earlier.rests.is_resting(report.bike, now)
+    and rollout.allows(limits, bikes.ledger, report.bike)
 }
 
 // Picks one bike. Its installation changes the revision, so a second needs a new listing.
@@ -61,6 +64,7 @@ pub fn choose(
   listing: Listing,
   for_riders: Size,
   bikes: Fleet,
+  limits: Rollout?,
   earlier: Attempts,
   now: MonotonicTime,
 ) -> Order? {
@@ -95,16 +99,19 @@ pub fn choose(
       and seen.is_available
   }
 
+  // Nor is one that the rollout holds back.
+  claim if result is some(order) { rollout.allows(limits, bikes.ledger, order.bike) }
+
   // A ready bike that can be spared isn't left waiting. Nor is it put behind one that keeps
   // failing, unless it has to give way for its own refusals.
   claim every report in listing.bikes {
     if available - 1 - for_riders >= station.minimum
-        and is_waiting(report, station.id, bikes, earlier, now) {
+        and is_waiting(report, station.id, bikes, limits, earlier, now) {
       result is some(order)
         and (earlier.rests.setbacks(order.bike) < 3
           or earlier.rests.setbacks(order.bike) <= earlier.rests.setbacks(report.bike)
           or (earlier.refusals.length(report.bike) >= 3 and any other in listing.bikes {
-            is_waiting(other, station.id, bikes, earlier, now)
+            is_waiting(other, station.id, bikes, limits, earlier, now)
               and earlier.orders(other.bike) < earlier.orders(report.bike)
           }))
     }
@@ -113,7 +120,7 @@ pub fn choose(
   // After three refusals in a row, a bike isn't chosen over a ready one that has had fewer orders.
   claim if result is some(order) and earlier.refusals.length(order.bike) >= 3 {
     every report in listing.bikes {
-      if is_waiting(report, station.id, bikes, earlier, now) {
+      if is_waiting(report, station.id, bikes, limits, earlier, now) {
         earlier.orders(order.bike) <= earlier.orders(report.bike)
       }
     }
@@ -122,7 +129,9 @@ pub fn choose(
   for_rent = listing.bikes.count(report => can_be_rented(report, station.id, bikes))
   if for_rent - for_riders <= station.minimum { return none }
   ready = listing.bikes.filter(report => {
-    is_ready(report, station.id, bikes) and not earlier.rests.is_resting(report.bike, now)
+    is_ready(report, station.id, bikes)
+      and not earlier.rests.is_resting(report.bike, now)
+      and rollout.allows(limits, bikes.ledger, report.bike)
   })
 
   freshest = try ready.min_by(report => earlier.orders(report.bike))

@@ -13,7 +13,7 @@ fn chosen(docked: [Report], for_riders: Size = 0, resting: [Str] = [], moved: [S
 
   station = Station { id: "quay", slots: 1, minimum: 2 }
   listing = Listing { revision: "7", bikes: copy docked }
-  choose(station, listing, for_riders, bikes, earlier, now)?.bike
+  choose(station, listing, for_riders, bikes, none, earlier, now)?.bike
 }
 
 test "an installation may leave exactly the minimum, and no fewer" {
@@ -64,7 +64,7 @@ test "a bike keeps its place until its third setback, and then goes behind those
   for _ in 0..of_b { earlier.note_other_result(order_for("b"), now) }
 
   station = Station { id: "quay", slots: 1, minimum: 0 }
-  expect choose(station, listing, 0, bikes, earlier, now + 5m)?.bike == first
+  expect choose(station, listing, 0, bikes, none, earlier, now + 5m)?.bike == first
 }
 
 test "after three refusals in a row, a bike goes behind those that have had fewer orders" {
@@ -97,5 +97,5 @@ test "after three refusals in a row, a bike goes behind those that have had fewe
   }
 
   station = Station { id: "quay", slots: 1, minimum: 0 }
-  expect choose(station, listing, 0, bikes, earlier, now + 5m)?.bike == first
+  expect choose(station, listing, 0, bikes, none, earlier, now + 5m)?.bike == first
 }

@@ -36,6 +36,14 @@ pub fn Ledger.new(take members: Set<Text>, take histories: Map<Text, History>) -
   Ledger { members, histories, tally }
 }
 
+pub fn Ledger.is_tried(self, bike: Str) -> Bool {
+  @histories.get(bike) is some(past) and past.is_tried()
+}
+
+pub fn Ledger.is_pending(self, bike: Str) -> Bool {
+  @histories.get(bike) is some(past) and past.is_pending()
+}
+
 pub fn Ledger.change(edit self, bike: Str, update: fn(edit History)) {
   edit past = @histories.get_or_insert(bike, History {})
   before = tally_of(past)

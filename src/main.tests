@@ -1181,6 +1181,165 @@ test "a rollout that asks for more rides than its trial has bikes is refused" {
   })
 }
 
+// Returns the bike of each order that reached the city.
+fn ordered() -> List<Text> {
+  Peers.history.filter_map(exchange => if exchange.call is :order(bike, _) {
+    copy bike
+  } else {
+    none
+  })
+}
+
+fn add_four_at_quay() -> List<Text> {
+  add_ready(["b1", "b2", "b3"], "quay")
+  Peers.add("b4", "quay")
+  ["b1", "b2", "b3", "b4"]
+}
+
+test "until a bike is ridden, only the trial's bikes are installed, and copying goes on" {
+  with_quick_city(() => {
+    write_rollout(add_four_at_quay(), trial: 2, at_once: 2)
+    run = run_command(arguments)
+    expect run.exit_code == 1
+    expect run.stdout == """
+      updated (2)
+        b1
+        b2
+      partial (2)
+        b3: all chunks, but not installed, last at quay
+        b4: all chunks, but not installed, last at quay
+      unseen (0)
+      workshop (0)
+      rollout: trial, 2 tried, 0 pending, 0 proven, 0 failed
+
+      """
+  })
+}
+
+test "a ride opens the rollout, and the bikes that were held back are ordered at once" {
+  with_quick_city(() => {
+    write_rollout(add_four_at_quay(), trial: 2, at_once: 2)
+    worker = start_command(arguments)
+    wait(10s)
+    expect ordered() == ["b1", "b2"]
+    ride("b1", "park")
+    wait(2500ms)
+    expect ordered() == ["b1", "b2", "b3", "b4"]
+
+    run = finish(worker)
+    expect_ending(run, 0, "open, 4 tried, 0 pending, 1 proven, 0 failed")
+    expect run.stderr.lines()[3..] == [
+      "rollout: open, 2 tried, 0 pending, 1 proven, 0 failed",
+      `quay: "b3" is installing`,
+      `quay: "b4" is installing`,
+    ]
+  })
+}
+
+test "nothing is proved by an untried bike, one in the workshop or a report that isn't believed" {
+  with_quick_city(() => {
+    Peers.add("b5", "park", running: Peers.image)
+    write_rollout(add_four_at_quay() + ["b5"], trial: 2, at_once: 2)
+    worker = start_command(arguments)
+    wait(10s)
+    ride("b5", "quay")
+    ride("b1", "park")
+    Peers.set_status("b1", :workshop)
+    Peers.list_also_at("b2", "park")
+
+    expect_ending(finish(worker), 1, "trial, 2 tried, 0 pending, 0 proven, 0 failed")
+    expect ordered() == ["b1", "b2"]
+  })
+}
+
+test "failures halt the rollout, in later runs too, until its limit is raised" {
+  with_quick_city(() => {
+    fleet: List<Text> = ["b1", "b2", "b3", "b4"]
+    add_ready(fleet, "quay")
+    for bike in fleet { Peers.make_brittle(bike) }
+    for _ in 0..2 {
+      write_rollout(fleet, trial: 5, halt_after: 2)
+      expect_ending(run_command(arguments), 4, "halted, 2 tried, 0 pending, 0 proven, 2 failed")
+      expect ordered() == ["b1", "b2"]
+      Peers.set_status("b1", :workshop)
+    }
+
+    write_rollout(fleet, trial: 5, halt_after: 3)
+    expect_ending(run_command(arguments), 4, "halted, 3 tried, 0 pending, 0 proven, 3 failed")
+    expect ordered() == ["b1", "b2", "b3"]
+  })
+}
+
+test "an installation that never ends keeps its place, and fails if its bike is held for repair" {
+  (is_held, exit_code, standing) = each(
+    (false, 1, "open, 3 tried, 2 pending, 1 proven, 0 failed"),
+    (true, 4, "halted, 3 tried, 1 pending, 1 proven, 1 failed"),
+  )
+
+  with_quick_city(() => {
+    fleet: List<Text> = ["b1", "b2", "b3", "b4", "b5"]
+    add_ready(fleet, "quay")
+    for bike in fleet[1..] { Peers.make_hang(bike) }
+    write_rollout(fleet, at_once: 2)
+    worker = start_command(arguments)
+    wait(10s)
+    ride("b1", "park")
+    wait(10s)
+    if is_held { Peers.set_status("b2", :workshop) }
+
+    expect_ending(finish(worker), exit_code, standing)
+    expect ordered() == ["b1", "b2", "b3"]
+  })
+}
+
+test "an unanswered order keeps its place until a listing shows that it can't begin" {
+  with_quick_city(() => {
+    add_ready(["b1"], "quay")
+    set_peer_behavior("gateway", Behavior { path: "/stations/quay/bikes", response: :status(504) })
+    write_rollout(["b1", "b2"])
+    since = checkpoint()
+    worker = start_command(arguments)
+    wait(3s)
+    add_ready(["b2"], "park")
+    wait(9s)
+    expect since.outgoing_calls("POST /stations/quay/bikes/b1").size == 3 and ordered().is_empty()
+    Peers.set_status("b1", :unavailable)
+
+    run = finish(worker)
+    expect_ending(run, 1, "trial, 1 tried, 0 pending, 0 proven, 0 failed")
+    expect run.stdout.starts_with("updated (1)\n  b2\n")
+  })
+}
+
+test "a refused order frees its place, even if its bike is heard of elsewhere before the 409" {
+  with_quick_city(() => {
+    add_ready(["b1", "b2"], "quay")
+    Peers.set_delay("quay", 4s)
+    write_rollout(["b1", "b2"])
+    worker = start_command(arguments)
+    wait(1s)
+    expect Peers.rent("b1")
+    wait(4s)
+    Peers.dock("b1", "park")
+    Peers.set_status("b1", :unavailable)
+
+    expect_ending(finish(worker), 1, "trial, 1 tried, 0 pending, 0 proven, 0 failed")
+    expect ordered() == ["b1", "b2"]
+  })
+}
+
+test "two stations that choose at the same moment don't both take the last place" {
+  (trial, at_once) = each((1, 2), (2, 1))
+  with_quick_city(() => {
+    add_ready(["b1"], "quay")
+    add_ready(["b2"], "park")
+    for bike in ["b1", "b2"] { Peers.make_hang(bike) }
+    write_rollout(["b1", "b2"], trial, at_once: at_once)
+    expect_ending(run_command(arguments), 1, "trial, 1 tried, 1 pending, 0 proven, 0 failed")
+    expect ordered().size == 1
+  })
+}
+
 // ## Starting
 
 fn expect_refusal(command: Str, message: Str) {

@@ -4,6 +4,7 @@ import ./campaign { Rollout, Station, Stations }
 import ./feeding { Chunk, Feed }
 import ./fleet { Fleet, LowSerial }
 import ./installs { Order }
+import ./ledger { Tally }
 import ./reports { Listing, Report, Timing }
 import ./rollout { Phase, Standing }
 
@@ -21,6 +22,21 @@ pub type Progress {
 
   // Whatever the tasks hear, in whatever order, a late message never moves a bike.
   claim every method { fleet.only_moves_on(old @bikes.sightings, @bikes.sightings) }
+
+  // Whatever they hear or choose, the rollout keeps its limits.
+  claim every method {
+    @limits == old @limits and keeps_to(@limits, old @bikes.ledger.tally, @bikes.ledger.tally)
+  }
+
+// A count can start above its limit, if an earlier run had other limits, but then it doesn't grow.
+// No proof or failure is forgotten, so a halt lasts for the rest of the run.
+spec fn keeps_to(limits: Rollout?, before: Tally, after: Tally) -> Bool {
+  given = limits else return true
+  after.pending <= max(before.pending, given.at_once)
+    and (before.proven >= given.rides or after.tried <= max(before.tried, given.trial))
+    and after.proven >= before.proven
+    and after.failed >= before.failed
+}
 
 pub shared port Shared = Progress {
   hear,
@@ -157,10 +173,20 @@ fn Progress.choose_install(
       and installs.available_in(listing, station.id, old @bikes) - 1 - for_riders >= station.minimum
   }
 
-  // No order that the rule allows is held back.
-  claim result == installs.choose(station, listing, for_riders, old @bikes, earlier, now)
+  // Its bike is tried and pending from this moment.
+  claim if result is some(order) {
+    @bikes.ledger.is_tried(order.bike) and @bikes.ledger.is_pending(order.bike)
+  }
 
-  order = try installs.choose(station, listing, for_riders, @bikes, earlier, now)
+  // None is chosen once enough bikes have failed.
+  claim if @limits is some(limits) and (old @bikes).ledger.tally.failed >= limits.halt_after {
+    result is none
+  }
+
+  // No order that the rule allows is held back.
+  claim result == installs.choose(station, listing, for_riders, old @bikes, @limits, earlier, now)
+
+  order = try installs.choose(station, listing, for_riders, @bikes, @limits, earlier, now)
   @bikes.note_order(order)
   order
 }
