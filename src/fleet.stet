@@ -137,6 +137,10 @@ pub fn Fleet.note_refusal(edit self, order: Order) {
   @ledger.change(order.bike, past => past.note_refusal(order.station))
 }
 
+pub fn Fleet.drop_order(edit self, order: Order) {
+  @ledger.change(order.bike, past => past.drop_order(order.station))
+}
+
 // Returns true if the bike's newest report came from this station, and said that it could be
 // rented.
 pub fn Fleet.is_available_at(self, station: Str, bike: Str) -> Bool {

@@ -34,7 +34,6 @@ pub fn History.note_order(edit self, station: Str, revision: Str, serial: Int) {
   @orders.push(PastOrder { station, revision, serial, fate: :outstanding })
 }
 
-// A station has one order on its way at a time, so a 409 from it is for its latest.
 pub fn History.note_refusal(edit self, station: Str) {
   // An order to any other station still counts.
   claim every order in old @orders {
@@ -45,6 +44,14 @@ pub fn History.note_refusal(edit self, station: Str) {
   @forget_void_orders()
 }
 
+// Forgets an order that was chosen, but won't be sent.
+pub fn History.drop_order(edit self, station: Str) {
+  claim every order in old @orders { order.station == station or @orders.has(order) }
+
+  _ = @orders.remove(@latest_at(station))
+}
+
+// A station has one order on its way at a time, and that's its latest.
 fn History.latest_at(self, station: Str) -> Int {
   @orders.find_last_where(order => order.station == station)
     else panic("an order is kept for as long as it's on its way")

@@ -15,7 +15,12 @@ const forgiven_refusals = 2
 
 // An order to install. Only `choose` makes one. The station carries it out only if it's still at
 // this revision, so the bikes that were counted are still there, however late the order arrives.
-pub type Order { pub readonly station: Text, pub readonly bike: Text, pub readonly revision: Text }
+pub type Order {
+  pub readonly station: Text,
+  pub readonly bike: Text,
+  pub readonly revision: Text,
+  pub readonly is_for_trial: Bool = false,
+}
 
 // A listing can be behind what's known, so a bike's newest report has to agree with it.
 fn can_be_rented(report: Report, station: Str, bikes: Fleet) -> Bool {
@@ -102,6 +107,11 @@ pub fn choose(
   // Nor is one that the rollout holds back.
   claim if result is some(order) { rollout.allows(limits, bikes.ledger, order.bike) }
 
+  // It's part of a trial until enough bikes are proven.
+  claim if result is some(order) {
+    order.is_for_trial == (limits is some(given) and bikes.ledger.tally.proven < given.rides)
+  }
+
   // A ready bike that can be spared isn't left waiting. Nor is it put behind one that keeps
   // failing, unless it has to give way for its own refusals.
   claim every report in listing.bikes {
@@ -142,5 +152,6 @@ pub fn choose(
 
   chosen =
     try in_front.min_by(report => max(earlier.rests.setbacks(report.bike), forgiven_setbacks))
-  Order { station: station.id, bike: chosen.bike, revision: listing.revision }
+  is_for_trial = rollout.standing(limits, bikes.ledger.tally)?.phase == :trial
+  Order { station: station.id, bike: chosen.bike, revision: listing.revision, is_for_trial }
 }

@@ -1340,6 +1340,122 @@ test "two stations that choose at the same moment don't both take the last place
   })
 }
 
+// ## Rollouts and crashes
+
+fn crash(worker: HostProcess) {
+  worker.signal(:kill)
+  _ = finish(worker)
+}
+
+test "a bike that was ordered just before a crash keeps its place in the trial" {
+  with_quick_city(() => {
+    add_ready(["b1", "b2"], "quay")
+    Peers.set_delay("quay", 2s)  // The worker doesn't live to hear the answer.
+    write_rollout(["b1", "b2"], at_once: 2)
+    worker = start_command(arguments)
+    wait_for(1m, () => ordered() == ["b1"])
+    crash(worker)
+    expect not worker.stderr().contains("installing")
+    wait(2s)
+    Peers.take_away("b1")
+
+    write_rollout(["b1", "b2"], at_once: 2)
+    expect_ending(run_command(arguments), 1, "trial, 1 tried, 1 pending, 0 proven, 0 failed")
+    expect ordered() == ["b1"]
+  })
+}
+
+test "a trial's order that can't be saved is dropped, and that's logged once until a save works" {
+  with_quick_city(() => {
+    write_rollout(["b1", "b2"], trial: 2)
+    worker = start_command(arguments)
+    wait(500ms)
+    set_disk_fault(:full)
+    add_ready(["b1"], "quay")
+    wait(10s)
+    expect ordered().is_empty() and worker.stderr().count("can't save the state: ") == 1
+
+    // The bike hasn't rested for it.
+    set_disk_fault(:ok)
+    wait(1s)
+    expect ordered() == ["b1"]
+
+    set_disk_fault(:full)
+    add_ready(["b2"], "park")
+    wait(10s)
+    expect worker.stderr().count("can't save the state: ") == 2
+    expect_ending(finish(worker), 3, "trial, 1 tried, 0 pending, 0 proven, 0 failed")
+    expect ordered() == ["b1"]
+  })
+}
+
+test "an open rollout needs no disk" {
+  with_quick_city(() => {
+    add_ready(["b1", "b2"], "quay")
+    write_rollout(["b1", "b2"])
+    worker = start_command(arguments)
+    wait(10s)
+    set_disk_fault(:full)
+    ride("b1", "park")
+    expect_ending(finish(worker), 3, "open, 2 tried, 0 pending, 1 proven, 0 failed")
+  })
+}
+
+test "an order is dropped if its save takes it too near the campaign's end" {
+  with_quick_city(() => {
+    write_rollout(["b1"])
+    worker = start_command(arguments)
+    wait(45s)
+    set_disk_fault(:slow(3s))
+    add_ready(["b1"], "quay")
+    expect_ending(finish(worker), 1, "trial, 0 tried, 0 pending, 0 proven, 0 failed")
+    expect ordered().is_empty()
+  })
+}
+
+test "a slow save doesn't replace the later one for an order" {
+  with_quick_city(() => {
+    write_rollout(["b1", "b2"], at_once: 2)
+    worker = start_command(arguments)
+    wait(29s)
+    set_disk_fault(:slow(5s))
+    wait(1500ms)
+    set_disk_fault(:ok)
+    add_ready(["b1", "b2"], "quay")
+    wait(10s)
+    crash(worker)
+
+    write_rollout(["b1", "b2"], at_once: 2)
+    _ = run_command(arguments)
+    expect ordered() == ["b1"]
+  })
+}
+
+test "a halt is saved at once, whether a listing or an answer brings it" {
+  chunks = each<Int?>(none, 0, 4)  // With all four, it's an order that gets the answer.
+  with_quick_city(() => {
+    add_ready(["b1"], "quay")
+    Peers.make_brittle("b1")
+    if chunks is some(held) {
+      body = json.encode(Report { ..Peers.bikes["b1"].report, serial: 9, install_failed: true })
+      set_peer_behavior("gateway", Behavior { path: "/stations/quay/bikes", body })
+      Peers.set_chunks("b1", held)
+    }
+
+    write_rollout(["b1", "b2"], trial: 2, at_once: 2)
+    worker = start_command(arguments)
+    wait(500ms)
+    for stop in Stop.all { Peers.set_listable(stop.id, chunks is none) }
+    wait(1s)  // That's how long a chunk or an installation takes.
+    crash(worker)
+    expect worker.stderr().count("rollout: halted") == 1
+
+    Peers.take_away("b1")
+    add_ready(["b2"], "park")
+    expect run_command(arguments).exit_code == 4 and not ordered().has("b2")
+  })
+}
+
 // ## Starting
 
 fn expect_refusal(command: Str, message: Str) {

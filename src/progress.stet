@@ -12,7 +12,8 @@ pub type Progress {
   bikes: Fleet,
   feeds: Map<Text, Feed>,
   limits: Rollout?,
-  announced: Phase?,  // The phase that the log last gave.
+  announced: Phase?,                 // The phase that the log last gave.
+  has_failed_to_save: Bool = false,  // An order's save has failed, and no save has worked since.
 }
   // Each station's feed is its own, and no method changes how many slots it has.
   claim every id, feed in @feeds { feed.station == id }
@@ -48,6 +49,9 @@ pub shared port Shared = Progress {
   count_refusals,
   choose_install,
   note_refusal,
+  drop_order,
+  note_save,
+  note_failed_save,
   standing,
   take_phase_change,
   low_serials,
@@ -192,6 +196,12 @@ fn Progress.choose_install(
 }
 
 fn Progress.note_refusal(edit self, order: Order) { @bikes.note_refusal(order) }
+fn Progress.drop_order(edit self, order: Order) { @bikes.drop_order(order) }
+
+fn Progress.note_save(edit self) { @has_failed_to_save = false }
+
+// Returns true if it's time to log that orders can't be saved.
+fn Progress.note_failed_save(edit self) -> Bool { not replace(edit @has_failed_to_save, true) }
 
 fn Progress.standing(self) -> Standing? { rollout.standing(@limits, @bikes.ledger.tally) }
 

@@ -1,4 +1,5 @@
 // Runs the campaign. Each station has its own tasks, so a slow or silent one holds up no other.
+import semaphore
 import system
 import tasks
 import zone
@@ -16,6 +17,8 @@ import ./state { StateFolder }
 import ./streaks { Streaks }
 
 const save_every = 30s
+
+shared port SaveTurn = semaphore.Semaphore
 
 pub data Worker {
   plan: Campaign,
@@ -37,7 +40,8 @@ pub fn Worker.run(self, take bikes: Fleet) -> Fleet {
     identical(worker, self) and @plan.stations.has(station)
   }
 
-  with Shared = Progress.new(bikes, @plan.stations, @plan.rollout) {
+  with Shared = Progress.new(bikes, @plan.stations, @plan.rollout),
+      SaveTurn = semaphore.Semaphore.new(1) {
     if Shared.standing() is some(standing) { Log.line("{standing}") }
     if not @is_over() {
       tasks.cancel_when(
@@ -63,18 +67,33 @@ fn Worker.wait_for_end(self) {
   }
 }
 
-// The bikes can be updated without a disk, so a save that fails doesn't stop the work.
-fn Worker.keep_saving(self) {
-  while tasks.sleep(save_every) is :woke {
-    @folder.save(Shared.snapshot()) catch e {
-      if not tasks.is_canceled() { Log.line("can't save the state: {e}") }
-    }
+// Saves take turns, or a slow one could replace a later one's state with its own.
+fn Worker.save(self) {
+  claim before StateFolder.save(_, saved) {
+    last Shared.snapshot returned known and identical(known, saved)
+  }
+
+  claim if succeeds { StateFolder.save returned _ }
+
+  semaphore.with_permit(SaveTurn, () => @folder.save(Shared.snapshot()))
+  Shared.note_save()
+}
+
+// Only a trial's orders need the disk, so any other save that fails doesn't stop the work.
+fn Worker.try_save(self) {
+  @save() catch e {
+    if not tasks.is_canceled() { Log.line("can't save the state: {e}") }
   }
 }
 
+fn Worker.keep_saving(self) {
+  while tasks.sleep(save_every) is :woke { @try_save() }
+}
+
 // Call this after hearing any report.
-fn notice_phase() {
+fn Worker.notice_phase(self) {
   standing = Shared.take_phase_change() else return
+  if standing.phase is :halted { @try_save() }
   Log.line("{standing}")
 }
 
@@ -126,7 +145,7 @@ fn Worker.send(self, chunk: Chunk, listed: tasks.Notify) {
     log(chunk.station, "keeps refusing chunks for {quoted_line(chunk.bike)}")
   }
 
-  notice_phase()
+  @notice_phase()
 }
 
 // Asks the station which bikes it has, again and again. An outage is logged once.
@@ -167,7 +186,7 @@ fn Worker.watch(self, station: Station, listed: tasks.Notify) {
     listed.wake_all()
     log_unreadable(station.id, listing, edit unreadable)
     log_ignored(station.id, listing, edit ignored)
-    notice_phase()
+    @notice_phase()
 
     // The station may be able to spare another bike, but only a new listing can show that.
     if @try_install(station, listing, edit earlier) { continue }
@@ -201,6 +220,19 @@ fn Worker.try_install(self, station: Station, listing: Listing, edit earlier: At
     last Gateway.install(_, sent, _) returned none and sent == refused
   }
 
+  claim before Shared.drop_order(dropped) {
+    Gateway.install never called
+      and last Shared.choose_install returned some(chosen)
+      and chosen == dropped
+  }
+
+  // A trial's order is sent only after a save that began once it was chosen, and that worked.
+  claim before Gateway.install(_, order, _) {
+    Shared.drop_order never called
+      and (not order.is_for_trial
+        or after Shared.choose_install returned _ { Worker.save returned _ })
+  }
+
   // The answer is taken as coming from this station.
   claim before Shared.hear(id, heard, _) {
     id == station.id and last Gateway.install returned answer and answer == heard
@@ -210,6 +242,11 @@ fn Worker.try_install(self, station: Station, listing: Listing, edit earlier: At
   for_riders = demand.bikes_for_riders(@plan, @local, station, Clock.now()) else return false
   order = Shared.choose_install(station, listing, for_riders, earlier, Clock.monotonic())
     else return false
+  if order.is_for_trial and not (@save_for_order() and @is_still_timely(station, for_riders)) {
+    Shared.drop_order(order)
+    return false
+  }
+
   asked_at = Clock.monotonic()
   reply = @stations.install(order, @software) catch e {
     if not tasks.is_canceled() { log_unconfirmed(order, "{e}") }
@@ -228,7 +265,7 @@ fn Worker.try_install(self, station: Station, listing: Listing, edit earlier: At
 
   earlier.note_other_result(order, Clock.monotonic())
   Shared.hear(station.id, report, since(asked_at))
-  notice_phase()
+  @notice_phase()
   if report.status is not :installing {
     log_unconfirmed(order, "it's reported as {report.status.name}")
     return false
@@ -236,6 +273,25 @@ fn Worker.try_install(self, station: Station, listing: Listing, edit earlier: At
 
   log(station.id, "{order.bike} is installing")
   true
+}
+
+// Returns true if the state was saved, so that no crash can give the order's place to another bike.
+fn Worker.save_for_order(self) -> Bool {
+  @save() catch e {
+    if not tasks.is_canceled() and Shared.note_failed_save() {
+      Log.line("can't save the state: {e}")
+    }
+
+    return false
+  }
+
+  true
+}
+
+// A slow save can take an order into a busier hour, or too near the campaign's end.
+fn Worker.is_still_timely(self, station: Station, for_riders: Size) -> Bool {
+  demand.bikes_for_riders(@plan, @local, station, Clock.now()) is some(needed)
+    and needed <= for_riders
 }
 
 fn since(asked_at: MonotonicTime) -> Timing { Timing { asked_at, heard_at: Clock.monotonic() } }
