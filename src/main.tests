@@ -5,9 +5,9 @@ import random
 import time
 import unix
 import server/scenarios {
-  Behavior, CommandResult, HostProcess, PeerResponse, Peers, checkpoint, move_clock, peer_address,
-  read_file, set_disk_fault, run_command, set_peer, set_peer_behavior, start_command, wait,
-  wait_for, write_file,
+  Behavior, Checkpoint, CommandResult, HostProcess, PeerResponse, Peers, checkpoint, move_clock,
+  peer_address, read_file, set_disk_fault, run_command, set_peer, set_peer_behavior, start_command,
+  wait, wait_for, write_file,
 }
 import ./campaign { Rollout, Station }
 import ./city { City, Flaw, Mishap }
@@ -1453,6 +1453,82 @@ test "a halt is saved at once, whether a listing or an answer brings it" {
     Peers.take_away("b1")
     add_ready(["b2"], "park")
     expect run_command(arguments).exit_code == 4 and not ordered().has("b2")
+  })
+}
+
+// This goes by what happened in the street, and not by what the worker counted.
+test "whatever is ridden, late, lost or killed, a rollout keeps its limits" (seed: u64) {
+  set_time_limit(120s)
+  with_quick_city(() => {
+    var dice = random.new(seed)
+    fleet = List.filled_by(8, at => "b{at}")
+    for at, bike in fleet {
+      add_ready([bike], Stop.all[at % 2].id)
+      if dice.below(5) == 0 { Peers.make_brittle(bike) }
+    }
+
+    trial = 1 + dice.below(4)
+    limits = Rollout {
+      trial,
+      rides: 1 + dice.below(trial),
+      at_once: 1 + dice.below(3),
+      halt_after: 1 + dice.below(3),
+    }
+
+    stop_by: unix.SignalKind = if dice.below(2) == 0 { :kill } else { :term }
+    set_peer("gateway", :flaky(10 * dice.below(4)))
+    write_quick_campaign(fleet + ["unseen"], limits: limits)
+
+    var worker = start_command(arguments), ridden = Set<Text>(), halt: Checkpoint? = none
+    for _ in 0..60 {
+      wait(700ms)
+      if ridden.size < limits.rides { expect Peers.installations.size <= trial }
+      if halt is none and worker.stderr().contains("rollout: halted") {
+        wait(100ms)  // An order that was chosen just before the halt is still sent.
+        halt = checkpoint()
+      }
+
+      bike = fleet[dice.below(fleet.size)]
+      stop = Stop.all[dice.below(2)]
+      Peers.set_delay(stop.id, 1s * dice.below(3))
+      if dice.below(2) == 0 and Peers.rent(bike) {
+        Peers.dock(bike, stop.id)
+        if Peers.bikes[bike].report.running == Peers.image { ridden.add(bike) }
+      }
+
+      if dice.below(8) == 0 {
+        worker.signal(stop_by)
+        _ = finish(worker)
+        worker = start_command(arguments)
+      }
+    }
+
+    if halt is some(since) { expect since.outgoing_calls("POST").is_empty() }
+
+    // A crash can lose the orders of an open rollout.
+    if stop_by is :term or ridden.size < limits.rides {
+      begun = Peers.installations.map(order => order.at)
+      expect begun.all(at => begun.count(other => other <= at < other + 1s) <= limits.at_once)
+    }
+  })
+}
+
+test "whatever fails, a trial installs no more bikes than it may, and the next run fills it" {
+  set_time_limit(120s)
+  with_quick_city(() => {
+    fleet: List<Text> = ["b1", "b2", "b3", "b4"]
+    add_ready(fleet[..2], "quay")
+    add_ready(fleet[2..], "park")
+    write_rollout(fleet, trial: 2, at_once: 2)
+    simulate(() => {
+      worker = start_command(arguments)
+      wait(2500ms)
+      crash(worker)
+    })
+
+    write_rollout(fleet, trial: 2, at_once: 2)
+    expect_ending(run_command(arguments), 1, "trial, 2 tried, 0 pending, 0 proven, 0 failed")
+    expect Peers.installations.size == 2
   })
 }
 
