@@ -46,6 +46,9 @@ class City:
         self.bikes[1]["status"] = "workshop"
         self.brittle = self.bikes[2]
         self.installed = set()
+        self.ridden = set()  # The bikes that have docked with the new software.
+        self.installing = 0
+        self.rollout = options.rollout
         self.broken_rules = []
         self.rides = self.interrupted_rides = 0
         for bike in self.bikes[1:]:
@@ -62,6 +65,8 @@ class City:
         station.bikes[bike["bike"]] = bike
         station.revision += 1
         bike["serial"] += 1
+        if bike["running"] == self.image:
+            self.ridden.add(bike["bike"])
 
     async def ride(self):
         """Each second, each station loses a bike for up to a second."""
@@ -99,10 +104,15 @@ class City:
         self.check(len(station.available()) > MINIMUM, "a station went below its minimum")
         self.check(name not in self.installed, "a bike was installed twice")
         self.installed.add(name)
+        if self.rollout:
+            is_proven = len(self.ridden) >= self.rollout["rides"]
+            self.check(is_proven or len(self.installed) <= self.rollout["trial"], "the trial was too big")
+            self.check(self.installing < self.rollout["at_once"], "too many were installed at once")
 
         def change(**fields):
             bike.update(fields, serial=bike["serial"] + 1)
             station.revision += 1
+            self.installing += 1 if bike["status"] == "installing" else -1
 
         result = {"install_failed": True} if bike is self.brittle else {"running": self.image}
         change(status="installing")
@@ -150,11 +160,16 @@ class City:
             "poll_seconds": 0.5,
             "fleet": [bike["bike"] for bike in self.bikes],
             "stations": [{"id": name, "slots": SLOTS, "minimum": MINIMUM} for name in self.stations],
+            **({"rollout": self.rollout} if self.rollout else {}),
         }
 
     def check_list(self, text):
+        lines = text.splitlines()
+        if self.rollout:
+            standing = rf"rollout: open, {len(self.installed)} tried, 0 pending, \d+ proven, 1 failed"
+            self.check(lines and re.fullmatch(standing, lines.pop()), "the rollout's line is wrong")
         listed = {}
-        for line in text.splitlines():
+        for line in lines:
             if line.startswith(" "):
                 names.append(line.split(":")[0].strip())
             else:
@@ -204,6 +219,7 @@ parser.add_argument("--bikes", type=int, default=24)
 parser.add_argument("--stations", type=int, default=3)
 parser.add_argument("--chunks", type=int, default=20)
 parser.add_argument("--seconds", type=int, default=40, help="how long the campaign lasts")
+parser.add_argument("--rollout", type=json.loads, help="the campaign's rollout, which mustn't halt")
 
 # Each station needs a connection for its listings, and one for each slot.
 _, most_files = resource.getrlimit(resource.RLIMIT_NOFILE)
