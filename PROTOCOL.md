@@ -46,6 +46,10 @@ is any other, it does nothing and answers 409. The worker counted the available 
 revision's listing, so this is what keeps the minimum when a rider gets there first, or when an
 order is delayed or repeated.
 
+A rollout's limits depend on two more things. A 409 has to mean that the request began nothing, so the
+gateway mustn't repeat an order and pass on only the second answer. And a listing may be behind, but
+mustn't be older than one that was given before it was asked for.
+
 Otherwise the answer is 200 with the bike's report, whose status is now `installing`. The lock checks
 the image against its hash, and installs it. Then the bike goes back into service, and reports either
 the new software in `running`, or `install_failed`.

@@ -26,6 +26,7 @@ runs. [demo/campaign.json](demo/campaign.json) shows a campaign's fields:
 | `poll_seconds` | The pause between two looks at a station. The default is 5. |
 | `fleet` | The bikes' ids. |
 | `stations` | For each, its `id`, the `slots` that it can feed at once, its `minimum` of available bikes, and optionally the `rentals_per_hour` that it expects in each of the day's 24 hours. |
+| `rollout` | Optional limits, to [try the software on a few bikes first](#trying-a-few-bikes-first). |
 
 Installations and trouble are logged on standard error. The list goes to standard output:
 
@@ -39,8 +40,58 @@ Installations and trouble are logged on standard error. The list goes to standar
       b4: the installation failed, last at quay
 
 The exit code is 0 if every bike is updated, 1 if some aren't, 2 if it couldn't start, and 3 if the
-state or the list couldn't be written. Ctrl-C or SIGTERM stops it with the list so far, and the same
-command carries on.
+state or the list couldn't be written. A halted rollout gets 4 in place of 1. Ctrl-C or SIGTERM stops
+it with the list so far, and the same command carries on.
+
+## Trying a few bikes first
+    "rollout": {"trial": 10, "rides": 5, "at_once": 20, "halt_after": 3}
+
+This tries at most 10 bikes until 5 are proven, never has more than 20 pending, and chooses no more
+orders once 3 have failed. All four are whole numbers of at least 1, and `rides` is at most `trial`.
+Copying and watching go on throughout.
+
+| A bike is | When |
+|-|-|
+| pending | From when an order is chosen for it, until each of its orders has got a 409, or it's reported as not installing, by another station or in a listing with another revision. |
+| tried | From the same moment and for good, unless each order got a 409, or such a report showed its serial unchanged. |
+| proven | For good, once it's tried, and is reported available with the new software at another station than that of its last order. |
+| failed | For good, once it would be listed as `the installation failed`, or it's seen installing while pending and comes out without the new software. |
+
+Only the fleet's bikes count. All this is kept in the state folder, even by a run with no `rollout`.
+The phase is `halted` if `halt_after` bikes have failed, or else `open` if `rides` are proven, or else
+`trial`. It's logged at the start and whenever it changes, and is the list's last line:
+
+    rollout: open, 40 tried, 2 pending, 7 proven, 1 failed
+
+### What a crash can lose
+In `trial`, each order is saved before it's sent. If that fails, the order is dropped, and
+`can't save the state: REASON` is logged for it once, until a save works. These saves take turns, so
+a trial of thousands goes at the disk's pace. The state is also saved at a halt, every 30 seconds and
+at the end. A crash loses what happened since the last save that worked:
+
+- **Orders sent while `open`, or with no `rollout`.** Their bikes aren't counted as tried or pending,
+  so more than `at_once` can be installing after the restart. Such a bike fails only if its lock
+  reports that the installation failed.
+- **Proofs.** The rollout can be back in `trial` until those bikes are again seen away from the
+  stations of their orders.
+- **Failures,** and a halt whose save failed or hadn't finished. A failure is counted again if the
+  bike is still reported as failed. It may not be if the bike has been held, repaired or taken away.
+- **That a bike was seen installing.** If it has come out without the new software by the restart, it
+  too fails only if its lock says so.
+
+An order that was saved and never sent keeps its place, like one that got no answer.
+
+### When a rollout is stuck
+Stop the worker, change the campaign and run it again with the same state folder. A new folder would
+forget every count, and start another trial.
+
+| It's stuck | Because | What to do |
+|-|-|-|
+| in `trial`, with `trial` bikes tried | Too few have been ridden to another station. | Have the updated ones ridden there. Don't carry them, since that would count too. |
+| the same | Too few are left that could be, as the rest have failed or gone. | Raise `trial`, or lower `rides`. |
+| with `at_once` bikes pending | An installation never ended, or a bike left before its result was seen. | Find the bikes, by the log's lines about installing. Dock them, take them out of `fleet`, or raise `at_once`. Holding a bike for repair in the middle of its installation fails it. |
+| the same | A station's orders get no confirmation. | Mend the station. Any change of its revision frees the places, though it may take them again. To prevent that, hold those bikes for repair. |
+| `halted` | `halt_after` bikes have failed, and repairs don't undo that. | If the software is sound, raise `halt_after`. Other software needs a new state folder. |
 
 ## When a bike is stuck
 `quay: can't read the report of "v1": REASON` means that this report was left out of the station's
@@ -49,8 +100,9 @@ if the reason changes. Reports with no readable id share one line, `quay: can't 
 
 `quay: keeps refusing chunks for "b2"` and `quay: keeps refusing orders for "b1"` are logged at the
 third 404 or 409 in a row for that bike at that station, whatever the revisions. The worker goes on
-trying. Each run of refusals is logged once. It ends when such a request to that station has any
-other result, or that station's listing shows that the bike left.
+trying, but first orders the bikes that have had fewer orders come to nothing. Each run of refusals is
+logged once. It ends when such a request to that station has any other result, or that station's
+listing shows that the bike left.
 
 `park: ignoring "b1", whose serial 1 is below 50` is logged when three successful listings in a row
 show a bike of the fleet with a serial below the one known, once for each such run. Either the
@@ -67,7 +119,8 @@ later `ends_at` if that's near or past. If the serials restart with the new soft
 installations. No chunks are lost, since each lock keeps its own count. But the worker forgets all
 that it knew of every bike. One that isn't seen again is listed as unseen, even if it's updated or in
 the workshop, so keep the list that the stopped run printed. And a station that still lists a
-departed bike is believed until that bike's newer report is heard.
+departed bike is believed until that bike's newer report is heard. A rollout starts again from a new
+trial, even if it had halted.
 
 ## What's proved
 These are about the worker's decisions, given what the stations reported. Each says where it stops.
@@ -76,7 +129,7 @@ These are about the worker's decisions, given what the stations reported. Each s
 riders, in the listing whose revision it names. Only the reports that could be read are counted, and
 not if the bike's newest report is from another station, or says that it can't be rented. The order is
 for an available bike of the fleet that reported every chunk, and such a bike is chosen whenever one
-can be spared and isn't resting.
+can be spared, isn't resting and isn't held back by the rollout.
 The minimum holds in the street only if the station keeps to the protocol. The worker can't tell if
 a station accepts an order for an old revision, begins one after it has answered, or lists a bike
 that has left and hasn't been heard of since.
@@ -87,9 +140,25 @@ too late to see its result. An hour in between, and that no more bikes are kept 
 only tested.
 
 **Refused orders.** A 409 counts as a setback for a bike that's still listed exactly when the next
-listing has the revision that the order named. A bike with three or more setbacks is never chosen over
-a ready one that has fewer and isn't resting. Passing each answer and listing on to that count, and
-the count on to the choice, is only tested.
+listing has the revision that the order named. A bike with three refusals in a row is never chosen over
+a ready one that has had fewer orders. One with three or more setbacks is never chosen over a ready
+one that has fewer, unless that one is giving way for its refusals. A bike that's resting or held back
+by the rollout isn't ready. Passing each answer and listing on to those counts, and the counts on to
+the choice, is only tested.
+
+**The rollout's limits.** Nothing that the worker hears or chooses takes its count of pending bikes
+above `at_once`, or its count of tried ones above `trial` until `rides` are proven. No order is chosen
+once `halt_after` have failed, and in a run the counts of proven and failed bikes never go down. The
+counts are of the fleet's bikes alone, and a bike is tried and pending as soon as its order is chosen.
+A late report changes none of this. A believed one changes a bike's history as the table above says,
+but passing it on to that history, and noting each order's revision and serial there, are only tested.
+The worker reports a refusal to the history only if the gateway refused that order, and drops one only
+if it's never sent. That either undoes just the one order is only tested.
+
+An order that's chosen in `trial` is sent only after a save that began later, and worked. The histories
+that are saved read back with all their orders. That no other save undoes that one, and so that the
+trial's limit holds across crashes, is only tested. The limits hold in the street only if the stations
+keep to the protocol.
 
 **Unreadable reports.** A listing changes what's known of a bike only through a readable report of it
 whose serial is no lower. It puts only the bikes with readable reports forward for a chunk or an
@@ -119,8 +188,8 @@ within its slots.
 **The list.** Each bike of the fleet is under exactly one heading. A report makes it updated only if
 its lock runs the new software, and puts it on the workshop list exactly when it doesn't and has one
 of the three faults. The last step reports success only if every bike is updated and the state was
-saved. Handing it what the worker last knew, turning the headings into text and passing on the exit
-code are only tested.
+saved, and gives 4 in place of 1 exactly when the rollout is halted. Handing it what the worker last
+knew, turning the headings into text and passing on the exit code are only tested.
 
 The compiler also checks that the network is used only to list bikes, to send such a chunk and to
 send such an order.
@@ -140,7 +209,7 @@ The tests run the whole program against a simulated city, with generated rides, 
 messages, crashes and disk faults. Some of its stations stray from the protocol: they list stale or
 unreadable reports or reset locks, answer about the wrong bike, refuse or ignore requests, or are too
 slow. `test/city.sh` runs the built program against the demo's city, and `slow/large_city.sh` does so
-with 10,000 bikes at 500 stations.
+with 10,000 bikes at 500 stations. `test/rollout.sh` and `slow/large_rollout.sh` add a rollout.
 
 Copying can't block a rental because no request holds a bike for it. That's up to the stations to
 honor, and is tested only against the fakes.

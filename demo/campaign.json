@@ -3,6 +3,7 @@
   "time_zone": "Europe/Paris",
   "install_seconds": 120,
   "poll_seconds": 5,
+  "rollout": {"trial": 2, "rides": 1, "at_once": 2, "halt_after": 1},
   "fleet": ["b1", "b2", "b3", "b4"],
   "stations": [
     {
