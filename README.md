@@ -90,7 +90,7 @@ forget every count, and start another trial.
 | in `trial`, with `trial` bikes tried | Too few have been ridden to another station. | Have the updated ones ridden there. Don't carry them, since that would count too. |
 | the same | Too few are left that could be, as the rest have failed or gone. | Raise `trial`, or lower `rides`. |
 | with `at_once` bikes pending | An installation never ended, or a bike left before its result was seen. | Find the bikes, by the log's lines about installing. Dock them, take them out of `fleet`, or raise `at_once`. Holding a bike for repair in the middle of its installation fails it. |
-| the same | A station's orders get no confirmation. | Mend the station. Any change of its revision frees the places, though it may take them again. To prevent that, hold those bikes for repair. |
+| the same | A station's orders get no confirmation. | Mend the station. A change of its revision frees the places, but its bikes can then be ordered again. Making them unavailable frees the places and prevents that. |
 | `halted` | `halt_after` bikes have failed, and repairs don't undo that. | If the software is sound, raise `halt_after`. Other software needs a new state folder. |
 
 ## When a bike is stuck
@@ -158,7 +158,8 @@ if it's never sent. That either undoes just the one order is only tested.
 An order that's chosen in `trial` is sent only after a save that began later, and worked. The histories
 that are saved read back with all their orders. That no other save undoes that one, and so that the
 trial's limit holds across crashes, is only tested. The limits hold in the street only if the stations
-keep to the protocol.
+keep to the protocol. If an order's answer is lost, and a listing with another revision then shows its
+bike as it was before, its place is wrongly freed.
 
 **Unreadable reports.** A listing changes what's known of a bike only through a readable report of it
 whose serial is no lower. It puts only the bikes with readable reports forward for a chunk or an
