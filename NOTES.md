@@ -1,9 +1,12 @@
 # Notes
 
 ## Open questions about the spec
-- **Should a bike that a van moves count as proven?** A report doesn't say how a bike got to its
-  station. So a tried bike that's carried to another one, and is available there, is proven though its
-  lock may never have opened. Telling the two apart would need a new field in the reports.
+- **Should a lost bike give up its place in the trial too?** For now it stays tried, since it may have
+  begun installing, and rule 9 has to hold. So an outage can still stop a trial that's full, until the
+  bike turns up or `trial` is raised.
+- **Has a bike failed if it's first seen installing after it was given up on,** and then comes out
+  without the new software? It wasn't seen installing "while pending", but its reports are to be
+  "judged as before". For now it has failed, so that giving up can't hide bad software.
 
 ## Rules that must always hold
 1. Copying never stops anyone from renting a bike. Only the installation takes a bike out of
@@ -22,6 +25,9 @@
    fleet's bikes begin installing, whatever answers are late or lost, and however often it crashes.
 10. With a `rollout`, no order takes the pending bikes above `at_once`, and none is chosen once
     `halt_after` bikes have failed.
+11. A bike whose believed reports keep coming, less than `lost_after` seconds apart, is never given up
+    on.
+12. Giving up on a bike never changes its entry in the list.
 
 ## Other rules
 - The stations are the last guard of their revisions and their slots, as PROTOCOL.md says.
@@ -68,15 +74,20 @@
 - A bike from outside the fleet counts toward a station's minimum in the same way, and is otherwise
   ignored. That includes one that was taken out of the campaign file between runs.
 - A bike that's taken out of the fleet stops counting for the rollout. What becomes of its orders is
-  still followed, and it counts again if it's put back.
+  still followed, and it counts again if it's put back. It isn't given up on while it's out.
 - A bike that's listed as `the installation failed` has failed even if this worker never ordered it,
   or the state was saved before there were rollouts. Such a state has no tried bikes.
 - For the rollout, a bike is installing if its status says so, whatever software it reports.
 - A 409 frees its bike's place in the trial even if the bike has been reported elsewhere meanwhile.
   A refused order can still be a bike's last order, but a dropped one can't.
 - Every order that's chosen in `trial` has its own save, even if its bike is already tried. It's
-  dropped, with no line in the log, if by the end of that save the campaign is too near its end or more
-  bikes have to be kept for riders. It's still sent if the rollout has halted meanwhile.
+  dropped, with no line in the log, if by the end of that save the campaign is too near its end, more
+  bikes have to be kept for riders or it has been written off. It's still sent if the rollout has halted
+  meanwhile.
+- An order that's written off still frees its bike's place in the trial if it gets a 409, or a later
+  report shows that it never began.
+- Lost bikes are looked for once a second, in every phase. One that's heard of again before that look
+  isn't given up on.
 - The phase is judged after a whole listing. A halt is logged once its save has been tried.
 - A halted run in which every bike is updated exits with 0. A `rollout` of null is refused.
 - The state is saved every 30 seconds and at the end, as well as when a rollout calls for it. Only the
