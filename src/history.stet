@@ -6,6 +6,9 @@ pub type Fate =
   | outstanding  // It may be under way, or may yet begin.
   | over         // It can do nothing more, but it may have been carried out.
   | void         // It never began, and never will.
+  | written_off  // It's like an outstanding one, but the rollout no longer waits for it.
+
+fn Fate.is_unknown(self) -> Bool { self is :outstanding | :written_off }
 
 // The serial is the bike's when the order was chosen.
 pub data PastOrder { station: Text, revision: Text, serial: Int, fate: Fate }
@@ -13,7 +16,7 @@ pub data PastOrder { station: Text, revision: Text, serial: Int, fate: Fate }
 // The revision is that of the listing that the report is in, and is none if it came as an answer.
 fn PastOrder.fate_after(self, station: Str, revision: Str?, report: Report) -> Fate {
   can_still_begin = station == @station and (revision is none or revision == @revision)
-  if @fate is not :outstanding or can_still_begin or report.status is :installing { return @fate }
+  if not @fate.is_unknown() or can_still_begin or report.status is :installing { return @fate }
   if report.serial == @serial { :void } else { :over }
 }
 
@@ -27,6 +30,9 @@ pub data History {
 
 pub fn History.is_tried(self) -> Bool { @orders.any(order => order.fate is not :void) }
 pub fn History.is_pending(self) -> Bool { @orders.any(order => order.fate is :outstanding) }
+
+// The bike is pending, or would be if it hadn't been given up on.
+fn History.is_in_doubt(self) -> Bool { @orders.any(order => order.fate.is_unknown()) }
 
 pub fn History.note_order(edit self, station: Str, revision: Str, serial: Int) {
   claim @is_tried() and @is_pending()
@@ -49,6 +55,18 @@ pub fn History.drop_order(edit self, station: Str) {
   claim every order in old @orders { order.station == station or @orders.has(order) }
 
   _ = @orders.remove(@latest_at(station))
+}
+
+pub fn History.write_off(edit self) {
+  claim not @is_pending()
+
+  // It may have begun installing, so it keeps its place in a trial. Being lost isn't a failure.
+  claim @is_tried() == (old self).is_tried()
+  claim self == History { ..old self, orders: @orders }
+
+  for edit order in @orders {
+    if order.fate is :outstanding { order.fate = :written_off }
+  }
 }
 
 // A station has one order on its way at a time, and that's its latest.
@@ -83,7 +101,7 @@ pub fn History.hear(edit self, station: Str, revision: Str?, report: Report, ima
   // Even then its bike stays tried, unless its serial shows that nothing began.
   claim @is_tried() == any order in old @orders {
     order.fate is :over
-      or (order.fate is :outstanding
+      or (order.fate is :outstanding | :written_off
         and not (ends(order, station, revision, report) and report.serial == order.serial))
   }
 
@@ -97,7 +115,9 @@ pub fn History.hear(edit self, station: Str, revision: Str?, report: Report, ima
 
   // It fails if it's listed so, or comes out of an installation without the new software.
   claim @is_installing
-    == (report.status is :installing and (old @is_installing or (old self).is_pending()))
+    == (report.status is :installing
+      and (old @is_installing
+        or any order in old @orders { order.fate is :outstanding | :written_off }))
   claim @has_failed
     == (old @has_failed
       or report.stage(image) is :workshop(:install_failed)
@@ -106,13 +126,13 @@ pub fn History.hear(edit self, station: Str, revision: Str?, report: Report, ima
   is_updated = report.running == image.id
   if report.stage(image) == :workshop(:install_failed) { @has_failed = true }
   if report.status is :installing {
-    if @is_pending() { @is_installing = true }
+    if @is_in_doubt() { @is_installing = true }
   } else {
     if @is_installing and not is_updated { @has_failed = true }
     @is_installing = false
   }
 
-  if @is_pending() {
+  if @is_in_doubt() {
     for edit order in @orders { order.fate = order.fate_after(station, revision, report) }
     @forget_void_orders()
   }

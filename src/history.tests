@@ -106,3 +106,53 @@ test "an installation that wasn't ordered counts only if its lock says that it f
   history.hear("park", "r2", Report { ..with_old(9), install_failed: true }, new_image)
   expect history.words() == "failed"
 }
+
+test "a bike that's written off stays tried, and only a new order makes it pending" {
+  var history = ordered()
+  history.note_order("quay", "r1", serial: 5)
+  history.write_off()
+  expect history.words() == "tried"
+
+  history.hear("quay", "r1", with_old(5), new_image)
+  expect history.words() == "tried"
+
+  history.note_order("quay", "r1", serial: 5)
+  expect history.words() == "tried pending"
+
+  history.note_refusal("quay")
+  expect history.words() == "tried"
+}
+
+test "a 409 undoes an order that was written off on its way" {
+  var history = ordered()
+  history.write_off()
+  history.note_refusal("quay")
+  expect history.words() == ""
+}
+
+type Serial = Int where 5 <= it <= 7
+type Source = answer | same_listing | later_listing | elsewhere
+data News { source: Source, serial: Serial, status: Status, is_updated: Bool }
+
+fn History.hear_news(edit self, news: News) {
+  News { source, serial, status, is_updated } = news
+  report = if is_updated { with_new(serial, status) } else { with_old(serial, status) }
+  match source {
+    :answer => @hear("quay", none, report, new_image)
+    :same_listing => @hear("quay", "r1", report, new_image)
+    :later_listing => @hear("quay", "r2", report, new_image)
+    :elsewhere => @hear("park", "r1", report, new_image)
+  }
+}
+
+test "writing a bike off changes nothing that its reports show" (first: News?, later: List<News>) {
+  var kept = ordered()
+  if first is some(news) { kept.hear_news(news) }
+  var lost = copy kept
+  lost.write_off()
+  for news in later {
+    kept.hear_news(news)
+    lost.hear_news(news)
+    expect lost.words() == kept.words().replace(" pending", "")
+  }
+}
