@@ -20,6 +20,9 @@ pub type Fleet {
   // When each bike that's held for repair was last heard to be. No request outlives its run, so
   // this isn't saved.
   hold_heard_at: Map<Text, MonotonicTime> = Map(),
+
+  // When each pending bike last had a believed report or an order, if it has had one in this run.
+  pub readonly quiet_since: Map<Text, MonotonicTime> = Map(),
 }
   claim every method { only_moves_on(old @sightings, @sightings) }
   claim identical(@ledger.members, @members)
@@ -92,6 +95,7 @@ pub fn Fleet.hear(edit self, station: Str, report: Report, timing: Timing, revis
       and seen.is_from(station, report, @image)
       and @hold_heard_at.get(report.bike)
         == if report.status is :workshop { timing.heard_at } else { none }
+      and (not @ledger.is_pending(report.bike) or @quiet_since.get(report.bike) == timing.heard_at)
   }
 
   // Such a report may be older than the hold, so like one with a lower serial, it changes nothing.
@@ -106,7 +110,8 @@ pub fn Fleet.hear(edit self, station: Str, report: Report, timing: Timing, revis
   claim every other: Text {
     other == report.bike
       or (@sightings.get(other) == (old @sightings).get(other)
-        and @hold_heard_at.get(other) == (old @hold_heard_at).get(other))
+        and @hold_heard_at.get(other) == (old @hold_heard_at).get(other)
+        and @quiet_since.get(other) == (old @quiet_since).get(other))
   }
 
   if @is_late(station, report, timing.asked_at) { return }
@@ -126,9 +131,12 @@ pub fn Fleet.hear(edit self, station: Str, report: Report, timing: Timing, revis
   if @members.has(report.bike) or @ledger.histories.has(report.bike) {
     @ledger.change(report.bike, past => past.hear(station, revision, report, @image))
   }
+
+  if @ledger.is_pending(report.bike) { @quiet_since[report.bike] = timing.heard_at }
 }
 
-pub fn Fleet.note_order(edit self, order: Order) {
+pub fn Fleet.note_order(edit self, order: Order, now: MonotonicTime) {
+  @quiet_since[order.bike] = now
   serial = @sightings[order.bike].serial
   @ledger.change(order.bike, past => past.note_order(order.station, order.revision, serial))
 }
@@ -139,6 +147,23 @@ pub fn Fleet.note_refusal(edit self, order: Order) {
 
 pub fn Fleet.drop_order(edit self, order: Order) {
   @ledger.change(order.bike, past => past.drop_order(order.station))
+}
+
+// Returns the fleet's pending bikes that have been quiet for this long since the run started.
+pub fn Fleet.lost(
+  self,
+  lost_after: Duration,
+  started_at: MonotonicTime,
+  now: MonotonicTime,
+) -> List<Text> {
+  var found = List<Text>()
+  for bike, past in @ledger.histories {
+    if not past.is_pending() or not @members.has(bike) { continue }
+    since = @quiet_since.get(bike) else started_at
+    if now - since >= lost_after { found.push(bike) }
+  }
+
+  found
 }
 
 // Returns true if the bike's newest report came from this station, and said that it could be

@@ -68,3 +68,35 @@ test "in whatever order reports arrive, the newest decides" (arrivals: List<Seri
   newest = arrivals.max() else return
   expect fleet.stage_at(stations[newest % 3], "b") == :copying(newest)
 }
+
+// In an earlier run, b was ordered at the quay.
+fn with_pending_bike(members: [Text]) -> Fleet {
+  var past = History {}
+  past.note_order("quay", "r1", serial: 5)
+  seen = Sighting { station: "quay", serial: 5, stage: :copied }
+  Fleet.new(new_image, members, Map.of_pairs([("b", seen)]), Map.of_pairs([("b", past)]))
+}
+
+test "only a pending bike of the fleet is lost, and only time in this run counts" {
+  start = Clock.monotonic() + 1h
+  fleet = with_pending_bike(["a", "b"])
+  expect fleet.lost(10s, start, start + 9999ms).is_empty()
+  expect fleet.lost(10s, start, start + 10s) == ["b"]
+  expect with_pending_bike(["a"]).lost(10s, start, start + 24h).is_empty()
+}
+
+test "only a believed report of that bike puts off its being lost" {
+  (station, report, lost_at) = each<(Str, Report, Duration)>(
+    ("quay", holding("b", 10, serial: 5), 14s),
+    ("park", holding("b", 10, serial: 6, status: :installing), 14s),
+    ("quay", holding("b", 10, serial: 4), 10s),
+    ("park", holding("b", 10, serial: 5), 10s),
+    ("quay", holding("a", 10, serial: 5), 10s),
+  )
+
+  start = Clock.monotonic()
+  var fleet = with_pending_bike(["a", "b"])
+  fleet.hear(station, report, Timing { asked_at: start + 1s, heard_at: start + 4s }, "r1")
+  expect fleet.lost(10s, start, start + lost_at - 1ms).is_empty()
+  expect fleet.lost(10s, start, start + lost_at) == ["b"]
+}

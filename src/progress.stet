@@ -177,9 +177,11 @@ fn Progress.choose_install(
       and installs.available_in(listing, station.id, old @bikes) - 1 - for_riders >= station.minimum
   }
 
-  // Its bike is tried and pending from this moment.
+  // Its bike is tried and pending from this moment, and any earlier silence no longer counts.
   claim if result is some(order) {
-    @bikes.ledger.is_tried(order.bike) and @bikes.ledger.is_pending(order.bike)
+    @bikes.ledger.is_tried(order.bike)
+      and @bikes.ledger.is_pending(order.bike)
+      and @bikes.quiet_since.get(order.bike) == now
   }
 
   // None is chosen once enough bikes have failed.
@@ -191,7 +193,7 @@ fn Progress.choose_install(
   claim result == installs.choose(station, listing, for_riders, old @bikes, @limits, earlier, now)
 
   order = try installs.choose(station, listing, for_riders, @bikes, @limits, earlier, now)
-  @bikes.note_order(order)
+  @bikes.note_order(order, now)
   order
 }
 
