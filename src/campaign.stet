@@ -42,15 +42,19 @@ pub type ZoneName = Text
 pub type InstallSeconds = Int where 1 <= it <= 3600
 
 pub type Limit = Int where it >= 1
+pub type QuietSeconds = Int where 1 <= it <= 86_400
 
 pub data Rollout {
   trial: Limit,       // How many bikes may be tried until enough are proven.
   rides: Limit,       // How many proven bikes are enough.
   at_once: Limit,     // How many may be pending, across all stations.
   halt_after: Limit,  // How many failed bikes stop all orders.
+
+  // How long a pending bike may be quiet before it's given up on.
+  lost_after: QuietSeconds? = none,
 } where rides <= trial, "rides must be at most trial"
 
-pub Rollout is Json
+pub Rollout is Json { null_is_none = false }
 
 pub data Campaign {
   ends_at: Moment,

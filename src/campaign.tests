@@ -80,3 +80,11 @@ test "a rollout has four whole numbers of at least 1, and no more rides than bik
     expect json.decode_strict<Campaign>(text) fails json.Error { .. }
   }
 }
+
+test "a bike can be lost after as little as a second, or as much as a day" {
+  seconds = each(1, 86_400)
+  text = """
+    \{"trial": 1, "rides": 1, "at_once": 1, "halt_after": 1, "lost_after": {seconds}}
+    """
+  expect json.decode_strict<Rollout>(text).lost_after == seconds
+}

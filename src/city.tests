@@ -39,6 +39,9 @@ pub data Exchange { station: Text, at: Moment, call: Call }
 // reason.
 pub type Mishap = overtaken | refused | failed
 
+// A station that's out answers 503 to everything, or doesn't answer at all.
+pub type Outage = unavailable | silent
+
 // The ways to spoil a report, each of which gives one field some JSON that it can't have.
 pub table Flaw | field: Str       | value: Str {
   charging     | "status"         | `"charging"`
@@ -86,6 +89,8 @@ pub shared type City {
   stubborn: Set<Text> = Set(),
   // The stations that can't be listed, though they'd still take chunks and orders.
   unlistable: Set<Text> = Set(),
+  // The stations that are out from the moment that they've begun installing a certain bike.
+  outages: Map<Text, (Text, Outage)> = Map(),
   // The old reports that each station goes on listing, whatever has become of their bikes.
   stuck: Map<Text, List<Report>> = Map(),
   // The bikes whose reports in a listing can't be read.
@@ -147,15 +152,26 @@ pub fn City.set_listable(edit self, station: Str, is_listable: Bool) {
   if is_listable { @unlistable.swap_remove(station) } else { @unlistable.add(station) }
 }
 
+pub fn City.plan_outage(edit self, station: Str, after_bike: Str, outage: Outage) {
+  @outages[station] = (after_bike, outage)
+}
+
+pub fn City.end_outage(edit self, station: Str) { @outages.swap_remove(station) }
+
+fn City.outage_at(self, station: Str) -> Outage? {
+  (bike, outage) = try @outages.get(station)
+  if @installations.any(order => order.bike == bike) { outage } else { none }
+}
+
 // From now on, the bike's station lists it as it is at this moment.
 pub fn City.stick_in_listing(edit self, id: Str) {
   bike = @bikes[id]
   @stuck.get_or_insert(bike.station else panic("it's docked"), []).push(bike.report)
 }
 
-// From now on, this station lists the bike too, as it is at this moment.
-pub fn City.list_also_at(edit self, id: Str, station: Str) {
-  @stuck.get_or_insert(station, []).push(@bikes[id].report)
+// From now on, this station lists this report too.
+pub fn City.list_also_at(edit self, report: Report, station: Str) {
+  @stuck.get_or_insert(station, []).push(report)
 }
 
 // Leaves the lock with this many chunks of the new software.
@@ -344,6 +360,10 @@ pub City is Peers {
 
     @finish_transfers(request.at)
     @finish_installations(request.at)
+    if @outage_at(request.route[2]) is some(outage) {
+      return FakeResponse { status: 503, delay_ms: if outage is :silent { 1h.ms() } else { 0 } }
+    }
+
     response = match request.route {
       ["GET", "stations", station] => @list(station, request.at)
       ["PUT", "stations", station, "bikes", bike, "images", image, "chunks", digits] => {

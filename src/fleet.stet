@@ -166,6 +166,13 @@ pub fn Fleet.lost(
   found
 }
 
+// Returns the station of the bike's last order.
+pub fn Fleet.give_up(edit self, bike: Str) -> Text {
+  latest = @ledger.histories[bike].orders.last() else panic("a pending bike has an order")
+  @ledger.change(bike, past => past.write_off())
+  latest.station
+}
+
 // Returns true if the bike's newest report came from this station, and said that it could be
 // rented.
 pub fn Fleet.is_available_at(self, station: Str, bike: Str) -> Bool {

@@ -10,7 +10,7 @@ import server/scenarios {
   wait, wait_for, write_file,
 }
 import ./campaign { Rollout, Station }
-import ./city { City, Flaw, Mishap }
+import ./city { City, Flaw, Mishap, Outage }
 import ./reports { Report }
 
 with scenarios, Peers = City.new()
@@ -1112,8 +1112,9 @@ fn write_rollout(
   rides: Int = 1,
   at_once: Int = 1,
   halt_after: Int = 1,
+  lost_after: campaign.QuietSeconds? = none,
 ) {
-  write_quick_campaign(fleet, limits: Rollout { trial, rides, at_once, halt_after })
+  write_quick_campaign(fleet, limits: Rollout { trial, rides, at_once, halt_after, lost_after })
 }
 
 fn add_ready(bikes: [Text], station: Str) {
@@ -1245,7 +1246,7 @@ test "nothing is proved by an untried bike, one in the workshop or a report that
     ride("b5", "quay")
     ride("b1", "park")
     Peers.set_status("b1", :workshop)
-    Peers.list_also_at("b2", "park")
+    Peers.list_also_at(Peers.bikes["b2"].report, "park")
 
     expect_ending(finish(worker), 1, "trial, 2 tried, 0 pending, 0 proven, 0 failed")
     expect ordered() == ["b1", "b2"]
@@ -1529,6 +1530,196 @@ test "whatever fails, a trial installs no more bikes than it may, and the next r
     write_rollout(fleet, trial: 2, at_once: 2)
     expect_ending(run_command(arguments), 1, "trial, 2 tried, 0 pending, 0 proven, 0 failed")
     expect Peers.installations.size == 2
+  })
+}
+
+// ## Lost bikes
+
+const three_bikes: List<Text> = ["b1", "b2", "b3"]
+const giving_up = `quay: giving up on "b2"`
+
+// In an earlier run, b1 was updated at the quay and ridden to the park. Now b2 is ready at the
+// quay.
+fn with_open_rollout(scene: fn()) {
+  with_quick_city(() => {
+    add_ready(["b1"], "quay")
+    write_rollout(three_bikes)
+    worker = start_command(arguments)
+    wait(3s)
+    ride("b1", "park")
+    expect_ending(finish(worker), 1, "open, 1 tried, 0 pending, 1 proven, 0 failed")
+    add_ready(["b2"], "quay")
+    scene()
+  })
+}
+
+// Starts a run that orders b2 at once, and returns when b3 docks at the park 3 seconds later.
+fn start_until_b3_docks(lost_after: campaign.QuietSeconds?) -> HostProcess {
+  write_rollout(three_bikes, lost_after: lost_after)
+  worker = start_command(arguments)
+  wait(3s)
+  add_ready(["b3"], "park")
+  worker
+}
+
+fn expect_b2_lost_in_time(worker: HostProcess, quiet_since: Moment) {
+  wait(quiet_since + 9999ms - Clock.now())
+  expect not worker.stderr().contains("giving up") and ordered() == ["b1", "b2"]
+  wait(2s)
+  expect lines_with(worker.stderr(), "giving up") == [giving_up]
+}
+
+const list_with_b2_lost = """
+  updated (2)
+    b1
+    b3
+  partial (1)
+    b2: installing, but not known to have finished, last at quay
+  unseen (0)
+  workshop (0)
+  rollout: open, 3 tried, 0 pending, 1 proven, 0 failed
+
+  """
+
+test "the rollout goes on without a quiet bike, even if an old report of it keeps coming" {
+  outage = each(Outage.all)
+  has_old_report = each(false, true)
+  with_open_rollout(() => {
+    Peers.plan_outage("quay", "b2", outage)
+    if has_old_report {
+      Peers.list_also_at(Report { ..Peers.bikes["b2"].report, serial: 1 }, "park")
+    }
+
+    worker = start_until_b3_docks(lost_after: 10)
+    expect_b2_lost_in_time(worker, Peers.installations[1].at)
+
+    run = finish(worker)
+    expect run.exit_code == 1 and run.stdout == list_with_b2_lost
+    expect run.stderr.count("giving up") == 1
+    expect run.stderr.lines().last() == `park: "b3" is installing`
+  })
+}
+
+test "with no lost_after a quiet bike keeps its place, and a later run with one waits afresh" {
+  with_open_rollout(() => {
+    Peers.plan_outage("quay", "b2", :unavailable)
+    first = finish(start_until_b3_docks(lost_after: none))
+    expect_ending(first, 1, "open, 2 tried, 1 pending, 1 proven, 0 failed")
+    expect not first.stderr.contains("giving up") and ordered() == ["b1", "b2"]
+
+    write_rollout(three_bikes, lost_after: 10)
+    worker = start_command(arguments)
+    expect_b2_lost_in_time(worker, Clock.now())
+    second = finish(worker)
+    expect second.stderr.starts_with("rollout: open, 2 tried, 1 pending, 1 proven, 0 failed\n")
+    expect second.exit_code == 1 and second.stdout == list_with_b2_lost
+  })
+}
+
+test "a lost_after that isn't a whole number from 1 to 86,400 is refused" {
+  value = each("0", "-1", "86401", "1.5", "null", `"10"`)
+  with_quick_city(() => {
+    add_ready(["b1"], "quay")
+    write_rollout(["b1"], lost_after: 10)
+    plan = read_file("campaign.json") else panic("it was just written")
+    write_file("campaign.json", plan.replace(`"lost_after":10`, `"lost_after":` + value))
+    expect_refusal(arguments, "lost_after")
+    expect Peers.history.is_empty()
+  })
+}
+
+test "a bike that's still listed isn't given up on, however long it takes to install" {
+  with_open_rollout(() => {
+    Peers.make_hang("b2")
+    run = finish(start_until_b3_docks(lost_after: 10))
+    expect_ending(run, 1, "open, 2 tried, 1 pending, 1 proven, 0 failed")
+    expect not run.stderr.contains("giving up") and ordered() == ["b1", "b2"]
+  })
+}
+
+test "a lost bike that turns up is updated or has failed, as its report says" {
+  (is_updated, exit_code, standing) = each(
+    (true, 0, "open, 3 tried, 0 pending, 1 proven, 0 failed"),
+    (false, 4, "halted, 3 tried, 0 pending, 1 proven, 1 failed"),
+  )
+
+  with_open_rollout(() => {
+    Peers.plan_outage("quay", "b2", :unavailable)
+    worker = start_until_b3_docks(lost_after: 10)
+    wait(22s)
+    if not is_updated {
+      Peers.set_report(Report { ..Peers.bikes["b2"].report, running: "old" })
+    }
+
+    Peers.end_outage("quay")
+
+    run = finish(worker)
+    expect_ending(run, exit_code, standing)
+    expect lines_with(run.stderr, "giving up") == [giving_up] and ordered() == three_bikes
+  })
+}
+
+test "that a bike was given up on is kept by the last save, or by an earlier one before a crash" {
+  is_killed = each(false, true)
+  with_open_rollout(() => {
+    Peers.plan_outage("quay", "b2", :unavailable)
+    worker = start_until_b3_docks(lost_after: 10)
+    wait(28s)
+    if is_killed { crash(worker) } else { _ = finish(worker) }
+
+    write_rollout(three_bikes)
+    run = run_command(arguments)
+    expect run.stderr.starts_with("rollout: open, 3 tried, 0 pending, 1 proven, 0 failed\n")
+    expect run.stdout == list_with_b2_lost and not run.stderr.contains("giving up")
+  })
+}
+
+test "a bike is given up on in time even if no station answers" {
+  with_open_rollout(() => {
+    Peers.plan_outage("quay", "b2", :silent)
+    worker = start_until_b3_docks(lost_after: 10)
+    set_peer("gateway", :stall)
+    expect_b2_lost_in_time(worker, Peers.installations[1].at)
+    expect_ending(finish(worker), 1, "open, 2 tried, 0 pending, 1 proven, 0 failed")
+  })
+}
+
+test "a lost bike keeps its place in the trial" {
+  with_quick_city(() => {
+    add_ready(["b2"], "quay")
+    Peers.plan_outage("quay", "b2", :unavailable)
+    run = finish(start_until_b3_docks(lost_after: 10))
+    expect_ending(run, 1, "trial, 1 tried, 0 pending, 0 proven, 0 failed")
+    expect lines_with(run.stderr, "giving up") == [giving_up] and ordered() == ["b2"]
+  })
+}
+
+test "a bike that's ordered again can be lost again, and is logged at its last order's station" {
+  with_open_rollout(() => {
+    for stop in Stop.all {
+      set_peer_behavior("gateway", Behavior {
+        path: "/stations/{stop.id}/bikes",
+        response: :status(504),
+      })
+    }
+
+    write_rollout(three_bikes, lost_after: 10)
+    worker = start_command(arguments)
+    wait(1s)
+    expect Peers.rent("b2")
+    wait(15s)
+    Peers.dock("b2", "park")
+    wait(1500ms)
+
+    // Its last report comes from the quay, and doesn't end the park's order.
+    ride("b2", "quay")
+    Peers.set_status("b2", :installing)
+    wait(2s)
+    Peers.take_away("b2")
+
+    run = finish(worker)
+    expect_ending(run, 1, "open, 2 tried, 0 pending, 1 proven, 0 failed")
+    expect lines_with(run.stderr, "giving up") == [giving_up, `park: giving up on "b2"`]
   })
 }
 

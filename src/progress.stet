@@ -50,6 +50,7 @@ pub shared port Shared = Progress {
   choose_install,
   note_refusal,
   drop_order,
+  give_up_on_lost,
   note_save,
   note_failed_save,
   standing,
@@ -199,6 +200,19 @@ fn Progress.choose_install(
 
 fn Progress.note_refusal(edit self, order: Order) { @bikes.note_refusal(order) }
 fn Progress.drop_order(edit self, order: Order) { @bikes.drop_order(order) }
+
+// Finds the lost bikes and gives up on them in one step, so that no report can come in between.
+// Returns the station of each one's last order.
+fn Progress.give_up_on_lost(
+  edit self,
+  started_at: MonotonicTime,
+  now: MonotonicTime,
+) -> Map<Text, Text> {
+  seconds = @limits?.lost_after else return Map()
+  var stations = Map<Text, Text>()
+  for bike in @bikes.lost(1s * seconds, started_at, now) { stations[bike] = @bikes.give_up(bike) }
+  stations
+}
 
 fn Progress.note_save(edit self) { @has_failed_to_save = false }
 

@@ -49,6 +49,7 @@ pub fn Worker.run(self, take bikes: Fleet) -> Fleet {
         () => {
           _ = tasks.all(
             () => @keep_saving(),
+            () => @watch_for_lost(),
             () => tasks.each_index(@plan.stations.size, at => @serve(@plan.stations[at])),
           )
         },
@@ -88,6 +89,17 @@ fn Worker.try_save(self) {
 
 fn Worker.keep_saving(self) {
   while tasks.sleep(save_every) is :woke { @try_save() }
+}
+
+// This has a task of its own, so that neither a silent station nor a slow disk can hold it up.
+fn Worker.watch_for_lost(self) {
+  if @plan.rollout?.lost_after is none { return }
+  started_at = Clock.monotonic()
+  while tasks.sleep(1s) is :woke {
+    for bike, station in Shared.give_up_on_lost(started_at, Clock.monotonic()) {
+      log(station, "giving up on {quoted_line(bike)}")
+    }
+  }
 }
 
 // Call this after hearing any report.
