@@ -69,6 +69,11 @@ pub fn History.write_off(edit self) {
   }
 }
 
+// Returns true if the order that's on its way to this station has been written off.
+pub fn History.is_written_off_at(self, station: Str) -> Bool {
+  @orders[@latest_at(station)].fate is :written_off
+}
+
 // A station has one order on its way at a time, and that's its latest.
 fn History.latest_at(self, station: Str) -> Int {
   @orders.find_last_where(order => order.station == station)

@@ -1723,6 +1723,24 @@ test "a bike that's ordered again can be lost again, and is logged at its last o
   })
 }
 
+test "an order that's written off during its save isn't sent, since its place may be taken" {
+  with_quick_city(() => {
+    write_rollout(["b1", "b2"], trial: 2, lost_after: 2)
+    for bike in ["b1", "b2"] { Peers.make_hang(bike) }
+    worker = start_command(arguments)
+    wait(500ms)
+    set_disk_fault(:slow(4s))
+    add_ready(["b2"], "quay")
+    wait(3s)
+    set_disk_fault(:ok)
+    add_ready(["b1"], "park")
+
+    run = finish(worker)
+    expect lines_with(run.stderr, "giving up") == [giving_up] and ordered() == ["b1"]
+    expect_ending(run, 1, "trial, 1 tried, 1 pending, 0 proven, 0 failed")
+  })
+}
+
 // ## Starting
 
 fn expect_refusal(command: Str, message: Str) {

@@ -51,6 +51,7 @@ pub shared port Shared = Progress {
   note_refusal,
   drop_order,
   give_up_on_lost,
+  is_written_off,
   note_save,
   note_failed_save,
   standing,
@@ -212,6 +213,10 @@ fn Progress.give_up_on_lost(
   var stations = Map<Text, Text>()
   for bike in @bikes.lost(1s * seconds, started_at, now) { stations[bike] = @bikes.give_up(bike) }
   stations
+}
+
+fn Progress.is_written_off(self, order: Order) -> Bool {
+  @bikes.ledger.histories[order.bike].is_written_off_at(order.station)
 }
 
 fn Progress.note_save(edit self) { @has_failed_to_save = false }

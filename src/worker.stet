@@ -254,7 +254,8 @@ fn Worker.try_install(self, station: Station, listing: Listing, edit earlier: At
   for_riders = demand.bikes_for_riders(@plan, @local, station, Clock.now()) else return false
   order = Shared.choose_install(station, listing, for_riders, earlier, Clock.monotonic())
     else return false
-  if order.is_for_trial and not (@save_for_order() and @is_still_timely(station, for_riders)) {
+  if order.is_for_trial
+      and not (@save_for_order() and @is_still_timely(order, station, for_riders)) {
     Shared.drop_order(order)
     return false
   }
@@ -300,10 +301,12 @@ fn Worker.save_for_order(self) -> Bool {
   true
 }
 
-// A slow save can take an order into a busier hour, or too near the campaign's end.
-fn Worker.is_still_timely(self, station: Station, for_riders: Size) -> Bool {
+// A slow save can take an order into a busier hour, or too near the campaign's end. It can also
+// outlast `lost_after`, and then another bike may have the order's place.
+fn Worker.is_still_timely(self, order: Order, station: Station, for_riders: Size) -> Bool {
   demand.bikes_for_riders(@plan, @local, station, Clock.now()) is some(needed)
     and needed <= for_riders
+    and not Shared.is_written_off(order)
 }
 
 fn since(asked_at: MonotonicTime) -> Timing { Timing { asked_at, heard_at: Clock.monotonic() } }
