@@ -3,7 +3,7 @@
 import ./firmware { Image }
 import ./history { History }
 import ./installs { Order }
-import ./ledger { Ledger }
+import ./ledger { Ledger, Tally }
 import ./reports { Report, Stage, Timing }
 
 // A bike's location is the station where it last docked, though it may since have been ridden off.
@@ -156,6 +156,13 @@ pub fn Fleet.lost(
   started_at: MonotonicTime,
   now: MonotonicTime,
 ) -> List<Text> {
+  claim every bike: Text {
+    result.has(bike)
+      == (@members.has(bike)
+        and @ledger.is_pending(bike)
+        and now - (@quiet_since.get(bike) else started_at) >= lost_after)
+  }
+
   var found = List<Text>()
   for bike, past in @ledger.histories {
     if not past.is_pending() or not @members.has(bike) { continue }
@@ -168,6 +175,9 @@ pub fn Fleet.lost(
 
 // Returns the station of the bike's last order.
 pub fn Fleet.give_up(edit self, bike: Str) -> Text {
+  claim @ledger.tally == Tally { ..old @ledger.tally, pending: @ledger.tally.pending }
+  claim @ledger.tally.pending <= old @ledger.tally.pending
+
   latest = @ledger.histories[bike].orders.last() else panic("a pending bike has an order")
   @ledger.change(bike, past => past.write_off())
   latest.station

@@ -209,6 +209,34 @@ fn Progress.give_up_on_lost(
   started_at: MonotonicTime,
   now: MonotonicTime,
 ) -> Map<Text, Text> {
+  // A bike is given up on exactly when it's in the fleet, is pending and has been quiet for so
+  // long.
+  claim every bike: Text {
+    result.has(bike)
+      == (@limits?.lost_after is some(limit)
+        and @bikes.members.has(bike)
+        and (old @bikes).ledger.is_pending(bike)
+        and now - ((old @bikes).quiet_since.get(bike) else started_at) >= 1s * limit)
+  }
+
+  // It's then no longer pending, and no other bike is touched.
+  claim every bike: Text {
+    if result.has(bike) {
+      not @bikes.ledger.is_pending(bike)
+    } else {
+      @bikes.ledger.histories.get(bike) == (old @bikes).ledger.histories.get(bike)
+    }
+  }
+
+  // Being lost isn't a failure or a proof, and frees no place in a trial.
+  claim @bikes.ledger.tally
+    == Tally { ..(old @bikes).ledger.tally, pending: @bikes.ledger.tally.pending }
+
+  // Nothing changes that the list's entries are made from.
+  claim identical(@bikes.sightings, old @bikes.sightings)
+    and identical(@bikes.members, old @bikes.members)
+    and @bikes.image == old @bikes.image
+
   seconds = @limits?.lost_after else return Map()
   var stations = Map<Text, Text>()
   for bike in @bikes.lost(1s * seconds, started_at, now) { stations[bike] = @bikes.give_up(bike) }
