@@ -1460,6 +1460,7 @@ test "a halt is saved at once, whether a listing or an answer brings it" {
 // This goes by what happened in the street, and not by what the worker counted.
 test "whatever is ridden, late, lost or killed, a rollout keeps its limits" (seed: u64) {
   set_time_limit(120s)
+  lost_after = each<campaign.QuietSeconds?>(none, 1)
   with_quick_city(() => {
     var dice = random.new(seed)
     fleet = List.filled_by(8, at => "b{at}")
@@ -1474,6 +1475,7 @@ test "whatever is ridden, late, lost or killed, a rollout keeps its limits" (see
       rides: 1 + dice.below(trial),
       at_once: 1 + dice.below(3),
       halt_after: 1 + dice.below(3),
+      lost_after,
     }
 
     stop_by: unix.SignalKind = if dice.below(2) == 0 { :kill } else { :term }
@@ -1506,8 +1508,8 @@ test "whatever is ridden, late, lost or killed, a rollout keeps its limits" (see
 
     if halt is some(since) { expect since.outgoing_calls("POST").is_empty() }
 
-    // A crash can lose the orders of an open rollout.
-    if stop_by is :term or ridden.size < limits.rides {
+    // A crash can lose the orders of an open rollout, and a lost bike may still be installing.
+    if lost_after is none and (stop_by is :term or ridden.size < limits.rides) {
       begun = Peers.installations.map(order => order.at)
       expect begun.all(at => begun.count(other => other <= at < other + 1s) <= limits.at_once)
     }
@@ -1738,6 +1740,57 @@ test "an order that's written off during its save isn't sent, since its place ma
     run = finish(worker)
     expect lines_with(run.stderr, "giving up") == [giving_up] and ordered() == ["b1"]
     expect_ending(run, 1, "trial, 1 tried, 1 pending, 0 proven, 0 failed")
+  })
+}
+
+// Returns the longest that the bike has gone without a readable report, since its first.
+fn longest_silence(bike: Str) -> Duration {
+  listings = Peers.history.filter(exchange => {
+    exchange.call is :listing(look) and look.readable.any(report => report.bike == bike)
+  })
+
+  times = listings.map(exchange => exchange.at) + [Clock.now()]
+  List.filled_by(listings.size, at => times[at + 1] - times[at]).max() else panic("it was listed")
+}
+
+test "whatever keeps a bike quiet, it's given up on once, and only after a long enough gap" (
+  seed: u64,
+) {
+  set_time_limit(120s)
+  with_quick_city(() => {
+    var dice = random.new(seed)
+    fleet: List<Text> = ["b1", "b2", "b3", "b4"]
+    for at, bike in fleet {
+      add_ready([bike], Stop.all[at % 2].id)
+      Peers.make_hang(bike)
+    }
+
+    seconds = 2 + dice.below(12)
+    write_rollout(fleet, trial: 4, at_once: 4, lost_after: seconds)
+    worker = start_command(arguments)
+    wait(500ms)
+    for _ in 0..50 {
+      is_troubled = dice.below(5) == 0
+      if dice.below(3) == 0 {
+        Peers.set_listable(Stop.all[dice.below(2)].id, not is_troubled)
+      } else {
+        Peers.set_flaw(fleet[dice.below(4)], if is_troubled { Flaw.charging } else { none })
+      }
+
+      wait(700ms)
+      for bike in fleet {
+        silence = longest_silence(bike)
+        lines = worker.stderr().count("giving up on \"{bike}\"")
+        if silence < 1s * seconds { expect lines == 0 }
+        if silence >= 1s * seconds + 2s { expect lines == 1 }
+      }
+    }
+
+    entries = List.filled_by(4, at => {
+      "  {fleet[at]}: installing, but not known to have finished, last at {Stop.all[at % 2].id}"
+    })
+
+    expect lines_with(finish(worker).stdout, "  b") == entries
   })
 }
 
