@@ -52,16 +52,30 @@ Copying and watching go on throughout.
 
 | A bike is | When |
 |-|-|
-| pending | From when an order is chosen for it, until each of its orders has got a 409, or it's reported as not installing, by another station or in a listing with another revision. |
+| pending | From when an order is chosen for it, until it's given up on, each of its orders has got a 409, or it's reported as not installing, by another station or in a listing with another revision. |
 | tried | From the same moment and for good, unless each order got a 409, or such a report showed its serial unchanged. |
 | proven | For good, once it's tried, and is reported available with the new software at another station than that of its last order. |
-| failed | For good, once it would be listed as `the installation failed`, or it's seen installing while pending and comes out without the new software. |
+| failed | For good, once it would be listed as `the installation failed`, or it's seen installing while pending (or given up on) and comes out without the new software. |
 
 Only the fleet's bikes count. All this is kept in the state folder, even by a run with no `rollout`.
 The phase is `halted` if `halt_after` bikes have failed, or else `open` if `rides` are proven, or else
 `trial`. It's logged at the start and whenever it changes, and is the list's last line:
 
     rollout: open, 40 tried, 2 pending, 7 proven, 1 failed
+
+### Giving up on a quiet bike
+A station's outage can leave its bikes pending, and so hold up the whole city. To prevent that, add
+`"lost_after": 600` to `rollout`, in whole seconds from 1 to 86,400. A pending bike is lost once that
+long has passed in this run with no believed report of it, and no order chosen for it. Within 2 seconds
+the worker writes off its orders and logs `quay: giving up on "b2"`, with the station of its last order.
+Without `lost_after`, no bike is given up on.
+
+A lost bike is no longer pending, and only a new order makes it so again. It hasn't failed, it's still
+tried, and its entry in the list stays as it was. If it turns up, its reports are judged as before.
+
+**A lost bike may still be installing,** so more than `at_once` can be out of service, and software
+that silences its locks doesn't halt the rollout. Choose a time well above `install_seconds`, and above
+`poll_seconds` plus the 20 seconds that an order and a listing can take.
 
 ### What a crash can lose
 In `trial`, each order is saved before it's sent. If that fails, the order is dropped, and
@@ -78,6 +92,7 @@ at the end. A crash loses what happened since the last save that worked:
   bike is still reported as failed. It may not be if the bike has been held, repaired or taken away.
 - **That a bike was seen installing.** If it has come out without the new software by the restart, it
   too fails only if its lock says so.
+- **That a bike was given up on.** It's pending again, and its `lost_after` starts afresh.
 
 An order that was saved and never sent keeps its place, like one that got no answer.
 
@@ -88,8 +103,9 @@ forget every count, and start another trial.
 | It's stuck | Because | What to do |
 |-|-|-|
 | in `trial`, with `trial` bikes tried | Too few have been ridden to another station. | Have the updated ones ridden there. Don't carry them, since that would count too. |
-| the same | Too few are left that could be, as the rest have failed or gone. | Raise `trial`, or lower `rides`. |
-| with `at_once` bikes pending | An installation never ended, or a bike left before its result was seen. | Find the bikes, by the log's lines about installing. Dock them, take them out of `fleet`, or raise `at_once`. Holding a bike for repair in the middle of its installation fails it. |
+| the same | Too few are left that could be, as the rest have failed or gone. | Raise `trial`, or lower `rides`. `lost_after` frees no place in a trial. |
+| with `at_once` bikes pending | A station went silent, or a bike left before its result was seen. | Set or lower `lost_after`. Or find the bikes, by the log's lines about installing, and dock them at a station that answers. |
+| the same | An installation never ended, and its bike is still listed, so `lost_after` doesn't apply. | Take the bike out of `fleet`, or raise `at_once`. Holding a bike for repair in the middle of its installation fails it. |
 | the same | A station's orders get no confirmation. | Mend the station. A change of its revision frees the places, but its bikes can then be ordered again. Making them unavailable frees the places and prevents that. |
 | `halted` | `halt_after` bikes have failed, and repairs don't undo that. | If the software is sound, raise `halt_after`. Other software needs a new state folder. |
 
@@ -161,6 +177,14 @@ trial's limit holds across crashes, is only tested. The limits hold in the stree
 keep to the protocol. If an order's answer is lost, and a listing with another revision then shows its
 bike as it was before, its place is wrongly freed.
 
+**Lost bikes.** When the worker looks for lost bikes, it gives up on exactly those of the fleet that are
+pending and have been quiet for `lost_after`, and on none without that field. A pending bike's quiet
+starts again at each believed report and each order that's chosen, and not at a late report or another
+bike's. Giving up leaves a bike not pending, and changes no other bike, none of the other three counts
+and nothing that the list's entries are made from. No report makes it pending again. Passing on the
+right times, looking every second, the line in the log, and not sending an order that was written off
+during its save are only tested.
+
 **Unreadable reports.** A listing changes what's known of a bike only through a readable report of it
 whose serial is no lower. It puts only the bikes with readable reports forward for a chunk or an
 order. Telling the readable reports from the others is only tested.
@@ -208,9 +232,10 @@ log.
 
 The tests run the whole program against a simulated city, with generated rides, late and lost
 messages, crashes and disk faults. Some of its stations stray from the protocol: they list stale or
-unreadable reports or reset locks, answer about the wrong bike, refuse or ignore requests, or are too
-slow. `test/city.sh` runs the built program against the demo's city, and `slow/large_city.sh` does so
-with 10,000 bikes at 500 stations. `test/rollout.sh` and `slow/large_rollout.sh` add a rollout.
+unreadable reports or reset locks, answer about the wrong bike, refuse or ignore requests, go silent,
+or are too slow. `test/city.sh` runs the built program against the demo's city, and
+`slow/large_city.sh` does so with 10,000 bikes at 500 stations. `test/rollout.sh` and
+`slow/large_rollout.sh` add a rollout.
 
 Copying can't block a rental because no request holds a bike for it. That's up to the stations to
 honor, and is tested only against the fakes.
