@@ -181,9 +181,9 @@ bike as it was before, its place is wrongly freed.
 pending and have been quiet for `lost_after`, and on none without that field. A pending bike's quiet
 starts again at each believed report and each order that's chosen, and not at a late report or another
 bike's. Giving up leaves a bike not pending, and changes no other bike, none of the other three counts
-and nothing that the list's entries are made from. No report makes it pending again. Passing on the
-right times, looking every second, the line in the log, and not sending an order that was written off
-during its save are only tested.
+and nothing that the list's entries are made from. No report that's passed on to its history makes it
+pending again. Passing on the reports and the right times, looking every second, the line in the log,
+and not sending an order that was written off during its save are only tested.
 
 **Unreadable reports.** A listing changes what's known of a bike only through a readable report of it
 whose serial is no lower. It puts only the bikes with readable reports forward for a chunk or an
