@@ -139,13 +139,19 @@ departed bike is believed until that bike's newer report is heard. A rollout sta
 trial, even if it had halted.
 
 ## What's proved
-These are about the worker's decisions, given what the stations reported. Each says where it stops.
+These are about the worker's decisions, given what the stations reported. Each says where it stops,
+and they all share one gap: **reading the stations' answers is only tested.** That includes telling
+which reports can be read, and that only a 409 counts as an order's refusal.
+
+A *setback* is a chunk or an order that came to nothing. Its bike then *rests* at that station for up
+to 5 minutes. A bike is *ready* to install if it's in the fleet, is available, has reported every
+chunk, isn't resting and isn't held back by the rollout.
 
 **The minimum.** An order to install leaves that station's own minimum, plus the bikes kept for its
 riders, in the listing whose revision it names. Only the reports that could be read are counted, and
 not if the bike's newest report is from another station, or says that it can't be rented. The order is
-for an available bike of the fleet that reported every chunk, and such a bike is chosen whenever one
-can be spared, isn't resting and isn't held back by the rollout.
+for an available bike of the fleet that reported every chunk, and one is chosen whenever a ready bike
+can be spared.
 The minimum holds in the street only if the station keeps to the protocol. The worker can't tell if
 a station accepts an order for an old revision, begins one after it has answered, or lists a bike
 that has left and hasn't been heard of since.
@@ -153,23 +159,25 @@ that has left and hasn't been heard of since.
 **Demand.** The bikes kept for riders cover that station's rate, in the campaign's time zone, for the
 hour in which the order is chosen and the one in which the installation may end. No order is chosen
 too late to see its result. An hour in between, and that no more bikes are kept than that needs, are
-only tested.
+only tested. So is dropping a trial's order whose save took it too near the end. Dropping one whose
+save took it into a busier hour is neither proved nor tested.
 
-**Refused orders.** A 409 counts as a setback for a bike that's still listed exactly when the next
-listing has the revision that the order named. A bike with three refusals in a row is never chosen over
-a ready one that has had fewer orders. One with three or more setbacks is never chosen over a ready
-one that has fewer, unless that one is giving way for its refusals. A bike that's resting or held back
-by the rollout isn't ready. Passing each answer and listing on to those counts, and the counts on to
-the choice, is only tested.
+**Refused orders.** If its bike is still there, a 409 is a setback exactly when the next listing has
+the same revision. A bike that's refused three times in a row goes behind any ready one that has had
+fewer orders. Apart from that, a bike with three or more setbacks goes behind any ready one with fewer.
+Passing each answer and listing on to those counts, and the counts on to the choice, is only tested.
 
-**The rollout's limits.** Nothing that the worker hears or chooses takes its count of pending bikes
-above `at_once`, or its count of tried ones above `trial` until `rides` are proven. No order is chosen
-once `halt_after` have failed, and in a run the counts of proven and failed bikes never go down. The
-counts are of the fleet's bikes alone, and a bike is tried and pending as soon as its order is chosen.
-A late report changes none of this. A believed one changes a bike's history as the table above says,
-but passing it on to that history, and noting each order's revision and serial there, are only tested.
-The worker reports a refusal to the history only if the gateway refused that order, and drops one only
-if it's never sent. That either undoes just the one order is only tested.
+**The rollout's limits.** The worker never takes its count of pending bikes above `at_once`, or its
+count of tried ones above `trial` until `rides` are proven. No order is chosen once `halt_after` have
+failed, and in a run the counts of proven and failed bikes never go down. The counts are of the fleet's
+bikes alone, a bike is tried and pending as soon as its order is chosen, and a late report changes none
+of them. Nothing promises that each station gets a turn at a free place.
+
+The counts come from each bike's *history*, which is the worker's record of its orders. A report that's
+passed on to a history is judged as the table in [Trying a few bikes first](#trying-a-few-bikes-first)
+says, and an order is taken back only if it was refused or never sent. Keeping the history right is
+only tested: that each believed report reaches it, that it holds each order's station, revision, serial
+and result, and that just the one order is taken back.
 
 An order that's chosen in `trial` is sent only after a save that began later, and worked. The histories
 that are saved read back with all their orders. That no other save undoes that one, and so that the
@@ -178,29 +186,35 @@ keep to the protocol. If an order's answer is lost, and a listing with another r
 bike as it was before, its place is wrongly freed.
 
 **Lost bikes.** When the worker looks for lost bikes, it gives up on exactly those of the fleet that are
-pending and have been quiet for `lost_after`, and on none without that field. A pending bike's quiet
-starts again at each believed report and each order that's chosen, and not at a late report or another
-bike's. Giving up leaves a bike not pending, and changes no other bike, none of the other three counts
-and nothing that the list's entries are made from. No report that's passed on to its history makes it
-pending again. Passing on the reports and the right times, looking every second, the line in the log,
-and not sending an order that was written off during its save are only tested.
+pending and whose timers have reached `lost_after`, and on none without that field. A pending bike's
+timer starts again at each believed report and each order that's chosen, and not at a late report or
+another bike's. That nothing else disturbs the timer, and so that a bike which keeps reporting is never
+given up on, is only tested.
+
+Giving up leaves a bike not pending, and no report makes it pending again. It changes no entry in the
+list, no other bike's history and none of the other three counts. Passing on the reports and the right
+times, looking every second, the line in the log, judging a bike that turns up as before, and not
+sending an order that was written off during its save are only tested.
 
 **Unreadable reports.** A listing changes what's known of a bike only through a readable report of it
 whose serial is no lower. It puts only the bikes with readable reports forward for a chunk or an
-order. Telling the readable reports from the others is only tested.
+order.
 
 **Resuming.** A chunk is chosen for a bike of the fleet, at the station where it last docked, and its
 number is the count in the bike's newest report. The software is cut with each byte in its place.
 
 **Late messages.** A report from another station changes nothing unless its serial is higher, and
-one with a higher serial is always believed. Two reports with different serials have the same effect
-in either order. With the same serial, a report that was asked for before a hold for repair was
-heard doesn't end that hold, and any other from the same station is believed. Noting when each was
-asked for is only tested. A listing or an answer is taken as coming from the station that was asked,
-and an answer is used only if it's about the bike that was asked about. What's saved reads back with
-the same serials, and a run starts from it. What was heard since the last save is lost in a crash.
-All of this depends on a bike's serial never going down, so a lock that's replaced or reset is
-ignored, and its bike is listed as it was before.
+one with a higher serial is always believed. Two reports with different serials leave a bike's place
+and progress the same in either order. **The rollout's counts can differ:** if the report that a bike is
+installing comes after the one that it came out with its old software, it fails only if its lock says so.
+
+With the same serial, a report that was asked for before a hold for repair was heard doesn't end that
+hold, and any other from the same station is believed. Noting when each was asked for is only tested.
+A listing or an answer is taken as coming from the station that was asked, and an answer is used only
+if it's about the bike that was asked about. What's saved reads back with the same serials, and a run
+starts from it. What was heard since the last save is lost in a crash. All of this depends on a bike's
+serial never going down, so a lock that's replaced or reset is ignored, and its bike is listed as it
+was before.
 
 **Slots.** The chunks that the worker counts as under way at a station never outnumber that
 station's own slots. A free slot goes to the waiting bike with the most chunks, leaving out any
@@ -210,11 +224,15 @@ still doing. An unanswered chunk stays in that count for up to a minute after it
 up on, which is only tested. Beyond that, or just after a restart, only the station's 503 keeps it
 within its slots.
 
-**The list.** Each bike of the fleet is under exactly one heading. A report makes it updated only if
-its lock runs the new software, and puts it on the workshop list exactly when it doesn't and has one
-of the three faults. The last step reports success only if every bike is updated and the state was
-saved, and gives 4 in place of 1 exactly when the rollout is halted. Handing it what the worker last
-knew, turning the headings into text and passing on the exit code are only tested.
+**The list.** Each bike of the fleet is under exactly one heading, by its last believed report. It's
+updated exactly when its lock says that it runs the new software, even if it's still installing.
+Otherwise it's on the workshop list exactly when it has a fault: a hold for repair, a failed
+installation or an impossible chunk count. Naming the right fault, which the rollout's count of
+failures relies on, is only tested.
+
+The last step reports success only if every bike is updated and the state was saved, and gives 4 in
+place of 1 exactly when the rollout is halted. Handing it what the worker last knew, turning the
+headings into text and passing on the exit code are only tested.
 
 The compiler also checks that the network is used only to list bikes, to send such a chunk and to
 send such an order.
