@@ -79,3 +79,76 @@ stop. The tests caught each but the last.
 
 README.md also said that two reports have the same effect in either order. That's proved of a bike's
 place and progress, and is false of the rollout's counts, as the late confirmation above shows.
+
+## 2027-01-08, at e92c44c, a second look
+This looked mostly at copying, listings that are behind, HTTPS and slow disks. Two more bugs were found.
+Everything below was seen in the built program, against a fake gateway, unless it's called simulated.
+
+### Bug: bikes that don't answer their chunks pass the slot to each other, and a sound bike gets none
+**Input.** Quay has one slot and a minimum of 0. It lists d1, d2 and good, in that order, each available
+with old software and 0 of 4 chunks, and nobody rents them. `install_seconds` is 120, `poll_seconds` is
+5, there's no `rollout`, and the campaign lasts 900 seconds. A chunk for d1 or d2 is never answered or
+stored, as if their locks couldn't be reached. Everything else is answered at once.
+
+**The right answer.** good gets a turn and is updated, since its transfer needs under a second. It's as
+close to done as the others, and NOTES.md says that a bike whose chunk comes to nothing rests "while
+others take its turn". With d1 alone, good gets its chunks at 70 seconds.
+
+**What it did.** It sent chunk 0 to d1, d2, d1, d2 and so on, 70 seconds apart, 13 times, and sent good
+nothing. It exited with 1 and `good: 0 of 4 chunks, last at quay`. The log named only d1 and d2.
+
+In a longer campaign, good waited 16 minutes. So it did behind four such bikes at two slots, and it
+waited 15 minutes when the two got 504s. Behind six at one slot, it got nothing in 30 minutes. With the
+tests' simulated city and clock, it waited 50 minutes behind five, and **got no chunk in 12 hours**
+behind six, or behind twelve at two slots.
+
+### Bug: a listing that's behind takes a held bike off the workshop list
+**Input.** Quay has b1, available with 0 of 4 chunks. `poll_seconds` is 5, and the campaign lasts 30
+seconds. The gateway keeps each listing for 8 seconds, which PROTOCOL.md allows ("a listing may be
+behind"). At 0.7 seconds b1 is held for repair, with no change of serial. At 1 second, chunk 0 is
+answered with status `workshop`, and isn't stored. At 4 seconds a mechanic takes b1 away. So the look at
+5 seconds gets the first listing again, with its old revision, and later looks show no bike.
+
+**The right answer.** `b1: held for repair, last at quay`, under `workshop`, and no more chunks, as
+happens when listings aren't behind. The bike was never released, and that listing was made before the
+hold. NOTES.md says that when "either could be the newer, the hold stays". README.md's proof covers only
+a report that was asked for before the hold was heard.
+
+**What it did.** It sent b1 another chunk at 5 seconds, and ended with `workshop (0)`, and with
+`b1: 0 of 4 chunks, last at quay` under `partial`. The log was empty.
+
+### For the owner to decide
+- **Should a bike that failed be able to prove the software?** Every installation failed, with `trial`
+  and `rides` at 1, `at_once` at 20 and `halt_after` at 3. The trial's bike was then updated by hand and
+  docked at park. That opened the rollout, and the other 11 bikes were ordered at once, and all failed.
+- **Should a bike that comes out held for repair count as a success?** Once the rollout was open, seven
+  bikes in a row came out with the new software and status `workshop`, with `halt_after` at 1. The run
+  exited with 0, `updated (8)`, `workshop (0)` and 0 failed, and quay had no bike left to rent.
+- **Should a hold hide `install_failed`?** Orders began but got 504s, and by the next look each bike was
+  reported with both. With `halt_after` at 1, all four of a trial failed, and it ended with 0 failed.
+- **Is it a failure when a lock goes back to its old software?** One that did so 3 seconds after each
+  installation, and dropped its chunks, was installed five times in a minute, with 0 failed.
+- **Should a halt stop the orders that are waiting for their saves?** NOTES.md says that they're still
+  sent. With 60 stations, `trial` and `at_once` at 60, `halt_after` at 1, 1-second installations and
+  0.2-second saves, they went on until 12 seconds, about 11 after the first failure. All 60 failed.
+- **Must an order's answer already have the higher serial?** PROTOCOL.md could say so outright. When the
+  lock raised it 0.3 seconds later, and listings were up to half a second behind, a sound installation
+  was counted as failed, and halted the rollout.
+- **Should a pause of the worker count toward `lost_after`?** Stopped for 12 seconds, with `lost_after`
+  at 10, it gave up on a bike that quay still listed as installing, and ordered another past `at_once`.
+- **Should the last order allow for a slow listing too?** With an order that took 8 seconds and listings
+  that took 7, an updated bike ended as `installing, but not known to have finished`. That keeps to
+  NOTES.md's margin, but README.md says "No order is chosen too late to see its result".
+
+### Also tried, with no bug found
+- HTTPS with 5,000 bikes at 500 stations, also with 1,024 open files. An untrusted certificate, the TLS
+  helper killed during a transfer, and SIGINT and SIGTERM sent to both processes.
+- Chunked and HTTP/1.0 answers, a byte order mark, 100, 202, 307 and 401, connections closed without
+  notice, and an order whose connection dropped, which wasn't repeated. Gateway addresses with a path or
+  a query, and tokens that are empty or end in a newline.
+- 598 time zones, against the hour that Python gives. Thirteen names differed, in Canada, Cuba and
+  Morocco. That's probably Python's older rules (2025b, against 2026f), but it couldn't be confirmed.
+- The campaign and the software replaced during a run, software named `lock` in the state folder, a log
+  on a full disk, a campaign that ends during a slow save, and `install_failed` for other software.
+- 50,000 bikes at 2,000 stations, in 33 seconds, with the same list from the saved state. Software of
+  32 MiB. Memory stayed level over 48,000 looks.
