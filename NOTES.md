@@ -1,12 +1,7 @@
 # Notes
 
 ## Open questions about the spec
-- **Should a lost bike give up its place in the trial too?** For now it stays tried, since it may have
-  begun installing, and rule 9 has to hold. So an outage can still stop a trial that's full, until the
-  bike turns up or `trial` is raised.
-- **Has a bike failed if it's first seen installing after it was given up on,** and then comes out
-  without the new software? It wasn't seen installing "while pending", but its reports are to be
-  "judged as before". For now it has failed, so that giving up can't hide bad software.
+None.
 
 ## Rules that must always hold
 1. Copying never stops anyone from renting a bike. Only the installation takes a bike out of
@@ -86,6 +81,8 @@
   meanwhile.
 - An order that's written off still frees its bike's place in the trial if it gets a 409, or a later
   report shows that it never began.
+- A lost bike keeps its place in the trial. One that's first seen installing after it was given up on
+  is judged by how it comes out, like any other.
 - Lost bikes are looked for once a second, in every phase. One that's heard of again before that look
   isn't given up on.
 - The phase is judged after a whole listing. A halt is logged once its save has been tried.
