@@ -25,6 +25,9 @@ data Transfer { delivery: Delivery, image: Text, bytes: List<u8> }
 
 pub data Installation { station: Text, bike: Text, at: Moment }
 
+// How a bike comes out of an installation.
+pub data Ending { is_updated: Bool = true, status: Status = :available }
+
 // A listing that was made. An unreadable report is given by its id, if that can be read.
 pub data Look { revision: Text, readable: List<Report>, unreadable: List<Text?> }
 
@@ -81,6 +84,8 @@ pub shared type City {
   deaf: Set<Text> = Set(),
   // The bikes whose installations fail.
   brittle: Set<Text> = Set(),
+  // How each bike's next installations will end. Only these bikes may be installed twice.
+  endings: Map<Text, List<Ending>> = Map(),
   // The bikes whose installations never end.
   hanging: Set<Text> = Set(),
   // The bikes whose serials start again with the new software.
@@ -141,6 +146,7 @@ pub fn City.make_stubborn(edit self, bike: Str) { @stubborn.add(bike) }
 pub fn City.make_deaf(edit self, bike: Str) { @deaf.add(bike) }
 pub fn City.report_nulls(edit self, bike: Str) { @with_nulls.add(bike) }
 pub fn City.plan_orders(edit self, bike: Str, mishaps: [Mishap]) { @mishaps[bike] = mishaps }
+pub fn City.plan_endings(edit self, bike: Str, endings: [Ending]) { @endings[bike] = endings }
 pub fn City.plan_chunks(edit self, bike: Str, statuses: [Int]) { @chunk_statuses[bike] = statuses }
 
 pub fn City.set_flaw(edit self, id: Str, flaw: Flaw?) {
@@ -325,7 +331,7 @@ fn City.install(edit self, order: Installation, image: Str, revision: Str) -> Fa
   expect bike.stored == @software and image == @image
   readable = listing.bikes.filter(report => not @garbled.has(report.bike))
   expect readable.count(report => report.status is :available) - 1 >= @minimums[order.station]
-  expect not @installations.any(earlier => earlier.bike == order.bike)
+  expect @endings.has(order.bike) or not @installations.any(earlier => earlier.bike == order.bike)
   if @stubborn.has(order.bike) { return FakeResponse { body: json.encode(bike.report) } }
 
   bike.report = Report { ..bike.report, serial: bike.report.serial + 1, status: :installing }
@@ -336,14 +342,19 @@ fn City.install(edit self, order: Installation, image: Str, revision: Str) -> Fa
 }
 
 fn City.finish_installations(edit self, now: Moment) {
-  for order in @installations {
+  for order in reverse @installations {
     edit bike = @bikes[order.bike]
     if bike.install_ends is not some(end) or now < end { continue }
     bike.install_ends = none
-    bike.report = Report { ..bike.report, serial: bike.report.serial + 1, status: :available }
+    var ending = Ending {}
+    if edit @endings.get(order.bike) is some(planned) and not planned.is_empty() {
+      ending = planned.remove(0)
+    }
+
+    bike.report = Report { ..bike.report, serial: bike.report.serial + 1, status: ending.status }
     if @brittle.has(order.bike) {
       bike.report.install_failed = true
-    } else {
+    } else if ending.is_updated {
       bike.report.running = @image
       if @forgetful.has(order.bike) { bike.report.serial = 1 }
     }

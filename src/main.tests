@@ -10,7 +10,7 @@ import server/scenarios {
   wait, wait_for, write_file,
 }
 import ./campaign { Rollout, Station }
-import ./city { City, Flaw, Mishap, Outage }
+import ./city { City, Ending, Flaw, Mishap, Outage }
 import ./reports { Report }
 
 with scenarios, Peers = City.new()
@@ -1791,6 +1791,39 @@ test "whatever keeps a bike quiet, it's given up on once, and only after a long 
     })
 
     expect lines_with(finish(worker).stdout, "  b") == entries
+  })
+}
+
+// ## Bikes that fail
+
+const four_bikes: List<Text> = ["b1", "b2", "b3", "b4"]
+
+test "a bike that comes out held for repair has failed, though it's listed as updated" {
+  with_open_rollout(() => {
+    add_ready(["b3", "b4"], "quay")
+    for bike in four_bikes[1..] { Peers.plan_endings(bike, [Ending { status: :workshop }]) }
+    write_rollout(four_bikes)
+
+    run = run_command(arguments)
+    expect_ending(run, 4, "halted, 2 tried, 0 pending, 1 proven, 1 failed")
+    expect ordered() == ["b1", "b2"] and run.stdout.starts_with("updated (2)\n  b1\n  b2\n")
+  })
+}
+
+test "a bike that's held for repair after it has come out hasn't failed" {
+  with_open_rollout(() => {
+    add_ready(["b3", "b4"], "quay")
+    write_rollout(four_bikes)
+    Peers.set_listing_delay("quay", 500ms)  // This keeps the run going until it has seen a hold.
+    worker = start_command(arguments)
+    for at in 1..4 {
+      wait_for(1m, () => Peers.installations.size > at)
+      wait(Peers.installations[at].at + 4s - Clock.now())
+      Peers.set_status(four_bikes[at], :workshop)
+    }
+
+    expect_ending(finish(worker), 0, "open, 4 tried, 0 pending, 1 proven, 0 failed")
+    expect Peers.last_told["b2"] is :workshop
   })
 }
 
