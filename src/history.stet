@@ -118,7 +118,8 @@ pub fn History.hear(edit self, station: Str, revision: Str?, report: Report, ima
         and report.running == image.id
         and (old @orders).last()?.station != station))
 
-  // It fails if it's listed so, or comes out of an installation without the new software.
+  // It fails if it's listed so, or comes out of an installation and isn't sound.
+  spec is_sound = report.running == image.id and report.status is :available | :unavailable
   claim @is_installing
     == (report.status is :installing
       and (old @is_installing
@@ -126,7 +127,7 @@ pub fn History.hear(edit self, station: Str, revision: Str?, report: Report, ima
   claim @has_failed
     == (old @has_failed
       or report.stage(image) is :workshop(:install_failed)
-      or (old @is_installing and report.status is not :installing and report.running != image.id))
+      or (old @is_installing and report.status is not :installing and not is_sound))
 
   is_updated = report.running == image.id
   if report.stage(image) == :workshop(:install_failed) { @has_failed = true }

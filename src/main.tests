@@ -1827,6 +1827,33 @@ test "a bike that's held for repair after it has come out hasn't failed" {
   })
 }
 
+type Endings = List<Ending> where it.size <= 8
+type FewBikes = Int where 1 <= it <= 3
+
+test "however bikes come out, a rollout goes on until halt_after are spoiled, and no further" (
+  endings: Endings,
+  halt_after: FewBikes,
+) {
+  set_time_limit(120s)
+  with_quick_city(() => {
+    fleet = List.filled_by(endings.size, at => "b{at}")
+    add_ready(fleet, "quay")
+    for at, bike in fleet { Peers.plan_endings(bike, [endings[at]]) }
+    write_rollout(fleet, trial: 8, halt_after: halt_after)
+    run = run_command(arguments)
+
+    var due = Set<Text>(), spoiled = 0
+    for at, ending in endings {
+      due.add(fleet[at])
+      if ending.status is :installing { break }  // It keeps the only place.
+      if ending.status is :workshop or not ending.is_updated { spoiled += 1 }
+      if spoiled == halt_after { break }
+    }
+
+    expect Set.of(ordered()) == due and run.stdout.ends_with(", {spoiled} failed\n")
+  })
+}
+
 // ## Starting
 
 fn expect_refusal(command: Str, message: Str) {
