@@ -55,7 +55,11 @@ Copying and watching go on throughout.
 | pending | From when an order is chosen for it, until it's given up on, each of its orders has got a 409, or it's reported as not installing, by another station or in a listing with another revision. |
 | tried | From the same moment and for good, unless each order got a 409, or such a report showed its serial unchanged. |
 | proven | For good, once it's tried, and is reported available with the new software at another station than that of its last order. |
-| failed | For good, once it would be listed as `the installation failed`, or it's seen installing while pending (or given up on) and comes out without the new software. |
+| failed | For good, once it would be listed as `the installation failed`, or it's seen installing while pending (or given up on) and comes out without the new software, or held for repair. |
+
+**The worker can't tell why a bike is held.** One that's held for a flat tire before it's reported out
+of its installation has failed, and one that's held for a faulty lock after that hasn't. Either is
+listed as updated if it runs the new software.
 
 Only the fleet's bikes count. All this is kept in the state folder, even by a run with no `rollout`.
 The phase is `halted` if `halt_after` bikes have failed, or else `open` if `rides` are proven, or else
@@ -90,8 +94,8 @@ at the end. A crash loses what happened since the last save that worked:
   stations of their orders.
 - **Failures,** and a halt whose save failed or hadn't finished. A failure is counted again if the
   bike is still reported as failed. It may not be if the bike has been held, repaired or taken away.
-- **That a bike was seen installing.** If it has come out without the new software by the restart, it
-  too fails only if its lock says so.
+- **That a bike was seen installing.** If it has come out by the restart, even held for repair or
+  without the new software, it too fails only if its lock says so.
 - **That a bike was given up on.** It's pending again, and its `lost_after` starts afresh.
 
 An order that was saved and never sent keeps its place, like one that got no answer.
@@ -206,7 +210,8 @@ number is the count in the bike's newest report. The software is cut with each b
 **Late messages.** A report from another station changes nothing unless its serial is higher, and
 one with a higher serial is always believed. Two reports with different serials leave a bike's place
 and progress the same in either order. **The rollout's counts can differ:** if the report that a bike is
-installing comes after the one that it came out with its old software, it fails only if its lock says so.
+installing comes after the one that it came out held or with its old software, it fails only if its lock
+says so.
 
 With the same serial, a report that was asked for before a hold for repair was heard doesn't end that
 hold, and any other from the same station is believed. Noting when each was asked for is only tested.

@@ -134,7 +134,7 @@ pub fn History.hear(edit self, station: Str, revision: Str?, report: Report, ima
   if report.status is :installing {
     if @is_in_doubt() { @is_installing = true }
   } else {
-    if @is_installing and not is_updated { @has_failed = true }
+    if @is_installing and (not is_updated or report.status is :workshop) { @has_failed = true }
     @is_installing = false
   }
 
