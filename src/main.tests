@@ -1854,6 +1854,31 @@ test "however bikes come out, a rollout goes on until halt_after are spoiled, an
   })
 }
 
+fn update_by_hand(bike: Str, then_dock_at: Str) {
+  Peers.take_away(bike)
+  serial = Peers.bikes[bike].report.serial
+  Peers.set_report(Report { bike, serial, status: :available, running: Peers.image })
+  Peers.dock(bike, then_dock_at)
+}
+
+test "a bike that failed and was updated by hand proves nothing, in that run or the next" {
+  with_quick_city(() => {
+    fleet = List.filled_by(12, at => "b{at + 1}")
+    add_ready(fleet, "quay")
+    for bike in fleet { Peers.make_brittle(bike) }
+    write_rollout(fleet, at_once: 20, halt_after: 3)
+    worker = start_command(arguments)
+    wait(5s)
+    update_by_hand("b1", then_dock_at: "park")
+    first = finish(worker)
+    expect_ending(first, 1, "trial, 1 tried, 0 pending, 0 proven, 1 failed")
+
+    write_rollout(fleet, at_once: 20, halt_after: 3)
+    second = run_command(arguments)
+    expect second.exit_code == 1 and second.stdout == first.stdout and ordered() == ["b1"]
+  })
+}
+
 // ## Starting
 
 fn expect_refusal(command: Str, message: Str) {
