@@ -25,6 +25,7 @@ pub type Fleet {
   pub readonly quiet_since: Map<Text, MonotonicTime> = Map(),
 }
   claim every method { only_moves_on(old @sightings, @sightings) }
+  claim every method { keeps_verdicts(old @ledger.histories, @ledger.histories) }
   claim identical(@ledger.members, @members)
 
 // No bike is forgotten or goes back to a lower serial, and only a higher one puts it somewhere
@@ -34,6 +35,15 @@ pub spec fn only_moves_on(before: Map<Text, Sighting>, after: Map<Text, Sighting
     after.get(bike) is some(seen)
       and (seen.serial > known.serial
         or (seen.serial == known.serial and seen.station == known.station))
+  }
+}
+
+// No proof or failure is taken back, and a bike that has failed doesn't become proven.
+pub spec fn keeps_verdicts(before: Map<Text, History>, after: Map<Text, History>) -> Bool {
+  every bike, earlier in before {
+    after.get(bike) is some(later)
+      and (not earlier.is_proven or later.is_proven)
+      and (not earlier.has_failed or (later.has_failed and later.is_proven == earlier.is_proven))
   }
 }
 

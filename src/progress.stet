@@ -24,6 +24,11 @@ pub type Progress {
   // Whatever the tasks hear, in whatever order, a late message never moves a bike.
   claim every method { fleet.only_moves_on(old @bikes.sightings, @bikes.sightings) }
 
+  // Nor does a bike that has failed ever become proven.
+  claim every method {
+    fleet.keeps_verdicts(old @bikes.ledger.histories, @bikes.ledger.histories)
+  }
+
   // Whatever they hear or choose, the rollout keeps its limits.
   claim every method {
     @limits == old @limits and keeps_to(@limits, old @bikes.ledger.tally, @bikes.ledger.tally)
