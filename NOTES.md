@@ -23,6 +23,7 @@ None.
 11. A bike whose believed reports keep coming, less than `lost_after` seconds apart, is never given up
     on.
 12. Giving up on a bike never changes its entry in the list.
+13. A bike that has failed never becomes proven. One that's already proven stays so.
 
 ## Other rules
 - The stations are the last guard of their revisions and their slots, as PROTOCOL.md says.

@@ -54,7 +54,7 @@ Copying and watching go on throughout.
 |-|-|
 | pending | From when an order is chosen for it, until it's given up on, each of its orders has got a 409, or it's reported as not installing, by another station or in a listing with another revision. |
 | tried | From the same moment and for good, unless each order got a 409, or such a report showed its serial unchanged. |
-| proven | For good, once it's tried, and is reported available with the new software at another station than that of its last order. |
+| proven | For good, once it's tried, and is reported available with the new software at another station than that of its last order, unless it has already failed. |
 | failed | For good, once it would be listed as `the installation failed`, or it's seen installing while pending (or given up on) and comes out without the new software, or held for repair. |
 
 **The worker can't tell why a bike is held.** One that's held for a flat tire before it's reported out

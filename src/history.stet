@@ -110,10 +110,11 @@ pub fn History.hear(edit self, station: Str, revision: Str?, report: Report, ima
         and not (ends(order, station, revision, report) and report.serial == order.serial))
   }
 
-  // Only a tried bike is proven, and only once it can be rented at another station.
+  // Only a tried bike that hasn't failed is proven, once it can be rented at another station.
   claim @is_proven
     == (old @is_proven
       or (@is_tried()
+        and not @has_failed
         and report.status is :available
         and report.running == image.id
         and (old @orders).last()?.station != station))
@@ -146,6 +147,7 @@ pub fn History.hear(edit self, station: Str, revision: Str?, report: Report, ima
   if is_updated
       and report.status is :available
       and @is_tried()
+      and not @has_failed
       and @orders.last()?.station != station {
     @is_proven = true
   }

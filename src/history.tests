@@ -97,6 +97,13 @@ test "a proven bike stays so, and hasn't failed if it later runs other software"
   expect history.words() == "tried proven"
 }
 
+test "a proven bike that then fails is both" {
+  var history = ordered()
+  history.hear("park", "r1", with_new(8), new_image)
+  history.hear("park", "r2", Report { ..with_old(9), install_failed: true }, new_image)
+  expect history.words() == "tried proven failed"
+}
+
 test "an installation that wasn't ordered counts only if its lock says that it failed" {
   var history = History {}
   history.hear("quay", "r1", with_old(6, :installing), new_image)
