@@ -1879,6 +1879,58 @@ test "a bike that failed and was updated by hand proves nothing, in that run or 
   })
 }
 
+// Installations take 20 seconds, and b2's first few leave it as it was. This returns when b3 docks.
+fn start_with_b2_failing(times: Int, has_rollout: Bool) -> HostProcess {
+  Peers.set_software(city.software()[..4 * 4096], installs_in: 20s)
+  Peers.plan_endings("b2", List.filled(times, Ending { is_updated: false }))
+  stations = ["quay", "park"].map(id => Station { id, slots: 1, minimum: 0 })
+  var limits: Rollout? = none
+  if has_rollout {
+    limits = Rollout { trial: 1, rides: 1, at_once: 1, halt_after: 2 }
+  }
+
+  write_campaign_for(stations, three_bikes, 2m, poll_every: 1s, install_seconds: 20, limits: limits)
+  worker = start_command(arguments)
+  wait(3s)
+  add_ready(["b3"], "park")
+  worker
+}
+
+const with_b2_failed = "rollout: open, 3 tried, 0 pending, 1 proven, 1 failed\n"
+
+test "a bike that keeps coming out with its old software is ordered once, and holds up no other" {
+  has_rollout = each(true, false)
+  with_open_rollout(() => {
+    run = finish(start_with_b2_failing(times: 9, has_rollout: has_rollout))
+    expect ordered() == three_bikes and run.exit_code == 1
+    expect run.stdout
+      == "updated (2)\n  b1\n  b3\npartial (1)\n  b2: all chunks, but not installed, last at quay\n"
+        + "unseen (0)\nworkshop (0)\n"
+        + if has_rollout { with_b2_failed } else { "" }
+  })
+}
+
+test "a bike that came out with its old software is ordered again after a ride or a repair" {
+  has_rollout = each(true, false)
+  is_ridden = each(true, false)
+  with_open_rollout(() => {
+    worker = start_with_b2_failing(times: 1, has_rollout: has_rollout)
+    wait(47s)
+    expect ordered() == three_bikes
+    if is_ridden {
+      ride("b2", "park")
+    } else {
+      Peers.set_status("b2", :workshop)
+      wait(5s)
+      Peers.set_status("b2", :available)
+    }
+
+    run = finish(worker)
+    expect ordered() == three_bikes + ["b2"] and run.exit_code == 0
+    expect run.stdout.ends_with(if has_rollout { with_b2_failed } else { "workshop (0)\n" })
+  })
+}
+
 // ## Starting
 
 fn expect_refusal(command: Str, message: Str) {
