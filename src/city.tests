@@ -92,6 +92,8 @@ pub shared type City {
   forgetful: Set<Text> = Set(),
   // The bikes whose orders are answered with 200, and not carried out.
   stubborn: Set<Text> = Set(),
+  // The bikes whose orders are carried out, and answered with 504.
+  unconfirmed: Set<Text> = Set(),
   // The stations that can't be listed, though they'd still take chunks and orders.
   unlistable: Set<Text> = Set(),
   // The stations that are out from the moment that they've begun installing a certain bike.
@@ -143,6 +145,7 @@ pub fn City.make_brittle(edit self, bike: Str) { @brittle.add(bike) }
 pub fn City.make_hang(edit self, bike: Str) { @hanging.add(bike) }
 pub fn City.restart_serial_on_install(edit self, bike: Str) { @forgetful.add(bike) }
 pub fn City.make_stubborn(edit self, bike: Str) { @stubborn.add(bike) }
+pub fn City.lose_confirmations(edit self, bike: Str) { @unconfirmed.add(bike) }
 pub fn City.make_deaf(edit self, bike: Str) { @deaf.add(bike) }
 pub fn City.report_nulls(edit self, bike: Str) { @with_nulls.add(bike) }
 pub fn City.plan_orders(edit self, bike: Str, mishaps: [Mishap]) { @mishaps[bike] = mishaps }
@@ -338,6 +341,7 @@ fn City.install(edit self, order: Installation, image: Str, revision: Str) -> Fa
   if not @hanging.has(order.bike) { bike.install_ends = order.at + @install_time }
   @revisions.increment(order.station)
   @installations.push(order)
+  if @unconfirmed.has(order.bike) { return FakeResponse { status: 504 } }
   FakeResponse { body: json.encode(bike.report) }
 }
 

@@ -11,7 +11,7 @@ import server/scenarios {
 }
 import ./campaign { Rollout, Station }
 import ./city { City, Ending, Flaw, Mishap, Outage }
-import ./reports { Report }
+import ./reports { Report, Status }
 
 with scenarios, Peers = City.new()
 
@@ -1928,6 +1928,73 @@ test "a bike that came out with its old software is ordered again after a ride o
     run = finish(worker)
     expect ordered() == three_bikes + ["b2"] and run.exit_code == 0
     expect run.stdout.ends_with(if has_rollout { with_b2_failed } else { "workshop (0)\n" })
+  })
+}
+
+// Goes through what the city has told of a bike, and checks that no order repeats an installation.
+// Returns the station where it's had its turn, if that still holds.
+fn check_turns(bike: Str) -> Text? {
+  var ordered_at = Set<Text>(), had_turn_at: Text? = none
+  for exchange in Peers.history {
+    station = exchange.station
+    if exchange.call is :order(id, status) and id == bike {
+      expect had_turn_at != station
+      ordered_at.add(station)
+      if status == 200 { had_turn_at = station }
+    } else if exchange.call is :listing(look) {
+      status = look.readable.first_where(report => report.bike == bike)?.status
+      has_left = if had_turn_at == station { not look.has(bike) } else { status is not none }
+      if has_left or status == :workshop { had_turn_at = none }
+      if status == :installing and ordered_at.has(station) { had_turn_at = station }
+    }
+  }
+
+  had_turn_at
+}
+
+test "however a bike comes out, it has one installation for each visit or repair" (seed: u64) {
+  set_time_limit(120s)
+  with_quick_city(() => {
+    var dice = random.new(seed)
+    fleet = List.filled_by(8, at => "b{at}")
+    Peers.set_software(city.software()[..4 * 4096], installs_in: 1700ms)
+    for at, bike in fleet {
+      add_ready([bike], Stop.all[at % 2].id)
+      if dice.below(3) == 0 { Peers.lose_confirmations(bike) }
+      Peers.plan_endings(bike, List.filled_by(50, _ => {
+        Ending {
+          is_updated: false,
+          status: if dice.below(4) == 0 { :workshop } else { :available },
+        }
+      }))
+    }
+
+    stations = ["quay", "park"].map(id => Station { id, slots: 1, minimum: 0 })
+    write_campaign_for(stations, fleet, 10m, poll_every: 1s)
+    _worker = start_command(arguments)
+    wait(500ms)
+    for _ in 0..40 {
+      bike = fleet[dice.below(fleet.size)]
+      Peers.set_flaw(bike, if dice.below(5) == 0 { dice.choice(Flaw.all) } else { none })
+      if Peers.bikes[bike].report.status is not :installing {
+        if dice.below(2) == 0 {
+          Peers.set_status(bike, [Status.available, :unavailable, :workshop][dice.below(4) % 3])
+        } else {
+          Peers.take_away(bike)
+          if dice.below(3) > 0 { Peers.dock(bike, Stop.all[dice.below(2)].id) }
+        }
+      }
+
+      wait(1s)
+    }
+
+    for bike in fleet { Peers.set_flaw(bike, none) }
+    wait(40s)  // That's longer than any rest can have grown.
+    for bike in fleet {
+      had_turn_at = check_turns(bike)
+      station = Peers.bikes[bike].station else continue
+      if Peers.bikes[bike].report.status is :available { expect had_turn_at == station }
+    }
   })
 }
 
