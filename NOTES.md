@@ -24,6 +24,8 @@ None.
     on.
 12. Giving up on a bike never changes its entry in the list.
 13. A bike that has failed never becomes proven. One that's already proven stays so.
+14. Once an ordered bike is seen installing, it isn't ordered there again in that run, unless it has
+    left or been a workshop bike.
 
 ## Other rules
 - The stations are the last guard of their revisions and their slots, as PROTOCOL.md says.
@@ -37,14 +39,16 @@ None.
   once a bike has rested for three orders, it goes behind those that have rested for fewer.
 - A bike whose last three orders at a station were refused, whatever the revisions, goes behind the
   ready ones that have had fewer orders come to nothing there since they docked, for any reason. Where
-  this and the last rule disagree, this one wins. A bike that's resting, or that the rollout holds
-  back, isn't ready.
+  this and the last rule disagree, this one wins. A bike that's resting, or that the rollout or rule
+  14 holds back, isn't ready.
 - A bike whose chunk or order comes to nothing rests at that station for 2 seconds, doubling up to 5
   minutes, while others take its turn. An idle station only notices that a rest is over at its next
   listing. The bike starts afresh once a listing has shown that it left.
 - After a 409, if the station's next successful listing has a different revision from the one that the
   order named, the bike doesn't rest for it, and it doesn't lengthen later rests. The bike can be
   chosen from that listing, which comes after the usual pause. Otherwise it rests from the 409 on.
+- Rule 14 goes by believed reports. An order counts for it even if it was refused, or was in an earlier
+  run. A bike has left once a listing of that station doesn't name it, or it's believed at another.
 - An answer to a chunk or an order that names another bike is logged, and otherwise ignored.
 - An order is logged as installing only if its answer reports the bike as `installing`.
 - A chunk that the station doesn't answer keeps its slot until a listing shows that it has arrived or

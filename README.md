@@ -114,6 +114,10 @@ forget every count, and start another trial.
 | `halted` | `halt_after` bikes have failed, and repairs don't undo that. | If the software is sound, raise `halt_after`. Other software needs a new state folder. |
 
 ## When a bike is stuck
+Once a bike is seen installing at a station after an order there, it has *had its turn*. If it comes out
+with its old software, it isn't ordered there again until a listing shows that it left, or it has been a
+workshop bike. To try it again, move it, hold it for repair and release it, or restart the worker.
+
 `quay: can't read the report of "v1": REASON` means that this report was left out of the station's
 listing. It's logged once, and again only after a listing of that station without that trouble, even
 if the reason changes. Reports with no readable id share one line, `quay: can't read a report: REASON`.
@@ -149,7 +153,7 @@ which reports can be read, and that only a 409 counts as an order's refusal.
 
 A *setback* is a chunk or an order that came to nothing. Its bike then *rests* at that station for up
 to 5 minutes. A bike is *ready* to install if it's in the fleet, is available, has reported every
-chunk, isn't resting and isn't held back by the rollout.
+chunk, hasn't had its turn there, isn't resting and isn't held back by the rollout.
 
 **The minimum.** An order to install leaves that station's own minimum, plus the bikes kept for its
 riders, in the listing whose revision it names. Only the reports that could be read are counted, and

@@ -4,7 +4,8 @@ import ./firmware { Image }
 import ./history { History }
 import ./installs { Order }
 import ./ledger { Ledger, Tally }
-import ./reports { Report, Stage, Timing }
+import ./reports { Listing, Report, Stage, Timing }
+import ./turns { Turns }
 
 // A bike's location is the station where it last docked, though it may since have been ridden off.
 pub data Sighting { station: Text, serial: Int, stage: Stage, is_available: Bool = false }
@@ -23,10 +24,16 @@ pub type Fleet {
 
   // When each pending bike last had a believed report or an order, if it has had one in this run.
   pub readonly quiet_since: Map<Text, MonotonicTime> = Map(),
+
+  // The bikes that have had their turn to install, in this run.
+  pub readonly turns: Turns,
 }
   claim every method { only_moves_on(old @sightings, @sightings) }
   claim every method { keeps_verdicts(old @ledger.histories, @ledger.histories) }
   claim identical(@ledger.members, @members)
+  claim every station: Text, bike: Text {
+    if @turns.has(station, bike) { @sightings.get(bike)?.station == station }
+  }
 
 // No bike is forgotten or goes back to a lower serial, and only a higher one puts it somewhere
 // else.
@@ -61,7 +68,7 @@ pub fn Fleet.new(
   }
 
   ids = Set.of(members)
-  Fleet { image, members: ids, sightings, ledger: Ledger.new(ids, histories) }
+  Fleet { image, members: ids, sightings, ledger: Ledger.new(ids, histories), turns: Turns.new() }
 }
 
 // A station can change a bike's status without the lock knowing, as when it's reserved. So the
@@ -98,9 +105,10 @@ pub fn Fleet.hear(edit self, station: Str, report: Report, timing: Timing, revis
   spec held_at = (old @hold_heard_at).get(report.bike)
   spec crosses_hold =
     report.status is not :workshop and held_at is some(at) and timing.asked_at <= at
-  claim if (old @sightings).get(report.bike) is not some(known)
-      or report.serial > known.serial
-      or (report.serial == known.serial and station == known.station and not crosses_hold) {
+  spec is_believed = (old @sightings).get(report.bike) is not some(known)
+    or report.serial > known.serial
+    or (report.serial == known.serial and station == known.station and not crosses_hold)
+  claim if is_believed {
     @sightings.get(report.bike) is some(seen)
       and seen.is_from(station, report, @image)
       and @hold_heard_at.get(report.bike)
@@ -124,6 +132,20 @@ pub fn Fleet.hear(edit self, station: Str, report: Report, timing: Timing, revis
         and @quiet_since.get(other) == (old @quiet_since).get(other))
   }
 
+  // A bike has had its turn once it's seen installing where it was ordered, and until it's seen at
+  // another station or as a workshop bike.
+  spec is_for_workshop = report.status is :workshop or report.stage(old @image) is :workshop(_)
+  claim every at: Text, bike: Text {
+    @turns.has(at, bike)
+      == if is_believed and bike == report.bike {
+        at == station
+          and ((report.status is :installing and @ledger.was_ordered_at(at, bike))
+            or ((old @turns).has(at, bike) and not is_for_workshop))
+      } else {
+        (old @turns).has(at, bike)
+      }
+  }
+
   if @is_late(station, report, timing.asked_at) { return }
   if report.status is :workshop {
     @hold_heard_at[report.bike] = timing.heard_at
@@ -131,10 +153,16 @@ pub fn Fleet.hear(edit self, station: Str, report: Report, timing: Timing, revis
     @hold_heard_at.swap_remove(report.bike)
   }
 
+  stage = report.stage(@image)
+  if @sightings.get(report.bike) is some(known)
+      and (known.station != station or report.status is :workshop or stage is :workshop(_)) {
+    @turns.forget(known.station, report.bike)
+  }
+
   @sightings[report.bike] = Sighting {
     station,
     serial: report.serial,
-    stage: report.stage(@image),
+    stage,
     is_available: report.status is :available,
   }
 
@@ -143,6 +171,13 @@ pub fn Fleet.hear(edit self, station: Str, report: Report, timing: Timing, revis
   }
 
   if @ledger.is_pending(report.bike) { @quiet_since[report.bike] = timing.heard_at }
+  if report.status is :installing and @ledger.was_ordered_at(station, report.bike) {
+    @turns.add(station, report.bike)
+  }
+}
+
+pub fn Fleet.note_departures(edit self, station: Str, listing: Listing) {
+  @turns.forget_departed(station, listing)
 }
 
 pub fn Fleet.note_order(edit self, order: Order, now: MonotonicTime) {

@@ -100,3 +100,29 @@ test "only a believed report of that bike puts off its being lost" {
   expect fleet.lost(10s, start, start + lost_at - 1ms).is_empty()
   expect fleet.lost(10s, start, start + lost_at) == ["b"]
 }
+
+test "only a believed report from elsewhere, or of a workshop bike, gives a bike another turn" {
+  (station, report, has_had_turn) = each<(Str, Report, Bool)>(
+    ("quay", holding("b", 10, serial: 7), true),
+    ("quay", holding("b", 0, serial: 7, status: :unavailable), true),
+    ("quay", Report { ..holding("b", 10, serial: 7), running: "new" }, true),
+    ("quay", holding("b", 10, serial: 5, status: :workshop), true),
+    ("park", holding("b", 10, serial: 6), true),
+    ("park", holding("b", 10, serial: 7), false),
+    ("quay", holding("b", 10, serial: 6, status: :workshop), false),
+    ("quay", holding("b", 11, serial: 7), false),
+    ("quay", Report { ..holding("b", 10, serial: 7), install_failed: true }, false),
+  )
+
+  var fleet = with_pending_bike(["b"])
+  fleet.hear("quay", holding("b", 10, serial: 6, status: :installing), at_once())
+  fleet.hear(station, report, at_once())
+  fleet.hear("quay", holding("b", 10, serial: 9), at_once())
+  expect fleet.turns.has("quay", "b") == has_had_turn
+}
+
+test "an installation at a station that never ordered it isn't a turn" {
+  var fleet = with_pending_bike(["b"])
+  fleet.hear("park", holding("b", 10, serial: 7, status: :installing), at_once())
+  expect not fleet.turns.has("park", "b")
+}

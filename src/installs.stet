@@ -31,6 +31,7 @@ fn is_ready(report: Report, station: Str, bikes: Fleet) -> Bool {
   can_be_rented(report, station, bikes)
     and report.stage(bikes.image) is :copied
     and bikes.stage_at(station, report.bike) == :copied
+    and not bikes.turns.has(station, report.bike)
 }
 
 // The bikes that are listed as available, less any that's known to be elsewhere or out of service.
@@ -59,6 +60,7 @@ spec fn is_waiting(
     and seen.station == station
     and seen.stage is :copied
     and seen.is_available
+    and not bikes.turns.has(station, report.bike)
     and not earlier.rests.is_resting(report.bike, now)
     and rollout.allows(limits, bikes.ledger, report.bike)
 }
@@ -103,6 +105,9 @@ pub fn choose(
       and seen.stage is :copied
       and seen.is_available
   }
+
+  // Nor is one that has had its turn here.
+  claim if result is some(order) { not bikes.turns.has(station.id, order.bike) }
 
   // Nor is one that the rollout holds back.
   claim if result is some(order) { rollout.allows(limits, bikes.ledger, order.bike) }

@@ -44,6 +44,10 @@ pub fn Ledger.is_pending(self, bike: Str) -> Bool {
   @histories.get(bike) is some(past) and past.is_pending()
 }
 
+pub fn Ledger.was_ordered_at(self, station: Str, bike: Str) -> Bool {
+  @histories.get(bike) is some(past) and past.orders.any(order => order.station == station)
+}
+
 pub fn Ledger.change(edit self, bike: Str, update: fn(edit History)) {
   edit past = @histories.get_or_insert(bike, History {})
   before = tally_of(past)

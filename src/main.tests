@@ -1931,6 +1931,19 @@ test "a bike that came out with its old software is ordered again after a ride o
   })
 }
 
+test "a restart gives a bike another installation, unless the new run sees it installing" {
+  (stop_after, orders) = each((5s, 1), (25s, 2))
+  with_open_rollout(() => {
+    worker = start_with_b2_failing(times: 9, has_rollout: false)
+    wait(stop_after)
+    worker.signal(:term)
+    _ = finish(worker)
+
+    _ = run_command(arguments)
+    expect ordered().count(bike => bike == "b2") == orders
+  })
+}
+
 // Goes through what the city has told of a bike, and checks that no order repeats an installation.
 // Returns the station where it's had its turn, if that still holds.
 fn check_turns(bike: Str) -> Text? {

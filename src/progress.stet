@@ -114,6 +114,7 @@ fn Progress.hear_listing(edit self, station: Str, listing: Listing, timing: Timi
   claim Feed.hear_listing called
 
   for report in listing.bikes { @bikes.hear(station, report, timing, listing.revision) }
+  @bikes.note_departures(station, listing)
   @feeds[station].hear_listing(listing)
 }
 
