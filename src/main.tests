@@ -1030,7 +1030,7 @@ test "a reset lock is ignored, and that's logged once it has been listed three t
     run = finish(worker)
     expect run.stdout.ends_with("workshop (1)\n  b1: the installation failed, last at quay\n")
     expect since.outgoing_calls("PUT").is_empty() and since.outgoing_calls("POST").is_empty()
-    expect run.stderr == log
+    expect run.stderr == "quay: \"b1\" has failed\n{log}"
   })
 }
 
@@ -1166,6 +1166,7 @@ test "each change of phase is logged once" {
       `quay: "b1" is installing`,
       "rollout: open, 1 tried, 0 pending, 1 proven, 0 failed",
       `quay: "b2" is installing`,
+      `quay: "b2" has failed`,
       "rollout: halted, 2 tried, 0 pending, 1 proven, 1 failed",
     ]
   })
@@ -1450,6 +1451,7 @@ test "a halt is saved at once, whether a listing or an answer brings it" {
     wait(1s)  // That's how long a chunk or an installation takes.
     crash(worker)
     expect worker.stderr().count("rollout: halted") == 1
+    expect worker.stderr().count(`quay: "b1" has failed`) == 1
 
     Peers.take_away("b1")
     add_ready(["b2"], "park")
@@ -1797,6 +1799,9 @@ test "whatever keeps a bike quiet, it's given up on once, and only after a long 
 // ## Bikes that fail
 
 const four_bikes: List<Text> = ["b1", "b2", "b3", "b4"]
+const b2_has_failed = `quay: "b2" has failed`
+
+fn failures_in(run: CommandResult) -> List<Text> { lines_with(run.stderr, "has failed") }
 
 test "a bike that comes out held for repair has failed, though it's listed as updated" {
   with_open_rollout(() => {
@@ -1807,6 +1812,7 @@ test "a bike that comes out held for repair has failed, though it's listed as up
     run = run_command(arguments)
     expect_ending(run, 4, "halted, 2 tried, 0 pending, 1 proven, 1 failed")
     expect ordered() == ["b1", "b2"] and run.stdout.starts_with("updated (2)\n  b1\n  b2\n")
+    expect failures_in(run) == [b2_has_failed]
   })
 }
 
@@ -1876,6 +1882,7 @@ test "a bike that failed and was updated by hand proves nothing, in that run or 
     write_rollout(fleet, at_once: 20, halt_after: 3)
     second = run_command(arguments)
     expect second.exit_code == 1 and second.stdout == first.stdout and ordered() == ["b1"]
+    expect failures_in(first) == [`quay: "b1" has failed`] and failures_in(second).is_empty()
   })
 }
 
@@ -1903,6 +1910,7 @@ test "a bike that keeps coming out with its old software is ordered once, and ho
   with_open_rollout(() => {
     run = finish(start_with_b2_failing(times: 9, has_rollout: has_rollout))
     expect ordered() == three_bikes and run.exit_code == 1
+    expect failures_in(run) == [b2_has_failed]
     expect run.stdout
       == "updated (2)\n  b1\n  b3\npartial (1)\n  b2: all chunks, but not installed, last at quay\n"
         + "unseen (0)\nworkshop (0)\n"
@@ -1927,6 +1935,7 @@ test "a bike that came out with its old software is ordered again after a ride o
 
     run = finish(worker)
     expect ordered() == three_bikes + ["b2"] and run.exit_code == 0
+    expect failures_in(run) == [b2_has_failed]
     expect run.stdout.ends_with(if has_rollout { with_b2_failed } else { "workshop (0)\n" })
   })
 }
@@ -2008,6 +2017,19 @@ test "however a bike comes out, it has one installation for each visit or repair
       station = Peers.bikes[bike].station else continue
       if Peers.bikes[bike].report.status is :available { expect had_turn_at == station }
     }
+  })
+}
+
+test "a failure is logged at the station that reports it, and only for a bike of the fleet" {
+  (fleet, lines) = each<(List<Text>, List<Text>)>((["b2"], [`park: "b2" has failed`]), (["b3"], []))
+  with_open_rollout(() => {
+    Peers.make_hang("b2")
+    _ = finish(start_until_b3_docks(lost_after: none))
+    Peers.take_away("b2")
+    Peers.set_status("b2", :workshop)
+    Peers.dock("b2", "park")
+    write_quick_campaign(fleet)
+    expect failures_in(run_command(arguments)) == lines
   })
 }
 
