@@ -2033,6 +2033,36 @@ test "a failure is logged at the station that reports it, and only for a bike of
   })
 }
 
+test "whatever is reported, the log names each bike that's counted as failed, once" (seed: u64) {
+  set_time_limit(120s)
+  with_quick_city(() => {
+    var dice = random.new(seed), named = List<Text>()
+    bikes = List.filled_by(12, at => "b{at}")
+    for at, bike in bikes {
+      add_ready([bike], Stop.all[at % 2].id)
+      Peers.plan_endings(bike, [
+        Ending { is_updated: dice.below(3) > 0, status: Status.all[dice.below(4)] },
+      ])
+    }
+
+    for _ in 0..2 {
+      write_rollout(bikes[2..], trial: 10, at_once: 4, halt_after: 1 + dice.below(10))
+      worker = start_command(arguments)
+      for _ in 0..10 {
+        wait(700ms)
+        bike = bikes[dice.below(bikes.size)]
+        if not Peers.rent(bike) { continue }
+        Peers.set_report(Report { ..Peers.bikes[bike].report, install_failed: dice.below(2) == 0 })
+        Peers.dock(bike, Stop.all[dice.below(2)].id)
+      }
+
+      run = finish(worker)
+      named += failures_in(run).map(line => copy line.split('"').list()[1])
+      expect run.stdout.ends_with(", {named.size} failed\n") and Set.of(named).size == named.size
+    }
+  })
+}
+
 // ## Starting
 
 fn expect_refusal(command: Str, message: Str) {
