@@ -92,8 +92,9 @@ at the end. A crash loses what happened since the last save that worked:
   reports that the installation failed.
 - **Proofs.** The rollout can be back in `trial` until those bikes are again seen away from the
   stations of their orders.
-- **Failures,** and a halt whose save failed or hadn't finished. A failure is counted again if the
-  bike is still reported as failed. It may not be if the bike has been held, repaired or taken away.
+- **Failures,** and a halt whose save failed or hadn't finished. A failure is counted and logged
+  again if the bike is still reported as failed. It may not be if the bike has been held, repaired or
+  taken away.
 - **That a bike was seen installing.** If it has come out by the restart, even held for repair or
   without the new software, it too fails only if its lock says so.
 - **That a bike was given up on.** It's pending again, and its `lost_after` starts afresh.
@@ -114,6 +115,9 @@ forget every count, and start another trial.
 | `halted` | `halt_after` bikes have failed, and repairs don't undo that. | If the software is sound, raise `halt_after`. Other software needs a new state folder. |
 
 ## When a bike is stuck
+`quay: "b2" has failed` is logged when a report first makes a bike of the fleet count as
+[failed](#trying-a-few-bikes-first), with that report's station, whether or not there's a `rollout`.
+
 Once a bike is seen installing at a station after an order there, it has *had its turn*. If it comes out
 with its old software, it isn't ordered there again until a listing shows that it left, or it has been a
 workshop bike. To try it again, move it, hold it for repair and release it, or restart the worker.

@@ -27,6 +27,9 @@ pub type Fleet {
 
   // The bikes that have had their turn to install, in this run.
   pub readonly turns: Turns,
+
+  // The failed bikes that haven't been logged yet, each with the station whose report showed it.
+  new_failures: Map<Text, Text> = Map(),
 }
   claim every method { only_moves_on(old @sightings, @sightings) }
   claim every method { keeps_verdicts(old @ledger.histories, @ledger.histories) }
@@ -146,6 +149,16 @@ pub fn Fleet.hear(edit self, station: Str, report: Report, timing: Timing, revis
       }
   }
 
+  // A failure is kept for the log exactly when it's counted.
+  claim every bike: Text {
+    @new_failures.get(bike)
+      == if bike == report.bike and @ledger.tally.failed > old @ledger.tally.failed {
+        some(station)
+      } else {
+        (old @new_failures).get(bike)
+      }
+  }
+
   if @is_late(station, report, timing.asked_at) { return }
   if report.status is :workshop {
     @hold_heard_at[report.bike] = timing.heard_at
@@ -167,7 +180,9 @@ pub fn Fleet.hear(edit self, station: Str, report: Report, timing: Timing, revis
   }
 
   if @members.has(report.bike) or @ledger.histories.has(report.bike) {
+    failed_before = @ledger.tally.failed
     @ledger.change(report.bike, past => past.hear(station, revision, report, @image))
+    if @ledger.tally.failed > failed_before { @new_failures[report.bike] = station }
   }
 
   if @ledger.is_pending(report.bike) { @quiet_since[report.bike] = timing.heard_at }
@@ -179,6 +194,8 @@ pub fn Fleet.hear(edit self, station: Str, report: Report, timing: Timing, revis
 pub fn Fleet.note_departures(edit self, station: Str, listing: Listing) {
   @turns.forget_departed(station, listing)
 }
+
+pub fn Fleet.take_failures(edit self) -> Map<Text, Text> { replace(edit @new_failures, Map()) }
 
 pub fn Fleet.note_order(edit self, order: Order, now: MonotonicTime) {
   @quiet_since[order.bike] = now

@@ -60,6 +60,7 @@ pub shared port Shared = Progress {
   note_save,
   note_failed_save,
   standing,
+  take_failures,
   take_phase_change,
   low_serials,
   is_all_updated,
@@ -259,6 +260,9 @@ fn Progress.note_save(edit self) { @has_failed_to_save = false }
 fn Progress.note_failed_save(edit self) -> Bool { not replace(edit @has_failed_to_save, true) }
 
 fn Progress.standing(self) -> Standing? { rollout.standing(@limits, @bikes.ledger.tally) }
+
+// Returns each bike that has just failed, with its station, to the first task that asks.
+fn Progress.take_failures(edit self) -> Map<Text, Text> { @bikes.take_failures() }
 
 // Returns the rollout's standing to the first task that asks after its phase has changed.
 fn Progress.take_phase_change(edit self) -> Standing? {

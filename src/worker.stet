@@ -103,7 +103,8 @@ fn Worker.watch_for_lost(self) {
 }
 
 // Call this after hearing any report.
-fn Worker.notice_phase(self) {
+fn Worker.notice_changes(self) {
+  for bike, station in Shared.take_failures() { log(station, "{quoted_line(bike)} has failed") }
   standing = Shared.take_phase_change() else return
   if standing.phase is :halted { @try_save() }
   Log.line("{standing}")
@@ -157,7 +158,7 @@ fn Worker.send(self, chunk: Chunk, listed: tasks.Notify) {
     log(chunk.station, "keeps refusing chunks for {quoted_line(chunk.bike)}")
   }
 
-  @notice_phase()
+  @notice_changes()
 }
 
 // Asks the station which bikes it has, again and again. An outage is logged once.
@@ -198,7 +199,7 @@ fn Worker.watch(self, station: Station, listed: tasks.Notify) {
     listed.wake_all()
     log_unreadable(station.id, listing, edit unreadable)
     log_ignored(station.id, listing, edit ignored)
-    @notice_phase()
+    @notice_changes()
 
     // The station may be able to spare another bike, but only a new listing can show that.
     if @try_install(station, listing, edit earlier) { continue }
@@ -278,7 +279,7 @@ fn Worker.try_install(self, station: Station, listing: Listing, edit earlier: At
 
   earlier.note_other_result(order, Clock.monotonic())
   Shared.hear(station.id, report, since(asked_at))
-  @notice_phase()
+  @notice_changes()
   if report.status is not :installing {
     log_unconfirmed(order, "it's reported as {report.status.name}")
     return false
