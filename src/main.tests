@@ -1886,6 +1886,23 @@ test "a bike that failed and was updated by hand proves nothing, in that run or 
   })
 }
 
+test "whenever the worker is killed after a trial's bike has failed, that bike proves nothing" {
+  after = each(1500ms, 29s, 31s)
+  ending = each(Ending { is_updated: false }, Ending { status: :workshop })
+  with_quick_city(() => {
+    add_ready(["b1", "b2"], "quay")
+    Peers.plan_endings("b1", [ending])
+    write_rollout(["b1", "b2"], halt_after: 3)
+    worker = start_command(arguments)
+    wait(after)
+    crash(worker)
+    expect worker.stderr().contains(`quay: "b1" has failed`)
+
+    update_by_hand("b1", then_dock_at: "park")
+    expect_ending(run_command(arguments), 1, "trial, 1 tried, 0 pending, 0 proven, 1 failed")
+  })
+}
+
 // Installations take 20 seconds, and b2's first few leave it as it was. This returns when b3 docks.
 fn start_with_b2_failing(times: Int, has_rollout: Bool) -> HostProcess {
   Peers.set_software(city.software()[..4 * 4096], installs_in: 20s)
