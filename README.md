@@ -84,8 +84,8 @@ that silences its locks doesn't halt the rollout. Choose a time well above `inst
 ### What a crash can lose
 In `trial`, each order is saved before it's sent. If that fails, the order is dropped, and
 `can't save the state: REASON` is logged for it once, until a save works. These saves take turns, so
-a trial of thousands goes at the disk's pace. The state is also saved at a halt, every 30 seconds and
-at the end. A crash loses what happened since the last save that worked:
+a trial of thousands goes at the disk's pace. The state is also saved when a bike fails in `trial`, at
+a halt, every 30 seconds and at the end. A crash loses what happened since the last save that worked:
 
 - **Orders sent while `open`, or with no `rollout`.** Their bikes aren't counted as tried or pending,
   so more than `at_once` can be installing after the restart. Such a bike fails only if its lock
@@ -94,7 +94,7 @@ at the end. A crash loses what happened since the last save that worked:
   stations of their orders.
 - **Failures,** and a halt whose save failed or hadn't finished. A failure is counted and logged
   again if the bike is still reported as failed. It may not be if the bike has been held, repaired or
-  taken away.
+  taken away, and then that bike can still become proven.
 - **That a bike was seen installing.** If it has come out by the restart, even held for repair or
   without the new software, it too fails only if its lock says so.
 - **That a bike was given up on.** It's pending again, and its `lost_after` starts afresh.

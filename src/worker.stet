@@ -104,7 +104,12 @@ fn Worker.watch_for_lost(self) {
 
 // Call this after hearing any report.
 fn Worker.notice_changes(self) {
-  for bike, station in Shared.take_failures() { log(station, "{quoted_line(bike)} has failed") }
+  failures = Shared.take_failures()
+  for bike, station in failures { log(station, "{quoted_line(bike)} has failed") }
+
+  // If a crash lost the failure, its bike could be repaired and then open the rollout.
+  if not failures.is_empty() and Shared.standing()?.phase == :trial { @try_save() }
+
   standing = Shared.take_phase_change() else return
   if standing.phase is :halted { @try_save() }
   Log.line("{standing}")
