@@ -19,6 +19,9 @@ pub data Bike {
 pub const chunk_time = 1s
 pub const install_time = 20s
 
+// This stands for the status of a chunk that's never answered or stored.
+pub const no_answer = 0
+
 pub data Delivery { station: Text, bike: Text, number: Int, at: Moment, ends: Moment }
 
 data Transfer { delivery: Delivery, image: Text, bytes: List<u8> }
@@ -147,6 +150,7 @@ pub fn City.restart_serial_on_install(edit self, bike: Str) { @forgetful.add(bik
 pub fn City.make_stubborn(edit self, bike: Str) { @stubborn.add(bike) }
 pub fn City.lose_confirmations(edit self, bike: Str) { @unconfirmed.add(bike) }
 pub fn City.make_deaf(edit self, bike: Str) { @deaf.add(bike) }
+pub fn City.end_deafness(edit self, bike: Str) { @deaf.swap_remove(bike) }
 pub fn City.report_nulls(edit self, bike: Str) { @with_nulls.add(bike) }
 pub fn City.plan_orders(edit self, bike: Str, mishaps: [Mishap]) { @mishaps[bike] = mishaps }
 pub fn City.plan_endings(edit self, bike: Str, endings: [Ending]) { @endings[bike] = endings }
@@ -284,6 +288,7 @@ fn City.receive(edit self, delivery: Delivery, image: Str, bytes: [u8]) -> FakeR
   if @bikes[delivery.bike].station != delivery.station { return FakeResponse { status: 404 } }
   if edit @chunk_statuses.get(delivery.bike) is some(planned) and not planned.is_empty() {
     status = planned.remove(0)
+    if status == no_answer { return FakeResponse { status: 504, delay_ms: 1h.ms() } }
     if status != 200 { return FakeResponse { status } }
   }
 

@@ -367,6 +367,57 @@ test "a lock that stores nothing doesn't keep the others waiting" {
   })
 }
 
+// Returns the bike of each chunk that reached the city, whatever became of it.
+fn fed() -> List<Text> {
+  Peers.history.filter_map(exchange => {
+    :chunk(bike, _) = exchange.call else return none
+    copy bike
+  })
+}
+
+test "bikes that never answer their chunks get three each, and then a sound one is updated" {
+  (pairs, chunks, status, lasting) = each(
+    (1, 0, city.no_answer, 15m),
+    (1, 3, city.no_answer, 15m),
+    (1, 0, 502, 15m),
+    (3, 0, city.no_answer, 30m),
+  )
+
+  set_time_limit(120s)
+  with_quick_city(() => {
+    silent = List.filled_by(2 * pairs, at => "b{at + 1}")
+    for bike in silent {
+      Peers.add(bike, "quay")
+      Peers.set_chunks(bike, chunks)
+      Peers.plan_chunks(bike, List.filled(100, status))
+    }
+
+    Peers.add("sound", "quay")
+    stations = ["quay", "park"].map(id => Station { id, slots: 1, minimum: 0 })
+    write_campaign_for(stations, silent + ["sound"], lasting, poll_every: 1s, install_seconds: 1)
+    expect finish(start_command(arguments)).stdout.starts_with("updated (1)\n  sound\n")
+
+    in_turn = List.filled_by(pairs, at => "{silent[2 * at]} {silent[2 * at + 1]} ".repeat(3))
+    expect fed().join(" ").starts_with(in_turn.join("") + "sound sound sound sound")
+  })
+}
+
+test "a bike that's closest to done keeps its place after two chunks that came to nothing" {
+  with_quick_city(() => {
+    for bike in ["b1", "b2"] { Peers.add(bike, "quay") }
+    Peers.set_chunks("b1", 3)
+    Peers.make_deaf("b1")
+    Peers.set_delay("quay", 3s - city.chunk_time)
+    write_quick_campaign(["b1", "b2"])
+    worker = start_command(arguments)
+    wait_for_deliveries(3)
+    Peers.end_deafness("b1")
+
+    expect finish(worker).exit_code == 0
+    expect fed() == ["b1", "b2", "b1", "b2", "b2", "b1", "b2"]
+  })
+}
+
 test "an answer that names another bike is ignored" {
   chunks = each(0, 5)  // With all five, it's an order that gets the answer.
   with_city(() => {
