@@ -56,6 +56,10 @@ fn Feed.waiting_count(self, bikes: Fleet, bike: Str, now: MonotonicTime) -> Size
   count
 }
 
+spec fn gives_way(earlier: Rests, bike: Str, to: Str) -> Bool {
+  earlier.setbacks(bike) >= 3 and earlier.setbacks(to) < earlier.setbacks(bike)
+}
+
 // Takes a slot for the next chunk of the bike that's closest to done.
 pub fn Feed.start_next(edit self, bikes: Fleet, now: MonotonicTime) -> Chunk? {
   // The chunk goes where the bike last docked, and is the one after those that it reported.
@@ -76,7 +80,8 @@ pub fn Feed.start_next(edit self, bikes: Fleet, now: MonotonicTime) -> Chunk? {
     if (old @busy).has(bike) { @busy.has(bike) }
   }
 
-  // No slot is left idle while a bike waits, and no waiting bike is closer to done.
+  // No slot is left idle while a bike waits, or goes to one that keeps failing more than it does.
+  // No waiting bike is closer to done, unless it has to give way for its own setbacks.
   claim every bike in @docked {
     if (old @busy).size < @slots
         and not @is_paused
@@ -86,7 +91,9 @@ pub fn Feed.start_next(edit self, bikes: Fleet, now: MonotonicTime) -> Chunk? {
         and bikes.sightings.get(bike) is some(seen)
         and seen.station == @station
         and seen.stage is :copying(count) {
-      result is some(chunk) and chunk.number >= count
+      result is some(chunk)
+        and not gives_way(@rests, chunk.bike, to: bike)
+        and (chunk.number >= count or gives_way(@rests, bike, to: chunk.bike))
     }
   }
 

@@ -86,3 +86,38 @@ test "a chunk that arrives, or a ride, makes a bike's next rest a first one agai
   feed.finish(chunk_for("a", 2), bikes, now)
   expect feed.start_next(bikes, now + 2s) == chunk_for("a", 2)
 }
+
+type Held = Int where 0 <= it <= 9
+type FaultyBikes = List<Held> where it.size <= 20
+type FewSlots = Int where 1 <= it <= 3
+type WaitSeconds = Int where 0 <= it <= 400
+
+test "however many bikes' chunks come to nothing, a sound one waits for at most three of each" (
+  faulty: FaultyBikes,
+  slots: FewSlots,
+  each_takes: WaitSeconds,
+) {
+  docked = List.filled_by(faulty.size, at => holding("b{at}", faulty[at])) + [holding("sound", 0)]
+  var feed = Feed.new("quay", slots)
+  var bikes = Fleet.new(new_image, docked.map(report => report.bike))
+  for report in docked { bikes.hear("quay", report, at_once()) }
+  feed.hear_listing(Listing { revision: "1", bikes: docked })
+
+  var now = Clock.monotonic(), under_way = List<Chunk>(), passed_by = Map<Text, Int>()
+  while bikes.stage_at("quay", "sound") != :copied {
+    while feed.start_next(bikes, now) is some(next) {
+      under_way.push(next)
+      if under_way.any(chunk => chunk.bike == "sound") { continue }
+      passed_by.increment(next.bike)
+      expect passed_by[next.bike] <= 3
+    }
+
+    now += 1s * each_takes
+    done = under_way.remove(0)
+    if done.bike == "sound" {
+      bikes.hear("quay", holding("sound", done.number + 1, serial: done.number + 2), at_once())
+    }
+
+    feed.finish(done, bikes, now)
+  }
+}
