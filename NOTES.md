@@ -11,7 +11,8 @@ None.
 3. A transfer carries on from the chunk count that the bike itself reported, at whatever station.
 4. A late message from a previous station never changes where a bike is.
 5. A station never feeds more bikes at once than it has slots, and a free slot goes to the bike
-   that's closest to done.
+   that's closest to done. But one whose last three or more chunks there came to nothing goes behind
+   the waiting bikes that have had fewer do so in a row.
 6. The final list has each bike of the fleet exactly once, and calls it updated only if its lock
    reported that it runs the new software.
 7. An unreadable report or a lower serial never changes what's known of any bike.
@@ -26,6 +27,7 @@ None.
 13. A bike that has failed never becomes proven. One that's already proven stays so.
 14. Once an ordered bike is seen installing, it isn't ordered there again in that run, unless it has
     left or been a workshop bike.
+15. However many bikes' chunks keep coming to nothing, a sound bike at their station gets its turn.
 
 ## Other rules
 - The stations are the last guard of their revisions and their slots, as PROTOCOL.md says.
@@ -44,6 +46,8 @@ None.
 - A bike whose chunk or order comes to nothing rests at that station for 2 seconds, doubling up to 5
   minutes, while others take its turn. An idle station only notices that a rest is over at its next
   listing. The bike starts afresh once a listing has shown that it left.
+- A bike's count of chunks that came to nothing starts afresh when its rests do. That's also when a
+  chunk arrives, or ends with the bike no longer copying at that station.
 - After a 409, if the station's next successful listing has a different revision from the one that the
   order named, the bike doesn't rest for it, and it doesn't lengthen later rests. The bike can be
   chosen from that listing, which comes after the usual pause. Otherwise it rests from the 409 on.

@@ -231,7 +231,10 @@ was before.
 
 **Slots.** The chunks that the worker counts as under way at a station never outnumber that
 station's own slots. A free slot goes to the waiting bike with the most chunks, leaving out any
-that's resting after a setback. A station whose listing fails is paused before the next look, and no
+that's resting after a setback. But one with three or more setbacks in a row goes behind any waiting
+bike with fewer. Counting those, and so that a sound bike always gets its turn, is only tested.
+
+A station whose listing fails is paused before the next look, and no
 chunk is chosen for a paused one. This is about the worker's count, and not about what the station is
 still doing. An unanswered chunk stays in that count for up to a minute after its request is given
 up on, which is only tested. Beyond that, or just after a restart, only the station's 503 keeps it

@@ -5,6 +5,11 @@ import ./reports { Listing }
 import ./rests { Rests }
 import ./streaks { Streaks }
 
+// One bike's rest can be over before another's chunk is given up on, so faulty bikes could keep a
+// slot between them. One that has had more setbacks than this goes behind those that have had
+// fewer.
+const forgiven_setbacks = 2
+
 // Only `Feed.start_next` makes one, so every chunk that's sent has passed its claims.
 pub type Chunk { pub readonly station: Text, pub readonly bike: Text, pub readonly number: Size }
 
@@ -56,11 +61,16 @@ fn Feed.waiting_count(self, bikes: Fleet, bike: Str, now: MonotonicTime) -> Size
   count
 }
 
+// The bike with the lowest rank goes first.
+fn Feed.rank(self, bike: Str, count: Size) -> (Int, Int) {
+  (max(@rests.setbacks(bike), forgiven_setbacks), -count)
+}
+
 spec fn gives_way(earlier: Rests, bike: Str, to: Str) -> Bool {
   earlier.setbacks(bike) >= 3 and earlier.setbacks(to) < earlier.setbacks(bike)
 }
 
-// Takes a slot for the next chunk of the bike that's closest to done.
+// Takes a slot for the next chunk of the bike that's closest to done, unless it has to give way.
 pub fn Feed.start_next(edit self, bikes: Fleet, now: MonotonicTime) -> Chunk? {
   // The chunk goes where the bike last docked, and is the one after those that it reported.
   claim if result is some(chunk) {
@@ -101,7 +111,10 @@ pub fn Feed.start_next(edit self, bikes: Fleet, now: MonotonicTime) -> Chunk? {
   var best: Chunk? = none
   for bike in @docked {
     number = @waiting_count(bikes, bike, now) else continue
-    if best is some(leader) and leader.number >= number { continue }
+    if best is some(leader) and @rank(leader.bike, leader.number) <= @rank(bike, number) {
+      continue
+    }
+
     best = Chunk { station: @station, bike, number }
   }
 

@@ -87,6 +87,15 @@ test "a chunk that arrives, or a ride, makes a bike's next rest a first one agai
   expect feed.start_next(bikes, now + 2s) == chunk_for("a", 2)
 }
 
+test "a bike keeps its place until its third setback, and then goes behind those with fewer" {
+  (of_a, of_b, first) = each((0, 2, "b"), (2, 3, "a"), (3, 3, "b"), (8, 9, "a"), (9, 8, "b"))
+  now = Clock.monotonic()
+  var (feed, bikes) = quay_with(1, [holding("a", 0), holding("b", 9)])
+  for _ in 0..of_a { feed.finish(chunk_for("a", 0), bikes, now) }
+  for _ in 0..of_b { feed.finish(chunk_for("b", 9), bikes, now) }
+  expect feed.start_next(bikes, now + 5m)?.bike == first
+}
+
 type Held = Int where 0 <= it <= 9
 type FaultyBikes = List<Held> where it.size <= 20
 type FewSlots = Int where 1 <= it <= 3
