@@ -38,6 +38,8 @@ pub fn Look.has(self, bike: Str) -> Bool {
   @unreadable.any(id => id == bike) or @readable.any(report => report.bike == bike)
 }
 
+data KeptListing { listing: Listing, until: Moment }
+
 pub type Call = listing(Look) | chunk(bike: Text, status: Int) | order(bike: Text, status: Int)
 pub data Exchange { station: Text, at: Moment, call: Call }
 
@@ -79,12 +81,17 @@ pub shared type City {
   delays: Map<Text, Duration> = Map(),
   // How much longer than that its listings take.
   listing_delays: Map<Text, Duration> = Map(),
+  // How long each station repeats a fresh listing, and the one that it's repeating.
+  listing_lives: Map<Text, Duration> = Map(),
+  kept_listings: Map<Text, KeptListing> = Map(),
   // How long each slow station takes over a chunk. It never answers 503.
   slow_chunks: Map<Text, Duration> = Map(),
   // The chunks that slow stations are still feeding.
   transfers: List<Transfer> = [],
   // The bikes whose locks store nothing.
   deaf: Set<Text> = Set(),
+  // The bikes that will be held for repair as their next chunk or order arrives.
+  suspect: Set<Text> = Set(),
   // The bikes whose installations fail.
   brittle: Set<Text> = Set(),
   // How each bike's next installations will end. Only these bikes may be installed twice.
@@ -139,6 +146,10 @@ pub fn City.set_listing_delay(edit self, station: Str, delay: Duration) {
   @listing_delays[station] = delay
 }
 
+pub fn City.repeat_listings(edit self, station: Str, lasting: Duration) {
+  @listing_lives[station] = lasting
+}
+
 pub fn City.make_slow(edit self, station: Str, each_chunk: Duration) {
   @slow_chunks[station] = each_chunk
 }
@@ -151,6 +162,7 @@ pub fn City.make_stubborn(edit self, bike: Str) { @stubborn.add(bike) }
 pub fn City.lose_confirmations(edit self, bike: Str) { @unconfirmed.add(bike) }
 pub fn City.make_deaf(edit self, bike: Str) { @deaf.add(bike) }
 pub fn City.end_deafness(edit self, bike: Str) { @deaf.swap_remove(bike) }
+pub fn City.hold_at_next_request(edit self, bike: Str) { @suspect.add(bike) }
 pub fn City.report_nulls(edit self, bike: Str) { @with_nulls.add(bike) }
 pub fn City.plan_orders(edit self, bike: Str, mishaps: [Mishap]) { @mishaps[bike] = mishaps }
 pub fn City.plan_endings(edit self, bike: Str, endings: [Ending]) { @endings[bike] = endings }
@@ -242,6 +254,15 @@ fn City.listing(self, station: Str) -> Listing {
   Listing { revision: "r{@revisions.get(station) else 0}", bikes: docked.map(bike => bike.report) }
 }
 
+fn City.kept_listing(edit self, station: Str, at: Moment) -> Listing {
+  life = @listing_lives.get(station) else return @listing(station)
+  if @kept_listings.get(station) is not some(kept) or at >= kept.until {
+    @kept_listings[station] = KeptListing { listing: @listing(station), until: at + life }
+  }
+
+  @kept_listings[station].listing
+}
+
 fn with_field(object: Str, field: Str, value: Str) -> Text {
   {
     var tree = json.parse(object).tree()
@@ -264,7 +285,7 @@ fn City.as_listed(self, report: Report) -> Text {
 
 fn City.list(edit self, station: Str, at: Moment) -> FakeResponse {
   if @unlistable.has(station) { return FakeResponse { status: 500 } }
-  real = @listing(station)
+  real = @kept_listing(station, at)
   stuck = @stuck.get(station) else []
   fresh = real.bikes.filter(report => not stuck.any(kept => kept.bike == report.bike))
   listed = stuck + fresh
@@ -284,6 +305,14 @@ fn City.list(edit self, station: Str, at: Moment) -> FakeResponse {
   FakeResponse { body, delay_ms: delay.ms() }
 }
 
+// Returns true if the bike has just been held.
+fn City.hold_if_suspect(edit self, bike: Str) -> Bool {
+  if not @suspect.has(bike) { return false }
+  @suspect.swap_remove(bike)
+  @set_status(bike, :workshop)
+  true
+}
+
 fn City.receive(edit self, delivery: Delivery, image: Str, bytes: [u8]) -> FakeResponse {
   if @bikes[delivery.bike].station != delivery.station { return FakeResponse { status: 404 } }
   if edit @chunk_statuses.get(delivery.bike) is some(planned) and not planned.is_empty() {
@@ -294,7 +323,10 @@ fn City.receive(edit self, delivery: Delivery, image: Str, bytes: [u8]) -> FakeR
 
   @deliveries.push(delivery)
   transfer = Transfer { delivery, image, bytes }
-  if @slow_chunks.has(delivery.station) { @transfers.push(transfer) } else { @store(transfer) }
+  if not @hold_if_suspect(delivery.bike) {
+    if @slow_chunks.has(delivery.station) { @transfers.push(transfer) } else { @store(transfer) }
+  }
+
   @last_told[delivery.bike] = @bikes[delivery.bike].report.status
   delay = delivery.ends - delivery.at
   FakeResponse { body: json.encode(@bikes[delivery.bike].report), delay_ms: delay.ms() }
@@ -332,6 +364,10 @@ fn City.install(edit self, order: Installation, image: Str, revision: Str) -> Fa
   if revision != listing.revision {
     @stale_orders += 1
     return FakeResponse { status: 409 }
+  }
+
+  if @hold_if_suspect(order.bike) {
+    return FakeResponse { body: json.encode(@bikes[order.bike].report) }
   }
 
   edit bike = @bikes[order.bike]

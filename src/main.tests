@@ -501,6 +501,29 @@ test "a late listing doesn't take a bike off the workshop list, or get it anothe
   })
 }
 
+test "a listing that's behind doesn't end a hold, and a fresh one does" {
+  is_released = each(false, true)
+  with_quick_city(() => {
+    Peers.add("b1", "quay")
+    Peers.repeat_listings("quay", 8s)
+    Peers.hold_at_next_request("b1")
+    stations = ["quay", "park"].map(id => Station { id, slots: 1, minimum: 0 })
+    write_campaign_for(stations, ["b1"], 1m, install_seconds: 1)
+    started = Clock.now()
+    worker = start_command(arguments)
+    wait(4s)
+    if is_released {
+      Peers.set_status("b1", :available)
+      expect finish(worker).exit_code == 0
+      expect 10s <= Peers.deliveries[1].at - started < 10500ms
+    } else {
+      Peers.take_away("b1")
+      expect finish(worker).stdout.ends_with("workshop (1)\n  b1: held for repair, last at quay\n")
+      expect fed() == ["b1"]
+    }
+  })
+}
+
 // Takes a bike a random step through a repair: it's held, and then released or fetched.
 fn maybe_repair(bike: Str, edit dice: random.Rng) {
   roll = dice.below(6)
