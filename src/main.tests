@@ -573,6 +573,51 @@ test "however messages cross, a held bike is on the workshop list until it's rel
   })
 }
 
+fn requests_for(bike: Str) -> Int { (fed() + ordered()).count(id => id == bike) }
+
+test "however long listings are repeated, a hold that an answer brings lasts until its release" (
+  seed: u64,
+) {
+  set_time_limit(120s)
+  with_quick_city(() => {
+    var dice = random.new(seed), requests_when_held = Map<Text, Int>()
+    fleet = List.filled_by(6, at => "b{at}")
+    for bike in fleet {
+      Peers.add(bike, "quay")
+      Peers.set_chunks(bike, 2 * dice.below(3))
+      Peers.hold_at_next_request(bike)
+    }
+
+    Peers.repeat_listings("quay", 1s * (12 - dice.below(12)))
+    quay = Station { id: "quay", slots: 1 + dice.below(3), minimum: 0 }
+
+    // At this pace, no listing is on its way when a chunk is sent. README.md gives that limit.
+    write_campaign_for([quay], fleet, 4m, poll_every: 2370ms, install_seconds: 1)
+    worker = start_command(arguments)
+    for step in 0..60 {
+      wait(900ms)
+      for bike in fleet {
+        if Peers.bikes[bike].report.status is not :workshop { continue }
+        expect requests_when_held.get_or_insert(bike, requests_for(bike)) == requests_for(bike)
+        if Peers.bikes[bike].station is none or dice.below(4) > 0 { continue }
+        if dice.below(2) == 0 {
+          Peers.take_away(bike)
+        } else {
+          Peers.set_status(bike, :available)
+          requests_when_held.swap_remove(bike)
+          if step % 2 == 0 { Peers.hold_at_next_request(bike) }
+        }
+      }
+    }
+
+    entries = finish(worker).stdout.lines()
+    for bike in fleet {
+      is_held = Peers.bikes[bike].report.status is :workshop
+      expect entries.has("  {bike}" + if is_held { ": held for repair, last at quay" } else { "" })
+    }
+  })
+}
+
 // ## Installing
 
 fn add_copied(bikes: [Text], station: Str) {
