@@ -69,7 +69,7 @@ None.
   software is listed as updated.
 - A station can hold a bike for repair, or release it, without its serial changing. If two such
   reports cross, so that either could be the newer, the hold stays until a later look shows the
-  release or the bike docks again.
+  release or the bike docks again. README.md says which listings can't show one.
 - A partial bike is any other that was seen and isn't known to be updated, even with no chunks or in
   the middle of its installation. The list gives each bike as it was last reported.
 - A bike that runs any other software is updated, even if that software is newer.

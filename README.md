@@ -132,6 +132,12 @@ trying, but first orders the bikes that have had fewer orders come to nothing. E
 logged once. It ends when such a request to that station has any other result, or that station's
 listing shows that the bike left.
 
+When the answer to a chunk or an order shows a bike held for repair, a listing doesn't end that hold if
+it has the same serial, and the revision that the station last gave before that request was sent.
+**Any other listing that's behind can still end it,** since revisions can't be put in order. That's one
+that was made between that revision and the hold, or any after a restart. If the bike is fetched before
+a fresh listing, it can be sent more requests and be missing from the workshop list.
+
 `park: ignoring "b1", whose serial 1 is below 50` is logged when three successful listings in a row
 show a bike of the fleet with a serial below the one known, once for each such run. Either the
 station's listings are behind, which needs nothing done if the bike carries on, or the lock was reset.
@@ -222,7 +228,8 @@ installing comes after the one that it came out held or with its old software, i
 says so.
 
 With the same serial, a report that was asked for before a hold for repair was heard doesn't end that
-hold, and any other from the same station is believed. Noting when each was asked for is only tested.
+hold. Nor does a listing with the revision that came before an answer with the hold. Any other from the
+same station is believed. Noting when each was asked for, and after which revision, is only tested.
 A listing or an answer is taken as coming from the station that was asked, and an answer is used only
 if it's about the bike that was asked about. What's saved reads back with the same serials, and a run
 starts from it. What was heard since the last save is lost in a crash. All of this depends on a bike's

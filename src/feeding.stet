@@ -11,14 +11,20 @@ import ./streaks { Streaks }
 const forgiven_setbacks = 2
 
 // Only `Feed.start_next` makes one, so every chunk that's sent has passed its claims.
-pub type Chunk { pub readonly station: Text, pub readonly bike: Text, pub readonly number: Size }
+pub type Chunk {
+  pub readonly station: Text,
+  pub readonly bike: Text,
+  pub readonly number: Size,
+  pub readonly revision: Text,  // The last that the station gave before the chunk was chosen.
+}
 
 pub type Feed {
   pub readonly station: Text,
   pub readonly slots: Int,
-  docked: List<Text>,  // The bikes with a readable report in the station's latest listing.
+  revision: Text = "",             // That of the station's latest listing.
+  docked: List<Text>,              // The bikes with a readable report in it.
   unreadable: Set<Text?> = Set(),  // The other bikes that it named. They're sent nothing.
-  busy: Set<Text>,  // The bikes that a chunk is on its way to.
+  busy: Set<Text>,                 // The bikes that a chunk is on its way to.
   rests: Rests,
   refusals: Streaks,
   pub readonly is_paused: Bool = false,
@@ -34,12 +40,13 @@ pub fn Feed.new(station: Str, slots: Int) -> Feed {
 pub fn Feed.hear_listing(edit self, listing: Listing) {
   // Every listed bike can compete for a slot, and a listing frees none.
   claim not @is_paused and every report in listing.bikes { @docked.has(report.bike) }
-  claim @busy == old @busy
+  claim @busy == old @busy and @revision == listing.revision
 
   // A bike whose report can't be read can't compete, but isn't taken to have left.
   claim every bike in @docked { listing.bikes.any(report => report.bike == bike) }
   claim every bike: Text? { @unreadable.has(bike) == listing.unreadable.has(bike) }
 
+  @revision = listing.revision
   @docked = listing.bikes.map(report => report.bike)
   @unreadable = Set.of(listing.unreadable.keys())
   @rests.forget_departed(listing)
@@ -75,6 +82,7 @@ pub fn Feed.start_next(edit self, bikes: Fleet, now: MonotonicTime) -> Chunk? {
   // The chunk goes where the bike last docked, and is the one after those that it reported.
   claim if result is some(chunk) {
     chunk.station == @station
+      and chunk.revision == @revision
       and not @is_paused
       and @docked.has(chunk.bike)
       and bikes.members.has(chunk.bike)
@@ -115,7 +123,7 @@ pub fn Feed.start_next(edit self, bikes: Fleet, now: MonotonicTime) -> Chunk? {
       continue
     }
 
-    best = Chunk { station: @station, bike, number }
+    best = Chunk { station: @station, bike, number, revision: @revision }
   }
 
   next = try best

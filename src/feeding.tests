@@ -8,7 +8,9 @@ fn quay_with(slots: Int, docked: [Report]) -> (Feed, Fleet) {
   (feed, bikes)
 }
 
-fn chunk_for(bike: Str, number: Size) -> Chunk { Chunk { station: "quay", bike, number } }
+fn chunk_for(bike: Str, number: Size, revision: Str = "1") -> Chunk {
+  Chunk { station: "quay", bike, number, revision }
+}
 
 test "the slots go to the bikes that are closest to done, and the first listed wins a tie" {
   now = Clock.monotonic()
@@ -76,7 +78,8 @@ test "a chunk that arrives, or a ride, makes a bike's next rest a first one agai
   expect feed.start_next(bikes, now + 2s) is none
 
   bikes.hear("quay", holding("a", 2, serial: 2), at_once())
-  if each(true, false) {
+  arrives = each(true, false)
+  if arrives {
     feed.finish(chunk_for("a", 1), bikes, now)
   } else {
     feed.hear_listing(Listing { revision: "2", bikes: [] })
@@ -84,7 +87,7 @@ test "a chunk that arrives, or a ride, makes a bike's next rest a first one agai
   }
 
   feed.finish(chunk_for("a", 2), bikes, now)
-  expect feed.start_next(bikes, now + 2s) == chunk_for("a", 2)
+  expect feed.start_next(bikes, now + 2s) == chunk_for("a", 2, if arrives { "1" } else { "3" })
 }
 
 test "a bike keeps its place until its third setback, and then goes behind those with fewer" {

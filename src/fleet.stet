@@ -10,6 +10,15 @@ import ./turns { Turns }
 // A bike's location is the station where it last docked, though it may since have been ridden off.
 pub data Sighting { station: Text, serial: Int, stage: Stage, is_available: Bool = false }
 
+// A hold for repair.
+data Hold {
+  heard_at: MonotonicTime,  // When it was last reported.
+
+  // The revisions that the station gave before the answers that told of it, at the bike's serial. A
+  // slow chunk and an order can each bring one.
+  stale_revisions: Set<Text> = Set(),
+}
+
 pub type Fleet {
   pub readonly image: Image,
   pub readonly members: Set<Text>,
@@ -18,9 +27,8 @@ pub type Fleet {
   pub readonly sightings: Map<Text, Sighting>,
   pub readonly ledger: Ledger,
 
-  // When each bike that's held for repair was last heard to be. No request outlives its run, so
-  // this isn't saved.
-  hold_heard_at: Map<Text, MonotonicTime> = Map(),
+  // No request outlives its run, so these aren't saved.
+  holds: Map<Text, Hold> = Map(),
 
   // When each pending bike last had a believed report or an order, if it has had one in this run.
   pub readonly quiet_since: Map<Text, MonotonicTime> = Map(),
@@ -76,14 +84,24 @@ pub fn Fleet.new(
 
 // A station can change a bike's status without the lock knowing, as when it's reserved. So the
 // same serial is news from the same station, though never from another. But a report that was under
-// way when a hold for repair was heard may be the older of the two. Then the hold stays, since the
-// bike may be fetched before another listing can tell of it again.
-fn Fleet.is_late(self, station: Str, report: Report, asked_at: MonotonicTime) -> Bool {
+// way when a hold for repair was heard may be the older of the two, and a listing with a stale
+// revision is. Then the hold stays, since the bike may be fetched before another listing can tell
+// of it again.
+fn Fleet.is_late(self, station: Str, report: Report, timing: Timing, revision: Str?) -> Bool {
   known = @sightings.get(report.bike) else return false
   if report.serial != known.serial { return report.serial < known.serial }
   if station != known.station { return true }
-  held_at = @hold_heard_at.get(report.bike) else return false
-  report.status is not :workshop and asked_at <= held_at
+  hold = @holds.get(report.bike) else return false
+  is_stale = revision is some(listed) and hold.stale_revisions.has(listed)
+  report.status is not :workshop and (timing.asked_at <= hold.heard_at or is_stale)
+}
+
+// Call this before the report replaces its bike's sighting.
+fn Fleet.note_hold(edit self, report: Report, timing: Timing) {
+  edit hold = @holds.get_or_insert(report.bike, Hold { heard_at: timing.heard_at })
+  hold.heard_at = timing.heard_at
+  if @sightings.get(report.bike)?.serial != report.serial { hold.stale_revisions = Set() }
+  if timing.after_revision is some(revision) { hold.stale_revisions.add(revision) }
 }
 
 pub spec fn Sighting.is_from(self, station: Str, report: Report, image: Image) -> Bool {
@@ -104,17 +122,20 @@ pub fn Fleet.hear(edit self, station: Str, report: Report, timing: Timing, revis
   }
 
   // A newer one is always believed, even if its count is lower. So is its own station's next word,
-  // unless that would end a hold for repair that wasn't yet known when it was asked for.
-  spec held_at = (old @hold_heard_at).get(report.bike)
-  spec crosses_hold =
-    report.status is not :workshop and held_at is some(at) and timing.asked_at <= at
+  // unless that would end a hold for repair that wasn't yet known when it was asked for, or
+  // that came after its revision.
+  spec earlier_hold = (old @holds).get(report.bike)
+  spec crosses_hold = report.status is not :workshop
+    and earlier_hold is some(hold)
+    and (timing.asked_at <= hold.heard_at
+      or (revision is some(listed) and hold.stale_revisions.has(listed)))
   spec is_believed = (old @sightings).get(report.bike) is not some(known)
     or report.serial > known.serial
     or (report.serial == known.serial and station == known.station and not crosses_hold)
   claim if is_believed {
     @sightings.get(report.bike) is some(seen)
       and seen.is_from(station, report, @image)
-      and @hold_heard_at.get(report.bike)
+      and @holds.get(report.bike)?.heard_at
         == if report.status is :workshop { timing.heard_at } else { none }
       and (not @ledger.is_pending(report.bike) or @quiet_since.get(report.bike) == timing.heard_at)
   }
@@ -125,13 +146,24 @@ pub fn Fleet.hear(edit self, station: Str, report: Report, timing: Timing, revis
     identical(self, old self)
   }
 
+  // A revision is stale if it came before an answer with the hold, until the serial changes.
+  claim if is_believed and @holds.get(report.bike) is some(hold) {
+    every given: Text {
+      hold.stale_revisions.has(given)
+        == (timing.after_revision == given
+          or (earlier_hold is some(earlier)
+            and earlier.stale_revisions.has(given)
+            and (old @sightings).get(report.bike)?.serial == report.serial))
+    }
+  }
+
   // Nothing is made up, and no other bike is touched.
   claim @sightings.get(report.bike) == (old @sightings).get(report.bike)
     or (@sightings.get(report.bike) is some(seen) and seen.is_from(station, report, @image))
   claim every other: Text {
     other == report.bike
       or (@sightings.get(other) == (old @sightings).get(other)
-        and @hold_heard_at.get(other) == (old @hold_heard_at).get(other)
+        and @holds.get(other) == (old @holds).get(other)
         and @quiet_since.get(other) == (old @quiet_since).get(other))
   }
 
@@ -159,11 +191,11 @@ pub fn Fleet.hear(edit self, station: Str, report: Report, timing: Timing, revis
       }
   }
 
-  if @is_late(station, report, timing.asked_at) { return }
+  if @is_late(station, report, timing, revision) { return }
   if report.status is :workshop {
-    @hold_heard_at[report.bike] = timing.heard_at
+    @note_hold(report, timing)
   } else {
-    @hold_heard_at.swap_remove(report.bike)
+    @holds.swap_remove(report.bike)
   }
 
   stage = report.stage(@image)

@@ -49,6 +49,36 @@ test "a hold for repair is ended only by a higher serial, or a report that's ask
   expect fleet.stage_at("quay", "b") == stage
 }
 
+test "a hold that answers brought outlasts just the listings that came before their requests" {
+  (station, serial, revision, is_held) = each<(Str, Int, Str?, Bool)>(
+    ("quay", 1, "r1", true),
+    ("quay", 1, "r2", true),
+    ("quay", 1, "r3", false),
+    ("quay", 1, none, false),
+    ("quay", 2, "r1", false),
+    ("park", 2, "r1", false),
+  )
+
+  var fleet = Fleet.new(new_image, ["b"])
+  for after_revision in ["r2", "r1"] {
+    fleet.hear("quay", holding("b", 7, status: :workshop), Timing { ..at_once(), after_revision })
+  }
+
+  is_listed_as_held = each(false, true)
+  if is_listed_as_held {
+    fleet.hear(station, holding("b", 7, serial, :workshop), at_once(), "r9")
+  }
+
+  later = Clock.monotonic() + 1s
+  fleet.hear(
+    station,
+    holding("b", 7, serial),
+    Timing { asked_at: later, heard_at: later },
+    revision,
+  )
+  expect fleet.stage_at(station, "b") == if is_held { :workshop(:in_repair) } else { :copying(7) }
+}
+
 test "a bike from another fleet can be rented, and is otherwise ignored" {
   var fleet = Fleet.new(new_image, ["b"])
   fleet.hear("quay", holding("visitor", 0), at_once())

@@ -524,6 +524,19 @@ test "a listing that's behind doesn't end a hold, and a fresh one does" {
   })
 }
 
+test "a release that's listed before the answer with the hold arrives still ends it" {
+  with_city(() => {
+    Peers.add("a", "quay")
+    Peers.hold_at_next_request("a")
+    Peers.make_slow("quay", 7s)
+    write_campaign(["a"], 5m)
+    worker = start_command(arguments)
+    wait(1s)
+    Peers.set_status("a", :available)
+    expect finish(worker).exit_code == 0
+  })
+}
+
 // Takes a bike a random step through a repair: it's held, and then released or fetched.
 fn maybe_repair(bike: Str, edit dice: random.Rng) {
   roll = dice.below(6)

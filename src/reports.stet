@@ -50,8 +50,14 @@ pub Report is StandIn {
   }
 }
 
-// A report was made at some moment between these two.
-pub data Timing { asked_at: MonotonicTime, heard_at: MonotonicTime }
+// What's known of when a report was made. A listing can be older than its request.
+pub data Timing {
+  asked_at: MonotonicTime,
+  heard_at: MonotonicTime,
+
+  // For an answer, the revision that the station last gave before the request was sent.
+  after_revision: Text? = none,
+}
 
 // All the bikes that were docked at a station at one moment. The revision is one that the station
 // has never used before whenever a bike arrives, leaves or changes its status.

@@ -158,7 +158,7 @@ fn Worker.send(self, chunk: Chunk, listed: tasks.Notify) {
     none
   }
 
-  Shared.finish_chunk(chunk, reply, since(asked_at))
+  Shared.finish_chunk(chunk, reply, since(asked_at, chunk.revision))
   if Shared.count_refusals(chunk, is_refused: reply is none and not has_failed) {
     log(chunk.station, "keeps refusing chunks for {quoted_line(chunk.bike)}")
   }
@@ -283,7 +283,7 @@ fn Worker.try_install(self, station: Station, listing: Listing, edit earlier: At
   }
 
   earlier.note_other_result(order, Clock.monotonic())
-  Shared.hear(station.id, report, since(asked_at))
+  Shared.hear(station.id, report, since(asked_at, order.revision))
   @notice_changes()
   if report.status is not :installing {
     log_unconfirmed(order, "it's reported as {report.status.name}")
@@ -315,7 +315,9 @@ fn Worker.is_still_timely(self, order: Order, station: Station, for_riders: Size
     and not Shared.is_written_off(order)
 }
 
-fn since(asked_at: MonotonicTime) -> Timing { Timing { asked_at, heard_at: Clock.monotonic() } }
+fn since(asked_at: MonotonicTime, after_revision: Str? = none) -> Timing {
+  Timing { asked_at, heard_at: Clock.monotonic(), after_revision }
+}
 
 // Logs the reports that can't be read, except for those that the last listing already had.
 fn log_unreadable(station: Str, listing: Listing, edit logged: Set<Text?>) {
