@@ -24,5 +24,9 @@ pub fn Turns.forget_departed(edit self, station: Str, listing: Listing) {
     @has(at, bike) == ((old self).has(at, bike) and (at != station or listing.names(bike)))
   }
 
-  if edit @by_station.get(station) is some(bikes) { bikes.retain(bike => listing.names(bike)) }
+  edit bikes = @by_station.get(station) else return
+
+  // In the end most bikes have had a turn, so the listing isn't searched for each one.
+  readable = Set.of(listing.bikes.map(report => report.bike[..]))
+  bikes.retain(bike => readable.has(bike) or listing.unreadable.has(bike))
 }
