@@ -114,7 +114,12 @@ fn Progress.hear_listing(edit self, station: Str, listing: Listing, timing: Timi
   claim before Feed.hear_listing(feed, heard) { feed.station == station and heard == listing }
   claim Feed.hear_listing called
 
-  for report in listing.bikes { @bikes.hear(station, report, timing, listing.revision) }
+  for report in listing.bikes {
+    invariant fleet.keeps_verdicts(old @bikes.ledger.histories, @bikes.ledger.histories)
+
+    @bikes.hear(station, report, timing, listing.revision)
+  }
+
   @bikes.note_departures(station, listing)
   @feeds[station].hear_listing(listing)
 }
