@@ -1,7 +1,12 @@
 # Notes
 
 ## Open questions about the spec
-None.
+- **Should every failure be saved at once?** Rule 13 isn't limited to one run, but a crash can lose a
+  failure. For now one is saved at once only in `trial`, or if it halts the rollout, so that an open
+  rollout still needs no disk. Any other waits up to 30 seconds.
+- **Should a run wait for its last bike to come out?** If a lock reports the new software while it's
+  still installing, the run can end with 0 before that bike is seen to come out held for repair. For now
+  it still ends as soon as every bike is updated.
 
 ## Rules that must always hold
 1. Copying never stops anyone from renting a bike. Only the installation takes a bike out of

@@ -118,9 +118,11 @@ forget every count, and start another trial.
 `quay: "b2" has failed` is logged when a report first makes a bike of the fleet count as
 [failed](#trying-a-few-bikes-first), with that report's station, whether or not there's a `rollout`.
 
-Once a bike is seen installing at a station after an order there, it has *had its turn*. If it comes out
-with its old software, it isn't ordered there again until a listing shows that it left, or it has been a
-workshop bike. To try it again, move it, hold it for repair and release it, or restart the worker.
+Once a bike is seen installing at a station after an order there, it has *had its turn*. With or without
+a `rollout`, it isn't ordered there again in that run until a listing shows that it left, or it has been
+a workshop bike. To try it again, move it, hold it for repair and release it, or restart the worker.
+A bike whose order isn't confirmed, and that comes out before the next listing, is never seen installing.
+It can be ordered again after a rest, and fails only if its lock says so.
 
 `quay: can't read the report of "v1": REASON` means that this report was left out of the station's
 listing. It's logged once, and again only after a listing of that station without that trouble, even
@@ -203,6 +205,17 @@ trial's limit holds across crashes, is only tested. The limits hold in the stree
 keep to the protocol. If an order's answer is lost, and a listing with another revision then shows its
 bike as it was before, its place is wrongly freed.
 
+**Failed bikes.** In a run, a bike that has failed stays so and never becomes proven, and a proven one
+stays proven. Both read back from what's saved. That a trial's failure is saved at once is only tested,
+and a crash can lose one that isn't saved yet. A failure is noted for the log, with its report's station,
+exactly when that report adds it to the count. Writing the line, and only once, is only tested.
+
+**One turn.** No order is chosen for a bike that has had its turn at that station. A believed report
+that it's installing where it was ordered counts as that turn. The only report that undoes this is a
+believed one from another station, or of a workshop bike. The check for departures undoes it for exactly
+the bikes that the station's listing doesn't name. Looking up where a bike was ordered, that each listing
+is checked, and that nothing else undoes a turn are only tested.
+
 **Lost bikes.** When the worker looks for lost bikes, it gives up on exactly those of the fleet that are
 pending and whose timers have reached `lost_after`, and on none without that field. A pending bike's
 timer starts again at each believed report and each order that's chosen, and not at a late report or
@@ -241,11 +254,10 @@ station's own slots. A free slot goes to the waiting bike with the most chunks, 
 that's resting after a setback. But one with three or more setbacks in a row goes behind any waiting
 bike with fewer. Counting those, and so that a sound bike always gets its turn, is only tested.
 
-A station whose listing fails is paused before the next look, and no
-chunk is chosen for a paused one. This is about the worker's count, and not about what the station is
-still doing. An unanswered chunk stays in that count for up to a minute after its request is given
-up on, which is only tested. Beyond that, or just after a restart, only the station's 503 keeps it
-within its slots.
+A station whose listing fails is paused before the next look, and no chunk is chosen for a paused one.
+This is about the worker's count, and not about what the station is still doing. An unanswered chunk
+stays in that count for up to a minute after its request is given up on, which is only tested. Beyond
+that, or just after a restart, only the station's 503 keeps it within its slots.
 
 **The list.** Each bike of the fleet is under exactly one heading, by its last believed report. It's
 updated exactly when its lock says that it runs the new software, even if it's still installing.
