@@ -605,7 +605,7 @@ test "however long listings are repeated, a hold that an answer brings lasts unt
     quay = Station { id: "quay", slots: 1 + dice.below(3), minimum: 0 }
 
     // At this pace, no listing is on its way when a chunk is sent. README.md gives that limit.
-    write_campaign_for([quay], fleet, 4m, poll_every: 2370ms, install_seconds: 1)
+    write_campaign_for([quay], fleet, 1h, poll_every: 2370ms, install_seconds: 1)
     worker = start_command(arguments)
     for step in 0..60 {
       wait(900ms)
@@ -623,6 +623,13 @@ test "however long listings are repeated, a hold that an answer brings lasts unt
       }
     }
 
+    // An order from a repeated listing is refused, so each bike can cost the others a long rest.
+    wait_for(6m * fleet.size, () => Peers.bikes.all((_, bike) => {
+      bike.report.status is :workshop or bike.report.running == Peers.image
+    }))
+
+    wait(15s)  // By now there's been a fresh listing.
+    worker.signal(:term)
     entries = finish(worker).stdout.lines()
     for bike in fleet {
       is_held = Peers.bikes[bike].report.status is :workshop
