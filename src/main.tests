@@ -1411,6 +1411,43 @@ test "failures halt the rollout, in later runs too, until its limit is raised" {
   })
 }
 
+test "a failed bike stops counting while it's out of the fleet, and counts again when it's back" {
+  with_quick_city(() => {
+    add_ready(["b1", "b2"], "quay")
+    Peers.make_brittle("b1")
+    write_rollout(["b1", "b2"])
+    expect_ending(run_command(arguments), 4, "halted, 1 tried, 0 pending, 0 proven, 1 failed")
+    expect ordered() == ["b1"]
+
+    write_rollout(["b2"])
+    second = run_command(arguments)
+    expect_ending(second, 0, "trial, 1 tried, 0 pending, 0 proven, 0 failed")
+    expect second.stdout.starts_with("updated (1)\n  b2\n")
+
+    write_rollout(["b1", "b2"])
+    third = run_command(arguments)
+    expect_ending(third, 4, "halted, 2 tried, 0 pending, 0 proven, 1 failed")
+    expect ordered() == ["b1", "b2"] and failures_in(third).is_empty()
+  })
+}
+
+test "a run ends once its last bike reports the new software, even if it's still installing" {
+  with_quick_city(() => {
+    add_ready(["b1"], "quay")
+    Peers.make_hang("b1")
+    write_rollout(["b1"])
+    started = Clock.now()
+    worker = start_command(arguments)
+    wait_for(1s, () => ordered() == ["b1"])
+    wait(1s)
+    report = Peers.bikes["b1"].report
+    Peers.set_report(Report { ..report, serial: report.serial + 1, running: Peers.image })
+
+    expect_ending(finish(worker), 0, "trial, 1 tried, 1 pending, 0 proven, 0 failed")
+    expect Clock.now() - started <= 5s
+  })
+}
+
 test "an installation that never ends keeps its place, and fails if its bike is held for repair" {
   (is_held, exit_code, standing) = each(
     (false, 1, "open, 3 tried, 2 pending, 1 proven, 0 failed"),
@@ -1488,6 +1525,9 @@ fn crash(worker: HostProcess) {
   _ = finish(worker)
 }
 
+// A save syncs its file, and then its folder.
+fn make_saves_take(time_each: Duration) { set_disk_fault(:slow(time_each / 2)) }
+
 test "a bike that was ordered just before a crash keeps its place in the trial" {
   with_quick_city(() => {
     add_ready(["b1", "b2"], "quay")
@@ -1551,6 +1591,46 @@ test "an order is dropped if its save takes it too near the campaign's end" {
     add_ready(["b1"], "quay")
     expect_ending(finish(worker), 1, "trial, 0 tried, 0 pending, 0 proven, 0 failed")
     expect ordered().is_empty()
+  })
+}
+
+test "an order is dropped if its save takes it into a busier hour" {
+  rentals = each<campaign.Rate>(60, 0)
+  with_quick_city(() => {
+    add_ready(["b1"], "quay")
+    var stations = ["quay", "park"].map(id => Station { id, slots: 1, minimum: 0 })
+    stations[0].rentals_per_hour[10] = rentals
+    move_clock(1h - 13s - Duration.from_ms(Clock.now().ms() % 1h.ms()))  // It's now 09:59:47.
+    limits = Rollout { trial: 1, rides: 1, at_once: 1, halt_after: 1 }
+    write_campaign_for(stations, ["b1"], 1m, poll_every: 1s, install_seconds: 1, limits: limits)
+    make_saves_take(3s)
+
+    run = run_command(arguments)
+    if rentals == 0 {
+      expect run.exit_code == 0 and run.stdout.starts_with("updated (1)\n  b1\n")
+    } else {
+      standing = "trial, 0 tried, 0 pending, 0 proven, 0 failed"
+      expect_ending(run, 1, standing)
+      expect ordered().is_empty() and run.stderr == "rollout: {standing}\n"
+    }
+  })
+}
+
+test "an order that's waiting for its save is still sent after a halt" {
+  with_quick_city(() => {
+    add_ready(["b1"], "quay")
+    write_rollout(["b1", "b2"])
+    make_saves_take(3s)
+    worker = start_command(arguments)
+    wait(500ms)
+    add_ready(["b2"], "park")
+    Peers.set_report(Report { ..Peers.bikes["b2"].report, install_failed: true })
+    wait(2s)
+    expect worker.stderr().lines().has(`park: "b2" has failed`) and ordered().is_empty()
+
+    run = finish(worker)
+    expect_ending(run, 4, "halted, 1 tried, 0 pending, 0 proven, 1 failed")
+    expect ordered() == ["b1"] and run.stdout.starts_with("updated (1)\n  b1\n")
   })
 }
 
@@ -1952,6 +2032,49 @@ test "a bike that comes out held for repair has failed, though it's listed as up
     expect_ending(run, 4, "halted, 2 tried, 0 pending, 1 proven, 1 failed")
     expect ordered() == ["b1", "b2"] and run.stdout.starts_with("updated (2)\n  b1\n  b2\n")
     expect failures_in(run) == [b2_has_failed]
+  })
+}
+
+test "a halted run exits with 0 if its only bike came out updated, though held for repair" {
+  with_quick_city(() => {
+    add_ready(["b1"], "quay")
+    Peers.plan_endings("b1", [Ending { status: :workshop }])
+    write_rollout(["b1"])
+
+    run = run_command(arguments)
+    expect_ending(run, 0, "halted, 1 tried, 0 pending, 0 proven, 1 failed")
+    expect run.stdout.starts_with("updated (1)\n  b1\n")
+  })
+}
+
+test "a bike that's never seen installing is ordered again after each rest, and hasn't failed" {
+  with_quick_city(() => {
+    Peers.set_software(city.software()[..4 * 4096], installs_in: 300ms)
+    add_ready(["b1"], "quay")
+    Peers.lose_confirmations("b1")
+    Peers.plan_endings("b1", List.filled(100, Ending { is_updated: false }))
+    write_rollout(["b1"])
+
+    run = run_command(arguments)
+    expect_ending(run, 1, "trial, 1 tried, 0 pending, 0 proven, 0 failed")
+    expect ordered().size == 5 and Peers.installations.size == 5 and failures_in(run).is_empty()
+    expect run.stdout.lines().has("  b1: all chunks, but not installed, last at quay")
+  })
+}
+
+test "a bike with an impossible chunk count is sent nothing, and hasn't failed" {
+  with_quick_city(() => {
+    add_ready(["b1", "b2"], "quay")
+    Peers.set_chunks("b1", 5)
+    write_rollout(["b1", "b2"])
+
+    run = run_command(arguments)
+    expect_ending(run, 1, "trial, 1 tried, 0 pending, 0 proven, 0 failed")
+    expect requests_for("b1") == 0
+    expect run.stdout.starts_with(
+      "updated (1)\n  b2\npartial (0)\nunseen (0)\n"
+        + "workshop (1)\n  b1: its lock reports an impossible chunk count, last at quay\n"
+    )
   })
 }
 
