@@ -14,6 +14,7 @@ pub data Bike {
   report: Report,
   stored: List<u8> = [],
   install_ends: Moment? = none,
+  ending: Ending? = none,  // That of its latest installation.
 }
 
 pub const chunk_time = 1s
@@ -28,8 +29,17 @@ data Transfer { delivery: Delivery, image: Text, bytes: List<u8> }
 
 pub data Installation { station: Text, bike: Text, at: Moment }
 
-// How a bike comes out of an installation.
-pub data Ending { is_updated: Bool = true, status: Status = :available }
+// How an installation ends.
+pub type Ending =
+  | updated(Status)
+  | unchanged(Status)  // It keeps its old software, and doesn't say that anything failed.
+  | install_failed
+  | serial_restarted  // It's updated, and its serial starts again.
+  | hangs
+
+pub fn coming_out(is_updated: Bool, status: Status) -> Ending {
+  if is_updated { :updated(status) } else { :unchanged(status) }
+}
 
 // A listing that was made. An unreadable report is given by its id, if that can be read.
 pub data Look { revision: Text, readable: List<Report>, unreadable: List<Text?> }
@@ -92,14 +102,8 @@ pub shared type City {
   deaf: Set<Text> = Set(),
   // The bikes that will be held for repair as their next chunk or order arrives.
   suspect: Set<Text> = Set(),
-  // The bikes whose installations fail.
-  brittle: Set<Text> = Set(),
-  // How each bike's next installations will end. Only these bikes may be installed twice.
+  // How each bike's next installations will end. After those, it's updated and available.
   endings: Map<Text, List<Ending>> = Map(),
-  // The bikes whose installations never end.
-  hanging: Set<Text> = Set(),
-  // The bikes whose serials start again with the new software.
-  forgetful: Set<Text> = Set(),
   // The bikes whose orders are answered with 200, and not carried out.
   stubborn: Set<Text> = Set(),
   // The bikes whose orders are carried out, and answered with 504.
@@ -155,9 +159,6 @@ pub fn City.make_slow(edit self, station: Str, each_chunk: Duration) {
 }
 
 pub fn City.set_minimum(edit self, station: Str, minimum: Int) { @minimums[station] = minimum }
-pub fn City.make_brittle(edit self, bike: Str) { @brittle.add(bike) }
-pub fn City.make_hang(edit self, bike: Str) { @hanging.add(bike) }
-pub fn City.restart_serial_on_install(edit self, bike: Str) { @forgetful.add(bike) }
 pub fn City.make_stubborn(edit self, bike: Str) { @stubborn.add(bike) }
 pub fn City.lose_confirmations(edit self, bike: Str) { @unconfirmed.add(bike) }
 pub fn City.make_deaf(edit self, bike: Str) { @deaf.add(bike) }
@@ -305,6 +306,11 @@ fn City.list(edit self, station: Str, at: Moment) -> FakeResponse {
   FakeResponse { body, delay_ms: delay.ms() }
 }
 
+fn take_next<T>(edit plans: Map<Text, List<T>>, bike: Str) -> T? {
+  edit planned = plans.get(bike) else return none
+  if planned.is_empty() { none } else { planned.remove(0) }
+}
+
 // Returns true if the bike has just been held.
 fn City.hold_if_suspect(edit self, bike: Str) -> Bool {
   if not @suspect.has(bike) { return false }
@@ -315,8 +321,7 @@ fn City.hold_if_suspect(edit self, bike: Str) -> Bool {
 
 fn City.receive(edit self, delivery: Delivery, image: Str, bytes: [u8]) -> FakeResponse {
   if @bikes[delivery.bike].station != delivery.station { return FakeResponse { status: 404 } }
-  if edit @chunk_statuses.get(delivery.bike) is some(planned) and not planned.is_empty() {
-    status = planned.remove(0)
+  if take_next(edit @chunk_statuses, delivery.bike) is some(status) {
     if status == no_answer { return FakeResponse { status: 504, delay_ms: 1h.ms() } }
     if status != 200 { return FakeResponse { status } }
   }
@@ -352,8 +357,8 @@ fn City.store(edit self, take transfer: Transfer) {
 
 // The station itself only compares revisions. The rules are the worker's to keep.
 fn City.install(edit self, order: Installation, image: Str, revision: Str) -> FakeResponse {
-  if edit @mishaps.get(order.bike) is some(planned) and not planned.is_empty() {
-    match planned.remove(0) {
+  if take_next(edit @mishaps, order.bike) is some(mishap) {
+    match mishap {
       :overtaken => @add("v{@bikes.size}", order.station)
       :refused => return FakeResponse { status: 409 }
       :failed => return FakeResponse { status: 500 }
@@ -375,11 +380,12 @@ fn City.install(edit self, order: Installation, image: Str, revision: Str) -> Fa
   expect bike.stored == @software and image == @image
   readable = listing.bikes.filter(report => not @garbled.has(report.bike))
   expect readable.count(report => report.status is :available) - 1 >= @minimums[order.station]
-  expect @endings.has(order.bike) or not @installations.any(earlier => earlier.bike == order.bike)
+  expect bike.ending is none | some(:unchanged(_))
   if @stubborn.has(order.bike) { return FakeResponse { body: json.encode(bike.report) } }
 
   bike.report = Report { ..bike.report, serial: bike.report.serial + 1, status: :installing }
-  if not @hanging.has(order.bike) { bike.install_ends = order.at + @install_time }
+  bike.install_ends = order.at + @install_time
+  bike.ending = take_next(edit @endings, order.bike) else Ending.updated(:available)
   @revisions.increment(order.station)
   @installations.push(order)
   if @unconfirmed.has(order.bike) { return FakeResponse { status: 504 } }
@@ -391,17 +397,14 @@ fn City.finish_installations(edit self, now: Moment) {
     edit bike = @bikes[order.bike]
     if bike.install_ends is not some(end) or now < end { continue }
     bike.install_ends = none
-    var ending = Ending {}
-    if edit @endings.get(order.bike) is some(planned) and not planned.is_empty() {
-      ending = planned.remove(0)
-    }
-
-    bike.report = Report { ..bike.report, serial: bike.report.serial + 1, status: ending.status }
-    if @brittle.has(order.bike) {
-      bike.report.install_failed = true
-    } else if ending.is_updated {
-      bike.report.running = @image
-      if @forgetful.has(order.bike) { bike.report.serial = 1 }
+    out = Report { ..bike.report, serial: bike.report.serial + 1, status: :available }
+    ending = bike.ending else panic("it was chosen when the installation began")
+    bike.report = match ending {
+      :updated(status) => Report { ..out, status, running: @image }
+      :unchanged(status) => Report { ..out, status }
+      :install_failed => Report { ..out, install_failed: true }
+      :serial_restarted => Report { ..out, serial: 1, running: @image }
+      :hangs => continue
     }
 
     @revisions.increment(order.station)

@@ -760,7 +760,7 @@ test "an installation waits for the end of the rush hour, by the city's own cloc
 test "a bike whose installation fails goes on the workshop list, and isn't tried again" {
   with_city(() => {
     add_copied(["a", "b"], "quay")
-    Peers.make_brittle("a")
+    Peers.plan_endings("a", [:install_failed])
     write_campaign(["a", "b"], 5m)
     expect run_command(arguments).stdout
       == "updated (1)\n  b\npartial (0)\nunseen (0)\n"
@@ -1177,7 +1177,7 @@ test "a lock that restarts with the new software needs a new state folder, which
   with_city(() => {
     add_copied(["a"], "quay")
     Peers.add("b", "park", status: :workshop)
-    Peers.restart_serial_on_install("a")
+    Peers.plan_endings("a", [:serial_restarted])
     write_campaign(["a", "b"], 2m)
     first = run_command(arguments)
     expect first.stdout.contains("a: installing, but not known to have finished")
@@ -1272,7 +1272,7 @@ test "a run with no rollout says nothing of one, but what it counted is there fo
   (halt_after, exit_code, phase) = each((1, 4, "halted"), (2, 1, "open"))
   with_quick_city(() => {
     add_ready(["b1", "b2"], "quay")
-    Peers.make_brittle("b2")
+    Peers.plan_endings("b2", [:install_failed])
     write_quick_campaign(["b1", "b2"])
     worker = start_command(arguments)
     wait(10s)
@@ -1292,7 +1292,7 @@ test "a run with no rollout says nothing of one, but what it counted is there fo
 test "each change of phase is logged once" {
   with_quick_city(() => {
     add_ready(["b1"], "quay")
-    Peers.make_brittle("b2")
+    Peers.plan_endings("b2", [:install_failed])
     write_rollout(["b1", "b2"])
     worker = start_command(arguments)
     wait(10s)
@@ -1397,7 +1397,7 @@ test "failures halt the rollout, in later runs too, until its limit is raised" {
   with_quick_city(() => {
     fleet: List<Text> = ["b1", "b2", "b3", "b4"]
     add_ready(fleet, "quay")
-    for bike in fleet { Peers.make_brittle(bike) }
+    for bike in fleet { Peers.plan_endings(bike, [:install_failed]) }
     for _ in 0..2 {
       write_rollout(fleet, trial: 5, halt_after: 2)
       expect_ending(run_command(arguments), 4, "halted, 2 tried, 0 pending, 0 proven, 2 failed")
@@ -1414,7 +1414,7 @@ test "failures halt the rollout, in later runs too, until its limit is raised" {
 test "a failed bike stops counting while it's out of the fleet, and counts again when it's back" {
   with_quick_city(() => {
     add_ready(["b1", "b2"], "quay")
-    Peers.make_brittle("b1")
+    Peers.plan_endings("b1", [:install_failed])
     write_rollout(["b1", "b2"])
     expect_ending(run_command(arguments), 4, "halted, 1 tried, 0 pending, 0 proven, 1 failed")
     expect ordered() == ["b1"]
@@ -1434,7 +1434,7 @@ test "a failed bike stops counting while it's out of the fleet, and counts again
 test "a run ends once its last bike reports the new software, even if it's still installing" {
   with_quick_city(() => {
     add_ready(["b1"], "quay")
-    Peers.make_hang("b1")
+    Peers.plan_endings("b1", [:hangs])
     write_rollout(["b1"])
     started = Clock.now()
     worker = start_command(arguments)
@@ -1457,7 +1457,7 @@ test "an installation that never ends keeps its place, and fails if its bike is 
   with_quick_city(() => {
     fleet: List<Text> = ["b1", "b2", "b3", "b4", "b5"]
     add_ready(fleet, "quay")
-    for bike in fleet[1..] { Peers.make_hang(bike) }
+    for bike in fleet[1..] { Peers.plan_endings(bike, [:hangs]) }
     write_rollout(fleet, at_once: 2)
     worker = start_command(arguments)
     wait(10s)
@@ -1511,7 +1511,7 @@ test "two stations that choose at the same moment don't both take the last place
   with_quick_city(() => {
     add_ready(["b1"], "quay")
     add_ready(["b2"], "park")
-    for bike in ["b1", "b2"] { Peers.make_hang(bike) }
+    for bike in ["b1", "b2"] { Peers.plan_endings(bike, [:hangs]) }
     write_rollout(["b1", "b2"], trial, at_once: at_once)
     expect_ending(run_command(arguments), 1, "trial, 1 tried, 1 pending, 0 proven, 0 failed")
     expect ordered().size == 1
@@ -1656,7 +1656,7 @@ test "a halt is saved at once, whether a listing or an answer brings it" {
   chunks = each<Int?>(none, 0, 4)  // With all four, it's an order that gets the answer.
   with_quick_city(() => {
     add_ready(["b1"], "quay")
-    Peers.make_brittle("b1")
+    Peers.plan_endings("b1", [:install_failed])
     if chunks is some(held) {
       body = json.encode(Report { ..Peers.bikes["b1"].report, serial: 9, install_failed: true })
       set_peer_behavior("gateway", Behavior { path: "/stations/quay/bikes", body })
@@ -1687,7 +1687,7 @@ test "whatever is ridden, late, lost or killed, a rollout keeps its limits" (see
     fleet = List.filled_by(8, at => "b{at}")
     for at, bike in fleet {
       add_ready([bike], Stop.all[at % 2].id)
-      if dice.below(5) == 0 { Peers.make_brittle(bike) }
+      if dice.below(5) == 0 { Peers.plan_endings(bike, [:install_failed]) }
     }
 
     trial = 1 + dice.below(4)
@@ -1853,7 +1853,7 @@ test "a lost_after that isn't a whole number from 1 to 86,400 is refused" {
 
 test "a bike that's still listed isn't given up on, however long it takes to install" {
   with_open_rollout(() => {
-    Peers.make_hang("b2")
+    Peers.plan_endings("b2", [:hangs])
     run = finish(start_until_b3_docks(lost_after: 10))
     expect_ending(run, 1, "open, 2 tried, 1 pending, 1 proven, 0 failed")
     expect not run.stderr.contains("giving up") and ordered() == ["b1", "b2"]
@@ -1949,7 +1949,7 @@ test "a bike that's ordered again can be lost again, and is logged at its last o
 test "an order that's written off during its save isn't sent, since its place may be taken" {
   with_quick_city(() => {
     write_rollout(["b1", "b2"], trial: 2, lost_after: 2)
-    for bike in ["b1", "b2"] { Peers.make_hang(bike) }
+    for bike in ["b1", "b2"] { Peers.plan_endings(bike, [:hangs]) }
     worker = start_command(arguments)
     wait(500ms)
     set_disk_fault(:slow(4s))
@@ -1983,7 +1983,7 @@ test "whatever keeps a bike quiet, it's given up on once, and only after a long 
     fleet: List<Text> = ["b1", "b2", "b3", "b4"]
     for at, bike in fleet {
       add_ready([bike], Stop.all[at % 2].id)
-      Peers.make_hang(bike)
+      Peers.plan_endings(bike, [:hangs])
     }
 
     seconds = 2 + dice.below(12)
@@ -2025,7 +2025,7 @@ fn failures_in(run: CommandResult) -> List<Text> { lines_with(run.stderr, "has f
 test "a bike that comes out held for repair has failed, though it's listed as updated" {
   with_open_rollout(() => {
     add_ready(["b3", "b4"], "quay")
-    for bike in four_bikes[1..] { Peers.plan_endings(bike, [Ending { status: :workshop }]) }
+    for bike in four_bikes[1..] { Peers.plan_endings(bike, [:updated(:workshop)]) }
     write_rollout(four_bikes)
 
     run = run_command(arguments)
@@ -2038,7 +2038,7 @@ test "a bike that comes out held for repair has failed, though it's listed as up
 test "a halted run exits with 0 if its only bike came out updated, though held for repair" {
   with_quick_city(() => {
     add_ready(["b1"], "quay")
-    Peers.plan_endings("b1", [Ending { status: :workshop }])
+    Peers.plan_endings("b1", [:updated(:workshop)])
     write_rollout(["b1"])
 
     run = run_command(arguments)
@@ -2052,7 +2052,7 @@ test "a bike that's never seen installing is ordered again after each rest, and 
     Peers.set_software(city.software()[..4 * 4096], installs_in: 300ms)
     add_ready(["b1"], "quay")
     Peers.lose_confirmations("b1")
-    Peers.plan_endings("b1", List.filled(100, Ending { is_updated: false }))
+    Peers.plan_endings("b1", List.filled(100, Ending.unchanged(:available)))
     write_rollout(["b1"])
 
     run = run_command(arguments)
@@ -2095,18 +2095,22 @@ test "a bike that's held for repair after it has come out hasn't failed" {
   })
 }
 
-type Endings = List<Ending> where it.size <= 8
+data DrawnEnding { is_updated: Bool, status: Status }
+type DrawnEndings = List<DrawnEnding> where it.size <= 8
 type FewBikes = Int where 1 <= it <= 3
 
 test "however bikes come out, a rollout goes on until halt_after are spoiled, and no further" (
-  endings: Endings,
+  endings: DrawnEndings,
   halt_after: FewBikes,
 ) {
   set_time_limit(120s)
   with_quick_city(() => {
     fleet = List.filled_by(endings.size, at => "b{at}")
     add_ready(fleet, "quay")
-    for at, bike in fleet { Peers.plan_endings(bike, [endings[at]]) }
+    for at, ending in endings {
+      Peers.plan_endings(fleet[at], [city.coming_out(ending.is_updated, ending.status)])
+    }
+
     write_rollout(fleet, trial: 8, halt_after: halt_after)
     run = run_command(arguments)
 
@@ -2133,7 +2137,7 @@ test "a bike that failed and was updated by hand proves nothing, in that run or 
   with_quick_city(() => {
     fleet = List.filled_by(12, at => "b{at + 1}")
     add_ready(fleet, "quay")
-    for bike in fleet { Peers.make_brittle(bike) }
+    for bike in fleet { Peers.plan_endings(bike, [:install_failed]) }
     write_rollout(fleet, at_once: 20, halt_after: 3)
     worker = start_command(arguments)
     wait(5s)
@@ -2150,7 +2154,7 @@ test "a bike that failed and was updated by hand proves nothing, in that run or 
 
 test "whenever the worker is killed after a trial's bike has failed, that bike proves nothing" {
   after = each(1500ms, 29s, 31s)
-  ending = each(Ending { is_updated: false }, Ending { status: :workshop })
+  ending = each<Ending>(:unchanged(:available), :updated(:workshop))
   with_quick_city(() => {
     add_ready(["b1", "b2"], "quay")
     Peers.plan_endings("b1", [ending])
@@ -2168,7 +2172,7 @@ test "whenever the worker is killed after a trial's bike has failed, that bike p
 // Installations take 20 seconds, and b2's first few leave it as it was. This returns when b3 docks.
 fn start_with_b2_failing(times: Int, has_rollout: Bool) -> HostProcess {
   Peers.set_software(city.software()[..4 * 4096], installs_in: 20s)
-  Peers.plan_endings("b2", List.filled(times, Ending { is_updated: false }))
+  Peers.plan_endings("b2", List.filled(times, Ending.unchanged(:available)))
   stations = ["quay", "park"].map(id => Station { id, slots: 1, minimum: 0 })
   var limits: Rollout? = none
   if has_rollout {
@@ -2263,10 +2267,7 @@ test "however a bike comes out, it has one installation for each visit or repair
       add_ready([bike], Stop.all[at % 2].id)
       if dice.below(3) == 0 { Peers.lose_confirmations(bike) }
       Peers.plan_endings(bike, List.filled_by(50, _ => {
-        Ending {
-          is_updated: false,
-          status: if dice.below(4) == 0 { :workshop } else { :available },
-        }
+        Ending.unchanged(if dice.below(4) == 0 { :workshop } else { :available })
       }))
     }
 
@@ -2302,7 +2303,7 @@ test "however a bike comes out, it has one installation for each visit or repair
 test "a failure is logged at the station that reports it, and only for a bike of the fleet" {
   (fleet, lines) = each<(List<Text>, List<Text>)>((["b2"], [`park: "b2" has failed`]), (["b3"], []))
   with_open_rollout(() => {
-    Peers.make_hang("b2")
+    Peers.plan_endings("b2", [:hangs])
     _ = finish(start_until_b3_docks(lost_after: none))
     Peers.take_away("b2")
     Peers.set_status("b2", :workshop)
@@ -2319,9 +2320,7 @@ test "whatever is reported, the log names each bike that's counted as failed, on
     bikes = List.filled_by(12, at => "b{at}")
     for at, bike in bikes {
       add_ready([bike], Stop.all[at % 2].id)
-      Peers.plan_endings(bike, [
-        Ending { is_updated: dice.below(3) > 0, status: Status.all[dice.below(4)] },
-      ])
+      Peers.plan_endings(bike, [city.coming_out(dice.below(3) > 0, Status.all[dice.below(4)])])
     }
 
     for _ in 0..2 {
