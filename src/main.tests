@@ -1525,7 +1525,7 @@ fn crash(worker: HostProcess) {
   _ = finish(worker)
 }
 
-// A save syncs its file, and then its folder.
+// A save syncs its file, and then its folder. A run syncs once as it starts, so that's slowed too.
 fn make_saves_take(time_each: Duration) { set_disk_fault(:slow(time_each / 2)) }
 
 test "a bike that was ordered just before a crash keeps its place in the trial" {
@@ -1622,6 +1622,7 @@ test "an order that's waiting for its save is still sent after a halt" {
     write_rollout(["b1", "b2"])
     make_saves_take(3s)
     worker = start_command(arguments)
+    wait_for(2s, () => not Peers.history.is_empty())
     wait(500ms)
     add_ready(["b2"], "park")
     Peers.set_report(Report { ..Peers.bikes["b2"].report, install_failed: true })
@@ -1631,6 +1632,7 @@ test "an order that's waiting for its save is still sent after a halt" {
     run = finish(worker)
     expect_ending(run, 4, "halted, 1 tried, 0 pending, 0 proven, 1 failed")
     expect ordered() == ["b1"] and run.stdout.starts_with("updated (1)\n  b1\n")
+    expect 3s <= Peers.installations[0].at - Peers.history[0].at < 3100ms
   })
 }
 
