@@ -5,9 +5,12 @@ import sha256
 import server/scenarios { FakeResponse, PeerRequest, Peers }
 import ./reports { Listing, Report, Status }
 
-// Five chunks, of which the last is short.
-pub fn software() -> List<u8> { List.filled_by(4 * 4096 + 100, at => u8(at % 251)) }
-pub fn software_id() -> Text { codec.hex(sha256.sha256(software())) }
+// The usual city's software has five chunks, of which the last is short. Its campaigns allow an
+// installation a minute, so one that lasts no longer has none. The quick city's has four chunks.
+pub table Pace | bytes: Int     | install_time: Duration | install_seconds: Int | poll_every: Duration {
+  usual        | 4 * 4096 + 100 | 20s                    | 60                   | 5s
+  quick        | 4 * 4096       | 1s                     | 1                    | 1s
+}
 
 pub data Bike {
   station: Text?,  // This is none during a ride.
@@ -18,7 +21,6 @@ pub data Bike {
 }
 
 pub const chunk_time = 1s
-pub const install_time = 20s
 
 // This stands for the status of a chunk that's never answered or stored.
 pub const no_answer = 0
@@ -74,10 +76,11 @@ pub table Flaw | field: Str       | value: Str {
 }
 
 pub shared type City {
+  pub pace: Pace,
   // What the locks are being updated to, and how long that takes once it's copied.
-  software: List<u8> = software(),
-  pub image: Text = software_id(),
-  install_time: Duration = install_time,
+  pub software: List<u8>,
+  pub image: Text,
+  pub install_time: Duration,
   pub bikes: Map<Text, Bike> = Map(),
   pub deliveries: List<Delivery> = [],
   pub installations: List<Installation> = [],
@@ -124,13 +127,14 @@ pub shared type City {
   chunk_statuses: Map<Text, List<Int>> = Map(),
 }
 
-pub fn City.new() -> City { City {} }
-
-pub fn City.set_software(edit self, bytes: [u8], installs_in: Duration) {
-  @software = bytes
-  @image = codec.hex(sha256.sha256(bytes))
-  @install_time = installs_in
+pub fn City.new(pace: Pace = :usual) -> City {
+  software = List.filled_by(pace.bytes, at => u8(at % 251))
+  image = codec.hex(sha256.sha256(software))
+  City { pace, software, image, install_time: pace.install_time }
 }
+
+pub fn City.start_over(edit self, pace: Pace) { self = City.new(pace) }
+pub fn City.set_install_time(edit self, time: Duration) { @install_time = time }
 
 pub fn City.add(
   edit self,
@@ -141,6 +145,14 @@ pub fn City.add(
 ) {
   @bikes[bike] = Bike { station, report: Report { bike, serial: 1, status, running } }
   @revisions.increment(station)
+}
+
+// Adds bikes that have every chunk.
+pub fn City.add_copied(edit self, bikes: [Text], station: Str) {
+  for bike in bikes {
+    @add(bike, station)
+    @set_chunks(bike, @software.size.ceil_div(4096))
+  }
 }
 
 pub fn City.set_report(edit self, report: Report) { @bikes[report.bike].report = report }

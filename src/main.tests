@@ -23,56 +23,56 @@ fn with_city(scene: fn()) {
     main,
     autostart: false,
     settings: variables,
-    files: [("lock.bin", city.software())],
+    files: [("lock.bin", Peers.software)],
     scene,
   )
 }
 
-// By default an installation is allowed a minute, so a campaign that lasts no longer has none.
-fn write_campaign_for(
-  stations: campaign.Stations,
+fn with_quick_city(scene: fn()) {
+  Peers.start_over(:quick)
+  with_city(scene)
+}
+
+fn station_at(id: Str, slots: Int = 1, minimum: Int = 0) -> Station {
+  Station { id, slots, minimum }
+}
+
+fn two_stations(slots: Int = 1, minimum: Int = 0) -> List<Station> {
+  Stop.all.map(stop => station_at(stop.id, slots, minimum))
+}
+
+fn limits(
+  trial: Int = 1,
+  rides: Int = 1,
+  at_once: Int = 1,
+  halt_after: Int = 1,
+  lost_after: campaign.QuietSeconds? = none,
+) -> Rollout {
+  Rollout { trial, rides, at_once, halt_after, lost_after }
+}
+
+// The times that are left out come from the city's pace.
+fn write_campaign(
   fleet: [Text],
-  lasting: Duration,
+  lasting: Duration = 1m,
+  stations: [Station] = two_stations(),
+  rollout: Rollout? = none,
+  poll_every: Duration? = none,
+  install_seconds: Int? = none,
   time_zone: campaign.ZoneName = "UTC",
-  poll_every: campaign.Period = 5s,
-  install_seconds: campaign.InstallSeconds = 60,
-  limits: Rollout? = none,
 ) {
   for station in stations { Peers.set_minimum(station.id, station.minimum) }
   plan = Campaign {
     ends_at: Clock.now() + lasting,
     time_zone,
-    install_seconds,
-    poll_every,
+    install_seconds: install_seconds else Peers.pace.install_seconds,
+    poll_every: poll_every else Peers.pace.poll_every,
     fleet: fleet.map(bike => campaign.Id(bike)),
-    stations,
-    rollout: limits,
+    stations: copy stations,
+    rollout,
   }
 
   write_file("campaign.json", json.encode(plan))
-}
-
-// Writes a campaign for two stations that are alike, and are called quay and park.
-fn write_campaign(fleet: [Text], lasting: Duration, slots: Int = 1, minimum: Int = 0) {
-  stations = ["quay", "park"].map(id => Station { id, slots, minimum })
-  write_campaign_for(stations, fleet, lasting)
-}
-
-// In this city the software has four chunks, and takes a second to install.
-fn with_quick_city(scene: fn()) {
-  with_city(() => {
-    bytes = copy city.software()[..4 * 4096]
-    write_file("lock.bin", bytes)
-    Peers.set_software(bytes, installs_in: 1s)
-    scene()
-  })
-}
-
-// Writes a campaign for the quick city. Each station has one slot, and the minimum is the quay's.
-fn write_quick_campaign(fleet: [Text], minimum: Int = 0, limits: Rollout? = none) {
-  quay = Station { id: "quay", slots: 1, minimum }
-  park = Station { id: "park", slots: 1, minimum: 0 }
-  write_campaign_for([quay, park], fleet, 1m, poll_every: 1s, install_seconds: 1, limits: limits)
 }
 
 fn finish(worker: HostProcess) -> CommandResult {
@@ -93,7 +93,7 @@ fn ride(bike: Str, to: Str) {
 
 test "the campaign ends on time, and lists what it saw" {
   with_city(() => {
-    Peers.add("a", "quay", running: city.software_id())
+    Peers.add("a", "quay", running: Peers.image)
     Peers.add("b", "park", status: :workshop)
     Peers.add("visitor", "park")
     write_campaign(["a", "b", "c"], 1m)
@@ -108,7 +108,7 @@ test "the campaign ends on time, and lists what it saw" {
 
 test "the campaign ends early once every bike is updated" {
   with_city(() => {
-    Peers.add("a", "quay", running: city.software_id())
+    Peers.add("a", "quay", running: Peers.image)
     write_campaign(["a"], 24h)
     expect start_command(arguments).wait_for_exit(5s) == 0
   })
@@ -147,8 +147,8 @@ test "a late listing doesn't move a bike back after a restart" {
 
 test "a silent station holds up no other" {
   with_city(() => {
-    Peers.add("a", "quay", running: city.software_id())
-    Peers.add("b", "park", running: city.software_id())
+    Peers.add("a", "quay", running: Peers.image)
+    Peers.add("b", "park", running: Peers.image)
     set_peer_behavior("gateway", Behavior { path: "/stations/quay", response: :stall })
     write_campaign(["a", "b"], 5s)
     expect run_command(arguments).stdout.starts_with("updated (1)\n  b\n")
@@ -175,7 +175,7 @@ test "an outage is logged once for each station, and the work goes on after it" 
 test "a station is looked at as often as the campaign says, even in an outage" {
   with_city(() => {
     Peers.set_listable("quay", each(true, false))
-    write_campaign_for([Station { id: "quay", slots: 1, minimum: 0 }], ["a"], 50s, poll_every: 20s)
+    write_campaign(["a"], 50s, [station_at("quay")], poll_every: 20s)
     since = checkpoint()
     _ = run_command(arguments)
     expect since.outgoing_calls("GET").size == 3
@@ -212,7 +212,7 @@ test "a bike is rented in the middle of a chunk, and carries on at the next stat
 
     expect finish(worker).stderr == ""
     expect deliveries() == "quay:a0 quay:a1 park:a2 park:a3 park:a4"
-    expect Peers.bikes["a"].stored == city.software()
+    expect Peers.bikes["a"].stored == Peers.software
   })
 }
 
@@ -272,9 +272,8 @@ test "each station fills its own slots, and no more" {
       Peers.add(bike, if at < 5 { "quay" } else { "park" })
     }
 
-    quay = Station { id: "quay", slots: at_quay, minimum: 0 }
-    park = Station { id: "park", slots: at_park, minimum: 0 }
-    write_campaign_for([quay, park], fleet, 1m)
+    stations = [station_at("quay", slots: at_quay), station_at("park", slots: at_park)]
+    write_campaign(fleet, 1m, stations)
     _ = run_command(arguments)
 
     expect Peers.most_fed_at_once("quay") == at_quay and Peers.most_fed_at_once("park") == at_park
@@ -292,7 +291,7 @@ test "a station that's too slow to answer a chunk in time gets no more than it h
     }
 
     Peers.make_slow("quay", each_chunk)
-    write_campaign(["a", "b", "c"], 20m, slots)
+    write_campaign(["a", "b", "c"], 20m, two_stations(slots))
     started = Clock.now()
     expect run_command(arguments).exit_code == 0
     expect Peers.most_fed_at_once("quay") == slots and Peers.deliveries.size == 6
@@ -362,7 +361,7 @@ test "a lock that stores nothing doesn't keep the others waiting" {
     Peers.make_deaf("a")
     write_campaign(["a", "b"], 1m)
     expect run_command(arguments).stdout.contains("a: 4 of 5 chunks")
-    expect Peers.bikes["b"].stored == city.software()
+    expect Peers.bikes["b"].stored == Peers.software
     expect 3 <= Peers.deliveries.count(sent => sent.bike == "a") <= 6
   })
 }
@@ -393,8 +392,7 @@ test "bikes that never answer their chunks get three each, and then a sound one 
     }
 
     Peers.add("sound", "quay")
-    stations = ["quay", "park"].map(id => Station { id, slots: 1, minimum: 0 })
-    write_campaign_for(stations, silent + ["sound"], lasting, poll_every: 1s, install_seconds: 1)
+    write_campaign(silent + ["sound"], lasting)
     expect finish(start_command(arguments)).stdout.starts_with("updated (1)\n  sound\n")
 
     in_turn = List.filled_by(pairs, at => "{silent[2 * at]} {silent[2 * at + 1]} ".repeat(3))
@@ -408,7 +406,7 @@ test "a bike that's closest to done keeps its place after two chunks that came t
     Peers.set_chunks("b1", 3)
     Peers.make_deaf("b1")
     Peers.set_delay("quay", 3s - city.chunk_time)
-    write_quick_campaign(["b1", "b2"])
+    write_campaign(["b1", "b2"])
     worker = start_command(arguments)
     wait_for_deliveries(3)
     Peers.end_deafness("b1")
@@ -478,12 +476,7 @@ test "a late listing doesn't take a bike off the workshop list, or get it anothe
   with_city(() => {
     for bike in ["a", "b"] { Peers.add(bike, "quay") }
     Peers.make_deaf("b")
-    write_campaign_for(
-      [Station { id: "quay", slots: 1, minimum: 0 }],
-      ["a", "b"],
-      1m,
-      poll_every: 3s,
-    )
+    write_campaign(["a", "b"], 1m, [station_at("quay")], poll_every: 3s)
     worker = start_command(arguments)
     wait(1s)
 
@@ -507,8 +500,7 @@ test "a listing that's behind doesn't end a hold, and a fresh one does" {
     Peers.add("b1", "quay")
     Peers.repeat_listings("quay", 8s)
     Peers.hold_at_next_request("b1")
-    stations = ["quay", "park"].map(id => Station { id, slots: 1, minimum: 0 })
-    write_campaign_for(stations, ["b1"], 1m, install_seconds: 1)
+    write_campaign(["b1"], poll_every: 5s)
     started = Clock.now()
     worker = start_command(arguments)
     wait(4s)
@@ -561,8 +553,7 @@ test "however messages cross, a held bike is on the workshop list until it's rel
       if dice.below(2) == 0 { Peers.make_deaf(bike) }
     }
 
-    quay = Station { id: "quay", slots: 20, minimum: 0 }
-    write_campaign_for([quay], fleet, 20s, poll_every: 1s)
+    write_campaign(fleet, 20s, [station_at("quay", slots: 20)], poll_every: 1s)
     worker = start_command(arguments)
     for _ in 0..8 {
       // Together these are shorter than the worker's timeout, so every report reaches it.
@@ -602,10 +593,10 @@ test "however long listings are repeated, a hold that an answer brings lasts unt
     }
 
     Peers.repeat_listings("quay", 1s * (12 - dice.below(12)))
-    quay = Station { id: "quay", slots: 1 + dice.below(3), minimum: 0 }
+    quay = station_at("quay", slots: 1 + dice.below(3))
 
     // At this pace, no listing is on its way when a chunk is sent. README.md gives that limit.
-    write_campaign_for([quay], fleet, 1h, poll_every: 2370ms, install_seconds: 1)
+    write_campaign(fleet, 1h, [quay], poll_every: 2370ms)
     worker = start_command(arguments)
     for step in 0..60 {
       wait(900ms)
@@ -640,23 +631,16 @@ test "however long listings are repeated, a hold that an answer brings lasts unt
 
 // ## Installing
 
-fn add_copied(bikes: [Text], station: Str) {
-  for bike in bikes {
-    Peers.add(bike, station)
-    Peers.set_chunks(bike, 5)
-  }
-}
-
 test "a station installs as many at once as its minimum allows, until all are updated" {
   with_city(() => {
     fleet: List<Text> = ["a", "b", "c", "d", "e"]
     for bike in fleet { Peers.add(bike, "quay") }
-    write_campaign(fleet, 10m, slots: 5, minimum: 3)
+    write_campaign(fleet, 10m, two_stations(slots: 5, minimum: 3))
     run = run_command(arguments)
     expect run.exit_code == 0 and run.stdout.starts_with("updated (5)\n")
 
     begun = Peers.installations.map(order => order.at)
-    expect begun[1] - begun[0] < 1s and begun[2] - begun[0] >= city.install_time
+    expect begun[1] - begun[0] < 1s and begun[2] - begun[0] >= Peers.install_time
   })
 }
 
@@ -669,28 +653,28 @@ test "each station keeps its own minimum, and its own riders' bikes" {
   (at_quay, at_park) = each((0, 2), (2, 0), (3, 1))
   is_for_riders = each(false, true)
   with_city(() => {
-    add_copied(["a", "b", "c"], "quay")
-    add_copied(["d", "e", "f"], "park")
+    Peers.add_copied(["a", "b", "c"], "quay")
+    Peers.add_copied(["d", "e", "f"], "park")
 
     // An installation is allowed a minute, in which 60 rentals an hour take one bike.
     stations = [("quay", at_quay), ("park", at_park)].map(((id, kept)) => if is_for_riders {
-      Station { id, slots: 1, minimum: 0, rentals_per_hour: [u32(60 * kept); 24] }
+      Station { ..station_at(id), rentals_per_hour: [u32(60 * kept); 24] }
     } else {
-      Station { id, slots: 1, minimum: kept }
+      station_at(id, minimum: kept)
     })
 
-    write_campaign_for(stations, ["a", "b", "c", "d", "e", "f"], 10m)
+    write_campaign(["a", "b", "c", "d", "e", "f"], 10m, stations)
     _worker = start_command(arguments)
-    wait(city.install_time - 1s)
+    wait(Peers.install_time - 1s)
     expect begun_at_each() == [3 - at_quay, 3 - at_park]
   })
 }
 
 test "at a station with no bike to spare, the installation waits for one to come" {
   with_city(() => {
-    add_copied(["a"], "quay")
+    Peers.add_copied(["a"], "quay")
     Peers.add("visitor", "park")
-    write_campaign(["a"], 10m, minimum: 1)
+    write_campaign(["a"], 10m, two_stations(minimum: 1))
     worker = start_command(arguments)
     wait(2m)
     expect Peers.installations.is_empty()
@@ -703,12 +687,12 @@ test "at a station with no bike to spare, the installation waits for one to come
 test "a bike that's still listed after it has docked elsewhere doesn't count toward the minimum" {
   fleet: List<Text> = each(["a", "b"], ["a"])
   with_city(() => {
-    add_copied(["a"], "quay")
-    Peers.add("b", "quay", running: city.software_id())
+    Peers.add_copied(["a"], "quay")
+    Peers.add("b", "quay", running: Peers.image)
     Peers.stick_in_listing("b")
     ride("b", "park")
     Peers.set_delay("quay", 1s)  // The park is heard first.
-    write_campaign(fleet, 3m, minimum: 1)
+    write_campaign(fleet, 3m, two_stations(minimum: 1))
 
     expect run_command(arguments).stdout.contains("a: all chunks, but not installed")
     expect Peers.installations.is_empty()
@@ -717,9 +701,9 @@ test "a bike that's still listed after it has docked elsewhere doesn't count tow
 
 test "a bike that's still listed as available while it installs doesn't count toward the minimum" {
   with_city(() => {
-    add_copied(["a", "b"], "quay")
+    Peers.add_copied(["a", "b"], "quay")
     Peers.stick_in_listing("a")
-    write_campaign(["a", "b"], 3m, minimum: 1)
+    write_campaign(["a", "b"], 3m, two_stations(minimum: 1))
     _ = run_command(arguments)
     expect Peers.installations.map(order => order.bike) == ["a"]
   })
@@ -727,10 +711,10 @@ test "a bike that's still listed as available while it installs doesn't count to
 
 test "a rider who takes the spare bike just before the order arrives stops the installation" {
   with_city(() => {
-    add_copied(["a"], "quay")
+    Peers.add_copied(["a"], "quay")
     Peers.add("visitor", "quay")
     Peers.set_delay("quay", 3s)
-    write_campaign(["a"], 2m, minimum: 1)
+    write_campaign(["a"], 2m, two_stations(minimum: 1))
     worker = start_command(arguments)
     wait(1s)
     expect Peers.rent("visitor")
@@ -745,11 +729,11 @@ test "an installation waits for the end of the rush hour, by the city's own cloc
   // Each of these rush hours is from 09:00 to 10:00 in UTC.
   (time_zone, rush_hour) = each(("UTC", 9), ("Asia/Tokyo", 18), ("America/New_York", 4))
   with_city(() => {
-    add_copied(["a"], "quay")
-    var quay = Station { id: "quay", slots: 1, minimum: 0 }
+    Peers.add_copied(["a"], "quay")
+    var quay = station_at("quay")
     quay.rentals_per_hour[rush_hour] = 30
     move_clock(57m)  // Each test begins at 09:00 in UTC.
-    write_campaign_for([quay], ["a"], 10m, time_zone)
+    write_campaign(["a"], 10m, [quay], time_zone: time_zone)
     expect run_command(arguments).exit_code == 0
 
     begun = time.time_of_day(Peers.installations[0].at)
@@ -759,7 +743,7 @@ test "an installation waits for the end of the rush hour, by the city's own cloc
 
 test "a bike whose installation fails goes on the workshop list, and isn't tried again" {
   with_city(() => {
-    add_copied(["a", "b"], "quay")
+    Peers.add_copied(["a", "b"], "quay")
     Peers.plan_endings("a", [:install_failed])
     write_campaign(["a", "b"], 5m)
     expect run_command(arguments).stdout
@@ -770,7 +754,7 @@ test "a bike whose installation fails goes on the workshop list, and isn't tried
 
 test "an order that's refused for one bike doesn't keep the others waiting" {
   with_city(() => {
-    add_copied(["a", "b"], "quay")
+    Peers.add_copied(["a", "b"], "quay")
     set_peer_behavior("gateway", Behavior {
       path: "/stations/quay/bikes/a",
       response: :status(500),
@@ -784,7 +768,7 @@ test "an order that's refused for one bike doesn't keep the others waiting" {
 
 test "a bike whose orders came to nothing starts afresh after a ride" {
   with_city(() => {
-    add_copied(["a"], "quay")
+    Peers.add_copied(["a"], "quay")
     Peers.make_stubborn("a")
     write_campaign(["a"], 1h)
     _worker = start_command(arguments)
@@ -801,7 +785,7 @@ test "a bike whose orders came to nothing starts afresh after a ride" {
 
 test "an order counts as begun only if its answer says that the bike is installing" {
   with_city(() => {
-    add_copied(["a", "b"], "quay")
+    Peers.add_copied(["a", "b"], "quay")
     Peers.make_stubborn("a")
     write_campaign(["a", "b"], 3m)
 
@@ -820,7 +804,7 @@ test "a visitor's unreadable report is logged once, and the bike beside it is up
   with_quick_city(() => {
     for bike in ["b1", "v1"] { Peers.add(bike, "quay") }
     Peers.set_flaw("v1", :charging)
-    write_quick_campaign(["b1"])
+    write_campaign(["b1"])
 
     run = run_command(arguments)
     expect run.exit_code == 0 and run.stdout.starts_with("updated (1)\n  b1\n")
@@ -836,7 +820,8 @@ test "a bike whose report becomes unreadable stays as it was, and isn't counted 
   with_quick_city(() => {
     Peers.add("b2", "quay")
     Peers.set_chunks("b2", 4)
-    write_quick_campaign(["b1", "b2"], minimum: 1)
+    stations = [station_at("quay", minimum: 1), station_at("park")]
+    write_campaign(["b1", "b2"], 1m, stations)
     since = checkpoint()
     worker = start_command(arguments)
     wait(3s)
@@ -859,7 +844,7 @@ test "a null image, chunk count or failure is the same as none" {
   with_quick_city(() => {
     Peers.add("b1", "quay")
     Peers.report_nulls("b1")
-    write_quick_campaign(["b1"])
+    write_campaign(["b1"])
 
     run = run_command(arguments)
     expect run.exit_code == 0 and run.stderr.lines() == [`quay: "b1" is installing`]
@@ -872,7 +857,7 @@ test "a listing that names a bike twice is refused, even if one of its reports c
   body = city.listing_json("1", [report, report.replace("available", "charging")])
   with_quick_city(() => {
     set_peer_behavior("gateway", Behavior { path: "/stations/quay", body })
-    write_quick_campaign(["b1"])
+    write_campaign(["b1"])
 
     run = run_command(arguments)
     expect run.stdout.contains("unseen (1)\n  b1\n") and run.stderr.lines().size == 1
@@ -903,7 +888,8 @@ test "whichever reports are unreadable, only their own bikes wait" (seed: u64) {
     for bike in ["never", "b1", "v1", "b2", "sound"] { Peers.add(bike, "quay") }
     Peers.add("spare", "quay")
     Peers.set_flaw("never", dice.choice(Flaw.all))
-    write_quick_campaign(["never", "b1", "b2", "sound"], minimum: 1)
+    stations = [station_at("quay", minimum: 1), station_at("park")]
+    write_campaign(["never", "b1", "b2", "sound"], 1m, stations)
     worker = start_command(arguments)
     for _ in 0..20 {
       flaw = if dice.below(2) == 0 { dice.choice(Flaw.all) } else { none }
@@ -958,7 +944,7 @@ test "a bike whose orders riders overtake is ordered again from each next listin
     Peers.add("b1", "quay")
     Peers.set_chunks("b1", 4)
     Peers.plan_orders("b1", List.filled(6, Mishap.overtaken))
-    write_quick_campaign(["b1"])
+    write_campaign(["b1"])
 
     started = Clock.now()
     run = run_command(arguments)
@@ -971,9 +957,9 @@ test "a bike whose orders riders overtake is ordered again from each next listin
 
 test "a bike that's always refused gives way after three orders, though the revision changes" {
   with_quick_city(() => {
-    add_ready(["b1", "b2"], "quay")
+    Peers.add_copied(["b1", "b2"], "quay")
     Peers.plan_orders("b1", List.filled(100, Mishap.overtaken))
-    write_quick_campaign(["b1", "b2"])
+    write_campaign(["b1", "b2"])
 
     run = run_command(arguments)
     expect calls_to_quay().starts_with("L 409 L 409 L 409 L 200 L 409 L 409")
@@ -988,7 +974,7 @@ test "a refusal is judged by the next listing that succeeds" {
     Peers.add("b1", "quay")
     Peers.set_chunks("b1", 4)
     Peers.plan_orders("b1", [:refused, mishap])
-    write_quick_campaign(["b1"])
+    write_campaign(["b1"])
     worker = start_command(arguments)
 
     // The second order is sent after 2 s, and a rest for it would end after 6 s.
@@ -1012,8 +998,7 @@ test "whatever becomes of its orders, a bike rests only for those that no rider 
     Peers.add("b1", "quay")
     Peers.set_chunks("b1", 4)
     Peers.plan_orders("b1", mishaps)
-    quay = Station { id: "quay", slots: 1, minimum: 0 }
-    write_campaign_for([quay], ["b1"], 10m, poll_every: 1s)
+    write_campaign(["b1"], 10m, [station_at("quay")], install_seconds: 60)
     expect run_command(arguments).exit_code == 0
 
     orders = Peers.history.filter(exchange => exchange.call is :order(_, _))
@@ -1028,14 +1013,9 @@ test "whatever becomes of its orders, a bike rests only for those that no rider 
 
 test "a bike that's always refused doesn't keep another waiting, even if looks are far apart" {
   with_city(() => {
-    add_copied(["a", "b"], "quay")
+    Peers.add_copied(["a", "b"], "quay")
     Peers.plan_orders("a", List.filled(100, Mishap.refused))
-    write_campaign_for(
-      [Station { id: "quay", slots: 1, minimum: 0 }],
-      ["a", "b"],
-      25m,
-      poll_every: 5m,
-    )
+    write_campaign(["a", "b"], 25m, [station_at("quay")], poll_every: 5m)
     expect finish(start_command(arguments)).stdout.starts_with("updated (1)\n  b\n")
   })
 }
@@ -1052,11 +1032,10 @@ test "at any pace, a sound bike waits for at most three orders for each refused 
   with_city(() => {
     refused = List.filled_by(count, at => "b{at}")
     fleet: List<Text> = refused + ["sound"]
-    add_copied(fleet, "quay")
+    Peers.add_copied(fleet, "quay")
     mishap: Mishap = if is_busy { :overtaken } else { :refused }
     for bike in refused { Peers.plan_orders(bike, List.filled(100, mishap)) }
-    quay = Station { id: "quay", slots: 1, minimum: 0 }
-    write_campaign_for([quay], fleet, 24h, poll_every: 1s * poll_seconds)
+    write_campaign(fleet, 24h, [station_at("quay")], poll_every: 1s * poll_seconds)
 
     _worker = start_command(arguments)
     wait(1s * poll_seconds * 3 * count + 500ms)
@@ -1070,7 +1049,7 @@ test "endless refusals are logged once, and hold up no other bike" {
     Peers.set_chunks("b1", 4)
     Peers.plan_orders("b1", List.filled(100, Mishap.refused))
     Peers.plan_chunks("b2", List.filled(100, 404))
-    write_quick_campaign(["b1", "b2", "b3"])
+    write_campaign(["b1", "b2", "b3"])
 
     since = checkpoint()
     run = run_command(arguments)
@@ -1092,7 +1071,7 @@ test "any other result of a chunk ends its run of refusals" {
     Peers.add("b1", "quay")
     refusals = List.filled(each_run, 404)
     Peers.plan_chunks("b1", refusals + [other] + refusals)
-    write_campaign(["b1"], 10m)
+    write_campaign(["b1"], 10m, poll_every: 5s, install_seconds: 60)
 
     run = run_command(arguments)
     expect run.exit_code == 0 and run.stderr.count(`quay: keeps refusing chunks for "b1"`) == lines
@@ -1127,7 +1106,7 @@ test "whatever is refused, each run of three or more has one line in the log" (s
       Peers.plan_orders(bike, List.filled_by(12, _ => Mishap.all[dice.below(4) % 3]))
     }
 
-    write_quick_campaign(fleet)
+    write_campaign(fleet)
     worker = start_command(arguments)
     wait(500ms)
     for _ in 0..40 {
@@ -1156,7 +1135,7 @@ test "a reset lock is ignored, and that's logged once it has been listed three t
     Peers.add("b1", "quay")
     Peers.set_chunks("b1", 4)
     Peers.set_report(Report { ..Peers.bikes["b1"].report, serial: 50, install_failed: true })
-    write_quick_campaign(["b1"])
+    write_campaign(["b1"])
     since = checkpoint()
     worker = start_command(arguments)
     wait(3500ms)
@@ -1175,7 +1154,7 @@ test "a reset lock is ignored, and that's logged once it has been listed three t
 
 test "a lock that restarts with the new software needs a new state folder, which forgets the rest" {
   with_city(() => {
-    add_copied(["a"], "quay")
+    Peers.add_copied(["a"], "quay")
     Peers.add("b", "park", status: :workshop)
     Peers.plan_endings("a", [:serial_restarted])
     write_campaign(["a", "b"], 2m)
@@ -1200,7 +1179,7 @@ test "whatever the serials, a lower one changes nothing, and each run of three i
     // These are sent nothing, so only the listings tell of them.
     bikes: List<Text> = ["b1", "b2", "v1"]
     for bike in bikes { Peers.add(bike, "quay", status: :workshop) }
-    write_quick_campaign(["b1", "b2"])
+    write_campaign(["b1", "b2"])
     worker = start_command(arguments)
     wait(500ms)
     for _ in 0..50 {
@@ -1245,24 +1224,6 @@ test "whatever the serials, a lower one changes nothing, and each run of three i
 
 // ## Rollouts
 
-fn write_rollout(
-  fleet: [Text],
-  trial: Int = 1,
-  rides: Int = 1,
-  at_once: Int = 1,
-  halt_after: Int = 1,
-  lost_after: campaign.QuietSeconds? = none,
-) {
-  write_quick_campaign(fleet, limits: Rollout { trial, rides, at_once, halt_after, lost_after })
-}
-
-fn add_ready(bikes: [Text], station: Str) {
-  for bike in bikes {
-    Peers.add(bike, station)
-    Peers.set_chunks(bike, 4)
-  }
-}
-
 fn expect_ending(run: CommandResult, exit_code: Int, standing: Str) {
   expect run.stdout.lines().last() == "rollout: {standing}"
   expect run.exit_code == exit_code
@@ -1271,9 +1232,9 @@ fn expect_ending(run: CommandResult, exit_code: Int, standing: Str) {
 test "a run with no rollout says nothing of one, but what it counted is there for the next" {
   (halt_after, exit_code, phase) = each((1, 4, "halted"), (2, 1, "open"))
   with_quick_city(() => {
-    add_ready(["b1", "b2"], "quay")
+    Peers.add_copied(["b1", "b2"], "quay")
     Peers.plan_endings("b2", [:install_failed])
-    write_quick_campaign(["b1", "b2"])
+    write_campaign(["b1", "b2"])
     worker = start_command(arguments)
     wait(10s)
     ride("b1", "park")
@@ -1281,7 +1242,7 @@ test "a run with no rollout says nothing of one, but what it counted is there fo
     expect first.exit_code == 1 and not "{first.stdout}{first.stderr}".contains("rollout")
 
     for bike in ["b1", "b2"] { Peers.take_away(bike) }
-    write_rollout(["b1", "b2"], halt_after: halt_after)
+    write_campaign(["b1", "b2"], rollout: limits(halt_after: halt_after))
     second = run_command(arguments)
     standing = "{phase}, 2 tried, 0 pending, 1 proven, 1 failed"
     expect_ending(second, exit_code, standing)
@@ -1291,14 +1252,14 @@ test "a run with no rollout says nothing of one, but what it counted is there fo
 
 test "each change of phase is logged once" {
   with_quick_city(() => {
-    add_ready(["b1"], "quay")
+    Peers.add_copied(["b1"], "quay")
     Peers.plan_endings("b2", [:install_failed])
-    write_rollout(["b1", "b2"])
+    write_campaign(["b1", "b2"], rollout: limits())
     worker = start_command(arguments)
     wait(10s)
     ride("b1", "park")
     wait(10s)
-    add_ready(["b2"], "quay")
+    Peers.add_copied(["b2"], "quay")
 
     expect finish(worker).stderr.lines() == [
       "rollout: trial, 0 tried, 0 pending, 0 proven, 0 failed",
@@ -1313,8 +1274,8 @@ test "each change of phase is logged once" {
 
 test "a rollout that asks for more rides than its trial has bikes is refused" {
   with_quick_city(() => {
-    add_ready(["b1"], "quay")
-    write_rollout(["b1"], trial: 2)
+    Peers.add_copied(["b1"], "quay")
+    write_campaign(["b1"], rollout: limits(trial: 2))
     plan = read_file("campaign.json") else panic("it was just written")
     write_file("campaign.json", plan.replace(`"rides":1`, `"rides":3`))
     expect_refusal(arguments, "rides must be at most trial")
@@ -1332,14 +1293,14 @@ fn ordered() -> List<Text> {
 }
 
 fn add_four_at_quay() -> List<Text> {
-  add_ready(["b1", "b2", "b3"], "quay")
+  Peers.add_copied(["b1", "b2", "b3"], "quay")
   Peers.add("b4", "quay")
   ["b1", "b2", "b3", "b4"]
 }
 
 test "until a bike is ridden, only the trial's bikes are installed, and copying goes on" {
   with_quick_city(() => {
-    write_rollout(add_four_at_quay(), trial: 2, at_once: 2)
+    write_campaign(add_four_at_quay(), rollout: limits(trial: 2, at_once: 2))
     run = run_command(arguments)
     expect run.exit_code == 1
     expect run.stdout == """
@@ -1359,7 +1320,7 @@ test "until a bike is ridden, only the trial's bikes are installed, and copying 
 
 test "a ride opens the rollout, and the bikes that were held back are ordered at once" {
   with_quick_city(() => {
-    write_rollout(add_four_at_quay(), trial: 2, at_once: 2)
+    write_campaign(add_four_at_quay(), rollout: limits(trial: 2, at_once: 2))
     worker = start_command(arguments)
     wait(10s)
     expect ordered() == ["b1", "b2"]
@@ -1380,7 +1341,7 @@ test "a ride opens the rollout, and the bikes that were held back are ordered at
 test "nothing is proved by an untried bike, one in the workshop or a report that isn't believed" {
   with_quick_city(() => {
     Peers.add("b5", "park", running: Peers.image)
-    write_rollout(add_four_at_quay() + ["b5"], trial: 2, at_once: 2)
+    write_campaign(add_four_at_quay() + ["b5"], rollout: limits(trial: 2, at_once: 2))
     worker = start_command(arguments)
     wait(10s)
     ride("b5", "quay")
@@ -1396,16 +1357,16 @@ test "nothing is proved by an untried bike, one in the workshop or a report that
 test "failures halt the rollout, in later runs too, until its limit is raised" {
   with_quick_city(() => {
     fleet: List<Text> = ["b1", "b2", "b3", "b4"]
-    add_ready(fleet, "quay")
+    Peers.add_copied(fleet, "quay")
     for bike in fleet { Peers.plan_endings(bike, [:install_failed]) }
     for _ in 0..2 {
-      write_rollout(fleet, trial: 5, halt_after: 2)
+      write_campaign(fleet, rollout: limits(trial: 5, halt_after: 2))
       expect_ending(run_command(arguments), 4, "halted, 2 tried, 0 pending, 0 proven, 2 failed")
       expect ordered() == ["b1", "b2"]
       Peers.set_status("b1", :workshop)
     }
 
-    write_rollout(fleet, trial: 5, halt_after: 3)
+    write_campaign(fleet, rollout: limits(trial: 5, halt_after: 3))
     expect_ending(run_command(arguments), 4, "halted, 3 tried, 0 pending, 0 proven, 3 failed")
     expect ordered() == ["b1", "b2", "b3"]
   })
@@ -1413,18 +1374,18 @@ test "failures halt the rollout, in later runs too, until its limit is raised" {
 
 test "a failed bike stops counting while it's out of the fleet, and counts again when it's back" {
   with_quick_city(() => {
-    add_ready(["b1", "b2"], "quay")
+    Peers.add_copied(["b1", "b2"], "quay")
     Peers.plan_endings("b1", [:install_failed])
-    write_rollout(["b1", "b2"])
+    write_campaign(["b1", "b2"], rollout: limits())
     expect_ending(run_command(arguments), 4, "halted, 1 tried, 0 pending, 0 proven, 1 failed")
     expect ordered() == ["b1"]
 
-    write_rollout(["b2"])
+    write_campaign(["b2"], rollout: limits())
     second = run_command(arguments)
     expect_ending(second, 0, "trial, 1 tried, 0 pending, 0 proven, 0 failed")
     expect second.stdout.starts_with("updated (1)\n  b2\n")
 
-    write_rollout(["b1", "b2"])
+    write_campaign(["b1", "b2"], rollout: limits())
     third = run_command(arguments)
     expect_ending(third, 4, "halted, 2 tried, 0 pending, 0 proven, 1 failed")
     expect ordered() == ["b1", "b2"] and failures_in(third).is_empty()
@@ -1433,9 +1394,9 @@ test "a failed bike stops counting while it's out of the fleet, and counts again
 
 test "a run ends once its last bike reports the new software, even if it's still installing" {
   with_quick_city(() => {
-    add_ready(["b1"], "quay")
+    Peers.add_copied(["b1"], "quay")
     Peers.plan_endings("b1", [:hangs])
-    write_rollout(["b1"])
+    write_campaign(["b1"], rollout: limits())
     started = Clock.now()
     worker = start_command(arguments)
     wait_for(1s, () => ordered() == ["b1"])
@@ -1456,9 +1417,9 @@ test "an installation that never ends keeps its place, and fails if its bike is 
 
   with_quick_city(() => {
     fleet: List<Text> = ["b1", "b2", "b3", "b4", "b5"]
-    add_ready(fleet, "quay")
+    Peers.add_copied(fleet, "quay")
     for bike in fleet[1..] { Peers.plan_endings(bike, [:hangs]) }
-    write_rollout(fleet, at_once: 2)
+    write_campaign(fleet, rollout: limits(at_once: 2))
     worker = start_command(arguments)
     wait(10s)
     ride("b1", "park")
@@ -1472,13 +1433,13 @@ test "an installation that never ends keeps its place, and fails if its bike is 
 
 test "an unanswered order keeps its place until a listing shows that it can't begin" {
   with_quick_city(() => {
-    add_ready(["b1"], "quay")
+    Peers.add_copied(["b1"], "quay")
     set_peer_behavior("gateway", Behavior { path: "/stations/quay/bikes", response: :status(504) })
-    write_rollout(["b1", "b2"])
+    write_campaign(["b1", "b2"], rollout: limits())
     since = checkpoint()
     worker = start_command(arguments)
     wait(3s)
-    add_ready(["b2"], "park")
+    Peers.add_copied(["b2"], "park")
     wait(9s)
     expect since.outgoing_calls("POST /stations/quay/bikes/b1").size == 3 and ordered().is_empty()
     Peers.set_status("b1", :unavailable)
@@ -1491,9 +1452,9 @@ test "an unanswered order keeps its place until a listing shows that it can't be
 
 test "a refused order frees its place, even if its bike is heard of elsewhere before the 409" {
   with_quick_city(() => {
-    add_ready(["b1", "b2"], "quay")
+    Peers.add_copied(["b1", "b2"], "quay")
     Peers.set_delay("quay", 4s)
-    write_rollout(["b1", "b2"])
+    write_campaign(["b1", "b2"], rollout: limits())
     worker = start_command(arguments)
     wait(1s)
     expect Peers.rent("b1")
@@ -1509,10 +1470,10 @@ test "a refused order frees its place, even if its bike is heard of elsewhere be
 test "two stations that choose at the same moment don't both take the last place" {
   (trial, at_once) = each((1, 2), (2, 1))
   with_quick_city(() => {
-    add_ready(["b1"], "quay")
-    add_ready(["b2"], "park")
+    Peers.add_copied(["b1"], "quay")
+    Peers.add_copied(["b2"], "park")
     for bike in ["b1", "b2"] { Peers.plan_endings(bike, [:hangs]) }
-    write_rollout(["b1", "b2"], trial, at_once: at_once)
+    write_campaign(["b1", "b2"], rollout: limits(trial, at_once: at_once))
     expect_ending(run_command(arguments), 1, "trial, 1 tried, 1 pending, 0 proven, 0 failed")
     expect ordered().size == 1
   })
@@ -1530,9 +1491,9 @@ fn make_saves_take(time_each: Duration) { set_disk_fault(:slow(time_each / 2)) }
 
 test "a bike that was ordered just before a crash keeps its place in the trial" {
   with_quick_city(() => {
-    add_ready(["b1", "b2"], "quay")
+    Peers.add_copied(["b1", "b2"], "quay")
     Peers.set_delay("quay", 2s)  // The worker doesn't live to hear the answer.
-    write_rollout(["b1", "b2"], at_once: 2)
+    write_campaign(["b1", "b2"], rollout: limits(at_once: 2))
     worker = start_command(arguments)
     wait_for(1m, () => ordered() == ["b1"])
     crash(worker)
@@ -1540,7 +1501,7 @@ test "a bike that was ordered just before a crash keeps its place in the trial" 
     wait(2s)
     Peers.take_away("b1")
 
-    write_rollout(["b1", "b2"], at_once: 2)
+    write_campaign(["b1", "b2"], rollout: limits(at_once: 2))
     expect_ending(run_command(arguments), 1, "trial, 1 tried, 1 pending, 0 proven, 0 failed")
     expect ordered() == ["b1"]
   })
@@ -1548,11 +1509,11 @@ test "a bike that was ordered just before a crash keeps its place in the trial" 
 
 test "a trial's order that can't be saved is dropped, and that's logged once until a save works" {
   with_quick_city(() => {
-    write_rollout(["b1", "b2"], trial: 2)
+    write_campaign(["b1", "b2"], rollout: limits(trial: 2))
     worker = start_command(arguments)
     wait(500ms)
     set_disk_fault(:full)
-    add_ready(["b1"], "quay")
+    Peers.add_copied(["b1"], "quay")
     wait(10s)
     expect ordered().is_empty() and worker.stderr().count("can't save the state: ") == 1
 
@@ -1562,7 +1523,7 @@ test "a trial's order that can't be saved is dropped, and that's logged once unt
     expect ordered() == ["b1"]
 
     set_disk_fault(:full)
-    add_ready(["b2"], "park")
+    Peers.add_copied(["b2"], "park")
     wait(10s)
     expect worker.stderr().count("can't save the state: ") == 2
     expect_ending(finish(worker), 3, "trial, 1 tried, 0 pending, 0 proven, 0 failed")
@@ -1572,8 +1533,8 @@ test "a trial's order that can't be saved is dropped, and that's logged once unt
 
 test "an open rollout needs no disk" {
   with_quick_city(() => {
-    add_ready(["b1", "b2"], "quay")
-    write_rollout(["b1", "b2"])
+    Peers.add_copied(["b1", "b2"], "quay")
+    write_campaign(["b1", "b2"], rollout: limits())
     worker = start_command(arguments)
     wait(10s)
     set_disk_fault(:full)
@@ -1584,11 +1545,11 @@ test "an open rollout needs no disk" {
 
 test "an order is dropped if its save takes it too near the campaign's end" {
   with_quick_city(() => {
-    write_rollout(["b1"])
+    write_campaign(["b1"], rollout: limits())
     worker = start_command(arguments)
     wait(45s)
     set_disk_fault(:slow(3s))
-    add_ready(["b1"], "quay")
+    Peers.add_copied(["b1"], "quay")
     expect_ending(finish(worker), 1, "trial, 0 tried, 0 pending, 0 proven, 0 failed")
     expect ordered().is_empty()
   })
@@ -1597,12 +1558,11 @@ test "an order is dropped if its save takes it too near the campaign's end" {
 test "an order is dropped if its save takes it into a busier hour" {
   rentals = each<campaign.Rate>(60, 0)
   with_quick_city(() => {
-    add_ready(["b1"], "quay")
-    var stations = ["quay", "park"].map(id => Station { id, slots: 1, minimum: 0 })
+    Peers.add_copied(["b1"], "quay")
+    var stations = two_stations()
     stations[0].rentals_per_hour[10] = rentals
     move_clock(1h - 13s - Duration.from_ms(Clock.now().ms() % 1h.ms()))  // It's now 09:59:47.
-    limits = Rollout { trial: 1, rides: 1, at_once: 1, halt_after: 1 }
-    write_campaign_for(stations, ["b1"], 1m, poll_every: 1s, install_seconds: 1, limits: limits)
+    write_campaign(["b1"], 1m, stations, rollout: limits())
     make_saves_take(3s)
 
     run = run_command(arguments)
@@ -1618,13 +1578,13 @@ test "an order is dropped if its save takes it into a busier hour" {
 
 test "an order that's waiting for its save is still sent after a halt" {
   with_quick_city(() => {
-    add_ready(["b1"], "quay")
-    write_rollout(["b1", "b2"])
+    Peers.add_copied(["b1"], "quay")
+    write_campaign(["b1", "b2"], rollout: limits())
     make_saves_take(3s)
     worker = start_command(arguments)
     wait_for(2s, () => not Peers.history.is_empty())
     wait(500ms)
-    add_ready(["b2"], "park")
+    Peers.add_copied(["b2"], "park")
     Peers.set_report(Report { ..Peers.bikes["b2"].report, install_failed: true })
     wait(2s)
     expect worker.stderr().lines().has(`park: "b2" has failed`) and ordered().is_empty()
@@ -1638,17 +1598,17 @@ test "an order that's waiting for its save is still sent after a halt" {
 
 test "a slow save doesn't replace the later one for an order" {
   with_quick_city(() => {
-    write_rollout(["b1", "b2"], at_once: 2)
+    write_campaign(["b1", "b2"], rollout: limits(at_once: 2))
     worker = start_command(arguments)
     wait(29s)
     set_disk_fault(:slow(5s))
     wait(1500ms)
     set_disk_fault(:ok)
-    add_ready(["b1", "b2"], "quay")
+    Peers.add_copied(["b1", "b2"], "quay")
     wait(10s)
     crash(worker)
 
-    write_rollout(["b1", "b2"], at_once: 2)
+    write_campaign(["b1", "b2"], rollout: limits(at_once: 2))
     _ = run_command(arguments)
     expect ordered() == ["b1"]
   })
@@ -1657,7 +1617,7 @@ test "a slow save doesn't replace the later one for an order" {
 test "a halt is saved at once, whether a listing or an answer brings it" {
   chunks = each<Int?>(none, 0, 4)  // With all four, it's an order that gets the answer.
   with_quick_city(() => {
-    add_ready(["b1"], "quay")
+    Peers.add_copied(["b1"], "quay")
     Peers.plan_endings("b1", [:install_failed])
     if chunks is some(held) {
       body = json.encode(Report { ..Peers.bikes["b1"].report, serial: 9, install_failed: true })
@@ -1665,7 +1625,7 @@ test "a halt is saved at once, whether a listing or an answer brings it" {
       Peers.set_chunks("b1", held)
     }
 
-    write_rollout(["b1", "b2"], trial: 2, at_once: 2)
+    write_campaign(["b1", "b2"], rollout: limits(trial: 2, at_once: 2))
     worker = start_command(arguments)
     wait(500ms)
     for stop in Stop.all { Peers.set_listable(stop.id, chunks is none) }
@@ -1675,7 +1635,7 @@ test "a halt is saved at once, whether a listing or an answer brings it" {
     expect worker.stderr().count(`quay: "b1" has failed`) == 1
 
     Peers.take_away("b1")
-    add_ready(["b2"], "park")
+    Peers.add_copied(["b2"], "park")
     expect run_command(arguments).exit_code == 4 and not ordered().has("b2")
   })
 }
@@ -1688,12 +1648,12 @@ test "whatever is ridden, late, lost or killed, a rollout keeps its limits" (see
     var dice = random.new(seed)
     fleet = List.filled_by(8, at => "b{at}")
     for at, bike in fleet {
-      add_ready([bike], Stop.all[at % 2].id)
+      Peers.add_copied([bike], Stop.all[at % 2].id)
       if dice.below(5) == 0 { Peers.plan_endings(bike, [:install_failed]) }
     }
 
     trial = 1 + dice.below(4)
-    limits = Rollout {
+    rollout = Rollout {
       trial,
       rides: 1 + dice.below(trial),
       at_once: 1 + dice.below(3),
@@ -1703,12 +1663,12 @@ test "whatever is ridden, late, lost or killed, a rollout keeps its limits" (see
 
     stop_by: unix.SignalKind = if dice.below(2) == 0 { :kill } else { :term }
     set_peer("gateway", :flaky(10 * dice.below(4)))
-    write_quick_campaign(fleet + ["unseen"], limits: limits)
+    write_campaign(fleet + ["unseen"], rollout: rollout)
 
     var worker = start_command(arguments), ridden = Set<Text>(), halt: Checkpoint? = none
     for _ in 0..60 {
       wait(700ms)
-      if ridden.size < limits.rides { expect Peers.installations.size <= trial }
+      if ridden.size < rollout.rides { expect Peers.installations.size <= trial }
       if halt is none and worker.stderr().contains("rollout: halted") {
         wait(100ms)  // An order that was chosen just before the halt is still sent.
         halt = checkpoint()
@@ -1732,9 +1692,9 @@ test "whatever is ridden, late, lost or killed, a rollout keeps its limits" (see
     if halt is some(since) { expect since.outgoing_calls("POST").is_empty() }
 
     // A crash can lose the orders of an open rollout, and a lost bike may still be installing.
-    if lost_after is none and (stop_by is :term or ridden.size < limits.rides) {
+    if lost_after is none and (stop_by is :term or ridden.size < rollout.rides) {
       begun = Peers.installations.map(order => order.at)
-      expect begun.all(at => begun.count(other => other <= at < other + 1s) <= limits.at_once)
+      expect begun.all(at => begun.count(other => other <= at < other + 1s) <= rollout.at_once)
     }
   })
 }
@@ -1743,16 +1703,16 @@ test "whatever fails, a trial installs no more bikes than it may, and the next r
   set_time_limit(120s)
   with_quick_city(() => {
     fleet: List<Text> = ["b1", "b2", "b3", "b4"]
-    add_ready(fleet[..2], "quay")
-    add_ready(fleet[2..], "park")
-    write_rollout(fleet, trial: 2, at_once: 2)
+    Peers.add_copied(fleet[..2], "quay")
+    Peers.add_copied(fleet[2..], "park")
+    write_campaign(fleet, rollout: limits(trial: 2, at_once: 2))
     simulate(() => {
       worker = start_command(arguments)
       wait(2500ms)
       crash(worker)
     })
 
-    write_rollout(fleet, trial: 2, at_once: 2)
+    write_campaign(fleet, rollout: limits(trial: 2, at_once: 2))
     expect_ending(run_command(arguments), 1, "trial, 2 tried, 0 pending, 0 proven, 0 failed")
     expect Peers.installations.size == 2
   })
@@ -1767,23 +1727,23 @@ const giving_up = `quay: giving up on "b2"`
 // quay.
 fn with_open_rollout(scene: fn()) {
   with_quick_city(() => {
-    add_ready(["b1"], "quay")
-    write_rollout(three_bikes)
+    Peers.add_copied(["b1"], "quay")
+    write_campaign(three_bikes, rollout: limits())
     worker = start_command(arguments)
     wait(3s)
     ride("b1", "park")
     expect_ending(finish(worker), 1, "open, 1 tried, 0 pending, 1 proven, 0 failed")
-    add_ready(["b2"], "quay")
+    Peers.add_copied(["b2"], "quay")
     scene()
   })
 }
 
 // Starts a run that orders b2 at once, and returns when b3 docks at the park 3 seconds later.
 fn start_until_b3_docks(lost_after: campaign.QuietSeconds?) -> HostProcess {
-  write_rollout(three_bikes, lost_after: lost_after)
+  write_campaign(three_bikes, rollout: limits(lost_after: lost_after))
   worker = start_command(arguments)
   wait(3s)
-  add_ready(["b3"], "park")
+  Peers.add_copied(["b3"], "park")
   worker
 }
 
@@ -1832,7 +1792,7 @@ test "with no lost_after a quiet bike keeps its place, and a later run with one 
     expect_ending(first, 1, "open, 2 tried, 1 pending, 1 proven, 0 failed")
     expect not first.stderr.contains("giving up") and ordered() == ["b1", "b2"]
 
-    write_rollout(three_bikes, lost_after: 10)
+    write_campaign(three_bikes, rollout: limits(lost_after: 10))
     worker = start_command(arguments)
     expect_b2_lost_in_time(worker, Clock.now())
     second = finish(worker)
@@ -1844,8 +1804,8 @@ test "with no lost_after a quiet bike keeps its place, and a later run with one 
 test "a lost_after that isn't a whole number from 1 to 86,400 is refused" {
   value = each("0", "-1", "86401", "1.5", "null", `"10"`)
   with_quick_city(() => {
-    add_ready(["b1"], "quay")
-    write_rollout(["b1"], lost_after: 10)
+    Peers.add_copied(["b1"], "quay")
+    write_campaign(["b1"], rollout: limits(lost_after: 10))
     plan = read_file("campaign.json") else panic("it was just written")
     write_file("campaign.json", plan.replace(`"lost_after":10`, `"lost_after":` + value))
     expect_refusal(arguments, "lost_after")
@@ -1892,7 +1852,7 @@ test "that a bike was given up on is kept by the last save, or by an earlier one
     wait(28s)
     if is_killed { crash(worker) } else { _ = finish(worker) }
 
-    write_rollout(three_bikes)
+    write_campaign(three_bikes, rollout: limits())
     run = run_command(arguments)
     expect run.stderr.starts_with("rollout: open, 3 tried, 0 pending, 1 proven, 0 failed\n")
     expect run.stdout == list_with_b2_lost and not run.stderr.contains("giving up")
@@ -1911,7 +1871,7 @@ test "a bike is given up on in time even if no station answers" {
 
 test "a lost bike keeps its place in the trial" {
   with_quick_city(() => {
-    add_ready(["b2"], "quay")
+    Peers.add_copied(["b2"], "quay")
     Peers.plan_outage("quay", "b2", :unavailable)
     run = finish(start_until_b3_docks(lost_after: 10))
     expect_ending(run, 1, "trial, 1 tried, 0 pending, 0 proven, 0 failed")
@@ -1928,7 +1888,7 @@ test "a bike that's ordered again can be lost again, and is logged at its last o
       })
     }
 
-    write_rollout(three_bikes, lost_after: 10)
+    write_campaign(three_bikes, rollout: limits(lost_after: 10))
     worker = start_command(arguments)
     wait(1s)
     expect Peers.rent("b2")
@@ -1950,15 +1910,15 @@ test "a bike that's ordered again can be lost again, and is logged at its last o
 
 test "an order that's written off during its save isn't sent, since its place may be taken" {
   with_quick_city(() => {
-    write_rollout(["b1", "b2"], trial: 2, lost_after: 2)
+    write_campaign(["b1", "b2"], rollout: limits(trial: 2, lost_after: 2))
     for bike in ["b1", "b2"] { Peers.plan_endings(bike, [:hangs]) }
     worker = start_command(arguments)
     wait(500ms)
     set_disk_fault(:slow(4s))
-    add_ready(["b2"], "quay")
+    Peers.add_copied(["b2"], "quay")
     wait(3s)
     set_disk_fault(:ok)
-    add_ready(["b1"], "park")
+    Peers.add_copied(["b1"], "park")
 
     run = finish(worker)
     expect lines_with(run.stderr, "giving up") == [giving_up] and ordered() == ["b1"]
@@ -1984,12 +1944,12 @@ test "whatever keeps a bike quiet, it's given up on once, and only after a long 
     var dice = random.new(seed)
     fleet: List<Text> = ["b1", "b2", "b3", "b4"]
     for at, bike in fleet {
-      add_ready([bike], Stop.all[at % 2].id)
+      Peers.add_copied([bike], Stop.all[at % 2].id)
       Peers.plan_endings(bike, [:hangs])
     }
 
     seconds = 2 + dice.below(12)
-    write_rollout(fleet, trial: 4, at_once: 4, lost_after: seconds)
+    write_campaign(fleet, rollout: limits(trial: 4, at_once: 4, lost_after: seconds))
     worker = start_command(arguments)
     wait(500ms)
     for _ in 0..50 {
@@ -2026,9 +1986,9 @@ fn failures_in(run: CommandResult) -> List<Text> { lines_with(run.stderr, "has f
 
 test "a bike that comes out held for repair has failed, though it's listed as updated" {
   with_open_rollout(() => {
-    add_ready(["b3", "b4"], "quay")
+    Peers.add_copied(["b3", "b4"], "quay")
     for bike in four_bikes[1..] { Peers.plan_endings(bike, [:updated(:workshop)]) }
-    write_rollout(four_bikes)
+    write_campaign(four_bikes, rollout: limits())
 
     run = run_command(arguments)
     expect_ending(run, 4, "halted, 2 tried, 0 pending, 1 proven, 1 failed")
@@ -2039,9 +1999,9 @@ test "a bike that comes out held for repair has failed, though it's listed as up
 
 test "a halted run exits with 0 if its only bike came out updated, though held for repair" {
   with_quick_city(() => {
-    add_ready(["b1"], "quay")
+    Peers.add_copied(["b1"], "quay")
     Peers.plan_endings("b1", [:updated(:workshop)])
-    write_rollout(["b1"])
+    write_campaign(["b1"], rollout: limits())
 
     run = run_command(arguments)
     expect_ending(run, 0, "halted, 1 tried, 0 pending, 0 proven, 1 failed")
@@ -2051,11 +2011,11 @@ test "a halted run exits with 0 if its only bike came out updated, though held f
 
 test "a bike that's never seen installing is ordered again after each rest, and hasn't failed" {
   with_quick_city(() => {
-    Peers.set_software(city.software()[..4 * 4096], installs_in: 300ms)
-    add_ready(["b1"], "quay")
+    Peers.set_install_time(300ms)
+    Peers.add_copied(["b1"], "quay")
     Peers.lose_confirmations("b1")
     Peers.plan_endings("b1", List.filled(100, Ending.unchanged(:available)))
-    write_rollout(["b1"])
+    write_campaign(["b1"], rollout: limits())
 
     run = run_command(arguments)
     expect_ending(run, 1, "trial, 1 tried, 0 pending, 0 proven, 0 failed")
@@ -2066,9 +2026,9 @@ test "a bike that's never seen installing is ordered again after each rest, and 
 
 test "a bike with an impossible chunk count is sent nothing, and hasn't failed" {
   with_quick_city(() => {
-    add_ready(["b1", "b2"], "quay")
+    Peers.add_copied(["b1", "b2"], "quay")
     Peers.set_chunks("b1", 5)
-    write_rollout(["b1", "b2"])
+    write_campaign(["b1", "b2"], rollout: limits())
 
     run = run_command(arguments)
     expect_ending(run, 1, "trial, 1 tried, 0 pending, 0 proven, 0 failed")
@@ -2082,8 +2042,8 @@ test "a bike with an impossible chunk count is sent nothing, and hasn't failed" 
 
 test "a bike that's held for repair after it has come out hasn't failed" {
   with_open_rollout(() => {
-    add_ready(["b3", "b4"], "quay")
-    write_rollout(four_bikes)
+    Peers.add_copied(["b3", "b4"], "quay")
+    write_campaign(four_bikes, rollout: limits())
     Peers.set_listing_delay("quay", 500ms)  // This keeps the run going until it has seen a hold.
     worker = start_command(arguments)
     for at in 1..4 {
@@ -2108,12 +2068,12 @@ test "however bikes come out, a rollout goes on until halt_after are spoiled, an
   set_time_limit(120s)
   with_quick_city(() => {
     fleet = List.filled_by(endings.size, at => "b{at}")
-    add_ready(fleet, "quay")
+    Peers.add_copied(fleet, "quay")
     for at, ending in endings {
       Peers.plan_endings(fleet[at], [city.coming_out(ending.is_updated, ending.status)])
     }
 
-    write_rollout(fleet, trial: 8, halt_after: halt_after)
+    write_campaign(fleet, rollout: limits(trial: 8, halt_after: halt_after))
     run = run_command(arguments)
 
     var due = Set<Text>(), spoiled = 0
@@ -2138,16 +2098,16 @@ fn update_by_hand(bike: Str, then_dock_at: Str) {
 test "a bike that failed and was updated by hand proves nothing, in that run or the next" {
   with_quick_city(() => {
     fleet = List.filled_by(12, at => "b{at + 1}")
-    add_ready(fleet, "quay")
+    Peers.add_copied(fleet, "quay")
     for bike in fleet { Peers.plan_endings(bike, [:install_failed]) }
-    write_rollout(fleet, at_once: 20, halt_after: 3)
+    write_campaign(fleet, rollout: limits(at_once: 20, halt_after: 3))
     worker = start_command(arguments)
     wait(5s)
     update_by_hand("b1", then_dock_at: "park")
     first = finish(worker)
     expect_ending(first, 1, "trial, 1 tried, 0 pending, 0 proven, 1 failed")
 
-    write_rollout(fleet, at_once: 20, halt_after: 3)
+    write_campaign(fleet, rollout: limits(at_once: 20, halt_after: 3))
     second = run_command(arguments)
     expect second.exit_code == 1 and second.stdout == first.stdout and ordered() == ["b1"]
     expect failures_in(first) == [`quay: "b1" has failed`] and failures_in(second).is_empty()
@@ -2158,9 +2118,9 @@ test "whenever the worker is killed after a trial's bike has failed, that bike p
   after = each(1500ms, 29s, 31s)
   ending = each<Ending>(:unchanged(:available), :updated(:workshop))
   with_quick_city(() => {
-    add_ready(["b1", "b2"], "quay")
+    Peers.add_copied(["b1", "b2"], "quay")
     Peers.plan_endings("b1", [ending])
-    write_rollout(["b1", "b2"], halt_after: 3)
+    write_campaign(["b1", "b2"], rollout: limits(halt_after: 3))
     worker = start_command(arguments)
     wait(after)
     crash(worker)
@@ -2173,18 +2133,13 @@ test "whenever the worker is killed after a trial's bike has failed, that bike p
 
 // Installations take 20 seconds, and b2's first few leave it as it was. This returns when b3 docks.
 fn start_with_b2_failing(times: Int, has_rollout: Bool) -> HostProcess {
-  Peers.set_software(city.software()[..4 * 4096], installs_in: 20s)
+  Peers.set_install_time(20s)
   Peers.plan_endings("b2", List.filled(times, Ending.unchanged(:available)))
-  stations = ["quay", "park"].map(id => Station { id, slots: 1, minimum: 0 })
-  var limits: Rollout? = none
-  if has_rollout {
-    limits = Rollout { trial: 1, rides: 1, at_once: 1, halt_after: 2 }
-  }
-
-  write_campaign_for(stations, three_bikes, 2m, poll_every: 1s, install_seconds: 20, limits: limits)
+  rollout = if has_rollout { some(limits(halt_after: 2)) } else { none }
+  write_campaign(three_bikes, 2m, rollout: rollout, install_seconds: 20)
   worker = start_command(arguments)
   wait(3s)
-  add_ready(["b3"], "park")
+  Peers.add_copied(["b3"], "park")
   worker
 }
 
@@ -2264,17 +2219,16 @@ test "however a bike comes out, it has one installation for each visit or repair
   with_quick_city(() => {
     var dice = random.new(seed)
     fleet = List.filled_by(8, at => "b{at}")
-    Peers.set_software(city.software()[..4 * 4096], installs_in: 1700ms)
+    Peers.set_install_time(1700ms)
     for at, bike in fleet {
-      add_ready([bike], Stop.all[at % 2].id)
+      Peers.add_copied([bike], Stop.all[at % 2].id)
       if dice.below(3) == 0 { Peers.lose_confirmations(bike) }
       Peers.plan_endings(bike, List.filled_by(50, _ => {
         Ending.unchanged(if dice.below(4) == 0 { :workshop } else { :available })
       }))
     }
 
-    stations = ["quay", "park"].map(id => Station { id, slots: 1, minimum: 0 })
-    write_campaign_for(stations, fleet, 10m, poll_every: 1s)
+    write_campaign(fleet, 10m, install_seconds: 60)
     _worker = start_command(arguments)
     wait(500ms)
     for _ in 0..40 {
@@ -2310,7 +2264,7 @@ test "a failure is logged at the station that reports it, and only for a bike of
     Peers.take_away("b2")
     Peers.set_status("b2", :workshop)
     Peers.dock("b2", "park")
-    write_quick_campaign(fleet)
+    write_campaign(fleet)
     expect failures_in(run_command(arguments)) == lines
   })
 }
@@ -2321,12 +2275,15 @@ test "whatever is reported, the log names each bike that's counted as failed, on
     var dice = random.new(seed), named = List<Text>()
     bikes = List.filled_by(12, at => "b{at}")
     for at, bike in bikes {
-      add_ready([bike], Stop.all[at % 2].id)
+      Peers.add_copied([bike], Stop.all[at % 2].id)
       Peers.plan_endings(bike, [city.coming_out(dice.below(3) > 0, Status.all[dice.below(4)])])
     }
 
     for _ in 0..2 {
-      write_rollout(bikes[2..], trial: 10, at_once: 4, halt_after: 1 + dice.below(10))
+      write_campaign(
+        bikes[2..],
+        rollout: limits(trial: 10, at_once: 4, halt_after: 1 + dice.below(10)),
+      )
       worker = start_command(arguments)
       for _ in 0..10 {
         wait(700ms)
@@ -2431,7 +2388,7 @@ test "a signal stops the campaign with its list, and the next run carries on" {
 
 test "a bike that was only seen before a crash is still listed" {
   with_city(() => {
-    Peers.add("a", "quay", running: city.software_id())
+    Peers.add("a", "quay", running: Peers.image)
     write_campaign(["a", "b"], 2m)
     worker = start_command(arguments)
     wait(31s)
@@ -2459,7 +2416,7 @@ test "the state goes on being saved, even after a save has failed" {
     set_disk_fault(:full)
     wait(30s)
     set_disk_fault(:ok)
-    Peers.add("a", "quay", running: city.software_id())
+    Peers.add("a", "quay", running: Peers.image)
     wait(30s)
     worker.signal(:kill)
     expect finish(worker).stderr.count("can't save the state") == 1 and Peers.rent("a")
@@ -2536,7 +2493,7 @@ test "whatever riders do, the rules hold and every bike is updated" (events: Eve
       Peers.add(bike, if at < 3 { "quay" } else { "park" })
     }
 
-    write_campaign(fleet, 30m, slots: 2, minimum: 1)
+    write_campaign(fleet, 30m, two_stations(slots: 2, minimum: 1))
     var worker = start_command(arguments)
     for event in events {
       match event {
@@ -2565,7 +2522,7 @@ test "whatever riders do, the rules hold and every bike is updated" (events: Eve
     }
 
     expect finish(worker).exit_code == 0
-    expect fleet.all(bike => Peers.bikes[bike].report.running == city.software_id())
+    expect fleet.all(bike => Peers.bikes[bike].report.running == Peers.image)
 
     // A new run can't know of the chunks that the last one left under way.
     if not events.has(:restart) {
@@ -2577,10 +2534,10 @@ test "whatever riders do, the rules hold and every bike is updated" (events: Eve
 test "whatever fails, the rules hold and the next run finishes the campaign" {
   set_time_limit(120s)
   with_city(() => {
-    add_copied(["a", "b"], "quay")
+    Peers.add_copied(["a", "b"], "quay")
     Peers.add("c", "park")
     Peers.set_chunks("c", 3)
-    write_campaign(["a", "b", "c"], 1h, minimum: 1)
+    write_campaign(["a", "b", "c"], 1h, two_stations(minimum: 1))
 
     simulate(() => {
       worker = start_command(arguments)
@@ -2591,7 +2548,7 @@ test "whatever fails, the rules hold and the next run finishes the campaign" {
       _ = finish(worker)
     })
 
-    write_campaign(["a", "b", "c"], 1h, minimum: 1)
+    write_campaign(["a", "b", "c"], 1h, two_stations(minimum: 1))
     expect run_command(arguments).stdout.starts_with("updated (3)\n")
     expect Peers.installations.size == 3
   })
