@@ -15,6 +15,13 @@ import ./reports { Report, Status }
 
 with scenarios, Peers = City.new()
 
+// ## Setting the scene
+
+table Stop | id: Str {
+  quay     | "quay"
+  park     | "park"
+}
+
 const arguments = "campaign.json lock.bin state"
 
 fn with_city(scene: fn()) {
@@ -75,18 +82,69 @@ fn write_campaign(
   write_file("campaign.json", json.encode(plan))
 }
 
+// ## Playing it
+
+fn ride(bike: Str, to: Str) {
+  expect Peers.rent(bike)
+  Peers.dock(bike, to)
+}
+
 fn finish(worker: HostProcess) -> CommandResult {
   exit_code = worker.wait_for_exit(1h) else panic("the campaign didn't end")
   CommandResult { exit_code, stdout: worker.stdout(), stderr: worker.stderr() }
 }
 
+fn interrupt(worker: HostProcess, signal: unix.SignalKind) -> ignorable CommandResult {
+  worker.signal(signal)
+  finish(worker)
+}
+
+fn crash(worker: HostProcess) -> ignorable CommandResult { interrupt(worker, :kill) }
+
+// ## What the city was sent
+
+// Returns the chunks that reached a docked bike, each as its station, its bike and its number.
+fn deliveries() -> Text {
+  Peers.deliveries.map(sent => "{sent.station}:{sent.bike}{sent.number}").join(" ")
+}
+
+fn wait_for_deliveries(count: Int) { wait_for(1m, () => Peers.deliveries.size >= count) }
+
+// Returns the bike of each chunk that reached the city, whatever became of it.
+fn fed() -> List<Text> {
+  Peers.history.filter_map(exchange => {
+    :chunk(bike, _) = exchange.call else return none
+    copy bike
+  })
+}
+
+// Returns the bike of each order that reached the city, whatever became of it.
+fn ordered() -> List<Text> {
+  Peers.history.filter_map(exchange => {
+    :order(bike, _) = exchange.call else return none
+    copy bike
+  })
+}
+
+fn requests_for(bike: Str) -> Int { (fed() + ordered()).count(id => id == bike) }
+
+// ## What the worker said
+
 fn lines_with(log: Str, words: Str) -> List<Text> {
   log.lines().filter(line => line.contains(words)).map(line => copy line)
 }
 
-fn ride(bike: Str, to: Str) {
-  expect Peers.rent(bike)
-  Peers.dock(bike, to)
+fn failures_in(run: CommandResult) -> List<Text> { lines_with(run.stderr, "has failed") }
+
+fn expect_exit(run: CommandResult, exit_code: Int, standing: Str) {
+  expect run.stdout.lines().last() == "rollout: {standing}"
+  expect run.exit_code == exit_code
+}
+
+fn expect_no_start(command: Str, message: Str) {
+  run = run_command(command)
+  expect run.exit_code == 2 and run.stdout == ""
+  expect run.stderr.contains(message)
 }
 
 // ## Following the bikes
@@ -136,8 +194,7 @@ test "a late listing doesn't move a bike back after a restart" {
     write_campaign(["a"], 1m)
     worker = start_command(arguments)
     wait(31s)
-    worker.signal(each(:term, :kill))
-    _ = finish(worker)
+    interrupt(worker, each(:term, :kill))
 
     // Now only the saved state says that the bike has been to the park.
     expect Peers.rent("a")
@@ -194,13 +251,6 @@ test "a listing that makes no sense is ignored" {
 }
 
 // ## Copying
-
-// Returns the chunks that reached a docked bike, each as its station, its bike and its number.
-fn deliveries() -> Text {
-  Peers.deliveries.map(sent => "{sent.station}:{sent.bike}{sent.number}").join(" ")
-}
-
-fn wait_for_deliveries(count: Int) { wait_for(1m, () => Peers.deliveries.size >= count) }
 
 test "a bike is rented in the middle of a chunk, and carries on at the next station" {
   with_city(() => {
@@ -363,14 +413,6 @@ test "a lock that stores nothing doesn't keep the others waiting" {
     expect run_command(arguments).stdout.contains("a: 4 of 5 chunks")
     expect Peers.bikes["b"].stored == Peers.software
     expect 3 <= Peers.deliveries.count(sent => sent.bike == "a") <= 6
-  })
-}
-
-// Returns the bike of each chunk that reached the city, whatever became of it.
-fn fed() -> List<Text> {
-  Peers.history.filter_map(exchange => {
-    :chunk(bike, _) = exchange.call else return none
-    copy bike
   })
 }
 
@@ -577,8 +619,6 @@ test "however messages cross, a held bike is on the workshop list until it's rel
   })
 }
 
-fn requests_for(bike: Str) -> Int { (fed() + ordered()).count(id => id == bike) }
-
 test "however long listings are repeated, a hold that an answer brings lasts until its release" (
   seed: u64,
 ) {
@@ -620,8 +660,7 @@ test "however long listings are repeated, a hold that an answer brings lasts unt
     }))
 
     wait(15s)  // By now there's been a fresh listing.
-    worker.signal(:term)
-    entries = finish(worker).stdout.lines()
+    entries = interrupt(worker, :term).stdout.lines()
     for bike in fleet {
       is_held = Peers.bikes[bike].report.status is :workshop
       expect entries.has("  {bike}" + if is_held { ": held for repair, last at quay" } else { "" })
@@ -1224,11 +1263,6 @@ test "whatever the serials, a lower one changes nothing, and each run of three i
 
 // ## Rollouts
 
-fn expect_ending(run: CommandResult, exit_code: Int, standing: Str) {
-  expect run.stdout.lines().last() == "rollout: {standing}"
-  expect run.exit_code == exit_code
-}
-
 test "a run with no rollout says nothing of one, but what it counted is there for the next" {
   (halt_after, exit_code, phase) = each((1, 4, "halted"), (2, 1, "open"))
   with_quick_city(() => {
@@ -1245,7 +1279,7 @@ test "a run with no rollout says nothing of one, but what it counted is there fo
     write_campaign(["b1", "b2"], rollout: limits(halt_after: halt_after))
     second = run_command(arguments)
     standing = "{phase}, 2 tried, 0 pending, 1 proven, 1 failed"
-    expect_ending(second, exit_code, standing)
+    expect_exit(second, exit_code, standing)
     expect second.stderr == "rollout: {standing}\n"
   })
 }
@@ -1278,17 +1312,8 @@ test "a rollout that asks for more rides than its trial has bikes is refused" {
     write_campaign(["b1"], rollout: limits(trial: 2))
     plan = read_file("campaign.json") else panic("it was just written")
     write_file("campaign.json", plan.replace(`"rides":1`, `"rides":3`))
-    expect_refusal(arguments, "rides must be at most trial")
+    expect_no_start(arguments, "rides must be at most trial")
     expect Peers.history.is_empty()
-  })
-}
-
-// Returns the bike of each order that reached the city.
-fn ordered() -> List<Text> {
-  Peers.history.filter_map(exchange => if exchange.call is :order(bike, _) {
-    copy bike
-  } else {
-    none
   })
 }
 
@@ -1329,7 +1354,7 @@ test "a ride opens the rollout, and the bikes that were held back are ordered at
     expect ordered() == ["b1", "b2", "b3", "b4"]
 
     run = finish(worker)
-    expect_ending(run, 0, "open, 4 tried, 0 pending, 1 proven, 0 failed")
+    expect_exit(run, 0, "open, 4 tried, 0 pending, 1 proven, 0 failed")
     expect run.stderr.lines()[3..] == [
       "rollout: open, 2 tried, 0 pending, 1 proven, 0 failed",
       `quay: "b3" is installing`,
@@ -1349,7 +1374,7 @@ test "nothing is proved by an untried bike, one in the workshop or a report that
     Peers.set_status("b1", :workshop)
     Peers.list_also_at(Peers.bikes["b2"].report, "park")
 
-    expect_ending(finish(worker), 1, "trial, 2 tried, 0 pending, 0 proven, 0 failed")
+    expect_exit(finish(worker), 1, "trial, 2 tried, 0 pending, 0 proven, 0 failed")
     expect ordered() == ["b1", "b2"]
   })
 }
@@ -1361,13 +1386,13 @@ test "failures halt the rollout, in later runs too, until its limit is raised" {
     for bike in fleet { Peers.plan_endings(bike, [:install_failed]) }
     for _ in 0..2 {
       write_campaign(fleet, rollout: limits(trial: 5, halt_after: 2))
-      expect_ending(run_command(arguments), 4, "halted, 2 tried, 0 pending, 0 proven, 2 failed")
+      expect_exit(run_command(arguments), 4, "halted, 2 tried, 0 pending, 0 proven, 2 failed")
       expect ordered() == ["b1", "b2"]
       Peers.set_status("b1", :workshop)
     }
 
     write_campaign(fleet, rollout: limits(trial: 5, halt_after: 3))
-    expect_ending(run_command(arguments), 4, "halted, 3 tried, 0 pending, 0 proven, 3 failed")
+    expect_exit(run_command(arguments), 4, "halted, 3 tried, 0 pending, 0 proven, 3 failed")
     expect ordered() == ["b1", "b2", "b3"]
   })
 }
@@ -1377,17 +1402,17 @@ test "a failed bike stops counting while it's out of the fleet, and counts again
     Peers.add_copied(["b1", "b2"], "quay")
     Peers.plan_endings("b1", [:install_failed])
     write_campaign(["b1", "b2"], rollout: limits())
-    expect_ending(run_command(arguments), 4, "halted, 1 tried, 0 pending, 0 proven, 1 failed")
+    expect_exit(run_command(arguments), 4, "halted, 1 tried, 0 pending, 0 proven, 1 failed")
     expect ordered() == ["b1"]
 
     write_campaign(["b2"], rollout: limits())
     second = run_command(arguments)
-    expect_ending(second, 0, "trial, 1 tried, 0 pending, 0 proven, 0 failed")
+    expect_exit(second, 0, "trial, 1 tried, 0 pending, 0 proven, 0 failed")
     expect second.stdout.starts_with("updated (1)\n  b2\n")
 
     write_campaign(["b1", "b2"], rollout: limits())
     third = run_command(arguments)
-    expect_ending(third, 4, "halted, 2 tried, 0 pending, 0 proven, 1 failed")
+    expect_exit(third, 4, "halted, 2 tried, 0 pending, 0 proven, 1 failed")
     expect ordered() == ["b1", "b2"] and failures_in(third).is_empty()
   })
 }
@@ -1404,7 +1429,7 @@ test "a run ends once its last bike reports the new software, even if it's still
     report = Peers.bikes["b1"].report
     Peers.set_report(Report { ..report, serial: report.serial + 1, running: Peers.image })
 
-    expect_ending(finish(worker), 0, "trial, 1 tried, 1 pending, 0 proven, 0 failed")
+    expect_exit(finish(worker), 0, "trial, 1 tried, 1 pending, 0 proven, 0 failed")
     expect Clock.now() - started <= 5s
   })
 }
@@ -1426,7 +1451,7 @@ test "an installation that never ends keeps its place, and fails if its bike is 
     wait(10s)
     if is_held { Peers.set_status("b2", :workshop) }
 
-    expect_ending(finish(worker), exit_code, standing)
+    expect_exit(finish(worker), exit_code, standing)
     expect ordered() == ["b1", "b2", "b3"]
   })
 }
@@ -1445,7 +1470,7 @@ test "an unanswered order keeps its place until a listing shows that it can't be
     Peers.set_status("b1", :unavailable)
 
     run = finish(worker)
-    expect_ending(run, 1, "trial, 1 tried, 0 pending, 0 proven, 0 failed")
+    expect_exit(run, 1, "trial, 1 tried, 0 pending, 0 proven, 0 failed")
     expect run.stdout.starts_with("updated (1)\n  b2\n")
   })
 }
@@ -1462,7 +1487,7 @@ test "a refused order frees its place, even if its bike is heard of elsewhere be
     Peers.dock("b1", "park")
     Peers.set_status("b1", :unavailable)
 
-    expect_ending(finish(worker), 1, "trial, 1 tried, 0 pending, 0 proven, 0 failed")
+    expect_exit(finish(worker), 1, "trial, 1 tried, 0 pending, 0 proven, 0 failed")
     expect ordered() == ["b1", "b2"]
   })
 }
@@ -1474,17 +1499,12 @@ test "two stations that choose at the same moment don't both take the last place
     Peers.add_copied(["b2"], "park")
     for bike in ["b1", "b2"] { Peers.plan_endings(bike, [:hangs]) }
     write_campaign(["b1", "b2"], rollout: limits(trial, at_once: at_once))
-    expect_ending(run_command(arguments), 1, "trial, 1 tried, 1 pending, 0 proven, 0 failed")
+    expect_exit(run_command(arguments), 1, "trial, 1 tried, 1 pending, 0 proven, 0 failed")
     expect ordered().size == 1
   })
 }
 
 // ## Rollouts and crashes
-
-fn crash(worker: HostProcess) {
-  worker.signal(:kill)
-  _ = finish(worker)
-}
 
 // A save syncs its file, and then its folder. A run syncs once as it starts, so that's slowed too.
 fn make_saves_take(time_each: Duration) { set_disk_fault(:slow(time_each / 2)) }
@@ -1502,7 +1522,7 @@ test "a bike that was ordered just before a crash keeps its place in the trial" 
     Peers.take_away("b1")
 
     write_campaign(["b1", "b2"], rollout: limits(at_once: 2))
-    expect_ending(run_command(arguments), 1, "trial, 1 tried, 1 pending, 0 proven, 0 failed")
+    expect_exit(run_command(arguments), 1, "trial, 1 tried, 1 pending, 0 proven, 0 failed")
     expect ordered() == ["b1"]
   })
 }
@@ -1526,7 +1546,7 @@ test "a trial's order that can't be saved is dropped, and that's logged once unt
     Peers.add_copied(["b2"], "park")
     wait(10s)
     expect worker.stderr().count("can't save the state: ") == 2
-    expect_ending(finish(worker), 3, "trial, 1 tried, 0 pending, 0 proven, 0 failed")
+    expect_exit(finish(worker), 3, "trial, 1 tried, 0 pending, 0 proven, 0 failed")
     expect ordered() == ["b1"]
   })
 }
@@ -1539,7 +1559,7 @@ test "an open rollout needs no disk" {
     wait(10s)
     set_disk_fault(:full)
     ride("b1", "park")
-    expect_ending(finish(worker), 3, "open, 2 tried, 0 pending, 1 proven, 0 failed")
+    expect_exit(finish(worker), 3, "open, 2 tried, 0 pending, 1 proven, 0 failed")
   })
 }
 
@@ -1550,7 +1570,7 @@ test "an order is dropped if its save takes it too near the campaign's end" {
     wait(45s)
     set_disk_fault(:slow(3s))
     Peers.add_copied(["b1"], "quay")
-    expect_ending(finish(worker), 1, "trial, 0 tried, 0 pending, 0 proven, 0 failed")
+    expect_exit(finish(worker), 1, "trial, 0 tried, 0 pending, 0 proven, 0 failed")
     expect ordered().is_empty()
   })
 }
@@ -1570,7 +1590,7 @@ test "an order is dropped if its save takes it into a busier hour" {
       expect run.exit_code == 0 and run.stdout.starts_with("updated (1)\n  b1\n")
     } else {
       standing = "trial, 0 tried, 0 pending, 0 proven, 0 failed"
-      expect_ending(run, 1, standing)
+      expect_exit(run, 1, standing)
       expect ordered().is_empty() and run.stderr == "rollout: {standing}\n"
     }
   })
@@ -1590,7 +1610,7 @@ test "an order that's waiting for its save is still sent after a halt" {
     expect worker.stderr().lines().has(`park: "b2" has failed`) and ordered().is_empty()
 
     run = finish(worker)
-    expect_ending(run, 4, "halted, 1 tried, 0 pending, 0 proven, 1 failed")
+    expect_exit(run, 4, "halted, 1 tried, 0 pending, 0 proven, 1 failed")
     expect ordered() == ["b1"] and run.stdout.starts_with("updated (1)\n  b1\n")
     expect 3s <= Peers.installations[0].at - Peers.history[0].at < 3100ms
   })
@@ -1683,8 +1703,7 @@ test "whatever is ridden, late, lost or killed, a rollout keeps its limits" (see
       }
 
       if dice.below(8) == 0 {
-        worker.signal(stop_by)
-        _ = finish(worker)
+        interrupt(worker, stop_by)
         worker = start_command(arguments)
       }
     }
@@ -1706,14 +1725,14 @@ test "whatever fails, a trial installs no more bikes than it may, and the next r
     Peers.add_copied(fleet[..2], "quay")
     Peers.add_copied(fleet[2..], "park")
     write_campaign(fleet, rollout: limits(trial: 2, at_once: 2))
-    simulate(() => {
+    _ = simulate(() => {
       worker = start_command(arguments)
       wait(2500ms)
       crash(worker)
     })
 
     write_campaign(fleet, rollout: limits(trial: 2, at_once: 2))
-    expect_ending(run_command(arguments), 1, "trial, 2 tried, 0 pending, 0 proven, 0 failed")
+    expect_exit(run_command(arguments), 1, "trial, 2 tried, 0 pending, 0 proven, 0 failed")
     expect Peers.installations.size == 2
   })
 }
@@ -1732,7 +1751,7 @@ fn with_open_rollout(scene: fn()) {
     worker = start_command(arguments)
     wait(3s)
     ride("b1", "park")
-    expect_ending(finish(worker), 1, "open, 1 tried, 0 pending, 1 proven, 0 failed")
+    expect_exit(finish(worker), 1, "open, 1 tried, 0 pending, 1 proven, 0 failed")
     Peers.add_copied(["b2"], "quay")
     scene()
   })
@@ -1789,7 +1808,7 @@ test "with no lost_after a quiet bike keeps its place, and a later run with one 
   with_open_rollout(() => {
     Peers.plan_outage("quay", "b2", :unavailable)
     first = finish(start_until_b3_docks(lost_after: none))
-    expect_ending(first, 1, "open, 2 tried, 1 pending, 1 proven, 0 failed")
+    expect_exit(first, 1, "open, 2 tried, 1 pending, 1 proven, 0 failed")
     expect not first.stderr.contains("giving up") and ordered() == ["b1", "b2"]
 
     write_campaign(three_bikes, rollout: limits(lost_after: 10))
@@ -1808,7 +1827,7 @@ test "a lost_after that isn't a whole number from 1 to 86,400 is refused" {
     write_campaign(["b1"], rollout: limits(lost_after: 10))
     plan = read_file("campaign.json") else panic("it was just written")
     write_file("campaign.json", plan.replace(`"lost_after":10`, `"lost_after":` + value))
-    expect_refusal(arguments, "lost_after")
+    expect_no_start(arguments, "lost_after")
     expect Peers.history.is_empty()
   })
 }
@@ -1817,7 +1836,7 @@ test "a bike that's still listed isn't given up on, however long it takes to ins
   with_open_rollout(() => {
     Peers.plan_endings("b2", [:hangs])
     run = finish(start_until_b3_docks(lost_after: 10))
-    expect_ending(run, 1, "open, 2 tried, 1 pending, 1 proven, 0 failed")
+    expect_exit(run, 1, "open, 2 tried, 1 pending, 1 proven, 0 failed")
     expect not run.stderr.contains("giving up") and ordered() == ["b1", "b2"]
   })
 }
@@ -1839,7 +1858,7 @@ test "a lost bike that turns up is updated or has failed, as its report says" {
     Peers.end_outage("quay")
 
     run = finish(worker)
-    expect_ending(run, exit_code, standing)
+    expect_exit(run, exit_code, standing)
     expect lines_with(run.stderr, "giving up") == [giving_up] and ordered() == three_bikes
   })
 }
@@ -1865,7 +1884,7 @@ test "a bike is given up on in time even if no station answers" {
     worker = start_until_b3_docks(lost_after: 10)
     set_peer("gateway", :stall)
     expect_b2_lost_in_time(worker, Peers.installations[1].at)
-    expect_ending(finish(worker), 1, "open, 2 tried, 0 pending, 1 proven, 0 failed")
+    expect_exit(finish(worker), 1, "open, 2 tried, 0 pending, 1 proven, 0 failed")
   })
 }
 
@@ -1874,7 +1893,7 @@ test "a lost bike keeps its place in the trial" {
     Peers.add_copied(["b2"], "quay")
     Peers.plan_outage("quay", "b2", :unavailable)
     run = finish(start_until_b3_docks(lost_after: 10))
-    expect_ending(run, 1, "trial, 1 tried, 0 pending, 0 proven, 0 failed")
+    expect_exit(run, 1, "trial, 1 tried, 0 pending, 0 proven, 0 failed")
     expect lines_with(run.stderr, "giving up") == [giving_up] and ordered() == ["b2"]
   })
 }
@@ -1903,7 +1922,7 @@ test "a bike that's ordered again can be lost again, and is logged at its last o
     Peers.take_away("b2")
 
     run = finish(worker)
-    expect_ending(run, 1, "open, 2 tried, 0 pending, 1 proven, 0 failed")
+    expect_exit(run, 1, "open, 2 tried, 0 pending, 1 proven, 0 failed")
     expect lines_with(run.stderr, "giving up") == [giving_up, `park: giving up on "b2"`]
   })
 }
@@ -1922,7 +1941,7 @@ test "an order that's written off during its save isn't sent, since its place ma
 
     run = finish(worker)
     expect lines_with(run.stderr, "giving up") == [giving_up] and ordered() == ["b1"]
-    expect_ending(run, 1, "trial, 1 tried, 1 pending, 0 proven, 0 failed")
+    expect_exit(run, 1, "trial, 1 tried, 1 pending, 0 proven, 0 failed")
   })
 }
 
@@ -1982,8 +2001,6 @@ test "whatever keeps a bike quiet, it's given up on once, and only after a long 
 const four_bikes: List<Text> = ["b1", "b2", "b3", "b4"]
 const b2_has_failed = `quay: "b2" has failed`
 
-fn failures_in(run: CommandResult) -> List<Text> { lines_with(run.stderr, "has failed") }
-
 test "a bike that comes out held for repair has failed, though it's listed as updated" {
   with_open_rollout(() => {
     Peers.add_copied(["b3", "b4"], "quay")
@@ -1991,7 +2008,7 @@ test "a bike that comes out held for repair has failed, though it's listed as up
     write_campaign(four_bikes, rollout: limits())
 
     run = run_command(arguments)
-    expect_ending(run, 4, "halted, 2 tried, 0 pending, 1 proven, 1 failed")
+    expect_exit(run, 4, "halted, 2 tried, 0 pending, 1 proven, 1 failed")
     expect ordered() == ["b1", "b2"] and run.stdout.starts_with("updated (2)\n  b1\n  b2\n")
     expect failures_in(run) == [b2_has_failed]
   })
@@ -2004,7 +2021,7 @@ test "a halted run exits with 0 if its only bike came out updated, though held f
     write_campaign(["b1"], rollout: limits())
 
     run = run_command(arguments)
-    expect_ending(run, 0, "halted, 1 tried, 0 pending, 0 proven, 1 failed")
+    expect_exit(run, 0, "halted, 1 tried, 0 pending, 0 proven, 1 failed")
     expect run.stdout.starts_with("updated (1)\n  b1\n")
   })
 }
@@ -2018,7 +2035,7 @@ test "a bike that's never seen installing is ordered again after each rest, and 
     write_campaign(["b1"], rollout: limits())
 
     run = run_command(arguments)
-    expect_ending(run, 1, "trial, 1 tried, 0 pending, 0 proven, 0 failed")
+    expect_exit(run, 1, "trial, 1 tried, 0 pending, 0 proven, 0 failed")
     expect ordered().size == 5 and Peers.installations.size == 5 and failures_in(run).is_empty()
     expect run.stdout.lines().has("  b1: all chunks, but not installed, last at quay")
   })
@@ -2031,7 +2048,7 @@ test "a bike with an impossible chunk count is sent nothing, and hasn't failed" 
     write_campaign(["b1", "b2"], rollout: limits())
 
     run = run_command(arguments)
-    expect_ending(run, 1, "trial, 1 tried, 0 pending, 0 proven, 0 failed")
+    expect_exit(run, 1, "trial, 1 tried, 0 pending, 0 proven, 0 failed")
     expect requests_for("b1") == 0
     expect run.stdout.starts_with(
       "updated (1)\n  b2\npartial (0)\nunseen (0)\n"
@@ -2052,7 +2069,7 @@ test "a bike that's held for repair after it has come out hasn't failed" {
       Peers.set_status(four_bikes[at], :workshop)
     }
 
-    expect_ending(finish(worker), 0, "open, 4 tried, 0 pending, 1 proven, 0 failed")
+    expect_exit(finish(worker), 0, "open, 4 tried, 0 pending, 1 proven, 0 failed")
     expect Peers.last_told["b2"] is :workshop
   })
 }
@@ -2105,7 +2122,7 @@ test "a bike that failed and was updated by hand proves nothing, in that run or 
     wait(5s)
     update_by_hand("b1", then_dock_at: "park")
     first = finish(worker)
-    expect_ending(first, 1, "trial, 1 tried, 0 pending, 0 proven, 1 failed")
+    expect_exit(first, 1, "trial, 1 tried, 0 pending, 0 proven, 1 failed")
 
     write_campaign(fleet, rollout: limits(at_once: 20, halt_after: 3))
     second = run_command(arguments)
@@ -2127,7 +2144,7 @@ test "whenever the worker is killed after a trial's bike has failed, that bike p
     expect worker.stderr().contains(`quay: "b1" has failed`)
 
     update_by_hand("b1", then_dock_at: "park")
-    expect_ending(run_command(arguments), 1, "trial, 1 tried, 0 pending, 0 proven, 1 failed")
+    expect_exit(run_command(arguments), 1, "trial, 1 tried, 0 pending, 0 proven, 1 failed")
   })
 }
 
@@ -2185,8 +2202,7 @@ test "a restart gives a bike another installation, unless the new run sees it in
   with_open_rollout(() => {
     worker = start_with_b2_failing(times: 9, has_rollout: false)
     wait(stop_after)
-    worker.signal(:term)
-    _ = finish(worker)
+    interrupt(worker, :term)
 
     _ = run_command(arguments)
     expect ordered().count(bike => bike == "b2") == orders
@@ -2302,21 +2318,15 @@ test "whatever is reported, the log names each bike that's counted as failed, on
 
 // ## Starting
 
-fn expect_refusal(command: Str, message: Str) {
-  run = run_command(command)
-  expect run.exit_code == 2 and run.stdout == ""
-  expect run.stderr.contains(message)
-}
-
 test "a bad input is refused" {
   with_city(() => {
     write_campaign(["a"], 1m)
     write_file("empty.bin", "")
     write_file("typo.json", `{"ends_at": "2027-03-01T10:00:00Z", "flete": [], "stations": []}`)
-    expect_refusal("campaign.json empty.bin state", "is empty")
-    expect_refusal("campaign.json missing.bin state", "no such file")
-    expect_refusal("typo.json lock.bin state", "flete")
-    expect_refusal("STATIONS_URL= {arguments}", "STATIONS_URL")
+    expect_no_start("campaign.json empty.bin state", "is empty")
+    expect_no_start("campaign.json missing.bin state", "no such file")
+    expect_no_start("typo.json lock.bin state", "flete")
+    expect_no_start("STATIONS_URL= {arguments}", "STATIONS_URL")
   })
 }
 
@@ -2325,7 +2335,7 @@ test "a second worker is refused while the first is running" {
     write_campaign(["a"], 1m)
     first = start_command(arguments)
     wait(1s)
-    expect_refusal(arguments, "another worker is using")
+    expect_no_start(arguments, "another worker is using")
     expect finish(first).exit_code == 1
   })
 }
@@ -2335,10 +2345,10 @@ test "state that's damaged or is for other software is refused, and left alone" 
     write_campaign(["a"], 1s)
     expect run_command(arguments).exit_code == 1
     write_file("other.bin", "v3")
-    expect_refusal("campaign.json other.bin state", "belongs to a campaign for other software")
+    expect_no_start("campaign.json other.bin state", "belongs to a campaign for other software")
 
     write_file("state/bikes", "junk")
-    expect_refusal(arguments, "is damaged")
+    expect_no_start(arguments, "is damaged")
     expect read_file("state/bikes") == "junk"
   })
 }
@@ -2347,7 +2357,7 @@ test "state that can't be read is refused, and isn't taken for a fresh start" {
   with_city(() => {
     write_campaign(["a"], 1s)
     write_file("state/bikes/inside", "")
-    expect_refusal(arguments, "state/bikes")
+    expect_no_start(arguments, "state/bikes")
   })
 }
 
@@ -2374,9 +2384,8 @@ test "a signal stops the campaign with its list, and the next run carries on" {
     write_campaign(["a"], 10m)
     worker = start_command(arguments)
     wait_for_deliveries(3)
-    worker.signal(signal)
 
-    run = finish(worker)
+    run = interrupt(worker, signal)
     expect run.exit_code == exit_code and run.stderr == ""
     expect run.stdout.contains("a: 2 of 5 chunks, last at quay")
 
@@ -2392,8 +2401,7 @@ test "a bike that was only seen before a crash is still listed" {
     write_campaign(["a", "b"], 2m)
     worker = start_command(arguments)
     wait(31s)
-    worker.signal(:kill)
-    expect finish(worker).exit_code == 137 and Peers.rent("a")
+    expect crash(worker).exit_code == 137 and Peers.rent("a")
 
     list = CommandResult {
       exit_code: 1,
@@ -2418,8 +2426,7 @@ test "the state goes on being saved, even after a save has failed" {
     set_disk_fault(:ok)
     Peers.add("a", "quay", running: Peers.image)
     wait(30s)
-    worker.signal(:kill)
-    expect finish(worker).stderr.count("can't save the state") == 1 and Peers.rent("a")
+    expect crash(worker).stderr.count("can't save the state") == 1 and Peers.rent("a")
     expect run_command(arguments).stdout.starts_with("updated (1)\n  a\n")
   })
 }
@@ -2476,11 +2483,6 @@ table Rider | bike: Str {
   dee       | "d"
 }
 
-table Stop | id: Str {
-  quay     | "quay"
-  park     | "park"
-}
-
 type Seconds = Int where 0 <= it <= 9
 type Event = rent(Rider) | dock(Rider, Stop) | lag(Stop, Seconds) | pass(Seconds) | restart
 type Events = List<Event> where it.size <= 30
@@ -2504,8 +2506,7 @@ test "whatever riders do, the rules hold and every bike is updated" (events: Eve
         :lag(stop, seconds) => Peers.set_delay(stop.id, 1s * seconds)
         :pass(seconds) => wait(1s * seconds)
         :restart => {
-          worker.signal(:kill)
-          _ = finish(worker)
+          crash(worker)
           worker = start_command(arguments)
         }
       }
@@ -2539,13 +2540,12 @@ test "whatever fails, the rules hold and the next run finishes the campaign" {
     Peers.set_chunks("c", 3)
     write_campaign(["a", "b", "c"], 1h, two_stations(minimum: 1))
 
-    simulate(() => {
+    _ = simulate(() => {
       worker = start_command(arguments)
       wait(500ms)
       ride("c", "quay")
       wait(8s)
-      worker.signal(:term)
-      _ = finish(worker)
+      interrupt(worker, :term)
     })
 
     write_campaign(["a", "b", "c"], 1h, two_stations(minimum: 1))
