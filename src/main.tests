@@ -1,13 +1,17 @@
-// These tests run the real main against a fake city, on a simulated network and clock.
+// The helpers that are shared by the tests in scenes/, which has a file for each subject. Those run
+// the real main against the fake city in city.tests, on a simulated network, disk and clock.
+//
+// In every scene, the city itself fails the test if an installation breaks the minimum, is repeated
+// without need or lacks a chunk, or if a lock stores a wrong byte.
 import codec
 import json
 import random
 import time
 import unix
 import server/scenarios {
-  Behavior, Checkpoint, CommandResult, HostProcess, PeerResponse, Peers, checkpoint, move_clock,
-  peer_address, read_file, set_disk_fault, run_command, set_peer, set_peer_behavior, start_command,
-  wait, wait_for, write_file,
+  Behavior, Checkpoint, CommandResult, HostProcess, Peers, checkpoint, move_clock, peer_address,
+  read_file, set_disk_fault, run_command, set_peer, set_peer_behavior, start_command, wait,
+  wait_for, write_file,
 }
 import ./campaign { Rollout, Station }
 import ./city { City, Ending, Flaw, Mishap, Outage }
@@ -17,14 +21,14 @@ with scenarios, Peers = City.new()
 
 // ## Setting the scene
 
-table Stop | id: Str {
-  quay     | "quay"
-  park     | "park"
+pub table Stop | id: Str {
+  quay         | "quay"
+  park         | "park"
 }
 
-const arguments = "campaign.json lock.bin state"
+pub const arguments = "campaign.json lock.bin state"
 
-fn with_city(scene: fn()) {
+pub fn with_city(scene: fn()) {
   variables: [Str] = ["STATIONS_URL={peer_address("gateway")}", "STATIONS_TOKEN=test-token"]
   scenarios.run(
     main,
@@ -35,20 +39,20 @@ fn with_city(scene: fn()) {
   )
 }
 
-fn with_quick_city(scene: fn()) {
+pub fn with_quick_city(scene: fn()) {
   Peers.start_over(:quick)
   with_city(scene)
 }
 
-fn station_at(id: Str, slots: Int = 1, minimum: Int = 0) -> Station {
+pub fn station_at(id: Str, slots: Int = 1, minimum: Int = 0) -> Station {
   Station { id, slots, minimum }
 }
 
-fn two_stations(slots: Int = 1, minimum: Int = 0) -> List<Station> {
+pub fn two_stations(slots: Int = 1, minimum: Int = 0) -> List<Station> {
   Stop.all.map(stop => station_at(stop.id, slots, minimum))
 }
 
-fn limits(
+pub fn limits(
   trial: Int = 1,
   rides: Int = 1,
   at_once: Int = 1,
@@ -59,7 +63,7 @@ fn limits(
 }
 
 // The times that are left out come from the city's pace.
-fn write_campaign(
+pub fn write_campaign(
   fleet: [Text],
   lasting: Duration = 1m,
   stations: [Station] = two_stations(),
@@ -84,34 +88,34 @@ fn write_campaign(
 
 // ## Playing it
 
-fn ride(bike: Str, to: Str) {
+pub fn ride(bike: Str, to: Str) {
   expect Peers.rent(bike)
   Peers.dock(bike, to)
 }
 
-fn finish(worker: HostProcess) -> CommandResult {
+pub fn finish(worker: HostProcess) -> CommandResult {
   exit_code = worker.wait_for_exit(1h) else panic("the campaign didn't end")
   CommandResult { exit_code, stdout: worker.stdout(), stderr: worker.stderr() }
 }
 
-fn interrupt(worker: HostProcess, signal: unix.SignalKind) -> ignorable CommandResult {
+pub fn interrupt(worker: HostProcess, signal: unix.SignalKind) -> ignorable CommandResult {
   worker.signal(signal)
   finish(worker)
 }
 
-fn crash(worker: HostProcess) -> ignorable CommandResult { interrupt(worker, :kill) }
+pub fn crash(worker: HostProcess) -> ignorable CommandResult { interrupt(worker, :kill) }
 
 // ## What the city was sent
 
 // Returns the chunks that reached a docked bike, each as its station, its bike and its number.
-fn deliveries() -> Text {
+pub fn deliveries() -> Text {
   Peers.deliveries.map(sent => "{sent.station}:{sent.bike}{sent.number}").join(" ")
 }
 
-fn wait_for_deliveries(count: Int) { wait_for(1m, () => Peers.deliveries.size >= count) }
+pub fn wait_for_deliveries(count: Int) { wait_for(1m, () => Peers.deliveries.size >= count) }
 
 // Returns the bike of each chunk that reached the city, whatever became of it.
-fn fed() -> List<Text> {
+pub fn fed() -> List<Text> {
   Peers.history.filter_map(exchange => {
     :chunk(bike, _) = exchange.call else return none
     copy bike
@@ -119,553 +123,32 @@ fn fed() -> List<Text> {
 }
 
 // Returns the bike of each order that reached the city, whatever became of it.
-fn ordered() -> List<Text> {
+pub fn ordered() -> List<Text> {
   Peers.history.filter_map(exchange => {
     :order(bike, _) = exchange.call else return none
     copy bike
   })
 }
 
-fn requests_for(bike: Str) -> Int { (fed() + ordered()).count(id => id == bike) }
+pub fn requests_for(bike: Str) -> Int { (fed() + ordered()).count(id => id == bike) }
 
 // ## What the worker said
 
-fn lines_with(log: Str, words: Str) -> List<Text> {
+pub fn lines_with(log: Str, words: Str) -> List<Text> {
   log.lines().filter(line => line.contains(words)).map(line => copy line)
 }
 
-fn failures_in(run: CommandResult) -> List<Text> { lines_with(run.stderr, "has failed") }
+pub fn failures_in(run: CommandResult) -> List<Text> { lines_with(run.stderr, "has failed") }
 
-fn expect_exit(run: CommandResult, exit_code: Int, standing: Str) {
+pub fn expect_exit(run: CommandResult, exit_code: Int, standing: Str) {
   expect run.stdout.lines().last() == "rollout: {standing}"
   expect run.exit_code == exit_code
 }
 
-fn expect_no_start(command: Str, message: Str) {
+pub fn expect_no_start(command: Str, message: Str) {
   run = run_command(command)
   expect run.exit_code == 2 and run.stdout == ""
   expect run.stderr.contains(message)
-}
-
-// ## Following the bikes
-
-test "the campaign ends on time, and lists what it saw" {
-  with_city(() => {
-    Peers.add("a", "quay", running: Peers.image)
-    Peers.add("b", "park", status: :workshop)
-    Peers.add("visitor", "park")
-    write_campaign(["a", "b", "c"], 1m)
-
-    started = Clock.now()
-    list = "updated (1)\n  a\npartial (0)\nunseen (1)\n  c\n"
-      + "workshop (1)\n  b: held for repair, last at park\n"
-    expect run_command(arguments) == CommandResult { exit_code: 1, stdout: list }
-    expect 59s <= Clock.now() - started <= 62s
-  })
-}
-
-test "the campaign ends early once every bike is updated" {
-  with_city(() => {
-    Peers.add("a", "quay", running: Peers.image)
-    write_campaign(["a"], 24h)
-    expect start_command(arguments).wait_for_exit(5s) == 0
-  })
-}
-
-test "a late listing from the previous station doesn't move a bike back" {
-  with_city(() => {
-    Peers.add("a", "quay")
-    Peers.set_delay("quay", 8s)
-    write_campaign(["a"], 9s)
-
-    // The park reports the bike after 5 s, and the quay's listing is the last to arrive.
-    worker = start_command(arguments)
-    wait(1s)
-    ride("a", "park")
-    expect finish(worker).stdout.contains("last at park")
-  })
-}
-
-test "a late listing doesn't move a bike back after a restart" {
-  with_city(() => {
-    Peers.add("a", "quay")
-    Peers.stick_in_listing("a")
-    ride("a", "park")
-    write_campaign(["a"], 1m)
-    worker = start_command(arguments)
-    wait(31s)
-    interrupt(worker, each(:term, :kill))
-
-    // Now only the saved state says that the bike has been to the park.
-    expect Peers.rent("a")
-    expect run_command(arguments).stdout.contains("a: all chunks, but not installed, last at park")
-  })
-}
-
-test "a silent station holds up no other" {
-  with_city(() => {
-    Peers.add("a", "quay", running: Peers.image)
-    Peers.add("b", "park", running: Peers.image)
-    set_peer_behavior("gateway", Behavior { path: "/stations/quay", response: :stall })
-    write_campaign(["a", "b"], 5s)
-    expect run_command(arguments).stdout.starts_with("updated (1)\n  b\n")
-  })
-}
-
-test "an outage is logged once for each station, and the work goes on after it" {
-  with_city(() => {
-    Peers.add("a", "quay", status: :workshop)
-    set_peer("gateway", each(:down, :status(500), :stall))
-    write_campaign(["a"], 2m)
-    worker = start_command(arguments)
-    wait(1m)
-    set_peer("gateway", :ok)
-
-    run = finish(worker)
-    expect run.stdout.contains("workshop (1)")
-    expect run.stderr.count("can't list its bikes") == 2
-      and run.stderr.count("answering again") == 2
-    expect run.stderr.lines().has("quay: answering again")
-  })
-}
-
-test "a station is looked at as often as the campaign says, even in an outage" {
-  with_city(() => {
-    Peers.set_listable("quay", each(true, false))
-    write_campaign(["a"], 50s, [station_at("quay")], poll_every: 20s)
-    since = checkpoint()
-    _ = run_command(arguments)
-    expect since.outgoing_calls("GET").size == 3
-  })
-}
-
-test "a listing that makes no sense is ignored" {
-  bike = `{"bike": "a", "serial": 1, "status": "available", "running": "old"}`
-  body: Text = each("<html>", "\{}", "\{\"revision\": \"1\", \"bikes\": [{bike}, {bike}]}")
-  with_city(() => {
-    set_peer_behavior("gateway", Behavior { body })
-    write_campaign(["a"], 10s)
-    run = run_command(arguments)
-    expect run.stdout.contains("unseen (1)") and run.stderr.contains("can't list its bikes")
-  })
-}
-
-// ## Copying
-
-test "a bike is rented in the middle of a chunk, and carries on at the next station" {
-  with_city(() => {
-    Peers.add("a", "quay")
-    write_campaign(["a"], 1m)
-    worker = start_command(arguments)
-    wait_for_deliveries(2)
-    ride("a", "park")
-
-    expect finish(worker).stderr == ""
-    expect deliveries() == "quay:a0 quay:a1 park:a2 park:a3 park:a4"
-    expect Peers.bikes["a"].stored == Peers.software
-  })
-}
-
-test "a bike that lost chunks on a ride carries on from its own count" {
-  with_city(() => {
-    Peers.add("a", "quay")
-    write_campaign(["a"], 1m)
-    worker = start_command(arguments)
-    wait_for_deliveries(3)
-    Peers.set_chunks("a", 1)
-    ride("a", "park")
-
-    _ = finish(worker)
-    expect deliveries() == "quay:a0 quay:a1 quay:a2 park:a1 park:a2 park:a3 park:a4"
-  })
-}
-
-test "a late answer to a chunk neither holds up the next station nor moves the bike back" {
-  with_city(() => {
-    Peers.add("a", "quay")
-    Peers.set_delay("quay", 8s)
-    write_campaign(["a"], 1m)
-    worker = start_command(arguments)
-    wait_for_deliveries(1)
-    ride("a", "park")
-
-    expect finish(worker).stdout.contains("a: all chunks, but not installed, last at park")
-    expect deliveries() == "quay:a0 park:a1 park:a2 park:a3 park:a4"
-    expect Peers.deliveries[1].at - Peers.deliveries[0].at < 6s
-  })
-}
-
-test "a bike that arrives nearly done takes the slot at once" {
-  with_city(() => {
-    Peers.add("a", "quay")
-    Peers.add("b", "quay")
-    Peers.add("c", "quay")
-    Peers.set_chunks("b", 1)
-    Peers.set_chunks("c", 4)
-    expect Peers.rent("c")
-    write_campaign(["a", "b", "c"], 1m)
-    worker = start_command(arguments)
-    wait_for_deliveries(1)
-    Peers.dock("c", "quay")
-
-    _ = finish(worker)
-    expect deliveries()
-      == "quay:b1 quay:b2 quay:b3 quay:b4 quay:a0 quay:c4 quay:a1 quay:a2 quay:a3 quay:a4"
-  })
-}
-
-test "each station fills its own slots, and no more" {
-  (at_quay, at_park) = each((2, 2), (1, 3), (4, 1))
-  with_city(() => {
-    fleet: List<Text> = ["a", "b", "c", "d", "e", "f", "g", "h"]
-    for at, bike in fleet {
-      Peers.add(bike, if at < 5 { "quay" } else { "park" })
-    }
-
-    stations = [station_at("quay", slots: at_quay), station_at("park", slots: at_park)]
-    write_campaign(fleet, 1m, stations)
-    _ = run_command(arguments)
-
-    expect Peers.most_fed_at_once("quay") == at_quay and Peers.most_fed_at_once("park") == at_park
-    expect Peers.deliveries.size == 8 * 5
-  })
-}
-
-test "a station that's too slow to answer a chunk in time gets no more than it has slots for" {
-  slots = each(1, 2)
-  each_chunk = each(13s, 65s)
-  with_city(() => {
-    for bike in ["a", "b", "c"] {
-      Peers.add(bike, "quay")
-      Peers.set_chunks(bike, 3)
-    }
-
-    Peers.make_slow("quay", each_chunk)
-    write_campaign(["a", "b", "c"], 20m, two_stations(slots))
-    started = Clock.now()
-    expect run_command(arguments).exit_code == 0
-    expect Peers.most_fed_at_once("quay") == slots and Peers.deliveries.size == 6
-
-    // A slot is given out again as soon as a listing shows that its chunk has arrived.
-    expect Peers.deliveries[5].at - started < (each_chunk + 6s) * 5
-  })
-}
-
-test "an unanswered chunk keeps its slot while the station can't be listed" {
-  with_city(() => {
-    for bike in ["a", "b"] { Peers.add(bike, "quay") }
-    Peers.make_slow("quay", 40s)
-    write_campaign(["a", "b"], 1m)
-    worker = start_command(arguments)
-    wait(1s)
-    Peers.set_listable("quay", false)
-    wait(20s)
-    Peers.set_listable("quay", true)
-
-    _ = finish(worker)
-    expect deliveries() == "quay:a0 quay:a1" and Peers.most_fed_at_once("quay") == 1
-  })
-}
-
-test "an unanswered chunk gives up its slot once its bike has left" {
-  with_city(() => {
-    for bike in ["a", "b"] { Peers.add(bike, "quay") }
-    Peers.make_slow("quay", 1m)
-    write_campaign(["a", "b"], 20s)
-    worker = start_command(arguments)
-    wait(12s)
-    expect Peers.rent("a")
-
-    _ = finish(worker)
-    expect deliveries() == "quay:a0 quay:b0"
-  })
-}
-
-test "a chunk that never arrives keeps its slot only as long as the station might be feeding it" {
-  (response, kept_for) = each<(PeerResponse, Duration)>(
-    (:stall, 70s),
-    (:status(504), 1m),
-    (:drop, 10s),
-    (:status(502), 10s),
-    (:status(500), 0s),
-    (:status(503), 0s),
-    (:status(429), 0s),
-    (:status(404), 0s),
-  )
-
-  with_city(() => {
-    for bike in ["a", "b"] { Peers.add(bike, "quay") }
-    set_peer_behavior("gateway", Behavior { path: "/stations/quay/bikes/a", response })
-    write_campaign(["a", "b"], 2m)
-    started = Clock.now()
-    _ = run_command(arguments)
-    expect kept_for <= Peers.deliveries[0].at - started < kept_for + 1s
-  })
-}
-
-test "a lock that stores nothing doesn't keep the others waiting" {
-  with_city(() => {
-    Peers.add("a", "quay")
-    Peers.add("b", "quay")
-    Peers.set_chunks("a", 4)
-    Peers.make_deaf("a")
-    write_campaign(["a", "b"], 1m)
-    expect run_command(arguments).stdout.contains("a: 4 of 5 chunks")
-    expect Peers.bikes["b"].stored == Peers.software
-    expect 3 <= Peers.deliveries.count(sent => sent.bike == "a") <= 6
-  })
-}
-
-test "bikes that never answer their chunks get three each, and then a sound one is updated" {
-  (pairs, chunks, status, lasting) = each(
-    (1, 0, city.no_answer, 15m),
-    (1, 3, city.no_answer, 15m),
-    (1, 0, 502, 15m),
-    (3, 0, city.no_answer, 30m),
-  )
-
-  set_time_limit(120s)
-  with_quick_city(() => {
-    silent = List.filled_by(2 * pairs, at => "b{at + 1}")
-    for bike in silent {
-      Peers.add(bike, "quay")
-      Peers.set_chunks(bike, chunks)
-      Peers.plan_chunks(bike, List.filled(100, status))
-    }
-
-    Peers.add("sound", "quay")
-    write_campaign(silent + ["sound"], lasting)
-    expect finish(start_command(arguments)).stdout.starts_with("updated (1)\n  sound\n")
-
-    in_turn = List.filled_by(pairs, at => "{silent[2 * at]} {silent[2 * at + 1]} ".repeat(3))
-    expect fed().join(" ").starts_with(in_turn.join("") + "sound sound sound sound")
-  })
-}
-
-test "a bike that's closest to done keeps its place after two chunks that came to nothing" {
-  with_quick_city(() => {
-    for bike in ["b1", "b2"] { Peers.add(bike, "quay") }
-    Peers.set_chunks("b1", 3)
-    Peers.make_deaf("b1")
-    Peers.set_delay("quay", 3s - city.chunk_time)
-    write_campaign(["b1", "b2"])
-    worker = start_command(arguments)
-    wait_for_deliveries(3)
-    Peers.end_deafness("b1")
-
-    expect finish(worker).exit_code == 0
-    expect fed() == ["b1", "b2", "b1", "b2", "b2", "b1", "b2"]
-  })
-}
-
-test "an answer that names another bike is ignored" {
-  chunks = each(0, 5)  // With all five, it's an order that gets the answer.
-  with_city(() => {
-    Peers.add("a", "quay")
-    Peers.set_chunks("a", chunks)
-    Peers.add("b", "park", status: :workshop)
-    body = json.encode(Report { ..Peers.bikes["a"].report, bike: "b", serial: 9, chunks: 5 })
-    set_peer_behavior("gateway", Behavior { path: "/stations/quay/bikes/a", body })
-    write_campaign(["a", "b"], 2m)
-
-    run = run_command(arguments)
-    expect run.stdout.ends_with("workshop (1)\n  b: held for repair, last at park\n")
-    expect run.stderr.contains("the answer is about b")
-  })
-}
-
-test "a station that can't be listed gets no chunks until it can, and the others go on" {
-  with_city(() => {
-    for bike in ["a", "b", "c"] { Peers.add(bike, "quay") }
-    for bike in ["d", "e", "f"] { Peers.add(bike, "park") }
-    write_campaign(["a", "b", "c", "d", "e", "f"], 1m)
-    worker = start_command(arguments)
-    wait(1s)
-    Peers.set_listable("quay", false)
-
-    // The worker finds out at its next look.
-    wait(5s)
-    before = Peers.deliveries.count(sent => sent.station == "quay")
-    wait(20s)
-    expect 0 < before < 15 and Peers.deliveries.size == before + 15
-
-    Peers.set_listable("quay", true)
-    _ = finish(worker)
-    expect Peers.deliveries.size == 30
-  })
-}
-
-// ## Bikes that are held for repair
-
-test "a late answer to a chunk doesn't take a bike off the workshop list" {
-  with_city(() => {
-    Peers.add("a", "quay")
-    Peers.set_delay("quay", 7s)
-    write_campaign(["a"], 1m)
-    worker = start_command(arguments)
-    wait_for_deliveries(1)
-
-    // The next listing overtakes the answer, and a mechanic fetches the bike before the one after.
-    Peers.set_delay("quay", 0s)
-    Peers.set_status("a", :workshop)
-    wait(6s)
-    Peers.take_away("a")
-    expect finish(worker).stdout.ends_with("workshop (1)\n  a: held for repair, last at quay\n")
-  })
-}
-
-test "a late listing doesn't take a bike off the workshop list, or get it another chunk" {
-  with_city(() => {
-    for bike in ["a", "b"] { Peers.add(bike, "quay") }
-    Peers.make_deaf("b")
-    write_campaign(["a", "b"], 1m, [station_at("quay")], poll_every: 3s)
-    worker = start_command(arguments)
-    wait(1s)
-
-    // The second listing is made after 3 s and arrives after 9 s. In between, b is held for repair,
-    // and the answer to its first chunk says so.
-    Peers.set_listing_delay("quay", 6s)
-    wait(3s)
-    Peers.set_status("b", :workshop)
-    wait(3s)
-    Peers.take_away("b")
-
-    since = checkpoint()
-    expect finish(worker).stdout.ends_with("workshop (1)\n  b: held for repair, last at quay\n")
-    expect since.outgoing_calls("PUT").is_empty()
-  })
-}
-
-test "a listing that's behind doesn't end a hold, and a fresh one does" {
-  is_released = each(false, true)
-  with_quick_city(() => {
-    Peers.add("b1", "quay")
-    Peers.repeat_listings("quay", 8s)
-    Peers.hold_at_next_request("b1")
-    write_campaign(["b1"], poll_every: 5s)
-    started = Clock.now()
-    worker = start_command(arguments)
-    wait(4s)
-    if is_released {
-      Peers.set_status("b1", :available)
-      expect finish(worker).exit_code == 0
-      expect 10s <= Peers.deliveries[1].at - started < 10500ms
-    } else {
-      Peers.take_away("b1")
-      expect finish(worker).stdout.ends_with("workshop (1)\n  b1: held for repair, last at quay\n")
-      expect fed() == ["b1"]
-    }
-  })
-}
-
-test "a release that's listed before the answer with the hold arrives still ends it" {
-  with_city(() => {
-    Peers.add("a", "quay")
-    Peers.hold_at_next_request("a")
-    Peers.make_slow("quay", 7s)
-    write_campaign(["a"], 5m)
-    worker = start_command(arguments)
-    wait(1s)
-    Peers.set_status("a", :available)
-    expect finish(worker).exit_code == 0
-  })
-}
-
-// Takes a bike a random step through a repair: it's held, and then released or fetched.
-fn maybe_repair(bike: Str, edit dice: random.Rng) {
-  roll = dice.below(6)
-  if Peers.bikes[bike].station is none {
-    if roll == 0 and dice.below(3) == 0 { Peers.dock(bike, "quay") }
-  } else if Peers.bikes[bike].report.status is :available {
-    if roll < 2 { Peers.set_status(bike, :workshop) }
-  } else if roll == 0 {
-    Peers.set_status(bike, :available)
-  } else if roll < 4 {
-    Peers.take_away(bike)
-  }
-}
-
-test "however messages cross, a held bike is on the workshop list until it's released" (seed: u64) {
-  set_time_limit(120s)
-  with_city(() => {
-    var dice = random.new(seed)
-    fleet = List.filled_by(20, at => "b{at}")
-    for bike in fleet {
-      Peers.add(bike, "quay")
-      if dice.below(2) == 0 { Peers.make_deaf(bike) }
-    }
-
-    write_campaign(fleet, 20s, [station_at("quay", slots: 20)], poll_every: 1s)
-    worker = start_command(arguments)
-    for _ in 0..8 {
-      // Together these are shorter than the worker's timeout, so every report reaches it.
-      Peers.set_delay("quay", 2s * dice.below(3))
-      Peers.set_listing_delay("quay", 2s * dice.below(3))
-      wait(900ms)
-      for bike in fleet { maybe_repair(bike, edit dice) }
-    }
-
-    Peers.set_delay("quay", 0s)
-    Peers.set_listing_delay("quay", 0s)
-    list = finish(worker).stdout
-    for bike in fleet {
-      is_listed = list.contains("  {bike}: held for repair")
-      if Peers.last_told.get(bike) == :workshop {
-        expect is_listed
-      } else if Peers.bikes[bike].station is not none {
-        expect not is_listed
-      }
-    }
-  })
-}
-
-test "however long listings are repeated, a hold that an answer brings lasts until its release" (
-  seed: u64,
-) {
-  set_time_limit(120s)
-  with_quick_city(() => {
-    var dice = random.new(seed), requests_when_held = Map<Text, Int>()
-    fleet = List.filled_by(6, at => "b{at}")
-    for bike in fleet {
-      Peers.add(bike, "quay")
-      Peers.set_chunks(bike, 2 * dice.below(3))
-      Peers.hold_at_next_request(bike)
-    }
-
-    Peers.repeat_listings("quay", 1s * (12 - dice.below(12)))
-    quay = station_at("quay", slots: 1 + dice.below(3))
-
-    // At this pace, no listing is on its way when a chunk is sent. README.md gives that limit.
-    write_campaign(fleet, 1h, [quay], poll_every: 2370ms)
-    worker = start_command(arguments)
-    for step in 0..60 {
-      wait(900ms)
-      for bike in fleet {
-        if Peers.bikes[bike].report.status is not :workshop { continue }
-        expect requests_when_held.get_or_insert(bike, requests_for(bike)) == requests_for(bike)
-        if Peers.bikes[bike].station is none or dice.below(4) > 0 { continue }
-        if dice.below(2) == 0 {
-          Peers.take_away(bike)
-        } else {
-          Peers.set_status(bike, :available)
-          requests_when_held.swap_remove(bike)
-          if step % 2 == 0 { Peers.hold_at_next_request(bike) }
-        }
-      }
-    }
-
-    // An order from a repeated listing is refused, so each bike can cost the others a long rest.
-    wait_for(6m * fleet.size, () => Peers.bikes.all((_, bike) => {
-      bike.report.status is :workshop or bike.report.running == Peers.image
-    }))
-
-    wait(15s)  // By now there's been a fresh listing.
-    entries = interrupt(worker, :term).stdout.lines()
-    for bike in fleet {
-      is_held = Peers.bikes[bike].report.status is :workshop
-      expect entries.has("  {bike}" + if is_held { ": held for repair, last at quay" } else { "" })
-    }
-  })
 }
 
 // ## Installing
