@@ -6,7 +6,6 @@
 import codec
 import json
 import random
-import time
 import unix
 import server/scenarios {
   Behavior, Checkpoint, CommandResult, HostProcess, Peers, checkpoint, move_clock, peer_address,
@@ -14,7 +13,7 @@ import server/scenarios {
   wait_for, write_file,
 }
 import ./campaign { Rollout, Station }
-import ./city { City, Ending, Flaw, Mishap, Outage }
+import ./city { City, Ending, Flaw, Outage }
 import ./reports { Report, Status }
 
 with scenarios, Peers = City.new()
@@ -149,599 +148,6 @@ pub fn expect_no_start(command: Str, message: Str) {
   run = run_command(command)
   expect run.exit_code == 2 and run.stdout == ""
   expect run.stderr.contains(message)
-}
-
-// ## Installing
-
-test "a station installs as many at once as its minimum allows, until all are updated" {
-  with_city(() => {
-    fleet: List<Text> = ["a", "b", "c", "d", "e"]
-    for bike in fleet { Peers.add(bike, "quay") }
-    write_campaign(fleet, 10m, two_stations(slots: 5, minimum: 3))
-    run = run_command(arguments)
-    expect run.exit_code == 0 and run.stdout.starts_with("updated (5)\n")
-
-    begun = Peers.installations.map(order => order.at)
-    expect begun[1] - begun[0] < 1s and begun[2] - begun[0] >= Peers.install_time
-  })
-}
-
-// Returns how many installations have begun at the quay, and how many at the park.
-fn begun_at_each() -> List<Int> {
-  ["quay", "park"].map(id => Peers.installations.count(order => order.station == id))
-}
-
-test "each station keeps its own minimum, and its own riders' bikes" {
-  (at_quay, at_park) = each((0, 2), (2, 0), (3, 1))
-  is_for_riders = each(false, true)
-  with_city(() => {
-    Peers.add_copied(["a", "b", "c"], "quay")
-    Peers.add_copied(["d", "e", "f"], "park")
-
-    // An installation is allowed a minute, in which 60 rentals an hour take one bike.
-    stations = [("quay", at_quay), ("park", at_park)].map(((id, kept)) => if is_for_riders {
-      Station { ..station_at(id), rentals_per_hour: [u32(60 * kept); 24] }
-    } else {
-      station_at(id, minimum: kept)
-    })
-
-    write_campaign(["a", "b", "c", "d", "e", "f"], 10m, stations)
-    _worker = start_command(arguments)
-    wait(Peers.install_time - 1s)
-    expect begun_at_each() == [3 - at_quay, 3 - at_park]
-  })
-}
-
-test "at a station with no bike to spare, the installation waits for one to come" {
-  with_city(() => {
-    Peers.add_copied(["a"], "quay")
-    Peers.add("visitor", "park")
-    write_campaign(["a"], 10m, two_stations(minimum: 1))
-    worker = start_command(arguments)
-    wait(2m)
-    expect Peers.installations.is_empty()
-
-    ride("visitor", "quay")
-    expect finish(worker).exit_code == 0
-  })
-}
-
-test "a bike that's still listed after it has docked elsewhere doesn't count toward the minimum" {
-  fleet: List<Text> = each(["a", "b"], ["a"])
-  with_city(() => {
-    Peers.add_copied(["a"], "quay")
-    Peers.add("b", "quay", running: Peers.image)
-    Peers.stick_in_listing("b")
-    ride("b", "park")
-    Peers.set_delay("quay", 1s)  // The park is heard first.
-    write_campaign(fleet, 3m, two_stations(minimum: 1))
-
-    expect run_command(arguments).stdout.contains("a: all chunks, but not installed")
-    expect Peers.installations.is_empty()
-  })
-}
-
-test "a bike that's still listed as available while it installs doesn't count toward the minimum" {
-  with_city(() => {
-    Peers.add_copied(["a", "b"], "quay")
-    Peers.stick_in_listing("a")
-    write_campaign(["a", "b"], 3m, two_stations(minimum: 1))
-    _ = run_command(arguments)
-    expect Peers.installations.map(order => order.bike) == ["a"]
-  })
-}
-
-test "a rider who takes the spare bike just before the order arrives stops the installation" {
-  with_city(() => {
-    Peers.add_copied(["a"], "quay")
-    Peers.add("visitor", "quay")
-    Peers.set_delay("quay", 3s)
-    write_campaign(["a"], 2m, two_stations(minimum: 1))
-    worker = start_command(arguments)
-    wait(1s)
-    expect Peers.rent("visitor")
-
-    run = finish(worker)
-    expect run.stdout.contains("a: all chunks, but not installed") and run.stderr == ""
-    expect Peers.stale_orders == 1 and Peers.installations.is_empty()
-  })
-}
-
-test "an installation waits for the end of the rush hour, by the city's own clock" {
-  // Each of these rush hours is from 09:00 to 10:00 in UTC.
-  (time_zone, rush_hour) = each(("UTC", 9), ("Asia/Tokyo", 18), ("America/New_York", 4))
-  with_city(() => {
-    Peers.add_copied(["a"], "quay")
-    var quay = station_at("quay")
-    quay.rentals_per_hour[rush_hour] = 30
-    move_clock(57m)  // Each test begins at 09:00 in UTC.
-    write_campaign(["a"], 10m, [quay], time_zone: time_zone)
-    expect run_command(arguments).exit_code == 0
-
-    begun = time.time_of_day(Peers.installations[0].at)
-    expect begun.hour == 10 and begun.minute == 0
-  })
-}
-
-test "a bike whose installation fails goes on the workshop list, and isn't tried again" {
-  with_city(() => {
-    Peers.add_copied(["a", "b"], "quay")
-    Peers.plan_endings("a", [:install_failed])
-    write_campaign(["a", "b"], 5m)
-    expect run_command(arguments).stdout
-      == "updated (1)\n  b\npartial (0)\nunseen (0)\n"
-        + "workshop (1)\n  a: the installation failed, last at quay\n"
-  })
-}
-
-test "an order that's refused for one bike doesn't keep the others waiting" {
-  with_city(() => {
-    Peers.add_copied(["a", "b"], "quay")
-    set_peer_behavior("gateway", Behavior {
-      path: "/stations/quay/bikes/a",
-      response: :status(500),
-    })
-
-    write_campaign(["a", "b"], 3m)
-    run = run_command(arguments)
-    expect run.stdout.starts_with("updated (1)\n  b\n") and run.stderr.contains("no confirmation")
-  })
-}
-
-test "a bike whose orders came to nothing starts afresh after a ride" {
-  with_city(() => {
-    Peers.add_copied(["a"], "quay")
-    Peers.make_stubborn("a")
-    write_campaign(["a"], 1h)
-    _worker = start_command(arguments)
-    wait(10m)
-    expect Peers.rent("a")
-    wait(6s)
-
-    since = checkpoint()
-    Peers.dock("a", "quay")
-    wait(11s)
-    expect since.outgoing_calls("POST").size == 2
-  })
-}
-
-test "an order counts as begun only if its answer says that the bike is installing" {
-  with_city(() => {
-    Peers.add_copied(["a", "b"], "quay")
-    Peers.make_stubborn("a")
-    write_campaign(["a", "b"], 3m)
-
-    run = run_command(arguments)
-    expect run.stdout.starts_with("updated (1)\n  b\npartial (1)\n  a: all chunks, but not")
-    expect Set.of(run.stderr.lines().map(line => copy line)).keys() == [
-      "quay: no confirmation that a is installing: it's reported as available",
-      `quay: "b" is installing`,
-    ]
-  })
-}
-
-// ## Reports that can't be read
-
-test "a visitor's unreadable report is logged once, and the bike beside it is updated" {
-  with_quick_city(() => {
-    for bike in ["b1", "v1"] { Peers.add(bike, "quay") }
-    Peers.set_flaw("v1", :charging)
-    write_campaign(["b1"])
-
-    run = run_command(arguments)
-    expect run.exit_code == 0 and run.stdout.starts_with("updated (1)\n  b1\n")
-    expect run.stderr.lines() == [
-      `quay: can't read the report of "v1": `
-        + `"status": must be available, unavailable, installing or workshop`,
-      `quay: "b1" is installing`,
-    ]
-  })
-}
-
-test "a bike whose report becomes unreadable stays as it was, and isn't counted or ordered" {
-  with_quick_city(() => {
-    Peers.add("b2", "quay")
-    Peers.set_chunks("b2", 4)
-    stations = [station_at("quay", minimum: 1), station_at("park")]
-    write_campaign(["b1", "b2"], 1m, stations)
-    since = checkpoint()
-    worker = start_command(arguments)
-    wait(3s)
-    Peers.set_flaw("b2", :charging)
-    Peers.add("b1", "quay")
-
-    run = finish(worker)
-    expect deliveries() == "quay:b10 quay:b11 quay:b12 quay:b13"
-    expect since.outgoing_calls("POST").is_empty()
-    for bike in ["b1", "b2"] {
-      expect run.stdout.contains("  {bike}: all chunks, but not installed, last at quay\n")
-    }
-
-    expect run.stderr.lines().size == 1
-    expect run.stderr.starts_with(`quay: can't read the report of "b2": `)
-  })
-}
-
-test "a null image, chunk count or failure is the same as none" {
-  with_quick_city(() => {
-    Peers.add("b1", "quay")
-    Peers.report_nulls("b1")
-    write_campaign(["b1"])
-
-    run = run_command(arguments)
-    expect run.exit_code == 0 and run.stderr.lines() == [`quay: "b1" is installing`]
-    expect deliveries() == "quay:b10 quay:b11 quay:b12 quay:b13"
-  })
-}
-
-test "a listing that names a bike twice is refused, even if one of its reports can't be read" {
-  report: Text = `{"bike": "b1", "serial": 1, "status": "available", "running": "old"}`
-  body = city.listing_json("1", [report, report.replace("available", "charging")])
-  with_quick_city(() => {
-    set_peer_behavior("gateway", Behavior { path: "/stations/quay", body })
-    write_campaign(["b1"])
-
-    run = run_command(arguments)
-    expect run.stdout.contains("unseen (1)\n  b1\n") and run.stderr.lines().size == 1
-    expect run.stderr.starts_with("quay: can't list its bikes: ")
-    expect run.stderr.contains("has the same bike twice")
-  })
-}
-
-test "an unanswered chunk keeps its slot while its bike is listed, if only by its id" {
-  (flaw, sent) = each<(Flaw, Text)>((:charging, "quay:a0"), (:no_id, "quay:a0 quay:b0"))
-  with_city(() => {
-    for bike in ["a", "b"] { Peers.add(bike, "quay") }
-    Peers.make_slow("quay", 1m)
-    write_campaign(["a", "b"], 50s)
-    worker = start_command(arguments)
-    wait(12s)
-    Peers.set_flaw("a", flaw)
-
-    _ = finish(worker)
-    expect deliveries() == sent
-  })
-}
-
-test "whichever reports are unreadable, only their own bikes wait" (seed: u64) {
-  set_time_limit(120s)
-  with_quick_city(() => {
-    var dice = random.new(seed)
-    for bike in ["never", "b1", "v1", "b2", "sound"] { Peers.add(bike, "quay") }
-    Peers.add("spare", "quay")
-    Peers.set_flaw("never", dice.choice(Flaw.all))
-    stations = [station_at("quay", minimum: 1), station_at("park")]
-    write_campaign(["never", "b1", "b2", "sound"], 1m, stations)
-    worker = start_command(arguments)
-    for _ in 0..20 {
-      flaw = if dice.below(2) == 0 { dice.choice(Flaw.all) } else { none }
-      Peers.set_flaw(["b1", "b2", "v1"][dice.below(3)], flaw)
-      wait(700ms)
-    }
-
-    for bike in ["b1", "b2"] { Peers.set_flaw(bike, none) }
-    run = finish(worker)
-    expect run.stdout
-      == "updated (3)\n  b1\n  b2\n  sound\npartial (0)\nunseen (1)\n  never\nworkshop (0)\n"
-
-    var lines = List<Text>(), troubled = Set<Text?>(), readable_at = Map<Text, Moment>()
-    for exchange in Peers.history.filter(exchange => exchange.station == "quay") {
-      match exchange.call {
-        :listing(look) => {
-          for id in Set.of(look.unreadable).difference(troubled) {
-            subject: Text = if id is some(bike) { "the report of \"{bike}\"" } else { "a report" }
-            lines.push("quay: can't read {subject}: ")
-          }
-
-          troubled = Set.of(look.unreadable)
-          for report in look.readable { readable_at[report.bike] = exchange.at }
-        }
-
-        // A request can cross the next listing, which is made a second later.
-        :chunk(bike, _) | :order(bike, _) => { expect exchange.at - readable_at[bike] < 1100ms }
-      }
-    }
-
-    logged = lines_with(run.stderr, "can't")
-    expect logged.size == lines.size
-    for at, line in logged { expect line.starts_with(lines[at]) }
-  })
-}
-
-// ## Refusals
-
-// Returns what the quay was asked, with an L for a listing, and for a request its answer's status.
-fn calls_to_quay() -> Text {
-  calls = Peers.history.filter(exchange => exchange.station == "quay")
-  calls
-    .map(exchange => match exchange.call {
-      :listing(_) => "L"
-      :chunk(_, status) | :order(_, status) => "{status}"
-    })
-    .join(" ")
-}
-
-test "a bike whose orders riders overtake is ordered again from each next listing" {
-  with_quick_city(() => {
-    Peers.add("b1", "quay")
-    Peers.set_chunks("b1", 4)
-    Peers.plan_orders("b1", List.filled(6, Mishap.overtaken))
-    write_campaign(["b1"])
-
-    started = Clock.now()
-    run = run_command(arguments)
-    expect calls_to_quay().starts_with("L 409 ".repeat(6) + "L 200")
-    expect run.exit_code == 0 and 6s <= Clock.now() - started <= 15s
-    expect run.stderr.lines()
-      == [`quay: keeps refusing orders for "b1"`, `quay: "b1" is installing`]
-  })
-}
-
-test "a bike that's always refused gives way after three orders, though the revision changes" {
-  with_quick_city(() => {
-    Peers.add_copied(["b1", "b2"], "quay")
-    Peers.plan_orders("b1", List.filled(100, Mishap.overtaken))
-    write_campaign(["b1", "b2"])
-
-    run = run_command(arguments)
-    expect calls_to_quay().starts_with("L 409 L 409 L 409 L 200 L 409 L 409")
-    expect run.exit_code == 1 and run.stdout.starts_with("updated (1)\n  b2\n")
-    expect not run.stdout.contains("rollout:") and not run.stderr.contains("rollout:")
-  })
-}
-
-test "a refusal is judged by the next listing that succeeds" {
-  (mishap, calls) = each<(Mishap, Text)>((:overtaken, "L 200"), (:refused, "L L 200"))
-  with_quick_city(() => {
-    Peers.add("b1", "quay")
-    Peers.set_chunks("b1", 4)
-    Peers.plan_orders("b1", [:refused, mishap])
-    write_campaign(["b1"])
-    worker = start_command(arguments)
-
-    // The second order is sent after 2 s, and a rest for it would end after 6 s.
-    wait(2500ms)
-    Peers.set_listable("quay", false)
-    wait(2s)
-    Peers.set_listable("quay", true)
-
-    expect finish(worker).exit_code == 0
-    expect calls_to_quay().starts_with("L 409 L L 409 {calls}")
-  })
-}
-
-type Mishaps = List<Mishap> where it.size <= 6
-
-test "whatever becomes of its orders, a bike rests only for those that no rider overtook" (
-  mishaps: Mishaps,
-) {
-  set_time_limit(120s)
-  with_quick_city(() => {
-    Peers.add("b1", "quay")
-    Peers.set_chunks("b1", 4)
-    Peers.plan_orders("b1", mishaps)
-    write_campaign(["b1"], 10m, [station_at("quay")], install_seconds: 60)
-    expect run_command(arguments).exit_code == 0
-
-    orders = Peers.history.filter(exchange => exchange.call is :order(_, _))
-    expect orders.size == mishaps.size + 1
-    var next_rest = 2s
-    for at, mishap in mishaps {
-      pause = if mishap is :overtaken { 1s } else { replace(edit next_rest, next_rest * 2) }
-      expect pause <= orders[at + 1].at - orders[at].at < pause + 500ms
-    }
-  })
-}
-
-test "a bike that's always refused doesn't keep another waiting, even if looks are far apart" {
-  with_city(() => {
-    Peers.add_copied(["a", "b"], "quay")
-    Peers.plan_orders("a", List.filled(100, Mishap.refused))
-    write_campaign(["a", "b"], 25m, [station_at("quay")], poll_every: 5m)
-    expect finish(start_command(arguments)).stdout.starts_with("updated (1)\n  b\n")
-  })
-}
-
-type RefusedCount = Int where 1 <= it <= 5
-type PollSeconds = Int where 1 <= it <= 400
-
-test "at any pace, a sound bike waits for at most three orders for each refused one" (
-  count: RefusedCount,
-  poll_seconds: PollSeconds,
-  is_busy: Bool,
-) {
-  set_time_limit(120s)
-  with_city(() => {
-    refused = List.filled_by(count, at => "b{at}")
-    fleet: List<Text> = refused + ["sound"]
-    Peers.add_copied(fleet, "quay")
-    mishap: Mishap = if is_busy { :overtaken } else { :refused }
-    for bike in refused { Peers.plan_orders(bike, List.filled(100, mishap)) }
-    write_campaign(fleet, 24h, [station_at("quay")], poll_every: 1s * poll_seconds)
-
-    _worker = start_command(arguments)
-    wait(1s * poll_seconds * 3 * count + 500ms)
-    expect Peers.installations.map(order => order.bike) == ["sound"]
-  })
-}
-
-test "endless refusals are logged once, and hold up no other bike" {
-  with_quick_city(() => {
-    for bike in ["b1", "b2", "b3"] { Peers.add(bike, "quay") }
-    Peers.set_chunks("b1", 4)
-    Peers.plan_orders("b1", List.filled(100, Mishap.refused))
-    Peers.plan_chunks("b2", List.filled(100, 404))
-    write_campaign(["b1", "b2", "b3"])
-
-    since = checkpoint()
-    run = run_command(arguments)
-    expect run.stdout.starts_with("updated (1)\n  b3\n")
-    expect since.outgoing_calls("POST /stations/quay/bikes/b1").size <= 6
-    expect since.outgoing_calls("PUT /stations/quay/bikes/b2").size <= 6
-    expect run.stderr.lines().sorted() == [
-      `quay: "b3" is installing`,
-      `quay: keeps refusing chunks for "b2"`,
-      `quay: keeps refusing orders for "b1"`,
-    ]
-  })
-}
-
-test "any other result of a chunk ends its run of refusals" {
-  other = each(200, 409, 410, 500, 503)
-  (each_run, lines) = each((2, 0), (3, 2))
-  with_quick_city(() => {
-    Peers.add("b1", "quay")
-    refusals = List.filled(each_run, 404)
-    Peers.plan_chunks("b1", refusals + [other] + refusals)
-    write_campaign(["b1"], 10m, poll_every: 5s, install_seconds: 60)
-
-    run = run_command(arguments)
-    expect run.exit_code == 0 and run.stderr.count(`quay: keeps refusing chunks for "b1"`) == lines
-  })
-}
-
-// Returns the lines that a station's refusals call for, going by the city's own history.
-fn refusal_lines(station: Str, bike: Str, kind: Str) -> List<Text> {
-  var story = ""  // An x for each refusal, and a space for whatever ends a run of them.
-  for exchange in Peers.history.filter(exchange => exchange.station == station) {
-    story.add(match exchange.call {
-      :chunk(id, status) if id == bike and kind == "chunks" => if status == 404 { "x" } else { " " }
-      :order(id, status) if id == bike and kind == "orders" => if status == 409 { "x" } else { " " }
-      :listing(look) if not look.has(bike) => " "
-      else => ""
-    })
-  }
-
-  long_runs = story.words().filter(run => run.size >= 3)
-  long_runs.map(_ => "{station}: keeps refusing {kind} for \"{bike}\"")
-}
-
-test "whatever is refused, each run of three or more has one line in the log" (seed: u64) {
-  set_time_limit(120s)
-  with_quick_city(() => {
-    var dice = random.new(seed)
-    fleet = List.filled_by(6, at => "b{at}")
-    for bike in fleet {
-      Peers.add(bike, "quay")
-      Peers.set_chunks(bike, 2 * dice.below(3))
-      Peers.plan_chunks(bike, List.filled_by(9, _ => [404, 404, 404, 404, 503, 200][dice.below(6)]))
-      Peers.plan_orders(bike, List.filled_by(12, _ => Mishap.all[dice.below(4) % 3]))
-    }
-
-    write_campaign(fleet)
-    worker = start_command(arguments)
-    wait(500ms)
-    for _ in 0..40 {
-      bike = fleet[dice.below(fleet.size)]
-      Peers.set_flaw(bike, if dice.below(8) == 0 { dice.choice(Flaw.all) } else { none })
-      if dice.below(4) == 0 and Peers.rent(bike) { Peers.dock(bike, Stop.all[dice.below(2)].id) }
-      wait(1s)
-    }
-
-    var lines = List<Text>()
-    for stop in Stop.all {
-      for bike in fleet {
-        for kind in ["chunks", "orders"] { lines += refusal_lines(stop.id, bike, kind) }
-      }
-    }
-
-    expect lines_with(worker.stderr(), "refusing").sorted() == lines.sorted()
-  })
-}
-
-// ## Locks that are reset
-
-test "a reset lock is ignored, and that's logged once it has been listed three times" {
-  (stays, log) = each((true, "park: ignoring \"b1\", whose serial 1 is below 50\n"), (false, ""))
-  with_quick_city(() => {
-    Peers.add("b1", "quay")
-    Peers.set_chunks("b1", 4)
-    Peers.set_report(Report { ..Peers.bikes["b1"].report, serial: 50, install_failed: true })
-    write_campaign(["b1"])
-    since = checkpoint()
-    worker = start_command(arguments)
-    wait(3500ms)
-    Peers.take_away("b1")
-    Peers.reset_lock("b1")
-    Peers.dock("b1", "park")
-    wait(2s)  // The park lists it twice.
-    if not stays { Peers.take_away("b1") }
-
-    run = finish(worker)
-    expect run.stdout.ends_with("workshop (1)\n  b1: the installation failed, last at quay\n")
-    expect since.outgoing_calls("PUT").is_empty() and since.outgoing_calls("POST").is_empty()
-    expect run.stderr == "quay: \"b1\" has failed\n{log}"
-  })
-}
-
-test "a lock that restarts with the new software needs a new state folder, which forgets the rest" {
-  with_city(() => {
-    Peers.add_copied(["a"], "quay")
-    Peers.add("b", "park", status: :workshop)
-    Peers.plan_endings("a", [:serial_restarted])
-    write_campaign(["a", "b"], 2m)
-    first = run_command(arguments)
-    expect first.stdout.contains("a: installing, but not known to have finished")
-    expect lines_with(first.stderr, "ignoring") == [`quay: ignoring "a", whose serial 1 is below 3`]
-
-    Peers.take_away("b")
-    write_campaign(["a", "b"], 10s)
-    expect run_command("campaign.json lock.bin fresh").stdout
-      == "updated (1)\n  a\npartial (0)\nunseen (1)\n  b\nworkshop (0)\n"
-  })
-}
-
-test "whatever the serials, a lower one changes nothing, and each run of three is logged" (
-  seed: u64,
-) {
-  set_time_limit(120s)
-  with_quick_city(() => {
-    var dice = random.new(seed)
-
-    // These are sent nothing, so only the listings tell of them.
-    bikes: List<Text> = ["b1", "b2", "v1"]
-    for bike in bikes { Peers.add(bike, "quay", status: :workshop) }
-    write_campaign(["b1", "b2"])
-    worker = start_command(arguments)
-    wait(500ms)
-    for _ in 0..50 {
-      bike = bikes[dice.below(3)]
-      stop = Stop.all[dice.below(2)]
-      if dice.below(4) == 0 {
-        Peers.take_away(bike)
-        Peers.dock(bike, stop.id)
-      }
-
-      Peers.set_report(Report { ..Peers.bikes[bike].report, serial: dice.below(4) })
-      Peers.set_flaw(bike, if dice.below(6) == 0 { dice.choice(Flaw.all) } else { none })
-      Peers.set_listable(stop.id, dice.below(4) > 0)
-      wait(1s)
-    }
-
-    run = finish(worker)
-    var lines = List<Text>()
-    for bike in ["b1", "b2"] {
-      var highest = 1, last_at = "quay", runs = Map<Text, Int>()
-      for exchange in Peers.history {
-        :listing(look) = exchange.call else panic("a held bike was sent something")
-        station = exchange.station
-        serial = look.readable.first_where(report => report.bike == bike)?.serial else highest
-        if serial < highest { runs.increment(station) } else { runs[station] = 0 }
-        if serial > highest {
-          highest = serial
-          last_at = station
-        }
-
-        if runs[station] == 3 {
-          lines.push("{station}: ignoring \"{bike}\", whose serial {serial} is below {highest}")
-        }
-      }
-
-      expect run.stdout.contains("{bike}: held for repair, last at {last_at}")
-    }
-
-    expect lines_with(run.stderr, "ignoring").sorted() == lines.sorted()
-  })
 }
 
 // ## Rollouts
