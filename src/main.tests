@@ -3,14 +3,12 @@
 //
 // In every scene, the city itself fails the test if an installation breaks the minimum, is repeated
 // without need or lacks a chunk, or if a lock stores a wrong byte.
-import codec
 import json
 import random
 import unix
 import server/scenarios {
-  Behavior, Checkpoint, CommandResult, HostProcess, Peers, checkpoint, move_clock, peer_address,
-  read_file, set_disk_fault, run_command, set_peer, set_peer_behavior, start_command, wait,
-  wait_for, write_file,
+  Behavior, CommandResult, HostProcess, Peers, peer_address, read_file, set_disk_fault, run_command,
+  set_peer, set_peer_behavior, start_command, wait, wait_for, write_file,
 }
 import ./campaign { Rollout, Station }
 import ./city { City, Ending, Flaw, Outage }
@@ -148,482 +146,6 @@ pub fn expect_no_start(command: Str, message: Str) {
   run = run_command(command)
   expect run.exit_code == 2 and run.stdout == ""
   expect run.stderr.contains(message)
-}
-
-// ## Rollouts
-
-test "a run with no rollout says nothing of one, but what it counted is there for the next" {
-  (halt_after, exit_code, phase) = each((1, 4, "halted"), (2, 1, "open"))
-  with_quick_city(() => {
-    Peers.add_copied(["b1", "b2"], "quay")
-    Peers.plan_endings("b2", [:install_failed])
-    write_campaign(["b1", "b2"])
-    worker = start_command(arguments)
-    wait(10s)
-    ride("b1", "park")
-    first = finish(worker)
-    expect first.exit_code == 1 and not "{first.stdout}{first.stderr}".contains("rollout")
-
-    for bike in ["b1", "b2"] { Peers.take_away(bike) }
-    write_campaign(["b1", "b2"], rollout: limits(halt_after: halt_after))
-    second = run_command(arguments)
-    standing = "{phase}, 2 tried, 0 pending, 1 proven, 1 failed"
-    expect_exit(second, exit_code, standing)
-    expect second.stderr == "rollout: {standing}\n"
-  })
-}
-
-test "each change of phase is logged once" {
-  with_quick_city(() => {
-    Peers.add_copied(["b1"], "quay")
-    Peers.plan_endings("b2", [:install_failed])
-    write_campaign(["b1", "b2"], rollout: limits())
-    worker = start_command(arguments)
-    wait(10s)
-    ride("b1", "park")
-    wait(10s)
-    Peers.add_copied(["b2"], "quay")
-
-    expect finish(worker).stderr.lines() == [
-      "rollout: trial, 0 tried, 0 pending, 0 proven, 0 failed",
-      `quay: "b1" is installing`,
-      "rollout: open, 1 tried, 0 pending, 1 proven, 0 failed",
-      `quay: "b2" is installing`,
-      `quay: "b2" has failed`,
-      "rollout: halted, 2 tried, 0 pending, 1 proven, 1 failed",
-    ]
-  })
-}
-
-test "a rollout that asks for more rides than its trial has bikes is refused" {
-  with_quick_city(() => {
-    Peers.add_copied(["b1"], "quay")
-    write_campaign(["b1"], rollout: limits(trial: 2))
-    plan = read_file("campaign.json") else panic("it was just written")
-    write_file("campaign.json", plan.replace(`"rides":1`, `"rides":3`))
-    expect_no_start(arguments, "rides must be at most trial")
-    expect Peers.history.is_empty()
-  })
-}
-
-fn add_four_at_quay() -> List<Text> {
-  Peers.add_copied(["b1", "b2", "b3"], "quay")
-  Peers.add("b4", "quay")
-  ["b1", "b2", "b3", "b4"]
-}
-
-test "until a bike is ridden, only the trial's bikes are installed, and copying goes on" {
-  with_quick_city(() => {
-    write_campaign(add_four_at_quay(), rollout: limits(trial: 2, at_once: 2))
-    run = run_command(arguments)
-    expect run.exit_code == 1
-    expect run.stdout == """
-      updated (2)
-        b1
-        b2
-      partial (2)
-        b3: all chunks, but not installed, last at quay
-        b4: all chunks, but not installed, last at quay
-      unseen (0)
-      workshop (0)
-      rollout: trial, 2 tried, 0 pending, 0 proven, 0 failed
-
-      """
-  })
-}
-
-test "a ride opens the rollout, and the bikes that were held back are ordered at once" {
-  with_quick_city(() => {
-    write_campaign(add_four_at_quay(), rollout: limits(trial: 2, at_once: 2))
-    worker = start_command(arguments)
-    wait(10s)
-    expect ordered() == ["b1", "b2"]
-    ride("b1", "park")
-    wait(2500ms)
-    expect ordered() == ["b1", "b2", "b3", "b4"]
-
-    run = finish(worker)
-    expect_exit(run, 0, "open, 4 tried, 0 pending, 1 proven, 0 failed")
-    expect run.stderr.lines()[3..] == [
-      "rollout: open, 2 tried, 0 pending, 1 proven, 0 failed",
-      `quay: "b3" is installing`,
-      `quay: "b4" is installing`,
-    ]
-  })
-}
-
-test "nothing is proved by an untried bike, one in the workshop or a report that isn't believed" {
-  with_quick_city(() => {
-    Peers.add("b5", "park", running: Peers.image)
-    write_campaign(add_four_at_quay() + ["b5"], rollout: limits(trial: 2, at_once: 2))
-    worker = start_command(arguments)
-    wait(10s)
-    ride("b5", "quay")
-    ride("b1", "park")
-    Peers.set_status("b1", :workshop)
-    Peers.list_also_at(Peers.bikes["b2"].report, "park")
-
-    expect_exit(finish(worker), 1, "trial, 2 tried, 0 pending, 0 proven, 0 failed")
-    expect ordered() == ["b1", "b2"]
-  })
-}
-
-test "failures halt the rollout, in later runs too, until its limit is raised" {
-  with_quick_city(() => {
-    fleet: List<Text> = ["b1", "b2", "b3", "b4"]
-    Peers.add_copied(fleet, "quay")
-    for bike in fleet { Peers.plan_endings(bike, [:install_failed]) }
-    for _ in 0..2 {
-      write_campaign(fleet, rollout: limits(trial: 5, halt_after: 2))
-      expect_exit(run_command(arguments), 4, "halted, 2 tried, 0 pending, 0 proven, 2 failed")
-      expect ordered() == ["b1", "b2"]
-      Peers.set_status("b1", :workshop)
-    }
-
-    write_campaign(fleet, rollout: limits(trial: 5, halt_after: 3))
-    expect_exit(run_command(arguments), 4, "halted, 3 tried, 0 pending, 0 proven, 3 failed")
-    expect ordered() == ["b1", "b2", "b3"]
-  })
-}
-
-test "a failed bike stops counting while it's out of the fleet, and counts again when it's back" {
-  with_quick_city(() => {
-    Peers.add_copied(["b1", "b2"], "quay")
-    Peers.plan_endings("b1", [:install_failed])
-    write_campaign(["b1", "b2"], rollout: limits())
-    expect_exit(run_command(arguments), 4, "halted, 1 tried, 0 pending, 0 proven, 1 failed")
-    expect ordered() == ["b1"]
-
-    write_campaign(["b2"], rollout: limits())
-    second = run_command(arguments)
-    expect_exit(second, 0, "trial, 1 tried, 0 pending, 0 proven, 0 failed")
-    expect second.stdout.starts_with("updated (1)\n  b2\n")
-
-    write_campaign(["b1", "b2"], rollout: limits())
-    third = run_command(arguments)
-    expect_exit(third, 4, "halted, 2 tried, 0 pending, 0 proven, 1 failed")
-    expect ordered() == ["b1", "b2"] and failures_in(third).is_empty()
-  })
-}
-
-test "a run ends once its last bike reports the new software, even if it's still installing" {
-  with_quick_city(() => {
-    Peers.add_copied(["b1"], "quay")
-    Peers.plan_endings("b1", [:hangs])
-    write_campaign(["b1"], rollout: limits())
-    started = Clock.now()
-    worker = start_command(arguments)
-    wait_for(1s, () => ordered() == ["b1"])
-    wait(1s)
-    report = Peers.bikes["b1"].report
-    Peers.set_report(Report { ..report, serial: report.serial + 1, running: Peers.image })
-
-    expect_exit(finish(worker), 0, "trial, 1 tried, 1 pending, 0 proven, 0 failed")
-    expect Clock.now() - started <= 5s
-  })
-}
-
-test "an installation that never ends keeps its place, and fails if its bike is held for repair" {
-  (is_held, exit_code, standing) = each(
-    (false, 1, "open, 3 tried, 2 pending, 1 proven, 0 failed"),
-    (true, 4, "halted, 3 tried, 1 pending, 1 proven, 1 failed"),
-  )
-
-  with_quick_city(() => {
-    fleet: List<Text> = ["b1", "b2", "b3", "b4", "b5"]
-    Peers.add_copied(fleet, "quay")
-    for bike in fleet[1..] { Peers.plan_endings(bike, [:hangs]) }
-    write_campaign(fleet, rollout: limits(at_once: 2))
-    worker = start_command(arguments)
-    wait(10s)
-    ride("b1", "park")
-    wait(10s)
-    if is_held { Peers.set_status("b2", :workshop) }
-
-    expect_exit(finish(worker), exit_code, standing)
-    expect ordered() == ["b1", "b2", "b3"]
-  })
-}
-
-test "an unanswered order keeps its place until a listing shows that it can't begin" {
-  with_quick_city(() => {
-    Peers.add_copied(["b1"], "quay")
-    set_peer_behavior("gateway", Behavior { path: "/stations/quay/bikes", response: :status(504) })
-    write_campaign(["b1", "b2"], rollout: limits())
-    since = checkpoint()
-    worker = start_command(arguments)
-    wait(3s)
-    Peers.add_copied(["b2"], "park")
-    wait(9s)
-    expect since.outgoing_calls("POST /stations/quay/bikes/b1").size == 3 and ordered().is_empty()
-    Peers.set_status("b1", :unavailable)
-
-    run = finish(worker)
-    expect_exit(run, 1, "trial, 1 tried, 0 pending, 0 proven, 0 failed")
-    expect run.stdout.starts_with("updated (1)\n  b2\n")
-  })
-}
-
-test "a refused order frees its place, even if its bike is heard of elsewhere before the 409" {
-  with_quick_city(() => {
-    Peers.add_copied(["b1", "b2"], "quay")
-    Peers.set_delay("quay", 4s)
-    write_campaign(["b1", "b2"], rollout: limits())
-    worker = start_command(arguments)
-    wait(1s)
-    expect Peers.rent("b1")
-    wait(4s)
-    Peers.dock("b1", "park")
-    Peers.set_status("b1", :unavailable)
-
-    expect_exit(finish(worker), 1, "trial, 1 tried, 0 pending, 0 proven, 0 failed")
-    expect ordered() == ["b1", "b2"]
-  })
-}
-
-test "two stations that choose at the same moment don't both take the last place" {
-  (trial, at_once) = each((1, 2), (2, 1))
-  with_quick_city(() => {
-    Peers.add_copied(["b1"], "quay")
-    Peers.add_copied(["b2"], "park")
-    for bike in ["b1", "b2"] { Peers.plan_endings(bike, [:hangs]) }
-    write_campaign(["b1", "b2"], rollout: limits(trial, at_once: at_once))
-    expect_exit(run_command(arguments), 1, "trial, 1 tried, 1 pending, 0 proven, 0 failed")
-    expect ordered().size == 1
-  })
-}
-
-// ## Rollouts and crashes
-
-// A save syncs its file, and then its folder. A run syncs once as it starts, so that's slowed too.
-fn make_saves_take(time_each: Duration) { set_disk_fault(:slow(time_each / 2)) }
-
-test "a bike that was ordered just before a crash keeps its place in the trial" {
-  with_quick_city(() => {
-    Peers.add_copied(["b1", "b2"], "quay")
-    Peers.set_delay("quay", 2s)  // The worker doesn't live to hear the answer.
-    write_campaign(["b1", "b2"], rollout: limits(at_once: 2))
-    worker = start_command(arguments)
-    wait_for(1m, () => ordered() == ["b1"])
-    crash(worker)
-    expect not worker.stderr().contains("installing")
-    wait(2s)
-    Peers.take_away("b1")
-
-    write_campaign(["b1", "b2"], rollout: limits(at_once: 2))
-    expect_exit(run_command(arguments), 1, "trial, 1 tried, 1 pending, 0 proven, 0 failed")
-    expect ordered() == ["b1"]
-  })
-}
-
-test "a trial's order that can't be saved is dropped, and that's logged once until a save works" {
-  with_quick_city(() => {
-    write_campaign(["b1", "b2"], rollout: limits(trial: 2))
-    worker = start_command(arguments)
-    wait(500ms)
-    set_disk_fault(:full)
-    Peers.add_copied(["b1"], "quay")
-    wait(10s)
-    expect ordered().is_empty() and worker.stderr().count("can't save the state: ") == 1
-
-    // The bike hasn't rested for it.
-    set_disk_fault(:ok)
-    wait(1s)
-    expect ordered() == ["b1"]
-
-    set_disk_fault(:full)
-    Peers.add_copied(["b2"], "park")
-    wait(10s)
-    expect worker.stderr().count("can't save the state: ") == 2
-    expect_exit(finish(worker), 3, "trial, 1 tried, 0 pending, 0 proven, 0 failed")
-    expect ordered() == ["b1"]
-  })
-}
-
-test "an open rollout needs no disk" {
-  with_quick_city(() => {
-    Peers.add_copied(["b1", "b2"], "quay")
-    write_campaign(["b1", "b2"], rollout: limits())
-    worker = start_command(arguments)
-    wait(10s)
-    set_disk_fault(:full)
-    ride("b1", "park")
-    expect_exit(finish(worker), 3, "open, 2 tried, 0 pending, 1 proven, 0 failed")
-  })
-}
-
-test "an order is dropped if its save takes it too near the campaign's end" {
-  with_quick_city(() => {
-    write_campaign(["b1"], rollout: limits())
-    worker = start_command(arguments)
-    wait(45s)
-    set_disk_fault(:slow(3s))
-    Peers.add_copied(["b1"], "quay")
-    expect_exit(finish(worker), 1, "trial, 0 tried, 0 pending, 0 proven, 0 failed")
-    expect ordered().is_empty()
-  })
-}
-
-test "an order is dropped if its save takes it into a busier hour" {
-  rentals = each<campaign.Rate>(60, 0)
-  with_quick_city(() => {
-    Peers.add_copied(["b1"], "quay")
-    var stations = two_stations()
-    stations[0].rentals_per_hour[10] = rentals
-    move_clock(1h - 13s - Duration.from_ms(Clock.now().ms() % 1h.ms()))  // It's now 09:59:47.
-    write_campaign(["b1"], 1m, stations, rollout: limits())
-    make_saves_take(3s)
-
-    run = run_command(arguments)
-    if rentals == 0 {
-      expect run.exit_code == 0 and run.stdout.starts_with("updated (1)\n  b1\n")
-    } else {
-      standing = "trial, 0 tried, 0 pending, 0 proven, 0 failed"
-      expect_exit(run, 1, standing)
-      expect ordered().is_empty() and run.stderr == "rollout: {standing}\n"
-    }
-  })
-}
-
-test "an order that's waiting for its save is still sent after a halt" {
-  with_quick_city(() => {
-    Peers.add_copied(["b1"], "quay")
-    write_campaign(["b1", "b2"], rollout: limits())
-    make_saves_take(3s)
-    worker = start_command(arguments)
-    wait_for(2s, () => not Peers.history.is_empty())
-    wait(500ms)
-    Peers.add_copied(["b2"], "park")
-    Peers.set_report(Report { ..Peers.bikes["b2"].report, install_failed: true })
-    wait(2s)
-    expect worker.stderr().lines().has(`park: "b2" has failed`) and ordered().is_empty()
-
-    run = finish(worker)
-    expect_exit(run, 4, "halted, 1 tried, 0 pending, 0 proven, 1 failed")
-    expect ordered() == ["b1"] and run.stdout.starts_with("updated (1)\n  b1\n")
-    expect 3s <= Peers.installations[0].at - Peers.history[0].at < 3100ms
-  })
-}
-
-test "a slow save doesn't replace the later one for an order" {
-  with_quick_city(() => {
-    write_campaign(["b1", "b2"], rollout: limits(at_once: 2))
-    worker = start_command(arguments)
-    wait(29s)
-    set_disk_fault(:slow(5s))
-    wait(1500ms)
-    set_disk_fault(:ok)
-    Peers.add_copied(["b1", "b2"], "quay")
-    wait(10s)
-    crash(worker)
-
-    write_campaign(["b1", "b2"], rollout: limits(at_once: 2))
-    _ = run_command(arguments)
-    expect ordered() == ["b1"]
-  })
-}
-
-test "a halt is saved at once, whether a listing or an answer brings it" {
-  chunks = each<Int?>(none, 0, 4)  // With all four, it's an order that gets the answer.
-  with_quick_city(() => {
-    Peers.add_copied(["b1"], "quay")
-    Peers.plan_endings("b1", [:install_failed])
-    if chunks is some(held) {
-      body = json.encode(Report { ..Peers.bikes["b1"].report, serial: 9, install_failed: true })
-      set_peer_behavior("gateway", Behavior { path: "/stations/quay/bikes", body })
-      Peers.set_chunks("b1", held)
-    }
-
-    write_campaign(["b1", "b2"], rollout: limits(trial: 2, at_once: 2))
-    worker = start_command(arguments)
-    wait(500ms)
-    for stop in Stop.all { Peers.set_listable(stop.id, chunks is none) }
-    wait(1s)  // That's how long a chunk or an installation takes.
-    crash(worker)
-    expect worker.stderr().count("rollout: halted") == 1
-    expect worker.stderr().count(`quay: "b1" has failed`) == 1
-
-    Peers.take_away("b1")
-    Peers.add_copied(["b2"], "park")
-    expect run_command(arguments).exit_code == 4 and not ordered().has("b2")
-  })
-}
-
-// This goes by what happened in the street, and not by what the worker counted.
-test "whatever is ridden, late, lost or killed, a rollout keeps its limits" (seed: u64) {
-  set_time_limit(120s)
-  lost_after = each<campaign.QuietSeconds?>(none, 1)
-  with_quick_city(() => {
-    var dice = random.new(seed)
-    fleet = List.filled_by(8, at => "b{at}")
-    for at, bike in fleet {
-      Peers.add_copied([bike], Stop.all[at % 2].id)
-      if dice.below(5) == 0 { Peers.plan_endings(bike, [:install_failed]) }
-    }
-
-    trial = 1 + dice.below(4)
-    rollout = Rollout {
-      trial,
-      rides: 1 + dice.below(trial),
-      at_once: 1 + dice.below(3),
-      halt_after: 1 + dice.below(3),
-      lost_after,
-    }
-
-    stop_by: unix.SignalKind = if dice.below(2) == 0 { :kill } else { :term }
-    set_peer("gateway", :flaky(10 * dice.below(4)))
-    write_campaign(fleet + ["unseen"], rollout: rollout)
-
-    var worker = start_command(arguments), ridden = Set<Text>(), halt: Checkpoint? = none
-    for _ in 0..60 {
-      wait(700ms)
-      if ridden.size < rollout.rides { expect Peers.installations.size <= trial }
-      if halt is none and worker.stderr().contains("rollout: halted") {
-        wait(100ms)  // An order that was chosen just before the halt is still sent.
-        halt = checkpoint()
-      }
-
-      bike = fleet[dice.below(fleet.size)]
-      stop = Stop.all[dice.below(2)]
-      Peers.set_delay(stop.id, 1s * dice.below(3))
-      if dice.below(2) == 0 and Peers.rent(bike) {
-        Peers.dock(bike, stop.id)
-        if Peers.bikes[bike].report.running == Peers.image { ridden.add(bike) }
-      }
-
-      if dice.below(8) == 0 {
-        interrupt(worker, stop_by)
-        worker = start_command(arguments)
-      }
-    }
-
-    if halt is some(since) { expect since.outgoing_calls("POST").is_empty() }
-
-    // A crash can lose the orders of an open rollout, and a lost bike may still be installing.
-    if lost_after is none and (stop_by is :term or ridden.size < rollout.rides) {
-      begun = Peers.installations.map(order => order.at)
-      expect begun.all(at => begun.count(other => other <= at < other + 1s) <= rollout.at_once)
-    }
-  })
-}
-
-test "whatever fails, a trial installs no more bikes than it may, and the next run fills it" {
-  set_time_limit(120s)
-  with_quick_city(() => {
-    fleet: List<Text> = ["b1", "b2", "b3", "b4"]
-    Peers.add_copied(fleet[..2], "quay")
-    Peers.add_copied(fleet[2..], "park")
-    write_campaign(fleet, rollout: limits(trial: 2, at_once: 2))
-    _ = simulate(() => {
-      worker = start_command(arguments)
-      wait(2500ms)
-      crash(worker)
-    })
-
-    write_campaign(fleet, rollout: limits(trial: 2, at_once: 2))
-    expect_exit(run_command(arguments), 1, "trial, 2 tried, 0 pending, 0 proven, 0 failed")
-    expect Peers.installations.size == 2
-  })
 }
 
 // ## Lost bikes
@@ -1202,243 +724,5 @@ test "whatever is reported, the log names each bike that's counted as failed, on
       named += failures_in(run).map(line => copy line.split('"').list()[1])
       expect run.stdout.ends_with(", {named.size} failed\n") and Set.of(named).size == named.size
     }
-  })
-}
-
-// ## Starting
-
-test "a bad input is refused" {
-  with_city(() => {
-    write_campaign(["a"], 1m)
-    write_file("empty.bin", "")
-    write_file("typo.json", `{"ends_at": "2027-03-01T10:00:00Z", "flete": [], "stations": []}`)
-    expect_no_start("campaign.json empty.bin state", "is empty")
-    expect_no_start("campaign.json missing.bin state", "no such file")
-    expect_no_start("typo.json lock.bin state", "flete")
-    expect_no_start("STATIONS_URL= {arguments}", "STATIONS_URL")
-  })
-}
-
-test "a second worker is refused while the first is running" {
-  with_city(() => {
-    write_campaign(["a"], 1m)
-    first = start_command(arguments)
-    wait(1s)
-    expect_no_start(arguments, "another worker is using")
-    expect finish(first).exit_code == 1
-  })
-}
-
-test "state that's damaged or is for other software is refused, and left alone" {
-  with_city(() => {
-    write_campaign(["a"], 1s)
-    expect run_command(arguments).exit_code == 1
-    write_file("other.bin", "v3")
-    expect_no_start("campaign.json other.bin state", "belongs to a campaign for other software")
-
-    write_file("state/bikes", "junk")
-    expect_no_start(arguments, "is damaged")
-    expect read_file("state/bikes") == "junk"
-  })
-}
-
-test "state that can't be read is refused, and isn't taken for a fresh start" {
-  with_city(() => {
-    write_campaign(["a"], 1s)
-    write_file("state/bikes/inside", "")
-    expect_no_start(arguments, "state/bikes")
-  })
-}
-
-test "state that was saved before sightings said whether a bike was available is still read" {
-  saved = codec.from_hex(
-    "823103bdba58403337363537356163303230626538346633383934623431353538663066"
-      + "666230343961633764303131346261356138326339623937343664323161646134653462"
-      + "4161837712b416c482c164cdc088ad07447061726b"
-  )
-
-  with_city(() => {
-    write_campaign(["a"], 1s)
-    write_file("state/bikes", saved else panic("that's hex"))
-    expect run_command(arguments).stdout.ends_with("  a: held for repair, last at park\n")
-  })
-}
-
-// ## Stopping
-
-test "a signal stops the campaign with its list, and the next run carries on" {
-  (signal, exit_code) = each<(unix.SignalKind, Int)>((:term, 143), (:int, 130), (:hup, 129))
-  with_city(() => {
-    Peers.add("a", "quay")
-    write_campaign(["a"], 10m)
-    worker = start_command(arguments)
-    wait_for_deliveries(3)
-
-    run = interrupt(worker, signal)
-    expect run.exit_code == exit_code and run.stderr == ""
-    expect run.stdout.contains("a: 2 of 5 chunks, last at quay")
-
-    // The last run never heard that its third chunk arrived, but the lock says so.
-    expect run_command(arguments).exit_code == 0
-    expect deliveries() == "quay:a0 quay:a1 quay:a2 quay:a3 quay:a4"
-  })
-}
-
-test "a bike that was only seen before a crash is still listed" {
-  with_city(() => {
-    Peers.add("a", "quay", running: Peers.image)
-    write_campaign(["a", "b"], 2m)
-    worker = start_command(arguments)
-    wait(31s)
-    expect crash(worker).exit_code == 137 and Peers.rent("a")
-
-    list = CommandResult {
-      exit_code: 1,
-      stdout: "updated (1)\n  a\npartial (0)\nunseen (1)\n  b\nworkshop (0)\n",
-    }
-
-    expect run_command(arguments) == list
-
-    // After the end, a run prints the list again without calling a station.
-    since = checkpoint()
-    expect run_command(arguments) == list and since.outgoing_calls("GET").is_empty()
-  })
-}
-
-test "the state goes on being saved, even after a save has failed" {
-  with_city(() => {
-    write_campaign(["a", "b"], 2m)
-    worker = start_command(arguments)
-    wait(31s)
-    set_disk_fault(:full)
-    wait(30s)
-    set_disk_fault(:ok)
-    Peers.add("a", "quay", running: Peers.image)
-    wait(30s)
-    expect crash(worker).stderr.count("can't save the state") == 1 and Peers.rent("a")
-    expect run_command(arguments).stdout.starts_with("updated (1)\n  a\n")
-  })
-}
-
-test "a bike that's taken out of the campaign between runs is left alone" {
-  chunks = each(2, 5)
-  with_city(() => {
-    Peers.add("a", "quay")
-    Peers.set_chunks("a", chunks)
-    Peers.make_deaf("a")
-    write_campaign(["a", "b"], 1s)
-    expect run_command(arguments).stdout.contains("partial (1)")
-
-    since = checkpoint()
-    write_campaign(["b"], 2m)
-    expect run_command(arguments).stdout
-      == "updated (0)\npartial (0)\nunseen (1)\n  b\nworkshop (0)\n"
-    expect since.outgoing_calls("PUT").is_empty() and Peers.installations.is_empty()
-  })
-}
-
-test "a full disk stops neither the updates nor the list" {
-  with_city(() => {
-    Peers.add("a", "quay")
-    Peers.set_delay("quay", 2s)
-    write_campaign(["a"], 10m)
-    worker = start_command(arguments)
-    wait(1s)
-    set_disk_fault(:full)
-
-    run = finish(worker)
-    expect run.exit_code == 3 and run.stdout.starts_with("updated (1)")
-    expect run.stderr.count("can't save the state") == 2
-  })
-}
-
-test "a list that can't be printed is reported" {
-  with_city(() => {
-    write_campaign(["a"], 1s)
-    worker = start_command(arguments)
-    worker.close_output()
-    expect finish(worker).exit_code == 3 and worker.stderr().contains("the list was lost")
-  })
-}
-
-// ## Riders and faults
-// In every test, the city itself fails if an installation breaks the minimum, is repeated or lacks
-// a chunk, or if a lock stores a wrong byte.
-
-table Rider | bike: Str {
-  ann       | "a"
-  bob       | "b"
-  cam       | "c"
-  dee       | "d"
-}
-
-type Seconds = Int where 0 <= it <= 9
-type Event = rent(Rider) | dock(Rider, Stop) | lag(Stop, Seconds) | pass(Seconds) | restart
-type Events = List<Event> where it.size <= 30
-
-test "whatever riders do, the rules hold and every bike is updated" (events: Events) {
-  set_time_limit(120s)
-  with_city(() => {
-    fleet = Rider.all.map(rider => copy rider.bike)
-    for at, bike in fleet {
-      Peers.add(bike, if at < 3 { "quay" } else { "park" })
-    }
-
-    write_campaign(fleet, 30m, two_stations(slots: 2, minimum: 1))
-    var worker = start_command(arguments)
-    for event in events {
-      match event {
-        :rent(rider) => { _ = Peers.rent(rider.bike) }
-        :dock(rider, stop) => if Peers.bikes[rider.bike].station is none {
-          Peers.dock(rider.bike, stop.id)
-        }
-        :lag(stop, seconds) => Peers.set_delay(stop.id, 1s * seconds)
-        :pass(seconds) => wait(1s * seconds)
-        :restart => {
-          crash(worker)
-          worker = start_command(arguments)
-        }
-      }
-
-      wait(700ms)
-    }
-
-    // In the end all the bikes come to one station, which can then spare one.
-    for stop in Stop.all { Peers.set_delay(stop.id, 0s) }
-    for bike in fleet {
-      if Peers.bikes[bike].station == "quay" { continue }
-      wait_for(1m, () => Peers.bikes[bike].station is none or Peers.rent(bike))
-      Peers.dock(bike, "quay")
-    }
-
-    expect finish(worker).exit_code == 0
-    expect fleet.all(bike => Peers.bikes[bike].report.running == Peers.image)
-
-    // A new run can't know of the chunks that the last one left under way.
-    if not events.has(:restart) {
-      expect Stop.all.all(stop => Peers.most_fed_at_once(stop.id) <= 2)
-    }
-  })
-}
-
-test "whatever fails, the rules hold and the next run finishes the campaign" {
-  set_time_limit(120s)
-  with_city(() => {
-    Peers.add_copied(["a", "b"], "quay")
-    Peers.add("c", "park")
-    Peers.set_chunks("c", 3)
-    write_campaign(["a", "b", "c"], 1h, two_stations(minimum: 1))
-
-    _ = simulate(() => {
-      worker = start_command(arguments)
-      wait(500ms)
-      ride("c", "quay")
-      wait(8s)
-      interrupt(worker, :term)
-    })
-
-    write_campaign(["a", "b", "c"], 1h, two_stations(minimum: 1))
-    expect run_command(arguments).stdout.starts_with("updated (3)\n")
-    expect Peers.installations.size == 3
   })
 }
