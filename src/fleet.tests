@@ -1,28 +1,28 @@
-import ./samples { at_once, holding, new_image }
+import ./samples { holding, new_image, no_delay }
 
 test "a bike is followed to its next station, and a late message doesn't bring it back" {
   var fleet = Fleet.new(new_image, ["b"])
-  fleet.hear("quay", holding("b", 2, serial: 5), at_once())
-  fleet.hear("park", holding("b", 4, serial: 8), at_once())
-  fleet.hear("quay", holding("b", 3, serial: each(6, 8)), at_once())
+  fleet.hear("quay", holding("b", 2, serial: 5), no_delay())
+  fleet.hear("park", holding("b", 4, serial: 8), no_delay())
+  fleet.hear("quay", holding("b", 3, serial: each(6, 8)), no_delay())
   expect fleet.stage_at("park", "b") == :copying(4)
   expect fleet.stage_at("quay", "b") is none
 
-  fleet.hear("quay", holding("b", 4, serial: 9), at_once())
+  fleet.hear("quay", holding("b", 4, serial: 9), no_delay())
   expect fleet.stage_at("quay", "b") == :copying(4)
 }
 
 test "a lock that has lost chunks is believed" {
   var fleet = Fleet.new(new_image, ["b"])
-  fleet.hear("quay", holding("b", 7, serial: 5), at_once())
-  fleet.hear("quay", holding("b", 1, serial: 6), at_once())
+  fleet.hear("quay", holding("b", 7, serial: 5), no_delay())
+  fleet.hear("quay", holding("b", 1, serial: 6), no_delay())
   expect fleet.stage_at("quay", "b") == :copying(1)
 }
 
 test "a station can hold a bike for repair without the lock's serial changing" {
   var fleet = Fleet.new(new_image, ["b"])
-  fleet.hear("quay", holding("b", 7), at_once())
-  fleet.hear("quay", holding("b", 7, status: :workshop), at_once())
+  fleet.hear("quay", holding("b", 7), no_delay())
+  fleet.hear("quay", holding("b", 7, status: :workshop), no_delay())
   expect fleet.stage_at("quay", "b") == :workshop(:in_repair)
 }
 
@@ -61,12 +61,12 @@ test "a hold that answers brought outlasts just the listings that came before th
 
   var fleet = Fleet.new(new_image, ["b"])
   for after_revision in ["r2", "r1"] {
-    fleet.hear("quay", holding("b", 7, status: :workshop), Timing { ..at_once(), after_revision })
+    fleet.hear("quay", holding("b", 7, status: :workshop), Timing { ..no_delay(), after_revision })
   }
 
   is_listed_as_held = each(false, true)
   if is_listed_as_held {
-    fleet.hear(station, holding("b", 7, serial, :workshop), at_once(), "r9")
+    fleet.hear(station, holding("b", 7, serial, :workshop), no_delay(), "r9")
   }
 
   later = Clock.monotonic() + 1s
@@ -81,7 +81,7 @@ test "a hold that answers brought outlasts just the listings that came before th
 
 test "a bike from another fleet can be rented, and is otherwise ignored" {
   var fleet = Fleet.new(new_image, ["b"])
-  fleet.hear("quay", holding("visitor", 0), at_once())
+  fleet.hear("quay", holding("visitor", 0), no_delay())
   expect fleet.is_available_at("quay", "visitor")
   expect fleet.stage_at("quay", "visitor") is none and fleet.members.keys() == ["b"]
 }
@@ -92,7 +92,7 @@ test "in whatever order reports arrive, the newest decides" (arrivals: List<Seri
   stations: List<Text> = ["quay", "park", "mill"]
   var fleet = Fleet.new(new_image, ["b"])
   for serial in arrivals {
-    fleet.hear(stations[serial % 3], holding("b", serial, serial), at_once())
+    fleet.hear(stations[serial % 3], holding("b", serial, serial), no_delay())
   }
 
   newest = arrivals.max() else return
@@ -145,14 +145,14 @@ test "only a believed report from elsewhere, or of a workshop bike, gives a bike
   )
 
   var fleet = with_pending_bike(["b"])
-  fleet.hear("quay", holding("b", 10, serial: 6, status: :installing), at_once())
-  fleet.hear(station, report, at_once())
-  fleet.hear("quay", holding("b", 10, serial: 9), at_once())
+  fleet.hear("quay", holding("b", 10, serial: 6, status: :installing), no_delay())
+  fleet.hear(station, report, no_delay())
+  fleet.hear("quay", holding("b", 10, serial: 9), no_delay())
   expect fleet.turns.has("quay", "b") == has_had_turn
 }
 
 test "an installation at a station that never ordered it isn't a turn" {
   var fleet = with_pending_bike(["b"])
-  fleet.hear("park", holding("b", 10, serial: 7, status: :installing), at_once())
+  fleet.hear("park", holding("b", 10, serial: 7, status: :installing), no_delay())
   expect not fleet.turns.has("park", "b")
 }

@@ -23,7 +23,9 @@ fn PastOrder.fate_after(self, station: Str, revision: Str?, report: Report) -> F
 pub data History {
   // These are oldest first. One that's over is kept, since its 409 may still be on the way.
   orders: List<PastOrder> = [],
-  is_installing: Bool = false,  // It was seen installing while pending, and hasn't come out.
+
+  // It was seen installing while it was pending or lost, and hasn't been seen to come out.
+  is_installing: Bool = false,
   is_proven: Bool = false,
   has_failed: Bool = false,
 }

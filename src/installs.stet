@@ -27,11 +27,21 @@ fn can_be_rented(report: Report, station: Str, bikes: Fleet) -> Bool {
   report.status is :available and bikes.is_available_at(station, report.bike)
 }
 
-fn is_ready(report: Report, station: Str, bikes: Fleet) -> Bool {
+// Returns true if the bike could be ordered now, should the station be able to spare it.
+fn is_ready(
+  report: Report,
+  station: Str,
+  bikes: Fleet,
+  limits: Rollout?,
+  earlier: Attempts,
+  now: MonotonicTime,
+) -> Bool {
   can_be_rented(report, station, bikes)
     and report.stage(bikes.image) is :copied
     and bikes.stage_at(station, report.bike) == :copied
     and not bikes.turns.has(station, report.bike)
+    and not earlier.rests.is_resting(report.bike, now)
+    and rollout.allows(limits, bikes.ledger, report.bike)
 }
 
 // The bikes that are listed as available, less any that's known to be elsewhere or out of service.
@@ -44,8 +54,9 @@ pub spec fn available_in(listing: Listing, station: Str, bikes: Fleet) -> Int {
   })
 }
 
-// The bike could be ordered now, if the station can spare it.
-spec fn is_waiting(
+// What the claims mean by ready. It's kept apart from `is_ready`, so that one slip can't change
+// both.
+spec fn counts_as_ready(
   report: Report,
   station: Str,
   bikes: Fleet,
@@ -121,12 +132,12 @@ pub fn choose(
   // failing, unless it has to give way for its own refusals.
   claim every report in listing.bikes {
     if available - 1 - for_riders >= station.minimum
-        and is_waiting(report, station.id, bikes, limits, earlier, now) {
+        and counts_as_ready(report, station.id, bikes, limits, earlier, now) {
       result is some(order)
         and (earlier.rests.setbacks(order.bike) < 3
           or earlier.rests.setbacks(order.bike) <= earlier.rests.setbacks(report.bike)
           or (earlier.refusals.length(report.bike) >= 3 and any other in listing.bikes {
-            is_waiting(other, station.id, bikes, limits, earlier, now)
+            counts_as_ready(other, station.id, bikes, limits, earlier, now)
               and earlier.orders(other.bike) < earlier.orders(report.bike)
           }))
     }
@@ -135,7 +146,7 @@ pub fn choose(
   // After three refusals in a row, a bike isn't chosen over a ready one that has had fewer orders.
   claim if result is some(order) and earlier.refusals.length(order.bike) >= 3 {
     every report in listing.bikes {
-      if is_waiting(report, station.id, bikes, limits, earlier, now) {
+      if counts_as_ready(report, station.id, bikes, limits, earlier, now) {
         earlier.orders(order.bike) <= earlier.orders(report.bike)
       }
     }
@@ -143,12 +154,7 @@ pub fn choose(
 
   for_rent = listing.bikes.count(report => can_be_rented(report, station.id, bikes))
   if for_rent - for_riders <= station.minimum { return none }
-  ready = listing.bikes.filter(report => {
-    is_ready(report, station.id, bikes)
-      and not earlier.rests.is_resting(report.bike, now)
-      and rollout.allows(limits, bikes.ledger, report.bike)
-  })
-
+  ready = listing.bikes.filter(report => is_ready(report, station.id, bikes, limits, earlier, now))
   freshest = try ready.min_by(report => earlier.orders(report.bike))
   in_front = ready.filter(report => {
     earlier.refusals.length(report.bike) <= forgiven_refusals

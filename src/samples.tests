@@ -10,6 +10,6 @@ pub fn holding(bike: Str, chunks: Int, serial: Int = 1, status: Status = :availa
 }
 
 // The timing of a report that arrives as soon as it's asked for.
-pub fn at_once() -> Timing {
+pub fn no_delay() -> Timing {
   Timing { asked_at: Clock.monotonic(), heard_at: Clock.monotonic() }
 }

@@ -233,7 +233,7 @@ fn Worker.try_install(self, station: Station, listing: Listing, edit earlier: At
     any Gateway.install(_, _, _) returned reply { reply?.status == :installing }
   }
 
-  // An order that was sent is written off only if it was refused.
+  // An order that was sent is taken back only if it was refused.
   claim before Shared.note_refusal(refused) {
     last Gateway.install(_, sent, _) returned none and sent == refused
   }
