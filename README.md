@@ -118,7 +118,7 @@ forget every count, and start another trial.
 `quay: "b2" has failed` is logged when a report first makes a bike of the fleet count as
 [failed](#trying-a-few-bikes-first), with that report's station, whether or not there's a `rollout`.
 
-Once a bike is seen installing at a station after an order there, it has *had its turn*. With or without
+Once a bike is seen installing at a station after an order there, it is *barred*. With or without
 a `rollout`, it isn't ordered there again in that run until a listing shows that it left, or it has been
 a workshop bike. To try it again, move it, hold it for repair and release it, or restart the worker.
 A bike whose order isn't confirmed, and that comes out before the next listing, is never seen installing.
@@ -165,7 +165,7 @@ which reports can be read, and that only a 409 counts as an order's refusal.
 
 A *setback* is a chunk or an order that came to nothing. Its bike then *rests* at that station for up
 to 5 minutes. A bike is *ready* to install if it's in the fleet, is available, has reported every
-chunk, hasn't had its turn there, isn't resting and isn't held back by the rollout.
+chunk, isn't barred there, isn't resting and isn't held back by the rollout.
 
 **The minimum.** An order to install leaves that station's own minimum, plus the bikes kept for its
 riders, in the listing whose revision it names. Only the reports that could be read are counted, and
@@ -210,11 +210,11 @@ stays proven. Both read back from what's saved. That a trial's failure is saved 
 and a crash can lose one that isn't saved yet. A failure is noted for the log, with its report's station,
 exactly when that report adds it to the count. Writing the line, and only once, is only tested.
 
-**One turn.** No order is chosen for a bike that has had its turn at that station. A believed report
-that it's installing where it was ordered counts as that turn. The only report that undoes this is a
+**Bars.** No order is chosen for a bike that's barred at that station. A believed report
+that it's installing where it was ordered bars it. The only report that undoes this is a
 believed one from another station, or of a workshop bike. The check for departures undoes it for exactly
 the bikes that the station's listing doesn't name. Looking up where a bike was ordered, that each listing
-is checked, and that nothing else undoes a turn are only tested.
+is checked, and that nothing else lifts a bar are only tested.
 
 **Lost bikes.** When the worker looks for lost bikes, it gives up on exactly those of the fleet that are
 pending and whose timers have reached `lost_after`, and on none without that field. A pending bike's

@@ -5,7 +5,7 @@ import ./history { History }
 import ./installs { Order }
 import ./ledger { Ledger, Tally }
 import ./reports { Listing, Report, Stage, Timing }
-import ./turns { Turns }
+import ./bars { Bars }
 
 // A bike's location is the station where it last docked, though it may since have been ridden off.
 pub data Sighting { station: Text, serial: Int, stage: Stage, is_available: Bool = false }
@@ -33,8 +33,8 @@ pub type Fleet {
   // When each pending bike last had a believed report or an order, if it has had one in this run.
   pub readonly quiet_since: Map<Text, MonotonicTime> = Map(),
 
-  // The bikes that have had their turn to install, in this run.
-  pub readonly turns: Turns,
+  // The bikes that mustn't be ordered again where they are, in this run.
+  pub readonly bars: Bars,
 
   // The failed bikes that haven't been logged yet, each with the station whose report showed it.
   new_failures: Map<Text, Text> = Map(),
@@ -43,7 +43,7 @@ pub type Fleet {
   claim every method { keeps_verdicts(old @ledger.histories, @ledger.histories) }
   claim identical(@ledger.members, @members)
   claim every station: Text, bike: Text {
-    if @turns.has(station, bike) { @sightings.get(bike)?.station == station }
+    if @bars.has(station, bike) { @sightings.get(bike)?.station == station }
   }
 
 // No bike is forgotten or goes back to a lower serial, and only a higher one puts it somewhere
@@ -79,7 +79,7 @@ pub fn Fleet.new(
   }
 
   ids = Set.of(members)
-  Fleet { image, members: ids, sightings, ledger: Ledger.new(ids, histories), turns: Turns.new() }
+  Fleet { image, members: ids, sightings, ledger: Ledger.new(ids, histories), bars: Bars.new() }
 }
 
 // A station can change a bike's status without the lock knowing, as when it's reserved. So the
@@ -167,17 +167,17 @@ pub fn Fleet.hear(edit self, station: Str, report: Report, timing: Timing, revis
         and @quiet_since.get(other) == (old @quiet_since).get(other))
   }
 
-  // A bike has had its turn once it's seen installing where it was ordered, and until it's seen at
+  // A bike is barred once it's seen installing where it was ordered, and until it's seen at
   // another station or as a workshop bike.
   spec is_for_workshop = report.status is :workshop or report.stage(old @image) is :workshop(_)
   claim every at: Text, bike: Text {
-    @turns.has(at, bike)
+    @bars.has(at, bike)
       == if is_believed and bike == report.bike {
         at == station
           and ((report.status is :installing and @ledger.was_ordered_at(at, bike))
-            or ((old @turns).has(at, bike) and not is_for_workshop))
+            or ((old @bars).has(at, bike) and not is_for_workshop))
       } else {
-        (old @turns).has(at, bike)
+        (old @bars).has(at, bike)
       }
   }
 
@@ -201,7 +201,7 @@ pub fn Fleet.hear(edit self, station: Str, report: Report, timing: Timing, revis
   stage = report.stage(@image)
   if @sightings.get(report.bike) is some(known)
       and (known.station != station or report.status is :workshop or stage is :workshop(_)) {
-    @turns.forget(known.station, report.bike)
+    @bars.lift(known.station, report.bike)
   }
 
   @sightings[report.bike] = Sighting {
@@ -219,12 +219,12 @@ pub fn Fleet.hear(edit self, station: Str, report: Report, timing: Timing, revis
 
   if @ledger.is_pending(report.bike) { @quiet_since[report.bike] = timing.heard_at }
   if report.status is :installing and @ledger.was_ordered_at(station, report.bike) {
-    @turns.add(station, report.bike)
+    @bars.add(station, report.bike)
   }
 }
 
 pub fn Fleet.note_departures(edit self, station: Str, listing: Listing) {
-  @turns.forget_departed(station, listing)
+  @bars.lift_for_departed(station, listing)
 }
 
 pub fn Fleet.take_failures(edit self) -> Map<Text, Text> { replace(edit @new_failures, Map()) }

@@ -131,8 +131,8 @@ test "only a believed report of that bike puts off its being lost" {
   expect fleet.lost(10s, start, start + lost_at) == ["b"]
 }
 
-test "only a believed report from elsewhere, or of a workshop bike, gives a bike another turn" {
-  (station, report, has_had_turn) = each<(Str, Report, Bool)>(
+test "only a believed report from elsewhere, or of a workshop bike, lifts a bike's bar" {
+  (station, report, is_barred) = each<(Str, Report, Bool)>(
     ("quay", holding("b", 10, serial: 7), true),
     ("quay", holding("b", 0, serial: 7, status: :unavailable), true),
     ("quay", Report { ..holding("b", 10, serial: 7), running: "new" }, true),
@@ -148,11 +148,11 @@ test "only a believed report from elsewhere, or of a workshop bike, gives a bike
   fleet.hear("quay", holding("b", 10, serial: 6, status: :installing), no_delay())
   fleet.hear(station, report, no_delay())
   fleet.hear("quay", holding("b", 10, serial: 9), no_delay())
-  expect fleet.turns.has("quay", "b") == has_had_turn
+  expect fleet.bars.has("quay", "b") == is_barred
 }
 
-test "an installation at a station that never ordered it isn't a turn" {
+test "an installation at a station that never ordered it doesn't bar its bike" {
   var fleet = with_pending_bike(["b"])
   fleet.hear("park", holding("b", 10, serial: 7, status: :installing), no_delay())
-  expect not fleet.turns.has("park", "b")
+  expect not fleet.bars.has("park", "b")
 }

@@ -39,7 +39,7 @@ fn is_ready(
   can_be_rented(report, station, bikes)
     and report.stage(bikes.image) is :copied
     and bikes.stage_at(station, report.bike) == :copied
-    and not bikes.turns.has(station, report.bike)
+    and not bikes.bars.has(station, report.bike)
     and not earlier.rests.is_resting(report.bike, now)
     and rollout.allows(limits, bikes.ledger, report.bike)
 }
@@ -71,7 +71,7 @@ spec fn counts_as_ready(
     and seen.station == station
     and seen.stage is :copied
     and seen.is_available
-    and not bikes.turns.has(station, report.bike)
+    and not bikes.bars.has(station, report.bike)
     and not earlier.rests.is_resting(report.bike, now)
     and rollout.allows(limits, bikes.ledger, report.bike)
 }
@@ -117,8 +117,8 @@ pub fn choose(
       and seen.is_available
   }
 
-  // Nor is one that has had its turn here.
-  claim if result is some(order) { not bikes.turns.has(station.id, order.bike) }
+  // Nor is one that's barred here.
+  claim if result is some(order) { not bikes.bars.has(station.id, order.bike) }
 
   // Nor is one that the rollout holds back.
   claim if result is some(order) { rollout.allows(limits, bikes.ledger, order.bike) }

@@ -18,7 +18,7 @@ import ./streaks { Streaks }
 
 const save_every = 30s
 
-shared port SaveTurn = semaphore.Semaphore
+shared port SavePermit = semaphore.Semaphore
 
 pub data Worker {
   plan: Campaign,
@@ -41,7 +41,7 @@ pub fn Worker.run(self, take bikes: Fleet) -> Fleet {
   }
 
   with Shared = Progress.new(bikes, @plan.stations, @plan.rollout),
-      SaveTurn = semaphore.Semaphore.new(1) {
+      SavePermit = semaphore.Semaphore.new(1) {
     if Shared.standing() is some(standing) { Log.line("{standing}") }
     if not @is_over() {
       tasks.cancel_when(
@@ -68,7 +68,7 @@ fn Worker.wait_for_end(self) {
   }
 }
 
-// Saves take turns, or a slow one could replace a later one's state with its own.
+// One save runs at a time, or a slow one could replace a later one's state with its own.
 fn Worker.save(self) {
   claim before StateFolder.save(_, saved) {
     last Shared.snapshot returned known and identical(known, saved)
@@ -76,7 +76,7 @@ fn Worker.save(self) {
 
   claim if succeeds { StateFolder.save returned _ }
 
-  semaphore.with_permit(SaveTurn, () => @folder.save(Shared.snapshot()))
+  semaphore.with_permit(SavePermit, () => @folder.save(Shared.snapshot()))
   Shared.note_save()
 }
 

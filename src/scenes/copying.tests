@@ -197,8 +197,8 @@ test "bikes that never answer their chunks get three each, and then a sound one 
     write_campaign(silent + ["sound"], lasting)
     expect finish(start_command(arguments)).stdout.starts_with("updated (1)\n  sound\n")
 
-    in_turn = List.filled_by(pairs, at => "{silent[2 * at]} {silent[2 * at + 1]} ".repeat(3))
-    expect fed().join(" ").starts_with(in_turn.join("") + "sound sound sound sound")
+    by_pairs = List.filled_by(pairs, at => "{silent[2 * at]} {silent[2 * at + 1]} ".repeat(3))
+    expect fed().join(" ").starts_with(by_pairs.join("") + "sound sound sound sound")
   })
 }
 

@@ -223,24 +223,24 @@ test "a restart gives a bike another installation, unless the new run sees it in
 }
 
 // Goes through what the city has told of a bike, and checks that no order repeats an installation.
-// Returns the station where it's had its turn, if that still holds.
-fn check_turns(bike: Str) -> Text? {
-  var ordered_at = Set<Text>(), had_turn_at: Text? = none
+// Returns the station where it's still barred, if any.
+fn check_bars(bike: Str) -> Text? {
+  var ordered_at = Set<Text>(), barred_at: Text? = none
   for exchange in Peers.history {
     station = exchange.station
     if exchange.call is :order(id, status) and id == bike {
-      expect had_turn_at != station
+      expect barred_at != station
       ordered_at.add(station)
-      if status == 200 { had_turn_at = station }
+      if status == 200 { barred_at = station }
     } else if exchange.call is :listing(look) {
       status = look.readable.first_where(report => report.bike == bike)?.status
-      has_left = if had_turn_at == station { not look.has(bike) } else { status is not none }
-      if has_left or status == :workshop { had_turn_at = none }
-      if status == :installing and ordered_at.has(station) { had_turn_at = station }
+      has_left = if barred_at == station { not look.has(bike) } else { status is not none }
+      if has_left or status == :workshop { barred_at = none }
+      if status == :installing and ordered_at.has(station) { barred_at = station }
     }
   }
 
-  had_turn_at
+  barred_at
 }
 
 test "however a bike comes out, it has one installation for each visit or repair" (seed: u64) {
@@ -278,9 +278,9 @@ test "however a bike comes out, it has one installation for each visit or repair
     for bike in fleet { Peers.set_flaw(bike, none) }
     wait(40s)  // That's longer than any rest can have grown.
     for bike in fleet {
-      had_turn_at = check_turns(bike)
+      barred_at = check_bars(bike)
       station = Peers.bikes[bike].station else continue
-      if Peers.bikes[bike].report.status is :available { expect had_turn_at == station }
+      if Peers.bikes[bike].report.status is :available { expect barred_at == station }
     }
   })
 }
