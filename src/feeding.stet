@@ -1,14 +1,10 @@
 // Decides which chunk a station sends next. A slot is given out for one chunk at a time, so a bike
 // that arrives nearly done doesn't wait for a whole transfer.
 import ./fleet { Fleet }
+import ./giving_way
 import ./reports { Listing }
 import ./rests { Rests }
 import ./streaks { Streaks }
-
-// One bike's rest can be over before another's chunk is given up on, so faulty bikes could keep a
-// slot between them. One that has had more setbacks than this goes behind those that have had
-// fewer.
-const forgiven_setbacks = 2
 
 // Only `Feed.start_next` makes one, so every chunk that's sent has passed its claims.
 pub type Chunk {
@@ -68,9 +64,9 @@ fn Feed.waiting_count(self, bikes: Fleet, bike: Str, now: MonotonicTime) -> Size
   count
 }
 
-// The bike with the lowest rank goes first.
+// The bike with the lowest rank goes first. Setbacks decide, and then who has the most chunks.
 fn Feed.rank(self, bike: Str, count: Size) -> (Int, Int) {
-  (max(@rests.setbacks(bike), forgiven_setbacks), -count)
+  (giving_way.for_setbacks(@rests, bike), -count)
 }
 
 spec fn gives_way(earlier: Rests, bike: Str, to: Str) -> Bool {

@@ -2,16 +2,9 @@
 import ./attempts { Attempts }
 import ./campaign { Rollout, Station }
 import ./fleet { Fleet }
+import ./giving_way
 import ./reports { Listing, Report }
 import ./rollout
-
-// A rest can be over before the next listing, and then it lets no other bike go first. So a bike
-// that has had more setbacks than this also goes behind those that have had fewer.
-const forgiven_setbacks = 2
-
-// At a busy station a refusal is no setback, since a rider may have caused it. So a bike that has
-// had more than this in a row goes behind those that have had fewer orders.
-const forgiven_refusals = 2
 
 // An order to install. Only `choose` makes one. The station carries it out only if it's still at
 // this revision, so the bikes that were counted are still there, however late the order arrives.
@@ -42,6 +35,18 @@ fn is_ready(
     and not bikes.bars.has(station, report.bike)
     and not earlier.rests.is_resting(report.bike, now)
     and rollout.allows(limits, bikes.ledger, report.bike)
+}
+
+// Refusals decide first, then setbacks, and then the order of the listing.
+fn first_in_line(ready: [Report], earlier: Attempts) -> read Report? {
+  least_ordered = try ready.min_by(report => earlier.orders(report.bike))
+  fewest_orders = earlier.orders(least_ordered.bike)
+  ready.min_by(
+    report => (
+      giving_way.for_refusals(earlier, report.bike, fewest_orders),
+      giving_way.for_setbacks(earlier.rests, report.bike),
+    )
+  )
 }
 
 // The bikes that are listed as available, less any that's known to be elsewhere or out of service.
@@ -155,14 +160,7 @@ pub fn choose(
   for_rent = listing.bikes.count(report => can_be_rented(report, station.id, bikes))
   if for_rent - for_riders <= station.minimum { return none }
   ready = listing.bikes.filter(report => is_ready(report, station.id, bikes, limits, earlier, now))
-  freshest = try ready.min_by(report => earlier.orders(report.bike))
-  in_front = ready.filter(report => {
-    earlier.refusals.length(report.bike) <= forgiven_refusals
-      or earlier.orders(report.bike) == earlier.orders(freshest.bike)
-  })
-
-  chosen =
-    try in_front.min_by(report => max(earlier.rests.setbacks(report.bike), forgiven_setbacks))
+  chosen = try first_in_line(ready, earlier)
   is_for_trial = rollout.standing(limits, bikes.ledger.tally)?.phase == :trial
   Order { station: station.id, bike: chosen.bike, revision: listing.revision, is_for_trial }
 }
