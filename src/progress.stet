@@ -12,8 +12,7 @@ pub type Progress {
   bikes: Fleet,
   feeds: Map<Text, Feed>,
   limits: Rollout?,
-  announced: Phase?,                 // The phase that the log last gave.
-  has_failed_to_save: Bool = false,  // An order's save has failed, and no save has worked since.
+  announced: Phase?,  // The phase that the log last gave.
 }
   // Each station's feed is its own, and no method changes how many slots it has.
   claim every id, feed in @feeds { feed.station == id }
@@ -57,8 +56,6 @@ pub shared port Shared = Progress {
   drop_order,
   give_up_on_lost,
   is_written_off,
-  note_save,
-  note_failed_save,
   standing,
   take_failures,
   take_phase_change,
@@ -258,11 +255,6 @@ fn Progress.give_up_on_lost(
 fn Progress.is_written_off(self, order: Order) -> Bool {
   @bikes.ledger.histories[order.bike].is_written_off_at(order.station)
 }
-
-fn Progress.note_save(edit self) { @has_failed_to_save = false }
-
-// Returns true if it's time to log that orders can't be saved.
-fn Progress.note_failed_save(edit self) -> Bool { not replace(edit @has_failed_to_save, true) }
 
 fn Progress.standing(self) -> Standing? { rollout.standing(@limits, @bikes.ledger.tally) }
 

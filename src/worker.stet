@@ -13,12 +13,9 @@ import ./gateway { Gateway }
 import ./installs { Order }
 import ./progress { Progress, Shared }
 import ./reports { Listing, Timing }
+import ./saving
 import ./state { StateFolder }
 import ./streaks { Streaks }
-
-const save_every = 30s
-
-shared port SavePermit = semaphore.Semaphore
 
 pub data Worker {
   plan: Campaign,
@@ -41,14 +38,15 @@ pub fn Worker.run(self, take bikes: Fleet) -> Fleet {
   }
 
   with Shared = Progress.new(bikes, @plan.stations, @plan.rollout),
-      SavePermit = semaphore.Semaphore.new(1) {
+      saving.Permit = semaphore.Semaphore.new(1),
+      saving.Trouble = saving.DiskTrouble.new() {
     if Shared.standing() is some(standing) { Log.line("{standing}") }
     if not @is_over() {
       tasks.cancel_when(
         () => @wait_for_end(),
         () => {
           _ = tasks.all(
-            () => @keep_saving(),
+            () => saving.keep_saving(@folder),
             () => @watch_for_lost(),
             () => tasks.each_index(@plan.stations.size, at => @serve(@plan.stations[at])),
           )
@@ -68,29 +66,6 @@ fn Worker.wait_for_end(self) {
   }
 }
 
-// One save runs at a time, or a slow one could replace a later one's state with its own.
-fn Worker.save(self) {
-  claim before StateFolder.save(_, saved) {
-    last Shared.snapshot returned known and identical(known, saved)
-  }
-
-  claim if succeeds { StateFolder.save returned _ }
-
-  semaphore.with_permit(SavePermit, () => @folder.save(Shared.snapshot()))
-  Shared.note_save()
-}
-
-// Only a trial's orders need the disk, so any other save that fails doesn't stop the work.
-fn Worker.try_save(self) {
-  @save() catch e {
-    if not tasks.is_canceled() { Log.line("can't save the state: {e}") }
-  }
-}
-
-fn Worker.keep_saving(self) {
-  while tasks.sleep(save_every) is :woke { @try_save() }
-}
-
 // This has a task of its own, so that neither a silent station nor a slow disk can hold it up.
 fn Worker.watch_for_lost(self) {
   if @plan.rollout?.lost_after is none { return }
@@ -103,15 +78,13 @@ fn Worker.watch_for_lost(self) {
 }
 
 // Call this after hearing any report.
-fn Worker.notice_changes(self) {
+fn Worker.log_and_save_changes(self) {
   failures = Shared.take_failures()
   for bike, station in failures { log(station, "{quoted_line(bike)} has failed") }
-
-  // If a crash lost the failure, its bike could be repaired and then open the rollout.
-  if not failures.is_empty() and Shared.standing()?.phase == :trial { @try_save() }
+  saving.save_if_failed_in_trial(@folder, failures.size)
 
   standing = Shared.take_phase_change() else return
-  if standing.phase is :halted { @try_save() }
+  saving.save_if_halted(@folder, standing.phase)
   Log.line("{standing}")
 }
 
@@ -163,7 +136,7 @@ fn Worker.send(self, chunk: Chunk, listed: tasks.Notify) {
     log(chunk.station, "keeps refusing chunks for {quoted_line(chunk.bike)}")
   }
 
-  @notice_changes()
+  @log_and_save_changes()
 }
 
 // Asks the station which bikes it has, again and again. An outage is logged once.
@@ -204,7 +177,7 @@ fn Worker.watch(self, station: Station, listed: tasks.Notify) {
     listed.wake_all()
     log_unreadable(station.id, listing, edit unreadable)
     log_ignored(station.id, listing, edit ignored)
-    @notice_changes()
+    @log_and_save_changes()
 
     // The station may be able to spare another bike, but only a new listing can show that.
     if @try_install(station, listing, edit earlier) { continue }
@@ -248,7 +221,7 @@ fn Worker.try_install(self, station: Station, listing: Listing, edit earlier: At
   claim before Gateway.install(_, order, _) {
     Shared.drop_order never called
       and (not order.is_for_trial
-        or after Shared.choose_install returned _ { Worker.save returned _ })
+        or after Shared.choose_install returned _ { saving.save returned true })
   }
 
   // The answer is taken as coming from this station.
@@ -261,7 +234,8 @@ fn Worker.try_install(self, station: Station, listing: Listing, edit earlier: At
   order = Shared.choose_install(station, listing, for_riders, earlier, Clock.monotonic())
     else return false
   if order.is_for_trial
-      and not (@save_for_order() and @is_still_timely(order, station, for_riders)) {
+      and not (saving.save_for_trial_order(@folder)
+        and @is_still_timely(order, station, for_riders)) {
     Shared.drop_order(order)
     return false
   }
@@ -284,26 +258,13 @@ fn Worker.try_install(self, station: Station, listing: Listing, edit earlier: At
 
   earlier.note_other_result(order, Clock.monotonic())
   Shared.hear(station.id, report, since(asked_at, order.revision))
-  @notice_changes()
+  @log_and_save_changes()
   if report.status is not :installing {
     log_unconfirmed(order, "it's reported as {report.status.name}")
     return false
   }
 
   log(station.id, "{order.bike} is installing")
-  true
-}
-
-// Returns true if the state was saved, so that no crash can give the order's place to another bike.
-fn Worker.save_for_order(self) -> Bool {
-  @save() catch e {
-    if not tasks.is_canceled() and Shared.note_failed_save() {
-      Log.line("can't save the state: {e}")
-    }
-
-    return false
-  }
-
   true
 }
 
