@@ -1,4 +1,6 @@
 // Runs the campaign. Each station has its own tasks, so a slow or silent one holds up no other.
+part ordering
+
 import semaphore
 import system
 import tasks
@@ -12,7 +14,7 @@ import ./fleet { Fleet }
 import ./gateway { Gateway }
 import ./installs { Order }
 import ./progress { Progress, Shared }
-import ./reports { Listing, Timing }
+import ./reports { Listing, Report, Timing }
 import ./saving
 import ./state { StateFolder }
 import ./streaks { Streaks }
@@ -24,6 +26,9 @@ pub data Worker {
   stations: Gateway,
   folder: StateFolder,
 }
+
+// How a chunk or an order ended. After an error, the station may or may not have carried it out.
+type Reply = answer(Report) | refusal | error
 
 // Works until the campaign ends, every bike is updated or the task is canceled. Returns what's
 // known of the bikes.
@@ -119,24 +124,29 @@ fn Worker.send(self, chunk: Chunk, listed: tasks.Notify) {
   }
 
   asked_at = Clock.monotonic()
-  var has_failed = false
-  reply = @stations.send_chunk(chunk, @software) catch e {
-    has_failed = true
+  reply = @request_chunk(chunk, listed)
+  report = if reply is :answer(given) { some(given) } else { none }
+  Shared.finish_chunk(chunk, report, since(asked_at, chunk.revision))
+  if Shared.count_refusals(chunk, is_refused: reply is :refusal) {
+    log(chunk.station, "keeps refusing chunks for {quoted_line(chunk.bike)}")
+  }
+
+  @log_and_save_changes()
+}
+
+// Returns once the chunk's slot can be given back.
+fn Worker.request_chunk(self, chunk: Chunk, listed: tasks.Notify) -> Reply {
+  report = @stations.send_chunk(chunk, @software) catch e {
     if not tasks.is_canceled() {
       log(chunk.station, "can't send chunk {chunk.number} to {chunk.bike}: {e}")
     }
 
     // Giving up on the request doesn't stop the station, so the chunk keeps its slot for a while.
     _ = listed.wait_until(gateway.feeding_time_after(e), () => Shared.is_settled(chunk))
-    none
+    return :error
   }
 
-  Shared.finish_chunk(chunk, reply, since(asked_at, chunk.revision))
-  if Shared.count_refusals(chunk, is_refused: reply is none and not has_failed) {
-    log(chunk.station, "keeps refusing chunks for {quoted_line(chunk.bike)}")
-  }
-
-  @log_and_save_changes()
+  :answer(report else return :refusal)
 }
 
 // Asks the station which bikes it has, again and again. An outage is logged once.
@@ -185,97 +195,6 @@ fn Worker.watch(self, station: Station, listed: tasks.Notify) {
   }
 }
 
-// Returns true if an installation began.
-fn Worker.try_install(self, station: Station, listing: Listing, edit earlier: Attempts) -> Bool {
-  // An order is chosen from this listing, by this station's own minimum and its own riders' demand.
-  claim before Shared.choose_install(chosen_at, chosen_from, for_riders, _, _) {
-    chosen_at == station
-      and chosen_from == listing
-      and any Clock.now() returned now {
-        demand.bikes_for_riders(@plan, @local, station, now) == for_riders
-      }
-  }
-
-  // Only that order is sent, and it counts as begun only if the answer says so.
-  claim before Gateway.install(_, order, _) {
-    last Shared.choose_install returned some(chosen) and chosen == order
-  }
-
-  claim Gateway.install.calls.size <= 1
-  claim if result {
-    any Gateway.install(_, _, _) returned reply { reply?.status == :installing }
-  }
-
-  // An order that was sent is taken back only if it was refused.
-  claim before Shared.note_refusal(refused) {
-    last Gateway.install(_, sent, _) returned none and sent == refused
-  }
-
-  claim before Shared.drop_order(dropped) {
-    Gateway.install never called
-      and last Shared.choose_install returned some(chosen)
-      and chosen == dropped
-  }
-
-  // A trial's order is sent only after a save that began once it was chosen, and that worked.
-  claim before Gateway.install(_, order, _) {
-    Shared.drop_order never called
-      and (not order.is_for_trial
-        or after Shared.choose_install returned _ { saving.save returned true })
-  }
-
-  // The answer is taken as coming from this station.
-  claim before Shared.hear(id, heard, _) {
-    id == station.id and last Gateway.install returned answer and answer == heard
-  }
-
-  earlier.hear_listing(listing)
-  for_riders = demand.bikes_for_riders(@plan, @local, station, Clock.now()) else return false
-  order = Shared.choose_install(station, listing, for_riders, earlier, Clock.monotonic())
-    else return false
-  if order.is_for_trial
-      and not (saving.save_for_trial_order(@folder)
-        and @is_still_timely(order, station, for_riders)) {
-    Shared.drop_order(order)
-    return false
-  }
-
-  asked_at = Clock.monotonic()
-  reply = @stations.install(order, @software) catch e {
-    if not tasks.is_canceled() { log_unconfirmed(order, "{e}") }
-    earlier.note_other_result(order, Clock.monotonic())
-    return false
-  }
-
-  report = reply else {
-    Shared.note_refusal(order)
-    if earlier.note_refusal(order, Clock.monotonic()) {
-      log(station.id, "keeps refusing orders for {quoted_line(order.bike)}")
-    }
-
-    return false
-  }
-
-  earlier.note_other_result(order, Clock.monotonic())
-  Shared.hear(station.id, report, since(asked_at, order.revision))
-  @log_and_save_changes()
-  if report.status is not :installing {
-    log_unconfirmed(order, "it's reported as {report.status.name}")
-    return false
-  }
-
-  log(station.id, "{order.bike} is installing")
-  true
-}
-
-// A slow save can take an order into a busier hour, or too near the campaign's end. It can also
-// outlast `lost_after`, and then another bike may have the order's place.
-fn Worker.is_still_timely(self, order: Order, station: Station, for_riders: Size) -> Bool {
-  demand.bikes_for_riders(@plan, @local, station, Clock.now()) is some(needed)
-    and needed <= for_riders
-    and not Shared.is_written_off(order)
-}
-
 fn since(asked_at: MonotonicTime, after_revision: Str? = none) -> Timing {
   Timing { asked_at, heard_at: Clock.monotonic(), after_revision }
 }
@@ -307,10 +226,6 @@ fn log_ignored(station: Str, listing: Listing, edit ignored: Streaks) {
       "ignoring {quoted_line(bike)}, whose serial {serial.listed} is below {serial.known}",
     )
   }
-}
-
-fn log_unconfirmed(order: Order, reason: LogLine) {
-  log(order.station, "no confirmation that {order.bike} is installing: {reason}")
 }
 
 fn log(station: Str, event: LogLine) { Log.line("{system.unquoted_line(station)}: {event}") }
