@@ -81,7 +81,7 @@ pub fn Feed.start_next(edit self, bikes: Fleet, now: MonotonicTime) -> Chunk? {
       and chunk.revision == @revision
       and not @is_paused
       and @docked.has(chunk.bike)
-      and bikes.members.has(chunk.bike)
+      and bikes.ledger.members.has(chunk.bike)
       and bikes.sightings.get(chunk.bike) is some(seen)
       and seen.station == chunk.station
       and seen.stage == :copying(chunk.number)
@@ -99,7 +99,7 @@ pub fn Feed.start_next(edit self, bikes: Fleet, now: MonotonicTime) -> Chunk? {
   claim every bike in @docked {
     if (old @busy).size < @slots
         and not @is_paused
-        and bikes.members.has(bike)
+        and bikes.ledger.members.has(bike)
         and not (old @busy).has(bike)
         and not @rests.is_resting(bike, now)
         and bikes.sightings.get(bike) is some(seen)

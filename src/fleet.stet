@@ -21,7 +21,6 @@ data Hold {
 
 pub type Fleet {
   pub readonly image: Image,
-  pub readonly members: Set<Text>,
 
   // Visiting bikes are followed too, since they count toward a station's minimum.
   pub readonly sightings: Map<Text, Sighting>,
@@ -41,7 +40,6 @@ pub type Fleet {
 }
   claim every method { only_moves_on(old @sightings, @sightings) }
   claim every method { keeps_verdicts(old @ledger.histories, @ledger.histories) }
-  claim identical(@ledger.members, @members)
   claim every station: Text, bike: Text {
     if @bars.has(station, bike) { @sightings.get(bike)?.station == station }
   }
@@ -78,8 +76,8 @@ pub fn Fleet.new(
     }
   }
 
-  ids = Set.of(members)
-  Fleet { image, members: ids, sightings, ledger: Ledger.new(ids, histories), bars: Bars.new() }
+  ledger = Ledger.new(Set.of(members), histories)
+  Fleet { image, sightings, ledger, bars: Bars.new() }
 }
 
 // A station can change a bike's status without the lock knowing, as when it's reserved. So the
@@ -211,7 +209,7 @@ pub fn Fleet.hear(edit self, station: Str, report: Report, timing: Timing, revis
     is_available: report.status is :available,
   }
 
-  if @members.has(report.bike) or @ledger.histories.has(report.bike) {
+  if @ledger.members.has(report.bike) or @ledger.histories.has(report.bike) {
     failed_before = @ledger.tally.failed
     @ledger.change(report.bike, past => past.hear(station, revision, report, @image))
     if @ledger.tally.failed > failed_before { @new_failures[report.bike] = station }
@@ -252,14 +250,14 @@ pub fn Fleet.lost(
 ) -> List<Text> {
   claim every bike: Text {
     result.has(bike)
-      == (@members.has(bike)
+      == (@ledger.members.has(bike)
         and @ledger.is_pending(bike)
         and now - (@quiet_since.get(bike) else started_at) >= lost_after)
   }
 
   var found = List<Text>()
   for bike, past in @ledger.histories {
-    if not past.is_pending() or not @members.has(bike) { continue }
+    if not past.is_pending() or not @ledger.members.has(bike) { continue }
     since = @quiet_since.get(bike) else started_at
     if now - since >= lost_after { found.push(bike) }
   }
@@ -287,7 +285,7 @@ pub fn Fleet.is_available_at(self, station: Str, bike: Str) -> Bool {
 // have docked at. A sighting isn't enough, since it may have been saved when the fleet was
 // different.
 pub fn Fleet.stage_at(self, station: Str, bike: Str) -> Stage? {
-  if not @members.has(bike) { return none }
+  if not @ledger.members.has(bike) { return none }
   sighting = try @sightings.get(bike)
   if sighting.station == station { sighting.stage } else { none }
 }
@@ -299,7 +297,7 @@ pub fn Fleet.low_serials(self, listed: [Report]) -> Map<Text, LowSerial> {
   var found = Map<Text, LowSerial>()
   for report in listed {
     known = @sightings.get(report.bike) else continue
-    if report.serial < known.serial and @members.has(report.bike) {
+    if report.serial < known.serial and @ledger.members.has(report.bike) {
       found[report.bike] = LowSerial { listed: report.serial, known: known.serial }
     }
   }
@@ -308,11 +306,11 @@ pub fn Fleet.low_serials(self, listed: [Report]) -> Map<Text, LowSerial> {
 }
 
 pub fn Fleet.is_all_updated(self) -> Bool {
-  claim result == every bike in @members {
+  claim result == every bike in @ledger.members {
     @sightings.get(bike) is some(seen) and seen.stage is :updated
   }
 
-  @members.all(bike => @sightings.get(bike)?.stage == :updated)
+  @ledger.members.all(bike => @sightings.get(bike)?.stage == :updated)
 }
 
 // However two messages are delayed, they leave a bike in the same place and at the same stage.

@@ -83,7 +83,7 @@ test "a bike from another fleet can be rented, and is otherwise ignored" {
   var fleet = Fleet.new(new_image, ["b"])
   fleet.hear("quay", holding("visitor", 0), no_delay())
   expect fleet.is_available_at("quay", "visitor")
-  expect fleet.stage_at("quay", "visitor") is none and fleet.members.keys() == ["b"]
+  expect fleet.stage_at("quay", "visitor") is none and fleet.ledger.members.keys() == ["b"]
 }
 
 type Serial = Int where 0 <= it <= 9

@@ -69,7 +69,7 @@ spec fn counts_as_ready(
   earlier: Attempts,
   now: MonotonicTime,
 ) -> Bool {
-  bikes.members.has(report.bike)
+  bikes.ledger.members.has(report.bike)
     and report.status is :available
     and report.stage(bikes.image) is :copied
     and bikes.sightings.get(report.bike) is some(seen)
@@ -115,7 +115,7 @@ pub fn choose(
 
   // Nor is one from outside the fleet, or one whose newest report tells another story.
   claim if result is some(order) {
-    bikes.members.has(order.bike)
+    bikes.ledger.members.has(order.bike)
       and bikes.sightings.get(order.bike) is some(seen)
       and seen.station == station.id
       and seen.stage is :copied

@@ -1,4 +1,5 @@
-// Keeps each bike's history, and a running count of them, since that's needed for every order.
+// Keeps the fleet's members, each bike's history, and a running count of those histories, since
+// that's needed for every order.
 import ./history { History }
 
 pub data Tally { tried: Int, pending: Int, proven: Int, failed: Int }

@@ -39,7 +39,7 @@ fn run(options: Options) -> u8 {
   claim before Worker.run(worker, known) {
     tzdata.load(worker.plan.time_zone) == worker.local
       and (every bike: Text {
-        known.members.has(bike) == worker.plan.fleet.any(id => id == bike)
+        known.ledger.members.has(bike) == worker.plan.fleet.any(id => id == bike)
       })
       and known.image == worker.software.image
   }

@@ -223,7 +223,7 @@ fn Progress.give_up_on_lost(
   claim every bike: Text {
     result.has(bike)
       == (@limits?.lost_after is some(limit)
-        and @bikes.members.has(bike)
+        and @bikes.ledger.members.has(bike)
         and (old @bikes).ledger.is_pending(bike)
         and now - ((old @bikes).quiet_since.get(bike) else started_at) >= 1s * limit)
   }
@@ -243,7 +243,7 @@ fn Progress.give_up_on_lost(
 
   // Nothing changes that the list's entries are made from.
   claim identical(@bikes.sightings, old @bikes.sightings)
-    and identical(@bikes.members, old @bikes.members)
+    and identical(@bikes.ledger.members, old @bikes.ledger.members)
     and @bikes.image == old @bikes.image
 
   seconds = @limits?.lost_after else return Map()

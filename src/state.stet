@@ -29,7 +29,9 @@ pub fn StateFolder.lock(self) -> io.Lock {
 fn StateFolder.file(self) -> Path { "{@folder}/bikes" }
 
 pub fn StateFolder.load(self, image: Image, members: [Text]) -> Fleet {
-  claim if succeeds { result.image == image and result.members == Set.of(members) }
+  claim if succeeds {
+    result.image == image and result.ledger.members == Set.of(members)
+  }
 
   // Every saved sighting comes back as it was, with its serial, and only for the same software.
   claim if succeeds {

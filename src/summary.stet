@@ -21,10 +21,10 @@ pub fn bikes_with(bikes: Fleet, outcome: Outcome) -> List<Text> {
   // Each bike of the fleet is listed once, under its own outcome, and no other bike is listed.
   claim every bike: Text {
     result.count(listed => listed == bike)
-      == if bikes.members.has(bike) and outcome_of(bikes, bike) == outcome { 1 } else { 0 }
+      == if bikes.ledger.members.has(bike) and outcome_of(bikes, bike) == outcome { 1 } else { 0 }
   }
 
-  bikes.members.keys().filter(bike => outcome_of(bikes, bike) == outcome)
+  bikes.ledger.members.keys().filter(bike => outcome_of(bikes, bike) == outcome)
 }
 
 fn describe(bikes: Fleet, bike: Str) -> Text {
