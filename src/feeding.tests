@@ -1,9 +1,9 @@
 import ./reports { Report }
-import ./samples { holding, new_image, no_delay }
+import ./samples { an_answer, holding, new_image, no_delay }
 
 fn quay_with(slots: Int, docked: [Report]) -> (Feed, Fleet) {
   var feed = Feed.new("quay", slots), bikes = Fleet.new(new_image, ["a", "b", "c", "d"])
-  for report in docked { bikes.hear("quay", report, no_delay()) }
+  for report in docked { bikes.hear("quay", an_answer, report, no_delay()) }
   feed.hear_listing(Listing { revision: "1", bikes: copy docked })
   (feed, bikes)
 }
@@ -20,7 +20,7 @@ test "the slots go to the bikes that are closest to done, and the first listed w
   expect feed.start_next(bikes, now) == chunk_for("b", 4)
   expect feed.start_next(bikes, now) is none
 
-  bikes.hear("quay", holding("c", 10, serial: 2), no_delay())
+  bikes.hear("quay", an_answer, holding("c", 10, serial: 2), no_delay())
   feed.finish(chunk_for("c", 8), bikes, now)
   expect feed.start_next(bikes, now) == chunk_for("d", 4)
 }
@@ -28,7 +28,7 @@ test "the slots go to the bikes that are closest to done, and the first listed w
 test "nothing is sent to a bike that's done, in repair, a visitor or known to have moved on" {
   docked = [holding("a", 10), holding("b", 1, status: :workshop), holding("c", 1), holding("x", 1)]
   var (feed, bikes) = quay_with(4, docked)
-  bikes.hear("park", holding("c", 1, serial: 2), no_delay())
+  bikes.hear("park", an_answer, holding("c", 1, serial: 2), no_delay())
   expect feed.start_next(bikes, Clock.monotonic()) is none
 }
 
@@ -54,7 +54,7 @@ test "a chunk is settled only once its bike has got past it or has left" {
   )
 
   var (feed, bikes) = quay_with(1, [holding("a", 4)])
-  bikes.hear(station, report, no_delay())
+  bikes.hear(station, an_answer, report, no_delay())
   feed.pause()
   expect feed.is_settled(chunk_for("a", 4), bikes) == is_settled
 }
@@ -64,7 +64,7 @@ test "a bike that doesn't advance gives up its slot for a while, and resumes fro
   count = each(8, 5)
   var (feed, bikes) = quay_with(2, [holding("a", 8), holding("b", 0)])
   expect feed.start_next(bikes, now) == chunk_for("a", 8)
-  bikes.hear("quay", holding("a", count, serial: 2), no_delay())
+  bikes.hear("quay", an_answer, holding("a", count, serial: 2), no_delay())
   feed.finish(chunk_for("a", 8), bikes, now)
   expect feed.start_next(bikes, now) == chunk_for("b", 0)
   expect feed.start_next(bikes, now + 1s) is none
@@ -77,7 +77,7 @@ test "a chunk that arrives, or a ride, makes a bike's next rest a first one agai
   for _ in 0..5 { feed.finish(chunk_for("a", 1), bikes, now) }
   expect feed.start_next(bikes, now + 2s) is none
 
-  bikes.hear("quay", holding("a", 2, serial: 2), no_delay())
+  bikes.hear("quay", an_answer, holding("a", 2, serial: 2), no_delay())
   arrives = each(true, false)
   if arrives {
     feed.finish(chunk_for("a", 1), bikes, now)
@@ -112,7 +112,7 @@ test "however many bikes' chunks come to nothing, a sound one waits for at most 
   docked = List.filled_by(faulty.size, at => holding("b{at}", faulty[at])) + [holding("sound", 0)]
   var feed = Feed.new("quay", slots)
   var bikes = Fleet.new(new_image, docked.map(report => report.bike))
-  for report in docked { bikes.hear("quay", report, no_delay()) }
+  for report in docked { bikes.hear("quay", an_answer, report, no_delay()) }
   feed.hear_listing(Listing { revision: "1", bikes: docked })
 
   var now = Clock.monotonic(), under_way = List<Chunk>(), passed_by = Map<Text, Int>()
@@ -127,7 +127,12 @@ test "however many bikes' chunks come to nothing, a sound one waits for at most 
     now += 1s * each_takes
     done = under_way.remove(0)
     if done.bike == "sound" {
-      bikes.hear("quay", holding("sound", done.number + 1, serial: done.number + 2), no_delay())
+      bikes.hear(
+        "quay",
+        an_answer,
+        holding("sound", done.number + 1, serial: done.number + 2),
+        no_delay(),
+      )
     }
 
     feed.finish(done, bikes, now)

@@ -4,7 +4,7 @@ import ./firmware { Image }
 import ./history { History }
 import ./installs { Order }
 import ./ledger { Ledger, Tally }
-import ./reports { Listing, Report, Stage, Timing }
+import ./reports { Listing, Report, Source, Stage, Timing }
 import ./bars { Bars }
 
 // A bike's location is the station where it last docked, though it may since have been ridden off.
@@ -85,21 +85,21 @@ pub fn Fleet.new(
 // way when a hold for repair was heard may be the older of the two, and a listing with a stale
 // revision is. Then the hold stays, since the bike may be fetched before another listing can tell
 // of it again.
-fn Fleet.is_late(self, station: Str, report: Report, timing: Timing, revision: Str?) -> Bool {
+fn Fleet.is_late(self, station: Str, source: Source, report: Report, timing: Timing) -> Bool {
   known = @sightings.get(report.bike) else return false
   if report.serial != known.serial { return report.serial < known.serial }
   if station != known.station { return true }
   hold = @holds.get(report.bike) else return false
-  is_stale = revision is some(listed) and hold.stale_revisions.has(listed)
+  is_stale = source is :listing(listed) and hold.stale_revisions.has(listed)
   report.status is not :workshop and (timing.asked_at <= hold.heard_at or is_stale)
 }
 
 // Call this before the report replaces its bike's sighting.
-fn Fleet.note_hold(edit self, report: Report, timing: Timing) {
+fn Fleet.note_hold(edit self, source: Source, report: Report, timing: Timing) {
   edit hold = @holds.get_or_insert(report.bike, Hold { heard_at: timing.heard_at })
   hold.heard_at = timing.heard_at
   if @sightings.get(report.bike)?.serial != report.serial { hold.stale_revisions = Set() }
-  if timing.after_revision is some(revision) { hold.stale_revisions.add(revision) }
+  if source is :answer(revision) { hold.stale_revisions.add(revision) }
 }
 
 pub spec fn Sighting.is_from(self, station: Str, report: Report, image: Image) -> Bool {
@@ -109,9 +109,8 @@ pub spec fn Sighting.is_from(self, station: Str, report: Report, image: Image) -
     and @is_available == (report.status is :available)
 }
 
-// Takes in a report that came through this station, unless it's late. If it's from a listing, pass
-// that listing's revision.
-pub fn Fleet.hear(edit self, station: Str, report: Report, timing: Timing, revision: Str? = none) {
+// Takes in a report that came through this station, unless it's late.
+pub fn Fleet.hear(edit self, station: Str, source: Source, report: Report, timing: Timing) {
   // A late message from a previous station changes nothing.
   claim if (old @sightings).get(report.bike) is some(known)
       and station != known.station
@@ -126,7 +125,7 @@ pub fn Fleet.hear(edit self, station: Str, report: Report, timing: Timing, revis
   spec crosses_hold = report.status is not :workshop
     and earlier_hold is some(hold)
     and (timing.asked_at <= hold.heard_at
-      or (revision is some(listed) and hold.stale_revisions.has(listed)))
+      or (source is :listing(listed) and hold.stale_revisions.has(listed)))
   spec is_believed = (old @sightings).get(report.bike) is not some(known)
     or report.serial > known.serial
     or (report.serial == known.serial and station == known.station and not crosses_hold)
@@ -148,7 +147,7 @@ pub fn Fleet.hear(edit self, station: Str, report: Report, timing: Timing, revis
   claim if is_believed and @holds.get(report.bike) is some(hold) {
     every given: Text {
       hold.stale_revisions.has(given)
-        == (timing.after_revision == given
+        == ((source is :answer(revision) and revision == given)
           or (earlier_hold is some(earlier)
             and earlier.stale_revisions.has(given)
             and (old @sightings).get(report.bike)?.serial == report.serial))
@@ -189,9 +188,9 @@ pub fn Fleet.hear(edit self, station: Str, report: Report, timing: Timing, revis
       }
   }
 
-  if @is_late(station, report, timing, revision) { return }
+  if @is_late(station, source, report, timing) { return }
   if report.status is :workshop {
-    @note_hold(report, timing)
+    @note_hold(source, report, timing)
   } else {
     @holds.swap_remove(report.bike)
   }
@@ -211,7 +210,7 @@ pub fn Fleet.hear(edit self, station: Str, report: Report, timing: Timing, revis
 
   if @ledger.members.has(report.bike) or @ledger.histories.has(report.bike) {
     failed_before = @ledger.tally.failed
-    @ledger.change(report.bike, past => past.hear(station, revision, report, @image))
+    @ledger.change(report.bike, past => past.hear(station, source, report, @image))
     if @ledger.tally.failed > failed_before { @new_failures[report.bike] = station }
   }
 
@@ -316,15 +315,15 @@ pub fn Fleet.is_all_updated(self) -> Bool {
 // However two messages are delayed, they leave a bike in the same place and at the same stage.
 pub fn order_of_arrival_is_ignored(
   fleet: Fleet,
-  a: (Text, Report, Timing),
-  b: (Text, Report, Timing),
+  a: (Text, Source, Report, Timing),
+  b: (Text, Source, Report, Timing),
 ) -> Bool {
-  claim if a.1.bike == b.1.bike and a.1.serial != b.1.serial { result }
+  claim if a.2.bike == b.2.bike and a.2.serial != b.2.serial { result }
 
   var in_order = copy fleet, swapped = copy fleet
-  in_order.hear(a.0, a.1, a.2)
-  in_order.hear(b.0, b.1, b.2)
-  swapped.hear(b.0, b.1, b.2)
-  swapped.hear(a.0, a.1, a.2)
-  in_order.sightings.get(a.1.bike) == swapped.sightings.get(a.1.bike)
+  in_order.hear(a.0, a.1, a.2, a.3)
+  in_order.hear(b.0, b.1, b.2, b.3)
+  swapped.hear(b.0, b.1, b.2, b.3)
+  swapped.hear(a.0, a.1, a.2, a.3)
+  in_order.sightings.get(a.2.bike) == swapped.sightings.get(a.2.bike)
 }

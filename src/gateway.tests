@@ -1,14 +1,14 @@
 import ./feeding { Feed }
 import ./fleet { Fleet }
 import ./reports { Report }
-import ./samples { no_delay }
+import ./samples { an_answer, no_delay }
 
 // Returns the chunk that the quay would send to a bike that has this many.
 fn chunk_after(chunks: Int, software: Firmware) -> Chunk {
   image = software.image
   report = Report { bike: "a", serial: 1, status: :available, running: "", image: image.id, chunks }
   var feed = Feed.new("quay", 1), bikes = Fleet.new(image, ["a"])
-  bikes.hear("quay", report, no_delay())
+  bikes.hear("quay", an_answer, report, no_delay())
   feed.hear_listing(Listing { revision: "1", bikes: [report] })
   feed.start_next(bikes, Clock.monotonic()) else panic("the bike is waiting")
 }

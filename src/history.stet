@@ -1,6 +1,6 @@
 // Follows one bike's orders to install, and what the new software has done for it.
 import ./firmware { Image }
-import ./reports { Report }
+import ./reports { Report, Source }
 
 pub type Fate =
   | outstanding  // It may be under way, or may yet begin.
@@ -13,9 +13,9 @@ fn Fate.is_unknown(self) -> Bool { self is :outstanding | :written_off }
 // The serial is the bike's when the order was chosen.
 pub data PastOrder { station: Text, revision: Text, serial: Int, fate: Fate }
 
-// The revision is that of the listing that the report is in, and is none if it came as an answer.
-fn PastOrder.fate_after(self, station: Str, revision: Str?, report: Report) -> Fate {
-  can_still_begin = station == @station and (revision is none or revision == @revision)
+fn PastOrder.fate_after(self, station: Str, source: Source, report: Report) -> Fate {
+  has_new_revision = source is :listing(revision) and revision != @revision
+  can_still_begin = station == @station and not has_new_revision
   if not @fate.is_unknown() or can_still_begin or report.status is :installing { return @fate }
   if report.serial == @serial { :void } else { :over }
 }
@@ -92,24 +92,24 @@ fn History.forget_void_orders(edit self) {
   @orders = @orders[..latest].filter(order => order.fate is not :void) + @orders[latest..]
 }
 
-spec fn ends(order: PastOrder, station: Str, revision: Str?, report: Report) -> Bool {
+spec fn ends(order: PastOrder, station: Str, source: Source, report: Report) -> Bool {
   report.status is not :installing
-    and (station != order.station or (revision is some(listed) and listed != order.revision))
+    and (station != order.station or (source is :listing(listed) and listed != order.revision))
 }
 
 // Takes in a report that's believed.
-pub fn History.hear(edit self, station: Str, revision: Str?, report: Report, image: Image) {
+pub fn History.hear(edit self, station: Str, source: Source, report: Report, image: Image) {
   // An order is outstanding until its bike is shown not to be installing, at another station or in
   // a listing with another revision.
   claim @is_pending() == any order in old @orders {
-    order.fate is :outstanding and not ends(order, station, revision, report)
+    order.fate is :outstanding and not ends(order, station, source, report)
   }
 
   // Even then its bike stays tried, unless its serial shows that nothing began.
   claim @is_tried() == any order in old @orders {
     order.fate is :over
       or (order.fate is :outstanding | :written_off
-        and not (ends(order, station, revision, report) and report.serial == order.serial))
+        and not (ends(order, station, source, report) and report.serial == order.serial))
   }
 
   // Only a tried bike that hasn't failed is proven, once it can be rented at another station.
@@ -142,7 +142,7 @@ pub fn History.hear(edit self, station: Str, revision: Str?, report: Report, ima
   }
 
   if @is_in_doubt() {
-    for edit order in @orders { order.fate = order.fate_after(station, revision, report) }
+    for edit order in @orders { order.fate = order.fate_after(station, source, report) }
     @forget_void_orders()
   }
 

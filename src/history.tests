@@ -1,5 +1,5 @@
 import ./reports { Status }
-import ./samples { holding, new_image }
+import ./samples { an_answer, holding, new_image }
 
 fn ordered() -> History {
   var history = History {}
@@ -25,23 +25,23 @@ fn History.words(self) -> Text {
 }
 
 test "what one report shows of an order that had no answer" {
-  (station, revision, report, words) = each<(Str, Str?, Report, Str)>(
-    ("quay", "r1", with_old(5), "tried pending"),
-    ("quay", none, with_new(7), "tried pending"),
-    ("quay", "r2", with_old(6, :installing), "tried pending"),
-    ("park", "r2", with_new(7, :installing), "tried pending"),
-    ("quay", "r2", with_old(5, :unavailable), ""),
-    ("quay", "r2", with_new(7), "tried"),
-    ("park", "r1", with_old(6), "tried"),
-    ("park", "r1", with_old(6, :workshop), "tried"),
-    ("park", "r1", with_new(8, :workshop), "tried"),
-    ("park", "r1", with_new(8, :unavailable), "tried"),
-    ("park", none, with_new(8), "tried proven"),
-    ("quay", "r2", Report { ..with_old(7), install_failed: true }, "tried failed"),
+  (station, source, report, words) = each<(Str, Source, Report, Str)>(
+    ("quay", :listing("r1"), with_old(5), "tried pending"),
+    ("quay", an_answer, with_new(7), "tried pending"),
+    ("quay", :listing("r2"), with_old(6, :installing), "tried pending"),
+    ("park", :listing("r2"), with_new(7, :installing), "tried pending"),
+    ("quay", :listing("r2"), with_old(5, :unavailable), ""),
+    ("quay", :listing("r2"), with_new(7), "tried"),
+    ("park", :listing("r1"), with_old(6), "tried"),
+    ("park", :listing("r1"), with_old(6, :workshop), "tried"),
+    ("park", :listing("r1"), with_new(8, :workshop), "tried"),
+    ("park", :listing("r1"), with_new(8, :unavailable), "tried"),
+    ("park", an_answer, with_new(8), "tried proven"),
+    ("quay", :listing("r2"), Report { ..with_old(7), install_failed: true }, "tried failed"),
   )
 
   var history = ordered()
-  history.hear(station, revision, report, new_image)
+  history.hear(station, source, report, new_image)
   expect history.words() == words
 }
 
@@ -57,7 +57,7 @@ test "a 409 undoes its own order, and no other" {
 
 test "a 409 counts even if the bike was reported and ordered elsewhere first" {
   var history = ordered()
-  history.hear("park", "r1", with_old(6), new_image)
+  history.hear("park", :listing("r1"), with_old(6), new_image)
   history.note_order("park", "r1", serial: 6)
   history.note_refusal("quay")
   expect history.words() == "tried pending"
@@ -68,49 +68,49 @@ test "a 409 counts even if the bike was reported and ordered elsewhere first" {
 
 test "a bike stays tried, and endless refusals take no more room" {
   var history = ordered()
-  history.hear("park", "r1", with_old(6), new_image)
+  history.hear("park", :listing("r1"), with_old(6), new_image)
   for _ in 0..100 {
     history.note_order("park", "r1", serial: 6)
     history.note_refusal("park")
   }
 
   // Its last order was at the park, so this shows no ride.
-  history.hear("park", "r2", with_new(8), new_image)
+  history.hear("park", :listing("r2"), with_new(8), new_image)
   expect history.words() == "tried" and history.orders.size == 2
 }
 
 test "a bike that comes out of its installation without the software has failed for good" {
   var history = ordered()
-  history.hear("quay", none, with_old(6, :installing), new_image)
-  history.hear("quay", "r3", each(with_old(6, :workshop), with_old(7)), new_image)
+  history.hear("quay", an_answer, with_old(6, :installing), new_image)
+  history.hear("quay", :listing("r3"), each(with_old(6, :workshop), with_old(7)), new_image)
   expect history.words() == "tried failed"
 
-  history.hear("quay", "r4", with_new(9), new_image)
+  history.hear("quay", :listing("r4"), with_new(9), new_image)
   expect history.words() == "tried failed"
 }
 
 test "a proven bike stays so, and hasn't failed if it later runs other software" {
   var history = ordered()
-  history.hear("quay", none, with_old(6, :installing), new_image)
-  history.hear("park", "r1", with_new(8), new_image)
-  history.hear("quay", "r9", with_old(9, :workshop), new_image)
+  history.hear("quay", an_answer, with_old(6, :installing), new_image)
+  history.hear("park", :listing("r1"), with_new(8), new_image)
+  history.hear("quay", :listing("r9"), with_old(9, :workshop), new_image)
   expect history.words() == "tried proven"
 }
 
 test "a proven bike that then fails is both" {
   var history = ordered()
-  history.hear("park", "r1", with_new(8), new_image)
-  history.hear("park", "r2", Report { ..with_old(9), install_failed: true }, new_image)
+  history.hear("park", :listing("r1"), with_new(8), new_image)
+  history.hear("park", :listing("r2"), Report { ..with_old(9), install_failed: true }, new_image)
   expect history.words() == "tried proven failed"
 }
 
 test "an installation that wasn't ordered counts only if its lock says that it failed" {
   var history = History {}
-  history.hear("quay", "r1", with_old(6, :installing), new_image)
-  history.hear("park", "r1", each(with_old(8), with_new(8)), new_image)
+  history.hear("quay", :listing("r1"), with_old(6, :installing), new_image)
+  history.hear("park", :listing("r1"), each(with_old(8), with_new(8)), new_image)
   expect history.words() == ""
 
-  history.hear("park", "r2", Report { ..with_old(9), install_failed: true }, new_image)
+  history.hear("park", :listing("r2"), Report { ..with_old(9), install_failed: true }, new_image)
   expect history.words() == "failed"
 }
 
@@ -120,7 +120,7 @@ test "a bike that's written off stays tried, and only a new order makes it pendi
   history.write_off()
   expect history.words() == "tried"
 
-  history.hear("quay", "r1", with_old(5), new_image)
+  history.hear("quay", :listing("r1"), with_old(5), new_image)
   expect history.words() == "tried"
 
   history.note_order("quay", "r1", serial: 5)
@@ -138,17 +138,17 @@ test "a 409 undoes an order that was written off on its way" {
 }
 
 type Serial = Int where 5 <= it <= 7
-type Source = answer | same_listing | later_listing | elsewhere
-data News { source: Source, serial: Serial, status: Status, is_updated: Bool }
+type Route = answer | same_listing | later_listing | elsewhere
+data News { route: Route, serial: Serial, status: Status, is_updated: Bool }
 
 fn History.hear_news(edit self, news: News) {
-  News { source, serial, status, is_updated } = news
+  News { route, serial, status, is_updated } = news
   report = if is_updated { with_new(serial, status) } else { with_old(serial, status) }
-  match source {
-    :answer => @hear("quay", none, report, new_image)
-    :same_listing => @hear("quay", "r1", report, new_image)
-    :later_listing => @hear("quay", "r2", report, new_image)
-    :elsewhere => @hear("park", "r1", report, new_image)
+  match route {
+    :answer => @hear("quay", an_answer, report, new_image)
+    :same_listing => @hear("quay", :listing("r1"), report, new_image)
+    :later_listing => @hear("quay", :listing("r2"), report, new_image)
+    :elsewhere => @hear("park", :listing("r1"), report, new_image)
   }
 }
 

@@ -1,5 +1,5 @@
 import ./reports { Status }
-import ./samples { holding, new_image, no_delay }
+import ./samples { an_answer, holding, new_image, no_delay }
 
 fn order_for(bike: Str) -> Order { Order { station: "quay", bike, revision: "6" } }
 
@@ -7,8 +7,11 @@ fn order_for(bike: Str) -> Order { Order { station: "quay", bike, revision: "6" 
 fn chosen(docked: [Report], for_riders: Size = 0, resting: [Str] = [], moved: [Str] = []) -> Text? {
   now = Clock.monotonic()
   var bikes = Fleet.new(new_image, ["a", "b", "c", "d"]), earlier = Attempts.new()
-  for report in docked { bikes.hear("quay", report, no_delay()) }
-  for bike in moved { bikes.hear("park", holding(bike, 10, serial: 2), no_delay()) }
+  for report in docked { bikes.hear("quay", an_answer, report, no_delay()) }
+  for bike in moved {
+    bikes.hear("park", an_answer, holding(bike, 10, serial: 2), no_delay())
+  }
+
   for bike in resting { earlier.note_other_result(order_for(bike), now) }
 
   station = Station { id: "quay", slots: 1, minimum: 2 }
@@ -59,7 +62,7 @@ test "a bike keeps its place until its third setback, and then goes behind those
   now = Clock.monotonic()
   listing = Listing { revision: "7", bikes: [holding("a", 10), holding("b", 10)] }
   var bikes = Fleet.new(new_image, ["a", "b"]), earlier = Attempts.new()
-  for report in listing.bikes { bikes.hear("quay", report, no_delay()) }
+  for report in listing.bikes { bikes.hear("quay", an_answer, report, no_delay()) }
   for _ in 0..of_a { earlier.note_other_result(order_for("a"), now) }
   for _ in 0..of_b { earlier.note_other_result(order_for("b"), now) }
 
@@ -83,7 +86,7 @@ test "after three refusals in a row, a bike goes behind those that have had fewe
   now = Clock.monotonic()
   listing = Listing { revision: "7", bikes: [holding("a", 10), holding("b", 10)] }
   var bikes = Fleet.new(new_image, ["a", "b"]), earlier = Attempts.new()
-  for report in listing.bikes { bikes.hear("quay", report, no_delay()) }
+  for report in listing.bikes { bikes.hear("quay", an_answer, report, no_delay()) }
   for (bike, results) in [("a", of_a), ("b", of_b)] {
     for mark in results.chars {
       if mark == 'x' {

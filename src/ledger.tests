@@ -1,6 +1,6 @@
 import ./fleet { Fleet }
 import ./reports { Report }
-import ./samples { holding, new_image, no_delay }
+import ./samples { an_answer, holding, new_image, no_delay }
 
 fn broken(bike: Str, serial: Int = 1) -> Report {
   Report { ..holding(bike, 10, serial), install_failed: true }
@@ -21,19 +21,19 @@ test "a bike counts once, and only while it's in the fleet" {
 
 test "neither a visitor's failure nor a late report of one is counted" {
   var bikes = Fleet.new(new_image, ["a"])
-  bikes.hear("quay", holding("a", 10, serial: 5), no_delay())
-  bikes.hear("park", broken("a", serial: each(4, 5)), no_delay())
-  bikes.hear("park", broken("visitor"), no_delay())
+  bikes.hear("quay", an_answer, holding("a", 10, serial: 5), no_delay())
+  bikes.hear("park", an_answer, broken("a", serial: each(4, 5)), no_delay())
+  bikes.hear("park", an_answer, broken("visitor"), no_delay())
   expect bikes.ledger.tally.failed == 0
 
-  bikes.hear("park", broken("a", serial: 6), no_delay())
+  bikes.hear("park", an_answer, broken("a", serial: 6), no_delay())
   expect bikes.ledger.tally.failed == 1
 }
 
 test "a failure that was saved with no history is counted, even after a repair" {
   var earlier = Fleet.new(new_image, [])
-  earlier.hear("quay", broken("a"), no_delay())
+  earlier.hear("quay", an_answer, broken("a"), no_delay())
   var bikes = Fleet.new(new_image, ["a"], earlier.sightings)
-  bikes.hear("quay", holding("a", 0, serial: 2), no_delay())
+  bikes.hear("quay", an_answer, holding("a", 0, serial: 2), no_delay())
   expect bikes.ledger.tally.failed == 1
 }

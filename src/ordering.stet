@@ -41,7 +41,7 @@ fn Worker.try_install(self, station: Station, listing: Listing, edit earlier: At
   }
 
   // The answer is taken as coming from this station.
-  claim before Shared.hear(id, heard, _) {
+  claim before Shared.hear_answer(id, _, heard, _) {
     id == station.id and last Gateway.install returned answer and answer == heard
   }
 
@@ -54,7 +54,7 @@ fn Worker.try_install(self, station: Station, listing: Listing, edit earlier: At
     return false
   }
 
-  @place_order(order, edit earlier)
+  @place_order(station, order, edit earlier)
 }
 
 // Returns none if it's too near the campaign's end for an order.
@@ -77,12 +77,15 @@ fn Worker.is_still_timely(self, station: Station, for_riders: Size) -> Bool {
 }
 
 // Sends the order, and notes how it ended. Returns true if its installation began.
-fn Worker.place_order(self, order: Order, edit earlier: Attempts) -> Bool {
+fn Worker.place_order(self, station: Station, order: Order, edit earlier: Attempts) -> Bool {
   asked_at = Clock.monotonic()
   match @request_install(order) {
     :answer(report) => {
       earlier.note_other_result(order, Clock.monotonic())
-      @judge_answer(order, report, since(asked_at, order.revision))
+      Shared.hear_answer(station.id, order.revision, report, since(asked_at))
+      @log_and_save_changes()
+      log_answer(order, report)
+      report.status is :installing
     }
     :refusal => {
       Shared.note_refusal(order)
@@ -108,17 +111,12 @@ fn Worker.request_install(self, order: Order) -> Reply {
   :answer(report else return :refusal)
 }
 
-// Returns true if the answer shows that the installation began.
-fn Worker.judge_answer(self, order: Order, report: Report, timing: Timing) -> Bool {
-  Shared.hear(order.station, report, timing)
-  @log_and_save_changes()
-  if report.status is not :installing {
+fn log_answer(order: Order, report: Report) {
+  if report.status is :installing {
+    log(order.station, "{order.bike} is installing")
+  } else {
     log_unconfirmed(order, "it's reported as {report.status.name}")
-    return false
   }
-
-  log(order.station, "{order.bike} is installing")
-  true
 }
 
 fn log_unconfirmed(order: Order, reason: LogLine) {

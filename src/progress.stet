@@ -44,7 +44,7 @@ spec fn keeps_to(limits: Rollout?, before: Tally, after: Tally) -> Bool {
 }
 
 pub shared port Shared = Progress {
-  hear,
+  hear_answer,
   hear_listing,
   pause,
   start_chunk,
@@ -79,14 +79,20 @@ pub fn Progress.new(take bikes: Fleet, stations: Stations, limits: Rollout?) -> 
   Progress { bikes, feeds, limits, announced }
 }
 
-fn Progress.hear(edit self, station: Str, report: Report, timing: Timing) {
-  claim before Fleet.hear(_, id, heard, timed, revision) {
-    id == station and heard == report and timed == timing and revision is none
+fn Progress.hear_answer(
+  edit self,
+  station: Str,
+  after_revision: Str,
+  report: Report,
+  timing: Timing,
+) {
+  claim before Fleet.hear(_, id, source, heard, timed) {
+    id == station and source == :answer(after_revision) and heard == report and timed == timing
   }
 
   claim Fleet.hear called
 
-  @bikes.hear(station, report, timing)
+  @bikes.hear(station, :answer(after_revision), report, timing)
 }
 
 fn Progress.hear_listing(edit self, station: Str, listing: Listing, timing: Timing) {
@@ -103,8 +109,11 @@ fn Progress.hear_listing(edit self, station: Str, listing: Listing, timing: Timi
     }
   }
 
-  claim before Fleet.hear(_, id, heard, timed, revision) {
-    id == station and listing.bikes.has(heard) and timed == timing and revision == listing.revision
+  claim before Fleet.hear(_, id, source, heard, timed) {
+    id == station
+      and listing.bikes.has(heard)
+      and timed == timing
+      and source == :listing(listing.revision)
   }
 
   // The station's feed hears it too, even if it's empty.
@@ -114,7 +123,7 @@ fn Progress.hear_listing(edit self, station: Str, listing: Listing, timing: Timi
   for report in listing.bikes {
     invariant fleet.keeps_verdicts(old @bikes.ledger.histories, @bikes.ledger.histories)
 
-    @bikes.hear(station, report, timing, listing.revision)
+    @bikes.hear(station, :listing(listing.revision), report, timing)
   }
 
   @bikes.note_departures(station, listing)
@@ -152,8 +161,8 @@ fn Progress.is_settled(self, chunk: Chunk) -> Bool {
 }
 
 fn Progress.finish_chunk(edit self, chunk: Chunk, reply: Report?, timing: Timing) {
-  claim before Fleet.hear(_, id, heard, timed, revision) {
-    id == chunk.station and reply == heard and timed == timing and revision is none
+  claim before Fleet.hear(_, id, source, heard, timed) {
+    id == chunk.station and reply == heard and timed == timing and source == :answer(chunk.revision)
   }
 
   claim if reply is not none { Fleet.hear called }
@@ -165,7 +174,10 @@ fn Progress.finish_chunk(edit self, chunk: Chunk, reply: Report?, timing: Timing
 
   claim Feed.finish called
 
-  if reply is some(report) { @bikes.hear(chunk.station, report, timing) }
+  if reply is some(report) {
+    @bikes.hear(chunk.station, :answer(chunk.revision), report, timing)
+  }
+
   @feeds[chunk.station].finish(chunk, @bikes, timing.heard_at)
 }
 

@@ -51,13 +51,11 @@ pub Report is StandIn {
 }
 
 // What's known of when a report was made. A listing can be older than its request.
-pub data Timing {
-  asked_at: MonotonicTime,
-  heard_at: MonotonicTime,
+pub data Timing { asked_at: MonotonicTime, heard_at: MonotonicTime }
 
-  // For an answer, the revision that the station last gave before the request was sent.
-  after_revision: Text? = none,
-}
+// What brought a report. An answer to a chunk or an order has no revision of its own, so it goes
+// with the last one that the station gave before the request was sent.
+pub type Source = listing(revision: Str) | answer(after_revision: Str)
 
 // All the bikes that were docked at a station at one moment. The revision is one that the station
 // has never used before whenever a bike arrives, leaves or changes its status.

@@ -1,15 +1,15 @@
 import ./reports { Report }
-import ./samples { holding, new_image, no_delay }
+import ./samples { an_answer, holding, new_image, no_delay }
 
 test "each bike is listed under its outcome, in the fleet's order" {
   var bikes = Fleet.new(new_image, ["h", "g", "f", "e", "d", "c", "b", "a"])
-  bikes.hear("quay", Report { ..holding("a", 0), running: "new" }, no_delay())
-  bikes.hear("quay", holding("b", 0), no_delay())
-  bikes.hear("park", holding("c", 4), no_delay())
-  bikes.hear("park", holding("d", 10), no_delay())
-  bikes.hear("park", holding("e", 10, status: :installing), no_delay())
-  bikes.hear("depot", holding("f", 2, status: :workshop), no_delay())
-  bikes.hear("mill", Report { ..holding("g", 10), install_failed: true }, no_delay())
+  bikes.hear("quay", an_answer, Report { ..holding("a", 0), running: "new" }, no_delay())
+  bikes.hear("quay", an_answer, holding("b", 0), no_delay())
+  bikes.hear("park", an_answer, holding("c", 4), no_delay())
+  bikes.hear("park", an_answer, holding("d", 10), no_delay())
+  bikes.hear("park", an_answer, holding("e", 10, status: :installing), no_delay())
+  bikes.hear("depot", an_answer, holding("f", 2, status: :workshop), no_delay())
+  bikes.hear("mill", an_answer, Report { ..holding("g", 10), install_failed: true }, no_delay())
   expect final_list(bikes) == """
     updated (1)
       a

@@ -126,7 +126,7 @@ fn Worker.send(self, chunk: Chunk, listed: tasks.Notify) {
   asked_at = Clock.monotonic()
   reply = @request_chunk(chunk, listed)
   report = if reply is :answer(given) { some(given) } else { none }
-  Shared.finish_chunk(chunk, report, since(asked_at, chunk.revision))
+  Shared.finish_chunk(chunk, report, since(asked_at))
   if Shared.count_refusals(chunk, is_refused: reply is :refusal) {
     log(chunk.station, "keeps refusing chunks for {quoted_line(chunk.bike)}")
   }
@@ -195,9 +195,7 @@ fn Worker.watch(self, station: Station, listed: tasks.Notify) {
   }
 }
 
-fn since(asked_at: MonotonicTime, after_revision: Str? = none) -> Timing {
-  Timing { asked_at, heard_at: Clock.monotonic(), after_revision }
-}
+fn since(asked_at: MonotonicTime) -> Timing { Timing { asked_at, heard_at: Clock.monotonic() } }
 
 // Logs the reports that can't be read, except for those that the last listing already had.
 fn log_unreadable(station: Str, listing: Listing, edit logged: Set<Text?>) {
