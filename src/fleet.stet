@@ -2,6 +2,7 @@
 // its history.
 import ./firmware { Image }
 import ./history { History }
+import ./holds { Holds }
 import ./installs { Order }
 import ./ledger { Ledger, Tally }
 import ./reports { Listing, Report, Source, Stage, Timing }
@@ -9,15 +10,6 @@ import ./bars { Bars }
 
 // A bike's location is the station where it last docked, though it may since have been ridden off.
 pub data Sighting { station: Text, serial: Int, stage: Stage, is_available: Bool = false }
-
-// A hold for repair.
-data Hold {
-  heard_at: MonotonicTime,  // When it was last reported.
-
-  // The revisions that the station gave before the answers that told of it, at the bike's serial. A
-  // slow chunk and an order can each bring one.
-  stale_revisions: Set<Text> = Set(),
-}
 
 pub type Fleet {
   pub readonly image: Image,
@@ -27,7 +19,7 @@ pub type Fleet {
   pub readonly ledger: Ledger,
 
   // No request outlives its run, so these aren't saved.
-  holds: Map<Text, Hold> = Map(),
+  holds: Holds,
 
   // When each pending bike last had a believed report or an order, if it has had one in this run.
   pub readonly quiet_since: Map<Text, MonotonicTime> = Map(),
@@ -40,6 +32,7 @@ pub type Fleet {
 }
   claim every method { only_moves_on(old @sightings, @sightings) }
   claim every method { keeps_verdicts(old @ledger.histories, @ledger.histories) }
+  claim every bike, hold in @holds.by_bike { @sightings.get(bike)?.serial == hold.serial }
   claim every station: Text, bike: Text {
     if @bars.has(station, bike) { @sightings.get(bike)?.station == station }
   }
@@ -77,29 +70,15 @@ pub fn Fleet.new(
   }
 
   ledger = Ledger.new(Set.of(members), histories)
-  Fleet { image, sightings, ledger, bars: Bars.new() }
+  Fleet { image, sightings, ledger, holds: Holds.new(), bars: Bars.new() }
 }
 
 // A station can change a bike's status without the lock knowing, as when it's reserved. So the
-// same serial is news from the same station, though never from another. But a report that was under
-// way when a hold for repair was heard may be the older of the two, and a listing with a stale
-// revision is. Then the hold stays, since the bike may be fetched before another listing can tell
-// of it again.
+// same serial is news from the same station, though never from another.
 fn Fleet.is_late(self, station: Str, source: Source, report: Report, timing: Timing) -> Bool {
   known = @sightings.get(report.bike) else return false
   if report.serial != known.serial { return report.serial < known.serial }
-  if station != known.station { return true }
-  hold = @holds.get(report.bike) else return false
-  is_stale = source is :listing(listed) and hold.stale_revisions.has(listed)
-  report.status is not :workshop and (timing.asked_at <= hold.heard_at or is_stale)
-}
-
-// Call this before the report replaces its bike's sighting.
-fn Fleet.note_hold(edit self, source: Source, report: Report, timing: Timing) {
-  edit hold = @holds.get_or_insert(report.bike, Hold { heard_at: timing.heard_at })
-  hold.heard_at = timing.heard_at
-  if @sightings.get(report.bike)?.serial != report.serial { hold.stale_revisions = Set() }
-  if source is :answer(revision) { hold.stale_revisions.add(revision) }
+  station != known.station or @holds.outlasts(source, report, timing)
 }
 
 pub spec fn Sighting.is_from(self, station: Str, report: Report, image: Image) -> Bool {
@@ -121,19 +100,13 @@ pub fn Fleet.hear(edit self, station: Str, source: Source, report: Report, timin
   // A newer one is always believed, even if its count is lower. So is its own station's next word,
   // unless that would end a hold for repair that wasn't yet known when it was asked for, or
   // that came after its revision.
-  spec earlier_hold = (old @holds).get(report.bike)
-  spec crosses_hold = report.status is not :workshop
-    and earlier_hold is some(hold)
-    and (timing.asked_at <= hold.heard_at
-      or (source is :listing(listed) and hold.stale_revisions.has(listed)))
+  spec crosses_hold = holds.is_crossed(old @holds, source, report, timing)
   spec is_believed = (old @sightings).get(report.bike) is not some(known)
     or report.serial > known.serial
     or (report.serial == known.serial and station == known.station and not crosses_hold)
   claim if is_believed {
     @sightings.get(report.bike) is some(seen)
       and seen.is_from(station, report, @image)
-      and @holds.get(report.bike)?.heard_at
-        == if report.status is :workshop { timing.heard_at } else { none }
       and (not @ledger.is_pending(report.bike) or @quiet_since.get(report.bike) == timing.heard_at)
   }
 
@@ -143,15 +116,8 @@ pub fn Fleet.hear(edit self, station: Str, source: Source, report: Report, timin
     identical(self, old self)
   }
 
-  // A revision is stale if it came before an answer with the hold, until the serial changes.
-  claim if is_believed and @holds.get(report.bike) is some(hold) {
-    every given: Text {
-      hold.stale_revisions.has(given)
-        == ((source is :answer(revision) and revision == given)
-          or (earlier_hold is some(earlier)
-            and earlier.stale_revisions.has(given)
-            and (old @sightings).get(report.bike)?.serial == report.serial))
-    }
+  claim if is_believed {
+    holds.follow_report(old @holds, @holds, source, report, timing)
   }
 
   // Nothing is made up, and no other bike is touched.
@@ -160,7 +126,7 @@ pub fn Fleet.hear(edit self, station: Str, source: Source, report: Report, timin
   claim every other: Text {
     other == report.bike
       or (@sightings.get(other) == (old @sightings).get(other)
-        and @holds.get(other) == (old @holds).get(other)
+        and @holds.by_bike.get(other) == (old @holds).by_bike.get(other)
         and @quiet_since.get(other) == (old @quiet_since).get(other))
   }
 
@@ -189,12 +155,7 @@ pub fn Fleet.hear(edit self, station: Str, source: Source, report: Report, timin
   }
 
   if @is_late(station, source, report, timing) { return }
-  if report.status is :workshop {
-    @note_hold(source, report, timing)
-  } else {
-    @holds.swap_remove(report.bike)
-  }
-
+  @holds.hear(source, report, timing)
   stage = report.stage(@image)
   if @sightings.get(report.bike) is some(known)
       and (known.station != station or report.status is :workshop or stage is :workshop(_)) {
