@@ -1,12 +1,14 @@
-// Follows the bikes from station to station. All that's known of a bike is its newest report, and
-// its history.
+// All that's known of the bikes. Their sightings and histories are saved, while their holds, bars
+// and silence timers last for one run. hearing.stet says what a report does to each of those.
+part hearing
+
+import ./bars { Bars }
 import ./firmware { Image }
 import ./history { History }
 import ./holds { Holds }
 import ./installs { Order }
 import ./ledger { Ledger, Tally }
 import ./reports { Listing, Report, Source, Stage, Timing }
-import ./bars { Bars }
 
 // A bike's location is the station where it last docked, though it may since have been ridden off.
 pub data Sighting { station: Text, serial: Int, stage: Stage, is_available: Bool = false }
@@ -71,114 +73,6 @@ pub fn Fleet.new(
 
   ledger = Ledger.new(Set.of(members), histories)
   Fleet { image, sightings, ledger, holds: Holds.new(), bars: Bars.new() }
-}
-
-// A station can change a bike's status without the lock knowing, as when it's reserved. So the
-// same serial is news from the same station, though never from another.
-fn Fleet.is_late(self, station: Str, source: Source, report: Report, timing: Timing) -> Bool {
-  known = @sightings.get(report.bike) else return false
-  if report.serial != known.serial { return report.serial < known.serial }
-  station != known.station or @holds.outlasts(source, report, timing)
-}
-
-pub spec fn Sighting.is_from(self, station: Str, report: Report, image: Image) -> Bool {
-  @station == station
-    and @serial == report.serial
-    and @stage == report.stage(image)
-    and @is_available == (report.status is :available)
-}
-
-// Takes in a report that came through this station, unless it's late.
-pub fn Fleet.hear(edit self, station: Str, source: Source, report: Report, timing: Timing) {
-  // A late message from a previous station changes nothing.
-  claim if (old @sightings).get(report.bike) is some(known)
-      and station != known.station
-      and report.serial <= known.serial {
-    identical(self, old self)
-  }
-
-  // A newer one is always believed, even if its count is lower. So is its own station's next word,
-  // unless that would end a hold for repair that wasn't yet known when it was asked for, or
-  // that came after its revision.
-  spec crosses_hold = holds.is_crossed(old @holds, source, report, timing)
-  spec is_believed = (old @sightings).get(report.bike) is not some(known)
-    or report.serial > known.serial
-    or (report.serial == known.serial and station == known.station and not crosses_hold)
-  claim if is_believed {
-    @sightings.get(report.bike) is some(seen)
-      and seen.is_from(station, report, @image)
-      and (not @ledger.is_pending(report.bike) or @quiet_since.get(report.bike) == timing.heard_at)
-  }
-
-  // Such a report may be older than the hold, so like one with a lower serial, it changes nothing.
-  claim if (old @sightings).get(report.bike) is some(known)
-      and (report.serial < known.serial or (report.serial == known.serial and crosses_hold)) {
-    identical(self, old self)
-  }
-
-  claim if is_believed {
-    holds.follow_report(old @holds, @holds, source, report, timing)
-  }
-
-  // Nothing is made up, and no other bike is touched.
-  claim @sightings.get(report.bike) == (old @sightings).get(report.bike)
-    or (@sightings.get(report.bike) is some(seen) and seen.is_from(station, report, @image))
-  claim every other: Text {
-    other == report.bike
-      or (@sightings.get(other) == (old @sightings).get(other)
-        and @holds.by_bike.get(other) == (old @holds).by_bike.get(other)
-        and @quiet_since.get(other) == (old @quiet_since).get(other))
-  }
-
-  // A bike is barred once it's seen installing where it was ordered, and until it's seen at
-  // another station or as a workshop bike.
-  spec is_for_workshop = report.status is :workshop or report.stage(old @image) is :workshop(_)
-  claim every at: Text, bike: Text {
-    @bars.has(at, bike)
-      == if is_believed and bike == report.bike {
-        at == station
-          and ((report.status is :installing and @ledger.was_ordered_at(at, bike))
-            or ((old @bars).has(at, bike) and not is_for_workshop))
-      } else {
-        (old @bars).has(at, bike)
-      }
-  }
-
-  // A failure is kept for the log exactly when it's counted.
-  claim every bike: Text {
-    @new_failures.get(bike)
-      == if bike == report.bike and @ledger.tally.failed > old @ledger.tally.failed {
-        some(station)
-      } else {
-        (old @new_failures).get(bike)
-      }
-  }
-
-  if @is_late(station, source, report, timing) { return }
-  @holds.hear(source, report, timing)
-  stage = report.stage(@image)
-  if @sightings.get(report.bike) is some(known)
-      and (known.station != station or report.status is :workshop or stage is :workshop(_)) {
-    @bars.lift(known.station, report.bike)
-  }
-
-  @sightings[report.bike] = Sighting {
-    station,
-    serial: report.serial,
-    stage,
-    is_available: report.status is :available,
-  }
-
-  if @ledger.members.has(report.bike) or @ledger.histories.has(report.bike) {
-    failed_before = @ledger.tally.failed
-    @ledger.change(report.bike, past => past.hear(station, source, report, @image))
-    if @ledger.tally.failed > failed_before { @new_failures[report.bike] = station }
-  }
-
-  if @ledger.is_pending(report.bike) { @quiet_since[report.bike] = timing.heard_at }
-  if report.status is :installing and @ledger.was_ordered_at(station, report.bike) {
-    @bars.add(station, report.bike)
-  }
 }
 
 pub fn Fleet.note_departures(edit self, station: Str, listing: Listing) {
@@ -271,20 +165,4 @@ pub fn Fleet.is_all_updated(self) -> Bool {
   }
 
   @ledger.members.all(bike => @sightings.get(bike)?.stage == :updated)
-}
-
-// However two messages are delayed, they leave a bike in the same place and at the same stage.
-pub fn order_of_arrival_is_ignored(
-  fleet: Fleet,
-  a: (Text, Source, Report, Timing),
-  b: (Text, Source, Report, Timing),
-) -> Bool {
-  claim if a.2.bike == b.2.bike and a.2.serial != b.2.serial { result }
-
-  var in_order = copy fleet, swapped = copy fleet
-  in_order.hear(a.0, a.1, a.2, a.3)
-  in_order.hear(b.0, b.1, b.2, b.3)
-  swapped.hear(b.0, b.1, b.2, b.3)
-  swapped.hear(a.0, a.1, a.2, a.3)
-  in_order.sightings.get(a.2.bike) == swapped.sightings.get(a.2.bike)
 }
