@@ -11,9 +11,11 @@ pub fn Fleet.hear(edit self, station: Str, source: Source, report: Report, timin
     identical(self, old self)
   }
 
-  // Nor does any other report that isn't believed. One that is gets each rule in full.
+  // Nor does any other report that isn't believed.
   spec is_believed = believes(old self, station, source, report, timing)
   claim if not is_believed { identical(self, old self) }
+
+  // A believed report has the effects that are set out in holds.stet, and below.
   claim if is_believed {
     holds.follow_report(old @holds, @holds, source, report, timing)
   }
@@ -77,6 +79,8 @@ spec fn sighting_follows(after: Fleet, station: Str, report: Report) -> Bool {
 // A hold has its sighting's serial, and a bar is at its sighting's station, so they move on with
 // it.
 fn Fleet.update_sighting(edit self, station: Str, source: Source, report: Report, timing: Timing) {
+  proved require believes(self, station, source, report, timing)
+
   if @sightings.get(report.bike) is some(previous) and previous.station != station {
     @bars.lift(previous.station, report.bike)
   }
@@ -144,6 +148,8 @@ spec fn bars_follow(before: Fleet, after: Fleet, station: Str, report: Report) -
 
 // A held bike that runs the new software has the stage `updated`, so its status is needed too.
 fn Fleet.update_bar(edit self, station: Str, report: Report) {
+  proved require @sightings.get(report.bike)?.station == station
+
   if report.status is :workshop or report.stage(@image) is :workshop(_) {
     @bars.lift(station, report.bike)
   } else if report.status is :installing and @ledger.was_ordered_at(station, report.bike) {

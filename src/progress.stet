@@ -121,6 +121,9 @@ fn Progress.hear_listing(edit self, station: Str, listing: Listing, timing: Timi
   claim Feed.hear_listing called
 
   for report in listing.bikes {
+    // These are Progress's own claims, which are slow to prove of this loop unless they're stated.
+    invariant fleet.only_moves_on(old @bikes.sightings, @bikes.sightings)
+    invariant keeps_to(@limits, old @bikes.ledger.tally, @bikes.ledger.tally)
     invariant fleet.keeps_verdicts(old @bikes.ledger.histories, @bikes.ledger.histories)
 
     @bikes.hear(station, :listing(listing.revision), report, timing)
