@@ -35,10 +35,9 @@
 - On top of the minimum, a station keeps the rentals that it expects during an installation, rounded
   up, at the rate of the busiest hour that the installation could touch. So any rate above 0 keeps at
   least one more bike. The rates are the same on weekdays and at weekends.
-- No installation is ordered in the last `install_seconds` + `poll_seconds` + 10 seconds of the
-  campaign, since its result might not be seen.
-- Rule 14 goes by believed reports. An order counts for it even if it was refused, or was in an earlier
-  run. A bike has left once a listing of that station doesn't name it, or it's believed at another.
+- Rule 14's *bar* goes by believed reports, with or without a `rollout`. An order counts for it even if
+  it was refused, or was in an earlier run. A bike has left once a listing of that station doesn't name
+  it, or it's believed at another.
 
 ### Resting and giving way
 - A bike whose chunk or order comes to nothing has had a *setback*, and rests at that station for 2
@@ -54,49 +53,69 @@
 
 ### Answers and listings
 - An answer to a chunk or an order that names another bike is logged, and otherwise ignored.
-- An order is logged as installing only if its answer reports the bike as `installing`.
 - A chunk that the station doesn't answer keeps its slot until a listing shows that it has arrived or
   that its bike has left. That wait is at most a minute after a timeout or a 504, and 10 seconds after
   a lost connection, a 502 or an answer that can't be read.
 - A station that can't be listed gets no chunks or orders until it can. It's tried until the end.
-- A bike whose report can't be read is sent nothing at that station until it's listed readably again.
-  If its id can be read, it isn't taken to have left, so it keeps its rests, and its unanswered chunk
-  keeps its slot.
-- A listing that fails or is refused neither adds to nor ends a run of unreadable reports, refusals or
-  low serials. An unreadable report ends its bike's run of low serials.
-- A station can hold a bike for repair, or release it, without its serial changing. If two such
-  reports cross, so that either could be the newer, the hold stays until a later look shows the
-  release or the bike docks again. README.md says which listings can't show one.
+- A bike whose report can't be read isn't taken to have left, so long as its id can be. It keeps its
+  rests, and its unanswered chunk keeps its slot.
+- A station can hold a bike for repair, or release it, without its serial changing. So a report from
+  the same station with the same serial is believed, unless a hold outlasts it as README.md says.
 
 ### The list
-- A workshop bike is sent nothing until it reports otherwise.
+- A workshop bike is one that's held for repair, whose installation failed, or whose lock reports an
+  impossible chunk count. One that already runs the new software is listed as updated.
 - A partial bike is any that was seen and is neither updated nor a workshop bike, even with no chunks
   or in the middle of its installation.
 - A bike that runs any other software gets the update, even if that software is newer.
 
 ### Rollouts
+- A bike is pending from when an order is chosen for it, until it's given up on, each of its orders has
+  got a 409, or it's reported as not installing, by another station or in a listing with another
+  revision. It's tried from the same moment and for good, unless each order got a 409, or such a report
+  showed its serial unchanged. Those free its place in the trial even after it's given up on, and a 409
+  does so even after it's reported elsewhere.
+- To be proven, a bike has to be at another station than that of its last order. A refused order can be
+  its last, but a dropped one can't.
+- A bike has failed, for good, once it would be listed as `the installation failed`, even if this worker
+  never ordered it. Coming out held or without the new software counts only if it was first seen
+  installing while pending or lost. That goes by its status, whatever software it reports, and a report
+  of it that comes too late to be believed doesn't count.
+- The counts are kept even by a run with no `rollout`. A state that was saved before there were rollouts
+  has no tried bikes, though it can have failed ones.
 - A bike that's taken out of the fleet stops counting for the rollout. What becomes of its orders is
   still followed, and it counts again if it's put back. It isn't given up on while it's out.
-- A bike that's listed as `the installation failed` has failed even if this worker never ordered it,
-  or the state was saved before there were rollouts. Such a state has no tried bikes.
-- For the rollout, a bike is installing if its status says so, whatever software it reports.
-- A 409 frees its bike's place in the trial, even if the bike has been reported elsewhere or given up
-  on meanwhile. So does a later report which shows that a written-off order never began. A refused
-  order can still be a bike's last order, but a dropped one can't.
-- Lost bikes are looked for once a second, in every phase. One that's heard of again before that look
-  isn't given up on. One that's first seen installing after it was given up on is judged by how it
-  comes out, like any other.
+- A pending bike is lost once `lost_after` has passed in this run with no believed report of it, and no
+  order chosen for it. Lost bikes are looked for once a second, in every phase, and one that's heard of
+  before that look is spared. Giving up *writes off* the bike's orders, so only a new one makes it
+  pending again. If it turns up, its reports are judged as before.
 - The phase is judged after a whole listing. A halted run in which every bike is updated exits with 0.
 
 ### Saving and starting
 - The state is saved every 30 seconds, at the end, and for each order that's chosen in `trial`, even
   if its bike is already tried. A failure is saved at once only in `trial` or at a halt, and a halt is
-  logged once its save has been tried. Each save that fails is logged, but those for orders share one
-  line. After a crash, a bike that was only seen since the last save is listed as it was before, until
-  it's seen again.
-- A trial's order is dropped, with no line in the log, if by the end of its save the campaign is too
-  near its end, more bikes have to be kept for riders or it has been written off. It's still sent if
-  the rollout has halted meanwhile.
+  logged once its save has been tried. Saves run one at a time, so a large trial goes at the disk's
+  pace.
+- A trial's order is dropped if its save fails. It's also dropped, with no line in the log, if by the end
+  of that save the campaign is too near its end, more bikes have to be kept for riders or it has been
+  written off. It's still sent if the rollout has halted meanwhile.
+- After a crash, each bike is as the last save had it, until it's seen again. So an open rollout can be
+  back in `trial`, a lost bike can be pending again, and an order that was saved but never sent keeps its
+  place. If the crash lost a bike's order, its being seen installing or its failure, it fails only if its
+  lock still says so.
 - A state folder serves one piece of software, and one worker at a time. The campaign file can be
   changed between runs. A run after `ends_at` just prints the list again.
 - An id is one word with no slash, and isn't `.` or `..`. A `rollout` of null is refused.
+
+### The log
+- An order is logged as installing only if its answer reports the bike as `installing`.
+- A failure is logged when a report first makes a bike of the fleet count as failed, with that report's
+  station, and with or without a `rollout`. Giving up is logged as `quay: giving up on "b2"`, with the
+  station of the bike's last order.
+- Each save that fails is logged, except that those for orders share one line until a save works.
+- An unreadable report is logged once, and again only after a listing without that trouble, even if the
+  reason changes. Reports with no readable id share one line.
+- A bike's refusals at a station are logged once, at the third 404 for a chunk or 409 for an order in a
+  row. Any other result of such a request ends that streak, and so does a listing without the bike.
+- A low serial of one of the fleet's bikes is logged once, at the third listing in a row. An unreadable
+  report ends that streak. A listing that fails or is refused neither adds to nor ends any streak.

@@ -53,3 +53,18 @@ mustn't be older than one that was given before it was asked for.
 Otherwise the answer is 200 with the bike's report, whose status is now `installing`. The lock checks
 the image against its hash, and installs it. Then the bike goes back into service, and reports either
 the new software in `running`, or `install_failed`.
+
+## Limits
+- A station's id has to stay the same between runs. Under a new one, its docked bikes' reports look
+  like late messages, and those bikes are sent nothing until their serials go up.
+- Two reports with empty ids, or any bytes that aren't UTF-8, spoil a whole listing.
+- An order's answer has to have the higher serial already. Otherwise a listing that's behind can make a
+  sound installation count as failed.
+- A slow listing can hide the result of the campaign's last order. Its bike is then listed as
+  `installing, but not known to have finished`.
+- If a station repeats an old listing, the orders that are chosen from it get 409s. Sound bikes are then
+  refused, and they rest for it.
+- A listing that's behind can still end a hold for repair, since revisions can't be put in order. If
+  the bike is fetched before a fresh listing, it can be missing from the workshop list.
+- If an order's answer is lost, and a listing with another revision then shows its bike as it was
+  before, its place in the rollout is wrongly freed.
